@@ -1,13 +1,11 @@
 // Measures one scanned ring, in exact arithmetic and with no reference to the packed log.
-import ./scan { Point, Ring }
-import ./units { Coordinate, Distance }
+import ./scan { Ring }
+import ./units { Diameter, Point }
 
 // Diameters are rounded down to this many micrometers.
 pub const resolution = 100
 
-pub type Diameter = Int where 0 <= it <= 2 * units.limit
-
-pub data Measurement { distance: Distance, middle: Point, diameter: Diameter }
+pub data Measurement { middle: Point, diameter: Diameter }
 
 // The way from one point to another.
 data Arrow { x: Span, y: Span }
@@ -17,13 +15,11 @@ type Span = Int where -2 * units.limit <= it <= 2 * units.limit
 // shortest way through the middle, which doesn't.
 pub fn measure(ring: Ring) -> Measurement {
   hull = convex_hull(ring.points)
-  if hull.size < 3 {
-    return Measurement { distance: ring.distance, middle: ring.points[0], diameter: 0 }
-  }
+  if hull.size < 3 { return Measurement { middle: ring.points[0], diameter: 0 } }
 
   middle = centroid(hull)
   diameter = shortest_way_through(ring.points, middle, caliper_width(hull))
-  Measurement { distance: ring.distance, middle, diameter: diameter.round_down(resolution) }
+  Measurement { middle, diameter: diameter.round_down(resolution) }
 }
 
 fn arrow(from: Point, to: Point) -> Arrow { Arrow { x: to.x - from.x, y: to.y - from.y } }

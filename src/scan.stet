@@ -1,10 +1,9 @@
 // Reads scan files, a line at a time. README.md describes their lines.
 import ./record { Label, Record, Station, StationName }
-import ./units { Coordinate, Distance }
+import ./units { Distance, Point }
 
 const blank = ascii_set(" \t")
 
-pub data Point { x: Coordinate, y: Coordinate }
 pub data Ring { distance: Distance, points: List<Point> } where points.size >= 3
 
 // One log. Its rings are in order of distance.

@@ -8,7 +8,11 @@ pub const limit = 100_000_000
 
 pub type Coordinate = Int where -limit <= it <= limit
 pub type Distance = Int where 0 <= it <= limit
+pub type Diameter = Int where 0 <= it <= 2 * limit
 pub type Tolerance = Int where 1 <= it <= limit
+
+// A place in the plane of a ring.
+pub data Point { x: Coordinate, y: Coordinate }
 
 // Reads millimeters, such as "-12.5". Returns none for a number that's out of range or finer than a
 // micrometer, since rounding it would change what was written.
