@@ -1,0 +1,32 @@
+import ./sample_logs { Knot, Tree }
+
+// The sample logs are centered on (500, -200) mm.
+const off_center = Point { x: 530_000, y: -180_000 }
+
+fn is_near(found: Int, expected: Int) -> Bool { (found - expected).abs() <= 500 }
+
+fn is_the_oval(section: Section) -> Bool {
+  is_near(section.center.x, 500_000)
+    and is_near(section.center.y, -200_000)
+    and is_near(section.radius, 150_000)
+    and is_near(section.waves[0].cosine, 12_000)
+    and is_near(section.waves[3].sine, 3000)
+    and [1, 2, 4, 5].all(
+      i => is_near(section.waves[i].cosine, 0) and is_near(section.waves[i].sine, 0)
+    )
+}
+
+test "a ring's center and waves are found from a poor first guess" {
+  tree = Tree { ring_count: 1, point_count: each(48, 360), oval: 12.0, lobes: 3.0, noise: 0.2 }
+  expect is_the_oval(fit(tree.scan().rings[0], off_center, 2000))
+}
+
+test "a knot or a hollow stays out of the waves" {
+  knot = Knot { distance: 0.0, angle: 1.0, size: 15.0, height: each(25.0, -25.0) }
+  tree = Tree { ring_count: 1, point_count: 360, oval: 12.0, lobes: 3.0, knots: [knot] }
+  expect is_the_oval(fit(tree.scan().rings[0], off_center, 2000))
+}
+
+test "any ring gets a section" (ring: Ring, middle: Point, tolerance: Tolerance) {
+  expect fit(ring, middle, tolerance).distance == ring.distance
+}
