@@ -1,0 +1,51 @@
+// Chooses the sections to store: only those that are needed to interpolate the rest.
+import ./fit_waves { Profile, sample_count }
+import ./shape { Section }
+
+// Keeps the first and last sections, and enough others that each one that's dropped is within
+// `allowance` of its neighbors' interpolation.
+pub fn thin(sections: [Section], allowance: F64) -> List<Section> {
+  require sections.size > 0
+
+  reaches = sections.map(section => fit_waves.reach(section))
+  var kept: List<Section> = [sections[0]], from = 0
+  while from < sections.size - 1 {
+    from += longest_run(sections.size - 1 - from, run => {
+      is_interpolated(sections[from..=from + run], reaches[from..=from + run], allowance)
+    })
+
+    kept.push(sections[from])
+  }
+
+  kept
+}
+
+// Bisects from the long end, since a wobble can spoil a short run that a longer one would bridge.
+fn longest_run(most: Int, works: fn(Int) -> Bool) -> Int {
+  if works(most) { return most }
+  var good = 1, bad = most
+  while good + 1 < bad {
+    run = (good + bad) / 2
+    if works(run) { good = run } else { bad = run }
+  }
+
+  good
+}
+
+// Whether the first and last of these sections can stand for the others.
+simd fn is_interpolated(sections: [Section], reaches: [Profile], allowance: F64) -> Bool {
+  (first, last) = (reaches[0], reaches[reaches.size - 1])
+  start = sections[0].distance
+  gap = F64(sections[sections.size - 1].distance - start)
+  for i in 1..sections.size - 1 {
+    share = F64(sections[i].distance - start) / gap
+    var misses = 0
+    for k in 0..sample_count {
+      misses += Int((first[k] + (last[k] - first[k]) * share - reaches[i][k]).abs() > allowance)
+    }
+
+    if misses > 0 { return false }
+  }
+
+  true
+}

@@ -1,0 +1,35 @@
+import ./shape { Wave, wave_count }
+import ./units { Point }
+
+// Round sections that are 100 apart, with these places for their centers.
+fn centered_at(xs: [Int]) -> List<Section> {
+  List.filled_by(xs.size, i => Section {
+    distance: 100 * i,
+    center: Point { x: xs[i], y: 0 },
+    radius: 5000 - i,
+    waves: [Wave { cosine: 0, sine: 0 }; wave_count],
+  })
+}
+
+fn kept_distances(xs: [Int]) -> List<Int> {
+  thin(centered_at(xs), 10.5).map(section => section.distance)
+}
+
+test "a straight tapering log needs only its ends" {
+  expect kept_distances(List.filled_by(500, i => 3 * i)) == [0, 49_900]
+  expect kept_distances([7]) == [0]
+}
+
+test "a bend is kept, and a wobble within the allowance isn't" {
+  expect kept_distances([0, 100, 200, 300, 200, 100, 0]) == [0, 300, 600]
+  expect kept_distances([0, 10, -10, 0]) == [0, 300]
+  expect kept_distances([0, 11, 0]) == [0, 100, 200]
+}
+
+test "every section can be interpolated from those that are kept" (wobbles: List<i8>) {
+  sections = centered_at((wobbles + [0]).map(wobble => Int(wobble) / 4))
+  kept = thin(sections, 10.5)
+  for section in sections {
+    expect (shape.section_at(kept, section.distance).center.x - section.center.x).abs() <= 11
+  }
+}
