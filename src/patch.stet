@@ -1,0 +1,116 @@
+// A patch raises or lowers an oval of the surface, for a knot or a hollow. Patches that overlap add
+// up.
+import ./shape { Bearing, one, turn }
+import ./units { Distance }
+
+// A patch's reach along the log or around it, on a scale that doubles every four steps.
+pub const longest = 107
+pub const widest = 76
+pub type LengthCode = Int where 0 <= it <= longest
+pub type WidthCode = Int where 0 <= it <= widest
+
+// 0 is a bell with a wide skirt. Each step up fills it out, toward the flat top of a sawn stub.
+pub const fullest = 4
+pub type Fullness = Int where 0 <= it <= fullest
+
+// This has room to undo any radius that the waves can give.
+pub const highest = 1 << 32
+pub type Height = Int where -highest <= it <= highest
+
+pub data Patch {
+  distance: Distance,
+  bearing: Bearing,
+  length: LengthCode,
+  width: WidthCode,
+  fullness: Fullness,
+  height: Height,
+}
+
+pub type Fraction = Int where 0 <= it <= one
+
+// The reach in micrometers or bearings. A patch has no effect this far from its middle.
+pub fn reach(code: LengthCode) -> Int {
+  claim 1 <= result <= 1 << 27
+
+  ((4 + code % 4) << (code / 4)) / 4
+}
+
+// Returns the largest code, up to `most`, whose reach is no more than `room`.
+pub fn code_within(room: Int, most: LengthCode) -> LengthCode {
+  require room >= 1
+
+  most.partition_point(code => reach(code + 1) <= room)
+}
+
+// The way round from one bearing to another, which is negative if it's clockwise.
+pub inline fn bearing_offset(from: Bearing, to: Bearing) -> Int {
+  (to - from + turn + turn / 2) % turn - turn / 2
+}
+
+// The square of an offset, as a fraction of the square of the reach.
+pub inline fn remoteness(offset: Int, code: LengthCode) -> Fraction {
+  if offset.abs() >= reach(code) { return one }
+  share = offset.abs() * one / reach(code)
+  share * share / one
+}
+
+// The fraction of a patch's height that's left at a place, given its two remotenesses.
+pub inline fn falloff(along: Fraction, around: Fraction, fullness: Fullness) -> Fraction {
+  nearness = max(one - along - around, 0)
+  if fullness == 0 {
+    return nearness * nearness / one * nearness / one * nearness / one
+  }
+
+  level = min(nearness << (fullness - 1), one)
+  level * level / one
+}
+
+// How far the patch moves the surface at a place.
+pub inline fn Patch.lift(self, distance: Distance, bearing: Bearing) -> Int {
+  along = remoteness(distance - @distance, @length)
+  around = remoteness(bearing_offset(@bearing, bearing), @width)
+  @height * falloff(along, around, @fullness) / one
+}
+
+// Returns the start and end of the sorted distances that the patch may touch.
+pub fn Patch.distance_range(self, distances: [Distance]) -> (Int, Int) {
+  (
+    distances.partition_point(distance => distance <= @distance - reach(@length)),
+    distances.partition_point(distance => distance < @distance + reach(@length)),
+  )
+}
+
+// Visits the index of each of the sorted bearings that the patch may touch.
+pub inline fn Patch.each_bearing(self, bearings: [Bearing], visit: fn(Int)) {
+  low = (@bearing - reach(@width) + 1).floor_mod(turn)
+  high = (@bearing + reach(@width) - 1) % turn
+  start = bearings.partition_point(bearing => bearing < low)
+  end = bearings.partition_point(bearing => bearing <= high)
+  if low <= high {
+    for i in start..end { visit(i) }
+  } else {
+    for i in start..bearings.size { visit(i) }
+    for i in 0..end { visit(i) }
+  }
+}
+
+// Returns the patches that may touch each of the sorted distances.
+pub fn by_distance(patches: [Patch], distances: [Distance]) -> List<List<Patch>> {
+  var touching = List.filled(distances.size, List<Patch>())
+  for patch in patches {
+    (start, end) = patch.distance_range(distances)
+    for i in start..end { touching[i].push(patch) }
+  }
+
+  touching
+}
+
+// Returns the total lift at each of the sorted bearings, at one distance.
+pub fn lifts(patches: [Patch], distance: Distance, bearings: [Bearing]) -> List<Int> {
+  var totals = List.filled(bearings.size, 0)
+  for patch in patches {
+    patch.each_bearing(bearings, i => { totals[i] += patch.lift(distance, bearings[i]) })
+  }
+
+  totals
+}
