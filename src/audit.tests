@@ -1,0 +1,43 @@
+import ./gauge { Stretch }
+import ./patch { Patch }
+import ./record { Record }
+import ./shape { Section, Wave, turn, wave_count }
+
+const written = Record { label: "pole", length: 10 }
+
+// A round pole of radius 1000 about the origin, with a knot of 500 on top at distance 10.
+fn pole() -> Log {
+  waves = [Wave { cosine: 0, sine: 0 }; wave_count]
+  Log {
+    record: written,
+    tolerance: 10,
+    sections: [Section { distance: 0, center: Point { x: 0, y: 0 }, radius: 1000, waves }],
+    patches: [
+      Patch { distance: 10, bearing: turn / 4, length: 4, width: 40, fullness: 1, height: 500 },
+    ],
+    stretches: [Stretch { first: 0, last: 10, diameter: 1200 }],
+  }
+}
+
+fn scan_with(distance: Distance, point: Point) -> Scan {
+  points = [Point { x: -600, y: 800 }, point, Point { x: -1000, y: 0 }, Point { x: 0, y: -1000 }]
+  Scan { record: written, rings: [Ring { distance, points }] }
+}
+
+fn strays(distance: Distance, x: Int, y: Int) -> Bool {
+  point = Point { x, y }
+  stray = stray_point(pole(), scan_with(distance, point)) else return false
+  expect stray == Stray { distance, point }
+  true
+}
+
+test "a point may be just the tolerance away, and no more" {
+  expect not strays(0, each(990, 1000, 1010), 0)
+  expect strays(0, each(989, 1011), 0)
+  expect strays(0, 1010, 1)  // This is over by a two-thousandth of a micrometer.
+}
+
+test "a patch counts where it is, and nowhere else" {
+  expect not strays(10, 0, 1500) and strays(10, 0, 1000)
+  expect strays(0, 0, 1500) and not strays(0, 0, 1000)
+}
