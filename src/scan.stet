@@ -6,8 +6,9 @@ const blank = ascii_set(" \t")
 
 pub data Ring { distance: Distance, points: List<Point> } where points.size >= 3
 
-// One log. Its rings are in order of distance.
-pub data Scan { record: Record, rings: List<Ring> } where rings.size > 0
+// One log.
+pub data Scan { record: Record, rings: List<Ring> }
+  where rings.size > 0, every i in 1..rings.size { rings[i - 1].distance < rings[i].distance }
 
 pub table Problem    | message: Str {
   no_log             | "expected a line such as `log LABEL` first"

@@ -1,0 +1,108 @@
+import math { tau }
+import ./record { Record }
+import ./sample_logs { Knot, Tree }
+import ./scan { Ring }
+
+// The surface in floating point, from its description and with none of the decoder's code. Returns
+// how far outside it a point is.
+fn plain_miss(log: Log, distance: Int, point: Point) -> F64 {
+  after =
+    log.sections.first_where(section => section.distance >= distance) else panic("no last ring")
+  before =
+    log.sections.last_where(section => section.distance <= distance) else panic("no first ring")
+  share = F64(distance - before.distance) / F64(max(after.distance - before.distance, 1))
+  x = F64(point.x) - mix(before.center.x, after.center.x, share)
+  y = F64(point.y) - mix(before.center.y, after.center.y, share)
+  angle = y.atan2(x)
+  var radius = mix(before.radius, after.radius, share)
+  for i in 0..6 {
+    radius += mix(before.waves[i].cosine, after.waves[i].cosine, share) * (F64(i + 2) * angle).cos()
+    radius += mix(before.waves[i].sine, after.waves[i].sine, share) * (F64(i + 2) * angle).sin()
+  }
+
+  for each_patch in log.patches { radius += plain_lift(each_patch, distance, angle) }
+  x.hypot(y) - radius
+}
+
+fn mix(from: Int, to: Int, share: F64) -> F64 { F64(from) * (1.0 - share) + F64(to) * share }
+
+fn plain_lift(oval: Patch, distance: Int, angle: F64) -> F64 {
+  along = F64(distance - oval.distance) / plain_reach(oval.length)
+  if along.abs() >= 1.0 { return 0.0 }
+  turns = angle / tau - F64(oval.bearing) / 1048576.0
+  around = (turns - turns.round()) * 1048576.0 / plain_reach(oval.width)
+  nearness = max(1.0 - along * along - around * around, 0.0)
+  F64(oval.height) * match oval.fullness {
+    0 => nearness.powi(4)
+    else => min(nearness * 2.0.powi(oval.fullness - 1), 1.0).powi(2)
+  }
+}
+
+fn plain_reach(code: Int) -> F64 { ((1.0 + F64(code % 4) / 4.0) * 2.0.powi(code / 4)).floor() }
+
+fn knotty(seed: Int) -> Tree {
+  Tree {
+    ring_count: 24,
+    point_count: 60,
+    bow: 8.0,
+    oval: 9.0,
+    lobes: 2.0,
+    taper: 4.0,
+    twist: 0.3,
+    noise: 0.3,
+    knots: [
+      Knot { distance: 70.0, angle: F64(seed), size: 25.0, height: 20.0 },
+      Knot { distance: 160.0, angle: 0.0, size: 35.0, height: -15.0 },
+    ],
+  }
+}
+
+test "every point is within tolerance of a plain version of the surface" {
+  seed = each(1, 2, 3)
+  tolerance = each(300, 2000, 10_000)
+  scan = knotty(seed).scan(seed)
+  log = pack(scan, tolerance)
+  for ring in scan.rings {
+    for point in ring.points {
+      // The decoder's table of sines and its rounding move these waves by up to 15 micrometers.
+      expect plain_miss(log, ring.distance, point).abs() <= F64(tolerance) + 15.0
+    }
+  }
+}
+
+test "a smooth bent log needs few sections and no patches" {
+  tree = Tree { ring_count: 300, point_count: 72, bow: 120.0, oval: 9.0, taper: 30.0, twist: 1.0 }
+  log = pack(tree.scan(), 2000)
+  expect log.sections.size <= 20 and log.patches.is_empty()
+  middle = shape.section_at(log.sections, 1_495_000).center
+  expect (middle.x - 620_000).abs() <= 1000 and (middle.y + 200_000).abs() <= 1000
+}
+
+test "the finest tolerance can be met" { expect pack(knotty(1).scan(), 1).tolerance == 1 }
+
+test "a crack that points straight at the center is packed" {
+  outline = [(100, 0), (0, 100), (-100, 0), (0, -100), (70, 70), (-70, 70), (70, -70), (-70, -70)]
+  points = (outline[..] + [(90, 0), (-90, 0)]).map(((x, y)) => Point { x: x * 1000, y: y * 1000 })
+  scan = Scan {
+    record: Record { label: "cracked", length: 0 },
+    rings: [Ring { distance: 0, points }],
+  }
+
+  sections = [fit_waves.fit(scan.rings[0], Point { x: 0, y: 0 }, 2000)]
+  centered = [Section { ..sections[0], center: Point { x: 0, y: 0 } }]
+  expect find_patches(scan, centered, 2000) fails pins.Overhang { distance: 0 }
+  var moved = copy centered[..]
+  expect patch_around_overhangs(scan, edit moved, 2000).size > 0
+}
+
+// `pack` audits its own result, so this fails by a panic if a point is left out.
+test "any points at all are packed, or refused as an overhang" (
+  first: Ring,
+  others: List<Ring>,
+  tolerance: Tolerance,
+) {
+  var rings = (others + [first]).sorted_by(ring => ring.distance)
+  rings.dedup_by(ring => ring.distance)
+  scan = Scan { record: Record { label: "a", length: units.limit }, rings }
+  _ = pack(scan, tolerance) catch pins.Overhang { .. } { return }
+}
