@@ -6,6 +6,7 @@ pub const millimeter = 1000
 // 100 m. With this limit, the product of any two lengths fits in an Int.
 pub const limit = 100_000_000
 
+pub type Millimeters = Decimal(3)
 pub type Coordinate = Int where -limit <= it <= limit
 pub type Distance = Int where 0 <= it <= limit
 pub type Diameter = Int where 0 <= it <= 2 * limit
@@ -52,5 +53,3 @@ pub inline fn parse_at(text: [u8], edit at: Size) -> Coordinate? {
 pub fn text(micrometers: Int) -> Text {
   Millimeters.units(micrometers).text().without_trailing_zeros()
 }
-
-type Millimeters = Decimal(3)
