@@ -5,6 +5,7 @@ import system
 import ./coder
 import ./packed { Log }
 import ./pins
+import ./record { Station }
 import ./reports
 import ./scan { Scan }
 import ./stock
@@ -14,6 +15,8 @@ import ./units { Millimeters, Tolerance }
 type Command =
   | pack(scans: Files, PackOptions)  // pack the logs of some scan files into one stock file
   | list(stock: cli.File)            // list each log with its length and stations
+  // report cautious diameters
+  | diameter(stock: cli.File, label: Text, distance: List<Millimeters>)
 
 data PackOptions {
   out: cli.File,                        // the stock file to write
@@ -45,6 +48,10 @@ fn run(command: Command) {
   match command {
     :pack(scans, options) => pack(scans, options.out, options.tolerance.units)
     :list(file) => print(reports.listing(read_stock(file)))
+    :diameter(file, label, asked) => {
+      log = read_log(file, label)
+      print(reports.diameters(log, places(log, asked)))
+    }
   }
 }
 
@@ -94,6 +101,23 @@ fn each_scan(file: cli.File, visit: fn(Scan) fails Refusal) {
 fn read_stock(file: cli.File) -> List<Log> {
   bytes = io.reader(file.path()).read_all()
   stock.decode(bytes) catch problem { fail Refusal { message: "{file.text()}: {problem.message}" } }
+}
+
+fn read_log(file: cli.File, label: Str) -> Log {
+  read_stock(file).first_where(log => log.record.label == label)
+    else fail Refusal { message: "{file.text()}: no log is labeled {label}" }
+}
+
+// The distances that were asked for, or else the log's landmarks.
+fn places(log: Log, asked: [Millimeters]) -> List<Station> {
+  if asked.is_empty() { return log.landmarks() }
+  asked.map(distance => {
+    if not (0 <= distance.units <= log.record.length) {
+      fail Refusal { message: reports.off_the_log(log, distance.units) }
+    }
+
+    Station { distance: distance.units, name: "" }
+  })
 }
 
 fn print(text: Str) { io.with_stdout(add => add(text)) }

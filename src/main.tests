@@ -85,3 +85,32 @@ test "a file that isn't sound stock is refused" with scenarios {
     expect run_command("list stock") == refused("stock: it's damaged or incomplete")
   })
 }
+
+// The rings are narrowest across their slanted sides: 210, 196 and 182 times the square root of 2.
+test "diameters at the landmarks, and at any distance" with scenarios {
+  with_stock(() => {
+    expect run_command("diameter stock '欅 12'")
+      == CommandResult { stdout: "100\t296.9\n900.5\t257.3\tほぞ  A\n1100\t257.3\n" }
+    expect run_command("diameter stock '欅 12' 600 100.001 600.001").stdout
+      == "600\t277.1\n100.001\t277.1\n600.001\t257.3\n"
+  })
+}
+
+test "a diameter beyond the scanned rings says so" with scenarios {
+  with_stock(() => {
+    expect run_command("diameter stock '欅 12' 0 1200.125").stdout == """
+      0\t296.9\t(not scanned; this is the ring at 100)
+      1200.125\t257.3\t(not scanned; this is the ring at 1100)
+
+      """
+  })
+}
+
+test "there's no diameter off the log, or for a log that isn't there" with scenarios {
+  with_stock(() => {
+    distance = each("-1", "500.001")
+    expect run_command("diameter stock pine 0 {distance}")
+      == refused("{distance} isn't on log pine, which runs from 0 to 500")
+    expect run_command("diameter stock oak") == refused("stock: no log is labeled oak")
+  })
+}

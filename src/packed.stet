@@ -1,9 +1,9 @@
 // A packed log, and the cuts through it.
 import ./gauge { Stretch }
 import ./patch { Patch }
-import ./record { Record }
+import ./record { Record, Station }
 import ./shape { Bearing, Section }
-import ./units { Distance, Tolerance }
+import ./units { Diameter, Distance, Tolerance }
 
 // The sections and the stretches are in order of distance, from the first ring to the last.
 pub data Log {
@@ -16,6 +16,33 @@ pub data Log {
 
 // The surface at one distance.
 pub data Cut { section: Section, patches: List<Patch> }
+
+// Returns the distance itself, unless it's beyond the first or the last ring.
+pub fn Log.nearest_scanned(self, distance: Distance) -> Distance {
+  distance.clamp(@stretches[0].first, @stretches[@stretches.size - 1].last)
+}
+
+// The first ring, the stations and the last ring, in order of distance.
+pub fn Log.landmarks(self) -> List<Station> {
+  var places = copy @record.stations
+  for distance in [@nearest_scanned(0), @nearest_scanned(@record.length)] {
+    if not places.any(place => place.distance == distance) {
+      places.push(Station { distance, name: "" })
+    }
+  }
+
+  places.sorted_by(place => place.distance)
+}
+
+// The cautious minimum diameter. Beyond the first or the last ring, it's that ring's.
+pub fn Log.diameter(self, distance: Distance) -> Diameter {
+  claim if gauge.diameter_at(@stretches, distance) is some(cautious)
+      and @nearest_scanned(distance) == distance {
+    result == cautious
+  }
+
+  gauge.diameter_at(@stretches, @nearest_scanned(distance)) else panic("the stretches are in order")
+}
 
 // The distances have to be sorted.
 pub fn Log.cuts(self, distances: [Distance]) -> List<Cut> {

@@ -1,5 +1,6 @@
 // The text that the commands print.
 import ./packed { Log }
+import ./record { Station }
 import ./units { Distance }
 
 pub fn listing(logs: [Log]) -> Text {
@@ -18,6 +19,29 @@ pub fn listing(logs: [Log]) -> Text {
   }
 
   out
+}
+
+// A line for each place: its distance, its diameter and any remarks, with tabs between.
+pub fn diameters(log: Log, places: [Station]) -> Text {
+  var out = ""
+  for place in places {
+    out.add("{units.text(place.distance)}\t{units.text(log.diameter(place.distance))}")
+    if not place.name.is_empty() { out.add("\t{place.name}") }
+    if unscanned_warning(log, place.distance) is some(warning) { out.add("\t({warning})") }
+    out.add("\n")
+  }
+
+  out
+}
+
+pub fn unscanned_warning(log: Log, distance: Distance) -> Text? {
+  nearest = log.nearest_scanned(distance)
+  if nearest == distance { none } else { "not scanned; this is the ring at {units.text(nearest)}" }
+}
+
+pub fn off_the_log(log: Log, distance: Int) -> Text {
+  "{units.text(distance)} isn't on log {log.record.label}, "
+    + "which runs from 0 to {units.text(log.record.length)}"
 }
 
 pub fn pack_summary(logs: Int, points: Int, bytes: Int) -> Text {
