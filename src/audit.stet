@@ -1,11 +1,25 @@
 // Compares a packed log with its scan. It uses nothing that the fitting worked out.
 import parallel
+import ./measure
 import ./packed { Cut, Log }
 import ./scan { Ring, Scan }
 import ./shape
 import ./units { Distance, Point, Tolerance }
 
 pub data Stray { distance: Distance, point: Point }
+
+pub type Breach = missing | record | point(Stray) | diameter(Distance)
+
+// Returns a promise that the packed log doesn't keep for this scan, if there is one.
+pub fn first_breach(log: Log, scan: Scan) -> Breach? {
+  if log.record != scan.record { return :record }
+  if stray_point(log, scan) is some(stray) { return :point(stray) }
+  overstated = try parallel.find_where(scan.rings, ring => {
+    log.diameter(ring.distance) > measure.measure(ring).diameter
+  })
+
+  :diameter(scan.rings[overstated].distance)
+}
 
 // Returns a scanned point that's farther than the tolerance from the surface, if there is one.
 pub fn stray_point(log: Log, scan: Scan) -> Stray? {

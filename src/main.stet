@@ -2,6 +2,7 @@
 import cli
 import io
 import system
+import ./audit
 import ./coder
 import ./packed { Log }
 import ./pins
@@ -13,9 +14,10 @@ import ./units { Millimeters, Tolerance }
 
 // Packs scans of curved logs, and reads sections and diameters back. Lengths are in millimeters.
 type Command =
-  | pack(scans: Files, PackOptions)  // pack the logs of some scan files into one stock file
-  | list(stock: cli.File)            // list each log with its length and stations
+  | pack(scans: Files, PackOptions)       // pack the logs of some scan files into one stock file
+  | list(stock: cli.File)                 // list each log with its length and stations
   // report cautious diameters
+  | check(stock: cli.File, scans: Files)  // check a stock file against its scans
   | diameter(stock: cli.File, label: Text, distance: List<Millimeters>)
 
 data PackOptions {
@@ -52,6 +54,7 @@ fn run(command: Command) {
       log = read_log(file, label)
       print(reports.diameters(log, places(log, asked)))
     }
+    :check(file, scans) => check(file, scans)
   }
 }
 
@@ -83,6 +86,29 @@ fn pack(scans: [cli.File], out: cli.File, tolerance: Tolerance) {
   bytes = stock.encode(logs)
   io.save_or_print(out.path(), add => add(bytes))
   io.print_error(reports.pack_summary(logs.size, point_count, bytes.size))
+}
+
+fn check(stock_file: cli.File, scans: [cli.File]) {
+  logs = read_stock(stock_file)
+  indexes = Map.of_pairs(List.filled_by(logs.size, i => (Text(logs[i].record.label), i)))
+  var failures = 0
+  for file in scans {
+    each_scan(file, scanned => {
+      label = scanned.record.label
+      breach = if indexes.get(label) is some(i) {
+        audit.first_breach(logs[i], scanned)
+      } else {
+        :missing
+      }
+
+      if breach is not none { failures += 1 }
+      Console.print("{label}\t{reports.verdict(breach)}")
+    })
+  }
+
+  if failures > 0 {
+    fail Refusal { message: "{failures.with_noun("log")} failed the check" }
+  }
 }
 
 fn each_scan(file: cli.File, visit: fn(Scan) fails Refusal) {

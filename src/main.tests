@@ -114,3 +114,36 @@ test "there's no diameter off the log, or for a log that isn't there" with scena
     expect run_command("diameter stock oak") == refused("stock: no log is labeled oak")
   })
 }
+
+test "a stock file passes the check against its own scans" with scenarios {
+  with_stock(() => {
+    expect run_command("check stock pine keyaki")
+      == CommandResult { stdout: "pine\tok\n欅 12\tok\n" }
+  })
+}
+
+test "the check finds each way that a scan can differ" with scenarios {
+  with_stock(() => {
+    write_file(
+      "others",
+      [
+        pine.replace("log pine", "log oak"),
+        pine.replace("length 500", "length 501"),
+        pine + "110 44\n",
+        "log pine\nlength 500\nring 0\n100 40\n-100 40\n-40 -100\n",
+      ].join(""),
+    )
+
+    expect run_command("check stock others") == CommandResult {
+      exit_code: 1,
+      stdout: """
+        oak\tit isn't in the stock file
+        pine\tits length or stations differ
+        pine\tthe point 110 44 of the ring at 500 is out of tolerance
+        pine\tthe ring at 0 is thinner than reported
+
+        """,
+      stderr: "timber: 4 logs failed the check\n",
+    }
+  })
+}

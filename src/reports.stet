@@ -1,4 +1,5 @@
 // The text that the commands print.
+import ./audit { Breach }
 import ./packed { Log }
 import ./record { Station }
 import ./units { Distance }
@@ -42,6 +43,17 @@ pub fn unscanned_warning(log: Log, distance: Distance) -> Text? {
 pub fn off_the_log(log: Log, distance: Int) -> Text {
   "{units.text(distance)} isn't on log {log.record.label}, "
     + "which runs from 0 to {units.text(log.record.length)}"
+}
+
+pub fn verdict(breach: Breach?) -> Text {
+  found = breach else return "ok"
+  match found {
+    :missing => "it isn't in the stock file"
+    :record => "its length or stations differ"
+    :point(stray) => "the point {units.text(stray.point.x)} {units.text(stray.point.y)} "
+      + "of the ring at {units.text(stray.distance)} is out of tolerance"
+    :diameter(distance) => "the ring at {units.text(distance)} is thinner than reported"
+  }
 }
 
 pub fn pack_summary(logs: Int, points: Int, bytes: Int) -> Text {
