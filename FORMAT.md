@@ -24,7 +24,7 @@ Each number of the section at a distance is interpolated in a straight line betw
 sections on either side. The radius at an angle θ about that center is the mean radius, plus the
 waves, plus each patch's lift, or 0 if that's negative.
 
-A code c stands for a reach of (4 + c mod 4) · 2^(c div 4) div 4, in micrometers for a length and in
+A code c stands for a reach of (8 + c mod 8) · 2^(c div 8) div 8, in micrometers for a length and in
 bearings for a width. Let u and v be the offsets from a patch's middle, along the log and the short
 way round it, as fractions of those reaches, and let n be 1 - u² - v². The lift is 0 unless n is
 positive. Then it's height · n⁴ for fullness 0, and height · min(1, n · 2^(f - 1))² for fullness f.

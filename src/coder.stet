@@ -3,6 +3,7 @@ import parallel
 import ./audit
 import ./fit_waves
 import ./gauge { Reading }
+import ./knots
 import ./measure
 import ./misses { Misses }
 import ./packed { Log }
@@ -14,7 +15,7 @@ import ./thinning
 import ./units { Point, Tolerance }
 
 // The share of the tolerance that interpolation may use. The rest is left for the bark's roughness.
-const interpolation_share = 0.5
+const interpolation_share = 0.35
 
 const most_nudges = 8
 
@@ -43,13 +44,18 @@ pub fn pack(scan: Scan, tolerance: Tolerance) -> Log fails pins.Overhang {
     fit_waves.fit(scan.rings[i], measured[i].middle, tolerance)
   })
 
-  var sections = thinning.thin(fitted, interpolation_share * F64(tolerance))
+  clear = thinning.clear_of_knots(fitted, tolerance)
+  var sections = thinning.thin(clear, interpolation_share * F64(tolerance))
+    .map(section => fit_waves.rounded(section, section_step(tolerance)))
   patches = patch_around_overhangs(scan, edit sections, tolerance)
   stretches = gauge.summarize(readings, 2 * tolerance)
   log = Log { record: scan.record, tolerance, sections, patches, stretches }
   if audit.stray_point(log, scan) is not none { panic("the patches left a point out of tolerance") }
   log
 }
+
+// Rounding a section to these steps uses up about a tenth of the tolerance.
+fn section_step(tolerance: Tolerance) -> Tolerance { max(tolerance / 8, 1) }
 
 // Two points of an overhang only clash if they line up exactly with the center, so moving the
 // center line a little usually parts them.
@@ -72,7 +78,7 @@ fn patch_around_overhangs(
 // Takes a step in x or in y by turns, inward so that it stays in range. The steps grow, so that a
 // center near zero doesn't just go back and forth.
 fn nudged(center: Point, nudges: Int, tolerance: Tolerance) -> Point {
-  step = min(max(tolerance / 8, 1) * (nudges / 2 + 1), units.limit)
+  step = min(section_step(tolerance) * (nudges / 2 + 1), units.limit)
   if nudges % 2 == 0 {
     Point { ..center, x: if center.x > 0 { center.x - step } else { center.x + step } }
   } else {
@@ -81,5 +87,7 @@ fn nudged(center: Point, nudges: Int, tolerance: Tolerance) -> Point {
 }
 
 fn find_patches(scan: Scan, sections: [Section], tolerance: Tolerance) -> List<Patch> {
-  pins.pin_the_rest(Misses.new(scan.rings, sections, tolerance))
+  var left = Misses.new(scan.rings, sections, tolerance)
+  smooth = knots.cover(edit left)
+  smooth + pins.pin_the_rest(left)
 }

@@ -38,7 +38,7 @@ fn plain_lift(oval: Patch, distance: Int, angle: F64) -> F64 {
   }
 }
 
-fn plain_reach(code: Int) -> F64 { ((1.0 + F64(code % 4) / 4.0) * 2.0.powi(code / 4)).floor() }
+fn plain_reach(code: Int) -> F64 { ((1.0 + F64(code % 8) / 8.0) * 2.0.powi(code / 8)).floor() }
 
 fn knotty(seed: Int) -> Tree {
   Tree {
@@ -78,6 +78,18 @@ test "a smooth bent log needs few sections and no patches" {
   expect (middle.x - 620_000).abs() <= 1000 and (middle.y + 200_000).abs() <= 1000
 }
 
+test "a knot or a hollow goes in patches, and stays out of the waves" {
+  knot = Knot { distance: 200.0, angle: 1.0, size: 30.0, height: each(25.0, -25.0) }
+  tree = Tree { ring_count: 40, point_count: 120, oval: 12.0, noise: 0.2, knots: [knot] }
+  log = pack(tree.scan(), 2000)
+  expect log.sections.size <= 4 and 1 <= log.patches.size <= 3
+
+  // Only the knot's skirt, which is too low to need a patch, shows in the sections.
+  section = shape.section_at(log.sections, 200_000)
+  expect (section.radius - 150_000).abs() <= 500
+  expect section.waves[1..].all(wave => wave.cosine.abs() <= 500 and wave.sine.abs() <= 500)
+}
+
 test "the finest tolerance can be met" { expect pack(knotty(1).scan(), 1).tolerance == 1 }
 
 test "a crack that points straight at the center is packed" {
@@ -88,7 +100,7 @@ test "a crack that points straight at the center is packed" {
     rings: [Ring { distance: 0, points }],
   }
 
-  sections = [fit_waves.fit(scan.rings[0], Point { x: 0, y: 0 }, 2000)]
+  sections = [fit_waves.fit(scan.rings[0], Point { x: 0, y: 0 }, 2000).section]
   centered = [Section { ..sections[0], center: Point { x: 0, y: 0 } }]
   expect find_patches(scan, centered, 2000) fails pins.Overhang { distance: 0 }
   var moved = copy centered[..]

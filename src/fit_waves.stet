@@ -2,6 +2,7 @@
 //
 // This only proposes. Wherever it's wrong, a patch makes up the difference, so a poor fit costs
 // bytes and not accuracy.
+import arrays
 import math { tau }
 import ./scan { Ring }
 import ./shape { Section, Wave, first_wave, turn, wave_count }
@@ -20,35 +21,54 @@ type Series { cosines: [F64; most_crests + 1], sines: [F64; most_crests + 1] }
 const cosines: List<Profile> = List.filled_by(most_crests + 1, crests => basis(crests, 0.0))
 const sines: List<Profile> = List.filled_by(most_crests + 1, crests => basis(crests, tau / 4.0))
 
-// A fit starts stiff, so that a knot stands out from it, and then takes on more waves.
-const crests_by_round = [2, 3, 4, 5, most_crests, most_crests]
-
 const most_recenterings = 4
 
+// `roughness` is how far the ring is from its section, as a root mean square.
+pub data Fitted { section: Section, roughness: F64 }
+
 // `middle` is a first guess at the center.
-pub fn fit(ring: Ring, middle: Point, tolerance: Tolerance) -> Section {
-  var center = middle, series = fit_without_knots(sample(ring.points, middle), tolerance)
+pub fn fit(ring: Ring, middle: Point, tolerance: Tolerance) -> Fitted {
+  var center = middle, samples = sample(ring.points, middle)
+  var series = Series.of(samples)
   for _ in 0..most_recenterings {
     if series.cosines[1].hypot(series.sines[1]) <= F64(tolerance) { break }
-    center = series.true_center(center, 1)
-    series = fit_without_knots(sample(ring.points, center), tolerance)
+    center = series.true_center(center)
+    samples = sample(ring.points, center)
+    series = Series.of(samples)
   }
 
-  // Coarser numbers take fewer bits. These steps use up about a tenth of the tolerance.
-  step = max(tolerance / 8, 1)
   var waves = [Wave { cosine: 0, sine: 0 }; wave_count]
   for i in 0..wave_count {
     waves[i] = Wave {
-      cosine: nearest(series.cosines[first_wave + i], step),
-      sine: nearest(series.sines[first_wave + i], step),
+      cosine: nearest(series.cosines[first_wave + i]),
+      sine: nearest(series.sines[first_wave + i]),
     }
   }
 
-  Section {
+  section = Section {
     distance: ring.distance,
-    center: series.true_center(center, step),
-    radius: nearest(series.cosines[0], step),
+    center: series.true_center(center),
+    radius: nearest(series.cosines[0]),
     waves,
+  }
+
+  var squares = 0.0
+  for i, radius in series.profile() { squares += (samples[i] - radius).powi(2) }
+  Fitted { section, roughness: (squares / F64(sample_count)).sqrt() }
+}
+
+// Rounds a section's numbers to multiples of `step`, which take fewer bits to store.
+pub fn rounded(section: Section, step: Tolerance) -> Section {
+  Section {
+    distance: section.distance,
+    center: Point {
+      x: nearest(F64(section.center.x), step),
+      y: nearest(F64(section.center.y), step),
+    },
+    radius: nearest(F64(section.radius), step),
+    waves: arrays.map(section.waves, wave => {
+      Wave { cosine: nearest(F64(wave.cosine), step), sine: nearest(F64(wave.sine), step) }
+    }),
   }
 }
 
@@ -100,32 +120,14 @@ fn sample(points: [Point], center: Point) -> Profile {
   profile
 }
 
-// In each round, samples that are far from the last fit are replaced by that fit. Otherwise a knot
-// would ripple all the way round its ring.
-fn fit_without_knots(samples: Profile, tolerance: Tolerance) -> Series {
-  var series = Series.of(samples, first_wave)
-  for crests in crests_by_round {
-    var cleaned = series.profile(), total_miss = 0.0
-    for i in 0..sample_count { total_miss += (samples[i] - cleaned[i]).abs() }
-    far = max(2.0 * total_miss / F64(sample_count), F64(tolerance) / 4.0)
-    for i in 0..sample_count {
-      if (samples[i] - cleaned[i]).abs() <= far { cleaned[i] = samples[i] }
-    }
-
-    series = Series.of(cleaned, crests)
-  }
-
-  series
-}
-
 fn Series.zero() -> Series {
   Series { cosines: [0.0; most_crests + 1], sines: [0.0; most_crests + 1] }
 }
 
-fn Series.of(profile: Profile, crests: Int) -> Series {
+fn Series.of(profile: Profile) -> Series {
   var series = Series.zero()
   series.cosines[0] = math.sum(profile) / F64(sample_count)
-  for i in 1..=crests {
+  for i in 1..=most_crests {
     series.cosines[i] = math.dot(profile, cosines[i]) * (2.0 / F64(sample_count))
     series.sines[i] = math.dot(profile, sines[i]) * (2.0 / F64(sample_count))
   }
@@ -145,15 +147,12 @@ simd fn Series.profile(self) -> Profile {
 }
 
 // A wave of one crest means that the samples were taken from off center.
-fn Series.true_center(self, center: Point, step: Tolerance) -> Point {
-  Point {
-    x: nearest(F64(center.x) + @cosines[1], step),
-    y: nearest(F64(center.y) + @sines[1], step),
-  }
+fn Series.true_center(self, center: Point) -> Point {
+  Point { x: nearest(F64(center.x) + @cosines[1]), y: nearest(F64(center.y) + @sines[1]) }
 }
 
 // Returns the nearest multiple of `step` that can be stored.
-fn nearest(value: F64, step: Tolerance) -> Coordinate {
+fn nearest(value: F64, step: Tolerance = 1) -> Coordinate {
   most = units.limit / step
   (value / F64(step)).round().to_int_clamped(-most, most) * step
 }

@@ -18,15 +18,16 @@ fn is_the_oval(section: Section) -> Bool {
 
 test "a ring's center and waves are found from a poor first guess" {
   tree = Tree { ring_count: 1, point_count: each(48, 360), oval: 12.0, lobes: 3.0, noise: 0.2 }
-  expect is_the_oval(fit(tree.scan().rings[0], off_center, 2000))
+  expect is_the_oval(fit(tree.scan().rings[0], off_center, 2000).section)
 }
 
-test "a knot or a hollow stays out of the waves" {
+test "a knot or a hollow makes a ring rough" {
   knot = Knot { distance: 0.0, angle: 1.0, size: 15.0, height: each(25.0, -25.0) }
-  tree = Tree { ring_count: 1, point_count: 360, oval: 12.0, lobes: 3.0, knots: [knot] }
-  expect is_the_oval(fit(tree.scan().rings[0], off_center, 2000))
+  tree = Tree { ring_count: 1, point_count: 360, oval: 12.0, lobes: 3.0 }
+  expect fit(tree.scan().rings[0], off_center, 2000).roughness < 100.0
+  expect fit(Tree { ..tree, knots: [knot] }.scan().rings[0], off_center, 2000).roughness > 1000.0
 }
 
 test "any ring gets a section" (ring: Ring, middle: Point, tolerance: Tolerance) {
-  expect fit(ring, middle, tolerance).distance == ring.distance
+  expect fit(ring, middle, tolerance).section.distance == ring.distance
 }

@@ -3,9 +3,10 @@
 import ./shape { Bearing, one, turn }
 import ./units { Distance }
 
-// A patch's reach along the log or around it, on a scale that doubles every four steps.
-pub const longest = 107
-pub const widest = 76
+// A patch's reach along the log or around it, on a scale that doubles every eight steps.
+pub const doubling = 8
+pub const longest = 212
+pub const widest = 152
 pub type LengthCode = Int where 0 <= it <= longest
 pub type WidthCode = Int where 0 <= it <= widest
 
@@ -32,7 +33,7 @@ pub type Fraction = Int where 0 <= it <= one
 pub fn reach(code: LengthCode) -> Int {
   claim 1 <= result <= 1 << 27
 
-  ((4 + code % 4) << (code / 4)) / 4
+  ((doubling + code % doubling) << (code / doubling)) / doubling
 }
 
 // Returns the largest code, up to `most`, whose reach is no more than `room`.

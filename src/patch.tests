@@ -1,7 +1,7 @@
-const knot = Patch { distance: 5000, bearing: 0, length: 40, width: 48, fullness: 1, height: 1600 }
+const knot = Patch { distance: 5000, bearing: 0, length: 80, width: 96, fullness: 1, height: 1600 }
 
 test "the codes' reaches" {
-  expect [0, 4, 8, 9, 10, 11, 12, 40].map(code => reach(code)) == [1, 2, 4, 5, 6, 7, 8, 1024]
+  expect [0, 8, 16, 24, 25, 31, 32, 80].map(code => reach(code)) == [1, 2, 4, 8, 9, 15, 16, 1024]
   expect reach(widest) == turn / 2 and reach(longest) > units.limit
 }
 

@@ -87,7 +87,7 @@ pub fn Reader.finish(edit self) -> Scan? {
   Draft { first_line, label, length, stations, rings, .. } = take draft
   if rings.is_empty() { fail Error { line: first_line, problem: :no_rings } }
   record = Record { label, length: length else panic("a ring needs a length first"), stations }
-  Scan { record, rings }
+  Scan { record, rings }  // allow(slow-guard): it's one pass over the rings, once for each log.
 }
 
 fn parse_point(text: [u8], line: Int) -> Point {

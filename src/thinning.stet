@@ -1,6 +1,33 @@
 // Chooses the sections to store: only those that are needed to interpolate the rest.
-import ./fit_waves { Profile, sample_count }
+import ./fit_waves { Fitted, Profile, sample_count }
 import ./shape { Section }
+import ./units { Tolerance }
+
+// Even a large knot has clear wood within this distance of its middle.
+const knot_reach = 150 * units.millimeter
+
+// A ring is much rougher than another if it's this many times as rough, after leaving out this
+// share of the tolerance.
+const much_rougher = 1.5
+const negligible_share = 0.05
+
+// Leaves out the sections of rings that are much rougher than one nearby, apart from the first and
+// the last. The waves of such a ring are bent by a knot, which belongs in a patch.
+pub fn clear_of_knots(rings: [Fitted], tolerance: Tolerance) -> List<Section> {
+  var clear = List<Section>(), start = 0, end = 0
+  for i, ring in rings {
+    distance = ring.section.distance
+    while rings[start].section.distance < distance - knot_reach { start += 1 }
+    while end < rings.size and rings[end].section.distance <= distance + knot_reach { end += 1 }
+    smoother = (ring.roughness - negligible_share * F64(tolerance)) / much_rougher
+    is_end = i == 0 or i == rings.size - 1
+    if is_end or not rings[start..end].any(other => other.roughness < smoother) {
+      clear.push(ring.section)
+    }
+  }
+
+  clear
+}
 
 // Keeps the first and last sections, and enough others that each one that's dropped is within
 // `allowance` of its neighbors' interpolation.

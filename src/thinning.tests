@@ -33,3 +33,17 @@ test "every section can be interpolated from those that are kept" (wobbles: List
     expect (shape.section_at(kept, section.distance).center.x - section.center.x).abs() <= 11
   }
 }
+
+fn clear_indexes(roughnesses: [F64]) -> List<Int> {
+  rings = List.filled_by(roughnesses.size, i => {
+    section = Section { ..centered_at([0])[0], distance: 100_000 * i }
+    Fitted { section, roughness: roughnesses[i] }
+  })
+
+  clear_of_knots(rings, 2000).map(section => section.distance / 100_000)
+}
+
+test "a rough ring is passed over, unless it's at an end or its neighbors are as rough" {
+  expect clear_indexes([100.0, 900.0, 100.0, 120.0, 900.0]) == [0, 2, 3, 4]
+  expect clear_indexes([100.0, 900.0, 900.0, 900.0, 900.0]) == [0, 2, 3, 4]
+}

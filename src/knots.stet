@@ -1,0 +1,240 @@
+// Covers knots and hollows with smooth patches, the worst first.
+//
+// This only saves bytes. A patch is kept if it brings enough points within the tolerance, and the
+// points that are left get a pin each.
+import ./misses { Misses, Row }
+import ./patch { Fullness, Height, Patch, doubling }
+import ./shape { Bearing, one, turn }
+import ./units { Distance }
+
+// A later round mends what the patches of the round before left at their edges.
+const rounds = 3
+
+// These bound the work for one patch. A longer ridge or a wider flat takes several patches.
+const most_rings_each_way = 48
+const most_bearings_each_way = turn / 8
+const most_samples_each_way = 20
+const most_passes = 12
+
+// Patches move along the log by multiples of this, which keeps their distances cheap to store.
+const distance_step = 500
+
+// A fuller patch has to be this many codes smaller to be as wide at half its height.
+const size_by_fullness = [3, 0, -4, -5, -6]
+
+type Move = along | around | longer | wider | fuller
+data Seed { ring: Int, index: Int }
+data Sample { distance: Distance, bearing: Bearing, miss: F64 }
+
+pub fn cover(edit left: Misses) -> List<Patch> {
+  var patches = List<Patch>()
+  var given_up = left.rows.map(row => List.filled(row.misses.size, false))
+  for _ in 0..rounds {
+    for seed in worst_first(left) {
+      if given_up[seed.ring][seed.index] or left.is_allowed(seed.miss(left)) { continue }
+      guess = first_guess(left, seed) else continue
+      if refine(guess, left) is some(refined) and pays(refined, left) {
+        left.apply(refined)
+        patches.push(refined)
+      } else {
+        give_up(edit given_up, left, guess)
+      }
+    }
+  }
+
+  patches.sorted_by(found => found.distance)
+}
+
+fn Seed.miss(self, left: Misses) -> Int { left.rows[@ring].misses[@index] }
+
+fn worst_first(left: Misses) -> List<Seed> {
+  var seeds = List<Seed>()
+  for ring, row in left.rows {
+    for index, miss in row.misses {
+      if not left.is_allowed(miss) { seeds.push(Seed { ring, index }) }
+    }
+  }
+
+  seeds.sort_by_int(seed => -seed.miss(left).abs())
+  seeds
+}
+
+// Sizes a patch by how far the misses stay above half of the seed's, around the ring and along the
+// log. Returns none if the seed is a lone speck of roughness, which a pin suits better.
+fn first_guess(left: Misses, seed: Seed) -> Patch? {
+  row = left.rows[seed.ring]
+  (distance, bearing) = (left.distances[seed.ring], row.bearings[seed.index])
+  (clockwise, counterclockwise) =
+    (slope_around(row, seed.index, -1), slope_around(row, seed.index, 1))
+  (back, ahead) = (slope_along(left, seed, -1), slope_along(left, seed, 1))
+  if clockwise.points + counterclockwise.points + back.points + ahead.points < 3 { return none }
+
+  // A patch of fullness 1 falls to half at about half of its reach.
+  Patch {
+    distance: distance + (ahead.extent - back.extent) / 2 / distance_step * distance_step,
+    bearing: (bearing + (counterclockwise.extent - clockwise.extent) / 2).floor_mod(turn),
+    length: patch.code_within(max(back.extent + ahead.extent, 1), patch.longest),
+    width: patch.code_within(max(clockwise.extent + counterclockwise.extent, 1), patch.widest),
+    fullness: 1,
+    height: 0,
+  }
+}
+
+// One side of a peak: its points above half height, and how far it is to the halfway mark.
+data Slope { points: Int, extent: Int }
+
+fn slope_around(row: Row, peak: Int, direction: Int) -> Slope {
+  var points = 0, extent = 0
+  while points + 1 < row.misses.size {
+    index = (peak + direction * (points + 1)).floor_mod(row.misses.size)
+    offset = (direction * (row.bearings[index] - row.bearings[peak])).floor_mod(turn)
+    if offset > most_bearings_each_way { break }
+    if not is_above_half(row.misses[index], row.misses[peak]) {
+      return Slope { points, extent: (extent + offset) / 2 }
+    }
+
+    (points, extent) = (points + 1, offset)
+  }
+
+  Slope { points, extent }
+}
+
+fn slope_along(left: Misses, seed: Seed, direction: Int) -> Slope {
+  bearing = left.rows[seed.ring].bearings[seed.index]
+  var points = 0, extent = 0
+  while points < most_rings_each_way {
+    ring = seed.ring + direction * (points + 1)
+    row = left.rows.get(ring) else break
+    offset = (left.distances[ring] - left.distances[seed.ring]).abs()
+    index = row.bearings.partition_point(other => other < bearing) % row.bearings.size
+    if not is_above_half(row.misses[index], seed.miss(left)) {
+      return Slope { points, extent: (extent + offset) / 2 }
+    }
+
+    (points, extent) = (points + 1, offset)
+  }
+
+  Slope { points, extent }
+}
+
+fn is_above_half(miss: Int, peak: Int) -> Bool { 2 * miss * peak.sign() > peak.abs() }
+
+// Moves and reshapes the guess a step at a time, for as long as that fits the misses better.
+fn refine(guess: Patch, left: Misses) -> Patch? {
+  samples = samples_near(guess, left)
+  var best = guess, best_fit = least_squares(guess, samples), fineness = 8
+  for _ in 0..most_passes {
+    before = best
+    for move in Move.all {
+      for sign in [-1, 1] {
+        candidate = moved(best, move, sign, fineness) else continue
+        fit = least_squares(candidate, samples)
+        if fit.gain > best_fit.gain {
+          (best, best_fit) = (candidate, fit)
+          break
+        }
+      }
+    }
+
+    if best == before {
+      if fineness >= 32 { break }
+      fineness *= 2
+    }
+  }
+
+  steps =
+    try (best_fit.height / F64(left.height_step())).round().to_int(-patch.highest, patch.highest)
+  Patch { ..best, height: try Height.of(steps * left.height_step()) }
+}
+
+// Takes one step up or down. A step to another place is the reach divided by `fineness`.
+fn moved(start: Patch, move: Move, sign: Int, fineness: Int) -> Patch? {
+  match move {
+    :along => {
+      step = (patch.reach(start.length) / fineness).round_up(distance_step)
+      Patch { ..start, distance: try Distance.of(start.distance + sign * step) }
+    }
+    :around => {
+      step = patch.reach(start.width) / fineness
+      Patch { ..start, bearing: (start.bearing + sign * step).floor_mod(turn) }
+    }
+    :longer => resized(start, sign, 0)
+    :wider => resized(start, 0, sign)
+    :fuller => {
+      fullness = try Fullness.of(start.fullness + sign)
+      change = size_by_fullness[fullness] - size_by_fullness[start.fullness]
+      Patch { ..resized(start, change, change), fullness }
+    }
+  }
+}
+
+// Changes the codes of a patch's size, as far as they go.
+fn resized(start: Patch, longer: Int, wider: Int) -> Patch {
+  Patch {
+    ..start,
+    length: (start.length + longer).clamp(0, patch.longest),
+    width: (start.width + wider).clamp(0, patch.widest),
+  }
+}
+
+// A grid of the misses out to twice the patch's reach, so that it has room to grow.
+fn samples_near(guess: Patch, left: Misses) -> List<Sample> {
+  window = resized(guess, doubling, doubling)
+  (start, end) = window.distance_range(left.distances)
+  var samples = List<Sample>(), indexes = List<Int>()
+  for ring in start..end by stride(end - start) {
+    row = left.rows[ring]
+    indexes.clear()
+    window.each_bearing(row.bearings, index => indexes.push(index))
+    for i in 0..indexes.size by stride(indexes.size) {
+      (bearing, miss) = (row.bearings[indexes[i]], F64(row.misses[indexes[i]]))
+      samples.push(Sample { distance: left.distances[ring], bearing, miss })
+    }
+  }
+
+  samples
+}
+
+fn stride(count: Int) -> Int { max(count.ceil_div(2 * most_samples_each_way), 1) }
+
+// The best height for a patch, and how much it takes off the sum of the squared misses.
+data Fit { height: F64, gain: F64 }
+
+fn least_squares(candidate: Patch, samples: [Sample]) -> Fit {
+  shaped = Patch { ..candidate, height: one }
+  var overlap = 0.0, weight = 0.0
+  for sample in samples {
+    share = F64(shaped.lift(sample.distance, sample.bearing)) / F64(one)
+    overlap += share * sample.miss
+    weight += share * share
+  }
+
+  if weight == 0.0 { return Fit { height: 0.0, gain: 0.0 } }
+  Fit { height: overlap / weight, gain: overlap * overlap / weight }
+}
+
+// A patch costs about as much as a pin, so it has to save two. A large one has to save more, or a
+// rough log could be gone over again and again for a few points each time.
+fn pays(candidate: Patch, left: Misses) -> Bool {
+  (start, end) = candidate.distance_range(left.distances)
+  var saved = 0, touched = 0
+  for ring in start..end {
+    row = left.rows[ring]
+    candidate.each_bearing(row.bearings, i => {
+      after = row.misses[i] - candidate.lift(left.distances[ring], row.bearings[i])
+      saved += Int(left.is_allowed(after)) - Int(left.is_allowed(row.misses[i]))
+      touched += 1
+    })
+  }
+
+  saved >= 2 + touched / 200
+}
+
+// The points near a failed guess would lead to much the same one, so they aren't tried.
+fn give_up(edit given_up: List<List<Bool>>, left: Misses, guess: Patch) {
+  core = resized(guess, -doubling, -doubling)
+  (start, end) = core.distance_range(left.distances)
+  for ring in start..end {
+    core.each_bearing(left.rows[ring].bearings, i => { given_up[ring][i] = true })
+  }
+}
