@@ -2,9 +2,10 @@
 //
 // This only saves bytes. A patch is kept if it brings enough points within the tolerance, and the
 // points that are left get a pin each.
+import math
 import ./misses { Misses, Row }
 import ./patch { Fullness, Height, Patch, doubling }
-import ./shape { Bearing, one, turn }
+import ./shape { turn }
 import ./units { Distance }
 
 // A later round mends what the patches of the round before left at their edges.
@@ -24,7 +25,18 @@ const size_by_fullness = [3, 0, -4, -5, -6]
 
 type Move = along | around | longer | wider | fuller
 data Seed { ring: Int, index: Int }
-data Sample { distance: Distance, bearing: Bearing, miss: F64 }
+
+// Some misses, with their offsets from the middle of `origin`.
+data Samples { origin: Patch, blocks: List<Block> }
+
+const lanes = 8
+
+// A lane that isn't used is out of any patch's reach.
+data Block {
+  along: [F32; lanes] = [F32(4 * units.limit); lanes],
+  around: [F32; lanes] = [F32(0); lanes],
+  misses: [F32; lanes] = [F32(0); lanes],
+}
 
 pub fn cover(edit left: Misses) -> List<Patch> {
   var patches = List<Patch>()
@@ -178,21 +190,26 @@ fn resized(start: Patch, longer: Int, wider: Int) -> Patch {
 }
 
 // A grid of the misses out to twice the patch's reach, so that it has room to grow.
-fn samples_near(guess: Patch, left: Misses) -> List<Sample> {
+fn samples_near(guess: Patch, left: Misses) -> Samples {
   window = resized(guess, doubling, doubling)
   (start, end) = window.distance_range(left.distances)
-  var samples = List<Sample>(), indexes = List<Int>()
+  var blocks = List<Block>(), count = 0, indexes = List<Int>()
   for ring in start..end by stride(end - start) {
     row = left.rows[ring]
     indexes.clear()
     window.each_bearing(row.bearings, index => indexes.push(index))
     for i in 0..indexes.size by stride(indexes.size) {
-      (bearing, miss) = (row.bearings[indexes[i]], F64(row.misses[indexes[i]]))
-      samples.push(Sample { distance: left.distances[ring], bearing, miss })
+      if count % lanes == 0 { blocks.push(Block {}) }
+      edit block = blocks[count / lanes]
+      block.along[count % lanes] = F32(left.distances[ring] - guess.distance)
+      block.around[count % lanes] =
+        F32(patch.bearing_offset(guess.bearing, row.bearings[indexes[i]]))
+      block.misses[count % lanes] = F32(row.misses[indexes[i]])
+      count += 1
     }
   }
 
-  samples
+  Samples { origin: guess, blocks }
 }
 
 fn stride(count: Int) -> Int { max(count.ceil_div(2 * most_samples_each_way), 1) }
@@ -200,15 +217,29 @@ fn stride(count: Int) -> Int { max(count.ceil_div(2 * most_samples_each_way), 1)
 // The best height for a patch, and how much it takes off the sum of the squared misses.
 data Fit { height: F64, gain: F64 }
 
-fn least_squares(candidate: Patch, samples: [Sample]) -> Fit {
-  shaped = Patch { ..candidate, height: one }
-  var overlap = 0.0, weight = 0.0
-  for sample in samples {
-    share = F64(shaped.lift(sample.distance, sample.bearing)) / F64(one)
-    overlap += share * sample.miss
-    weight += share * share
+// This is where the time goes, so it follows `patch.falloff` in floating point, a block at a time.
+simd fn least_squares(candidate: Patch, samples: Samples) -> Fit {
+  middle_along = F32(candidate.distance - samples.origin.distance)
+  middle_around = F32(patch.bearing_offset(samples.origin.bearing, candidate.bearing))
+  per_length = 1.0 / F32(patch.reach(candidate.length))
+  per_width = 1.0 / F32(patch.reach(candidate.width))
+  is_bell = candidate.fullness == 0
+  steepness = F32(1 << max(candidate.fullness - 1, 0))
+  var overlaps = [F32(0); lanes], weights = [F32(0); lanes]
+  for block in samples.blocks {
+    for k in 0..lanes {
+      along = (block.along[k] - middle_along) * per_length
+      around = (block.around[k] - middle_around) * per_width
+      nearness = (1.0 - along * along - around * around) * steepness
+      level = if nearness < 0.0 { F32(0) } else if nearness > 1.0 { F32(1) } else { nearness }
+      squared = level * level
+      share = if is_bell { squared * squared } else { squared }
+      overlaps[k] += share * block.misses[k]
+      weights[k] += share * share
+    }
   }
 
+  (overlap, weight) = (F64(math.sum(overlaps)), F64(math.sum(weights)))
   if weight == 0.0 { return Fit { height: 0.0, gain: 0.0 } }
   Fit { height: overlap / weight, gain: overlap * overlap / weight }
 }

@@ -30,3 +30,18 @@ test "a lone stray point is left for a pin" {
   left.rows[2].misses[7] = 9000
   expect cover(edit left).is_empty() and pins.pin_the_rest(left).size == 1
 }
+
+test "the fast fit recovers the height of a real patch of each fullness" {
+  truth = Patch {
+    distance: 93_000,
+    bearing: 5,
+    length: 124,
+    width: 124,
+    fullness: each(0..5),
+    height: 9000,
+  }
+
+  var left = misses_of(Tree { ring_count: 20, point_count: 120 })
+  left.apply(truth)
+  expect (least_squares(truth, samples_near(truth, left)).height + 9000.0).abs() <= 5.0
+}

@@ -1,6 +1,7 @@
 // The timber command. Only this module reads or writes anything.
 import cli
 import io
+import parallel
 import system
 import ./audit
 import ./coder
@@ -11,6 +12,10 @@ import ./reports
 import ./scan { Scan }
 import ./stock
 import ./units { Millimeters, Tolerance }
+
+// Logs are packed side by side in batches of about this many points, so that the scans needn't fit
+// in memory.
+const batch_points = 1_500_000
 
 // Packs scans of curved logs, and reads sections and diameters back. Lengths are in millimeters.
 type Command =
@@ -58,7 +63,6 @@ fn run(command: Command) {
   }
 }
 
-// Holds one scanned log at a time, so the scans may be larger than memory.
 fn pack(scans: [cli.File], out: cli.File, tolerance: Tolerance) {
   for file in scans {
     if io.is_same_file(file.path(), out.path()) {
@@ -66,26 +70,36 @@ fn pack(scans: [cli.File], out: cli.File, tolerance: Tolerance) {
     }
   }
 
-  var logs = List<Log>(), labels = Set<Text>(), point_count = 0
+  var logs = List<Log>(), labels = Set<Text>(), batch = List<Scan>()
+  var points_read = 0, points_packed = 0
   for file in scans {
-    each_scan(file, scanned => {
+    each_scan(file, (take scanned) => {
       label = scanned.record.label
       if labels.has(label) {
         fail Refusal { message: "{file.text()}: a second log is labeled {label}" }
       }
 
       labels.add(label)
-      logs.push(coder.pack(scanned, tolerance) catch pins.Overhang { distance } {
-        fail Refusal { message: "{file.text()}: {reports.overhang(label, distance)}" }
-      })
-
-      point_count += scanned.rings.sum(ring => ring.points.size)
+      points_read += scanned.rings.sum(ring => ring.points.size)
+      batch.push(scanned)
+      if points_read - points_packed >= batch_points {
+        logs.append(pack_batch(batch, tolerance))
+        batch.clear()
+        points_packed = points_read
+      }
     })
   }
 
+  logs.append(pack_batch(batch, tolerance))
   bytes = stock.encode(logs)
   io.save_or_print(out.path(), add => add(bytes))
-  io.print_error(reports.pack_summary(logs.size, point_count, bytes.size))
+  io.print_error(reports.pack_summary(logs.size, points_read, bytes.size))
+}
+
+fn pack_batch(batch: [Scan], tolerance: Tolerance) -> List<Log> {
+  parallel.map(batch, scanned => coder.pack(scanned, tolerance) catch pins.Overhang { distance } {
+    fail Refusal { message: reports.overhang(scanned.record.label, distance) }
+  })
 }
 
 fn check(stock_file: cli.File, scans: [cli.File]) {
@@ -111,12 +125,10 @@ fn check(stock_file: cli.File, scans: [cli.File]) {
   }
 }
 
-fn each_scan(file: cli.File, visit: fn(Scan) fails Refusal) {
+fn each_scan(file: cli.File, visit: fn(take Scan) fails Refusal) {
   var reader = scan.Reader.new()
   {
-    io.reader(file.path()).each_line(line => {
-      if reader.add_line(line) is some(finished) { visit(finished) }
-    })
+    io.reader(file.path()).each_line(line => { visit(reader.add_line(line) else return) })
 
     visit(reader.finish() else fail Refusal { message: "{file.text()}: it has no logs" })
   } catch scan.Error { line, problem } {
