@@ -5,6 +5,7 @@ import parallel
 import system
 import ./audit
 import ./coder
+import ./drawing
 import ./packed { Log }
 import ./pins
 import ./record { Station }
@@ -19,9 +20,10 @@ const batch_points = 1_500_000
 
 // Packs scans of curved logs, and reads sections and diameters back. Lengths are in millimeters.
 type Command =
-  | pack(scans: Files, PackOptions)       // pack the logs of some scan files into one stock file
-  | list(stock: cli.File)                 // list each log with its length and stations
+  | pack(scans: Files, PackOptions)  // pack the logs of some scan files into one stock file
+  | list(stock: cli.File)  // list each log with its length and stations
   // report cautious diameters
+  | draw(stock: cli.File, label: Text, distance: List<Millimeters>)  // print sections as SVG
   | check(stock: cli.File, scans: Files)  // check a stock file against its scans
   | diameter(stock: cli.File, label: Text, distance: List<Millimeters>)
 
@@ -58,6 +60,10 @@ fn run(command: Command) {
     :diameter(file, label, asked) => {
       log = read_log(file, label)
       print(reports.diameters(log, places(log, asked)))
+    }
+    :draw(file, label, asked) => {
+      log = read_log(file, label)
+      print(drawing.sheet(log, places(log, asked)))
     }
     :check(file, scans) => check(file, scans)
   }

@@ -147,3 +147,14 @@ test "the check finds each way that a scan can differ" with scenarios {
     }
   })
 }
+
+test "a drawing has a section for each landmark, or each distance asked for" with scenarios {
+  with_stock(() => {
+    sheet = run_command("draw stock '欅 12'").stdout
+    expect sheet.starts_with("<svg ") and sheet.ends_with("</svg>\n")
+    expect sheet.count("cautious diameter") == 3 and sheet.contains("900.5 ほぞ  A")
+    expect run_command("draw stock '欅 12' 600").stdout.contains("cautious diameter 277.1 mm")
+    expect run_command("draw stock pine 501")
+      == refused("501 isn't on log pine, which runs from 0 to 500")
+  })
+}

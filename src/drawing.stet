@@ -1,0 +1,230 @@
+// Draws a sheet as SVG: the log from two sides, and below that its sections, all at one scale.
+import markup
+import math { tau }
+import ./packed { Cut, Log }
+import ./record { Station }
+import ./reports
+import ./shape { Bearing, turn }
+import ./units { Distance }
+
+// The sheet's layout, in pixels.
+const sheet_width = 960.0
+const margin = 30.0
+const cell_width = 300.0
+const cell_height = 350.0
+const cells_across = 3
+const tallest_view = 130.0
+
+const outline_points = 720
+const view_cuts = 300
+
+const style: Html = """
+  <style>
+  text \{ font: 14px sans-serif; fill: #33261a }
+  .title \{ font-size: 22px }
+  .middle \{ text-anchor: middle }
+  .small \{ font-size: 11px }
+  .wood \{ fill: #ecd3a4; stroke: #5b3d1e; stroke-linejoin: round }
+  .guide \{ fill: none; stroke: #5b3d1e; stroke-width: 0.7; stroke-dasharray: 5 3 }
+  .mark \{ fill: none; stroke: #33261a }
+  .knot \{ fill: #b5471d }
+  .hollow \{ fill: #7fb2d6 }
+  </style>
+  """
+
+// A place in micrometers or in pixels.
+data Spot { x: F64, y: F64 }
+
+// A cut's outline about its center, with and without its patches.
+data Outline { surface: List<Spot>, waves: List<Spot>, lifts: List<Int> }
+
+pub fn sheet(log: Log, places: [Station]) -> Text {
+  var parts = List<Html>(), top = 60.0
+  cuts = log.cuts(view_distances(log))
+  outlines = cuts.map(cut => outline(cut, evenly_spaced(outline_points / 8)))
+  for axis in Axis.all {
+    (view, height) = side_view(log, cuts, outlines, axis, places)
+    parts.push(placed(view, margin, top))
+    top += height + 40.0
+  }
+
+  sections = places.map(place => {
+    detailed_outline(log.cuts([log.nearest_scanned(place.distance)])[0])
+  })
+
+  var widest = 1.0
+  for section in sections {
+    for spot in section.surface + section.waves {
+      widest = max(widest, max(spot.x.abs(), spot.y.abs()))
+    }
+  }
+
+  scale = (cell_width / 2.0 - 15.0) / widest
+  for i, place in places {
+    cell = section_cell(log, place, sections[i], scale)
+    x = margin + cell_width * (F64(i % cells_across) + 0.5)
+    parts.push(placed(cell, x, top + cell_height * F64(i / cells_across) + cell_width / 2.0))
+  }
+
+  top += cell_height * F64(places.size.ceil_div(cells_across)) + 30.0
+  parts.push(placed(legend(log, scale), margin, top))
+  height = pixels(top + margin)
+  page: Html = """
+    <svg xmlns="http://www.w3.org/2000/svg" viewBox="0 0 {sheet_width} {height}">
+    {style}
+    <rect width="100%" height="100%" fill="#fffdf8"/>
+    <text class="title" x="{margin}" y="36">{log.record.label} · {units.text(log.record.length)} mm</text>
+    {parts}</svg>
+
+    """
+
+  page.text()
+}
+
+table Axis | caption: Str {
+  y        | "Side view (y)"
+  x        | "Top view (x)"
+}
+
+fn Spot.on(self, axis: Axis) -> F64 {
+  if axis is :x { @x } else { @y }
+}
+
+// Returns the view and its height. Only the scanned part of the log is drawn.
+fn side_view(
+  log: Log,
+  cuts: [Cut],
+  outlines: [Outline],
+  axis: Axis,
+  places: [Station],
+) -> (Html, F64) {
+  var upper = List<Spot>(), lower = List<Spot>(), center_line = List<Spot>()
+  var highest = -F64.infinity(), lowest = F64.infinity()
+  for i, cut in cuts {
+    center = Spot { x: F64(cut.section.center.x), y: F64(cut.section.center.y) }.on(axis)
+    var high = center, low = center
+    for spot in outlines[i].surface {
+      (high, low) = (max(high, center + spot.on(axis)), min(low, center + spot.on(axis)))
+    }
+
+    upper.push(Spot { x: F64(cut.section.distance), y: high })
+    lower.push(Spot { x: F64(cut.section.distance), y: low })
+    center_line.push(Spot { x: F64(cut.section.distance), y: center })
+    (highest, lowest) = (max(highest, high), min(lowest, low))
+  }
+
+  scale = min(
+    (sheet_width - 2.0 * margin) / F64(max(log.record.length, 1)),
+    tallest_view / max(highest - lowest, 1.0),
+  )
+
+  height = (highest - lowest) * scale + 16.0
+  marks = places.map(place => mark(place.distance, scale, height))
+  body: Html = """
+    <polygon class="wood" points="{points(upper + lower.reversed(), scale)}"/>
+    <polyline class="guide" points="{points(center_line, scale)}"/>
+    """
+
+  view: Html = """
+    <text class="small">{axis.caption}</text>
+    {placed(body, 0.0, highest * scale + 10.0)}{marks}
+    """
+
+  (view, height)
+}
+
+fn mark(distance: Distance, scale: F64, height: F64) -> Html {
+  x = pixels(F64(distance) * scale)
+  """
+    <line class="mark" x1="{x}" x2="{x}" y1="5" y2="{pixels(height)}"/>
+    <text class="small middle" x="{x}" y="{pixels(height + 12.0)}">{units.text(distance)}</text>
+
+    """
+}
+
+// Drawn about the section's center, with y upward.
+fn section_cell(log: Log, place: Station, section: Outline, scale: F64) -> Html {
+  warning = reports.unscanned_warning(log, place.distance) else ""
+  """
+    <polygon class="wood" points="{points(section.surface, scale)}"/>
+    {shading(section, log.tolerance, scale)}
+    <polygon class="guide" points="{points(section.waves, scale)}"/>
+    <path class="mark" d="M-6 0H6M0 -6V6"/>
+    <text class="middle" y="158">{units.text(place.distance)} {place.name}</text>
+    <text class="middle" y="177">cautious diameter {units.text(log.diameter(place.distance))} mm</text>
+    <text class="small middle" y="193">{warning}</text>
+    """
+}
+
+// Fills in the space between the waves and the surface, where that's more than the tolerance.
+fn shading(section: Outline, tolerance: Int, scale: F64) -> List<Html> {
+  var shapes = List<Html>(), start = 0
+  for run in section.lifts.chunks_by(lift => if lift.abs() > tolerance { lift.sign() } else { 0 }) {
+    if run[0].abs() > tolerance {
+      (from, to) = (max(start - 1, 0), min(start + run.size + 1, section.lifts.size))
+      edge = section.surface[from..to] + section.waves[from..to].reversed()
+      kind = if run[0] > 0 { "knot" } else { "hollow" }
+      shapes.push("<polygon class=\"{kind}\" points=\"{points(edge, scale)}\"/>")
+    }
+
+    start += run.size
+  }
+
+  shapes
+}
+
+fn legend(log: Log, scale: F64) -> Html {
+  var bar = 1
+  while F64(10 * bar) * scale <= 200.0 { bar *= 10 }
+  """
+    <path class="mark" d="M0 -8V0H{pixels(F64(bar) * scale)}V-8"/>
+    <text x="{pixels(F64(bar) * scale + 8.0)}">{units.text(bar)} mm</text>
+    <rect class="knot" x="320" y="-11" width="12" height="12"/><text x="338">knot</text>
+    <rect class="hollow" x="400" y="-11" width="12" height="12"/><text x="418">hollow</text>
+    <text x="620">within {units.text(log.tolerance)} mm of each scanned point</text>
+    """
+}
+
+fn view_distances(log: Log) -> List<Distance> {
+  (first, last) = (log.nearest_scanned(0), log.nearest_scanned(log.record.length))
+  List.filled_by<Distance>(view_cuts + 1, i => first + (last - first) * i / view_cuts)
+}
+
+// Includes the middle of each patch, so that even the narrowest one is drawn.
+fn detailed_outline(cut: Cut) -> Outline {
+  bearings = evenly_spaced(outline_points) + cut.patches.map(patch => patch.bearing)
+  outline(cut, bearings.sorted())
+}
+
+// The first bearing comes again, as nearly as it can, so that shading goes all the way round.
+fn evenly_spaced(count: Int) -> List<Bearing> {
+  List.filled_by<Bearing>(count + 1, i => min(i * turn / count, turn - 1))
+}
+
+fn outline(cut: Cut, bearings: [Bearing]) -> Outline {
+  var traced = Outline { surface: [], waves: [], lifts: [] }
+  for i, radius in cut.radii(bearings) {
+    smooth = max(cut.section.radius_at(bearings[i]), 0)
+    traced.surface.push(spot_at(bearings[i], radius))
+    traced.waves.push(spot_at(bearings[i], smooth))
+    traced.lifts.push(radius - smooth)
+  }
+
+  traced
+}
+
+fn spot_at(bearing: Bearing, radius: Int) -> Spot {
+  angle = tau * F64(bearing) / F64(turn)
+  Spot { x: F64(radius) * angle.cos(), y: F64(radius) * angle.sin() }
+}
+
+fn placed(content: Html, x: F64, y: F64) -> Html {
+  "<g transform=\"translate({pixels(x)} {pixels(y)})\">\n{content}\n</g>\n"
+}
+
+// SVG's y runs downward.
+fn points(spots: [Spot], scale: F64) -> Text {
+  spots.map(spot => "{pixels(spot.x * scale)},{pixels(-spot.y * scale)}").join(" ")
+}
+
+fn pixels(value: F64) -> Text { value.to_fixed(1) }
