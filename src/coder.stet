@@ -12,7 +12,7 @@ import ./pins
 import ./scan { Scan }
 import ./shape { Section }
 import ./thinning
-import ./units { Point, Tolerance }
+import ./units { Distance, Point, Tolerance }
 
 // The share of the tolerance that interpolation may use. The rest is left for the bark's roughness.
 const interpolation_share = 0.35
@@ -30,8 +30,19 @@ pub fn pack(scan: Scan, tolerance: Tolerance) -> Log fails pins.Overhang {
   // At a ring, the reported diameter is at most the measured one, and close to it.
   claim if succeeds {
     every ring in scan.rings {
-      gauge.diameter_at(result.stretches, ring.distance) is some(reported)
-        and reported <= measure.measure(ring).diameter <= reported + 2 * tolerance
+      0 <= measure.measure(ring).diameter - result.diameter(ring.distance) <= 2 * tolerance
+    }
+  }
+
+  // Between two rings, it's at most the thinner one's.
+  claim if succeeds {
+    every i in 1..scan.rings.size {
+      every distance: Distance {
+        if scan.rings[i - 1].distance < distance < scan.rings[i].distance {
+          result.diameter(distance) <= measure.measure(scan.rings[i - 1]).diameter
+            and result.diameter(distance) <= measure.measure(scan.rings[i]).diameter
+        }
+      }
     }
   }
 

@@ -36,12 +36,9 @@ pub fn Log.landmarks(self) -> List<Station> {
 
 // The cautious minimum diameter. Beyond the first or the last ring, it's that ring's.
 pub fn Log.diameter(self, distance: Distance) -> Diameter {
-  claim if gauge.diameter_at(@stretches, distance) is some(cautious)
-      and @nearest_scanned(distance) == distance {
-    result == cautious
-  }
-
-  gauge.diameter_at(@stretches, @nearest_scanned(distance)) else panic("the stretches are in order")
+  gauge.diameter_at(@stretches, distance)
+    else gauge.diameter_at(@stretches, @nearest_scanned(distance))
+    else panic("the stretches are in order")
 }
 
 // The distances have to be sorted.

@@ -23,7 +23,7 @@ pub table Problem  | message: Str {
 
 pub fn encode(logs: [Log]) -> List<u8> {
   // What was promised of the logs in memory is true of the logs in the file.
-  claim reads_back(result, logs)
+  claim decode(result) == logs
 
   var out = copy magic.bytes
   out.push(version)
