@@ -4,7 +4,7 @@ import math { tau }
 import ./packed { Cut, Log }
 import ./record { Station }
 import ./reports
-import ./shape { Bearing, turn }
+import ./shape { Bearing, Section, turn }
 import ./units { Distance }
 
 // The sheet's layout, in pixels.
@@ -38,18 +38,19 @@ data Spot { x: F64, y: F64 }
 // A cut's outline about its center, with and without its patches.
 data Outline { surface: List<Spot>, waves: List<Spot>, lifts: List<Int> }
 
+data ViewSlice { section: Section, surface: List<Spot> }
+
 pub fn sheet(log: Log, places: [Station]) -> Text {
   var parts = List<Html>(), top = 60.0
-  cuts = log.cuts(view_distances(log))
-  outlines = cuts.map(cut => outline(cut, evenly_spaced(outline_points / 8)))
+  slices = view_slices(log)
   for axis in Axis.all {
-    (view, height) = side_view(log, cuts, outlines, axis, places)
+    (view, height) = side_view(log, slices, axis, places)
     parts.push(placed(view, margin, top))
     top += height + 40.0
   }
 
   sections = places.map(place => {
-    detailed_outline(log.cuts([log.nearest_scanned(place.distance)])[0])
+    detailed_outline(log.cut(log.nearest_scanned(place.distance)))
   })
 
   var widest = 1.0
@@ -91,25 +92,19 @@ fn Spot.on(self, axis: Axis) -> F64 {
 }
 
 // Returns the view and its height. Only the scanned part of the log is drawn.
-fn side_view(
-  log: Log,
-  cuts: [Cut],
-  outlines: [Outline],
-  axis: Axis,
-  places: [Station],
-) -> (Html, F64) {
+fn side_view(log: Log, slices: [ViewSlice], axis: Axis, places: [Station]) -> (Html, F64) {
   var upper = List<Spot>(), lower = List<Spot>(), center_line = List<Spot>()
   var highest = -F64.infinity(), lowest = F64.infinity()
-  for i, cut in cuts {
-    center = Spot { x: F64(cut.section.center.x), y: F64(cut.section.center.y) }.on(axis)
+  for slice in slices {
+    center = Spot { x: F64(slice.section.center.x), y: F64(slice.section.center.y) }.on(axis)
     var high = center, low = center
-    for spot in outlines[i].surface {
+    for spot in slice.surface {
       (high, low) = (max(high, center + spot.on(axis)), min(low, center + spot.on(axis)))
     }
 
-    upper.push(Spot { x: F64(cut.section.distance), y: high })
-    lower.push(Spot { x: F64(cut.section.distance), y: low })
-    center_line.push(Spot { x: F64(cut.section.distance), y: center })
+    upper.push(Spot { x: F64(slice.section.distance), y: high })
+    lower.push(Spot { x: F64(slice.section.distance), y: low })
+    center_line.push(Spot { x: F64(slice.section.distance), y: center })
     (highest, lowest) = (max(highest, high), min(lowest, low))
   }
 
@@ -185,9 +180,14 @@ fn legend(log: Log, scale: F64) -> Html {
     """
 }
 
-fn view_distances(log: Log) -> List<Distance> {
+// Cuts one at a time, since each cut has its own copy of the patches that it crosses.
+fn view_slices(log: Log) -> List<ViewSlice> {
   (first, last) = (log.nearest_scanned(0), log.nearest_scanned(log.record.length))
-  List.filled_by<Distance>(view_cuts + 1, i => first + (last - first) * i / view_cuts)
+  bearings = evenly_spaced(outline_points / 8)
+  List.filled_by(view_cuts + 1, i => {
+    cut = log.cut(first + (last - first) * i / view_cuts)
+    ViewSlice { section: cut.section, surface: outline(cut, bearings).surface }
+  })
 }
 
 // Includes the middle of each patch, so that even the narrowest one is drawn.

@@ -29,7 +29,7 @@ test "knots and hollows are shaded on the sections that cross them" {
 }
 
 test "a knot on top is drawn on top, at its height" {
-  spots = detailed_outline(marked_log().cuts([100_000])[0]).surface
+  spots = detailed_outline(marked_log().cut(100_000)).surface
   top = spots.max_by(spot => spot.y) else panic("an outline has points")
   expect (top.y - 170_000.0).abs() <= 2000.0 and top.x.abs() <= 5000.0
   expect points([Spot { x: 1000.0, y: 2000.0 }], 0.01) == "10.0,-20.0"

@@ -41,6 +41,8 @@ pub fn Log.diameter(self, distance: Distance) -> Diameter {
     else panic("the stretches are in order")
 }
 
+pub fn Log.cut(self, distance: Distance) -> Cut { @cuts([distance])[0] }
+
 // The distances have to be sorted.
 pub fn Log.cuts(self, distances: [Distance]) -> List<Cut> {
   var cuts = List<Cut>()

@@ -74,7 +74,7 @@ test "a forged file is refused, or can be cut anywhere" (
   distance: Distance,
 ) {
   for log in (decode(forged(position, byte)) catch _ { return }) {
-    expect log.cuts([distance])[0].radii([0, 777]).all(radius => radius >= 0)
+    expect log.cut(distance).radii([0, 777]).all(radius => radius >= 0)
   }
 }
 
