@@ -7,3 +7,15 @@ printf 'log 松 3\r\nlength 10.5\r\nring 0\r\n100 0\r\n-50 87\r\n-50 -87\r\n' |
 "$PROGRAM" list stock > listing
 grep -qx 'log 松 3' listing
 grep -qx '  length 10.5' listing
+
+# No surface can pass near every point of a solid disc, wherever its center is moved.
+awk 'BEGIN {
+  print "log disc\nlength 1\nring 1"
+  for (x = -200; x <= 200; x++) for (y = -200; y <= 200; y++) print x, y
+}' > disc
+cp stock before
+code=0
+"$PROGRAM" pack disc -o stock 2> message || code=$?
+test "$code" = 1
+grep -q '^timber: log disc: the ring at 1 has two points in one direction' message
+cmp stock before
