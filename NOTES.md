@@ -22,3 +22,23 @@
 4. My labels, lengths and marked stations come back exactly as I wrote them.
 5. A damaged stock file is refused. It doesn't crash the program or pass for a log.
 6. A pack that fails leaves my old stock file as it was, and no command writes over its own input.
+
+## Other rules
+
+- A ring's middle is the centroid of its convex hull. Its outline joins its points in order around
+  that, so a gap in the scan is bridged by a straight line, and makes the diameter smaller.
+- Measured diameters are rounded down to 0.1 mm. They come from the scan and not from the drawn
+  surface, so the two can differ a little.
+- Nothing is known between rings, so a hollow that no ring crossed isn't reported.
+- Before the first ring or after the last, a diameter or a section is that ring's, and is marked
+  "not scanned". A distance that's below 0 or past the log's length is refused.
+- An overhang or a crack is packed as spikes through its points. If two points of a ring stay in one
+  direction from the center, and twice the tolerance or more apart, even after the center line is
+  nudged, the pack is refused.
+- One bad log refuses the whole pack. `pack` replaces the stock file, and doesn't add to it.
+- Labels have to differ within a stock, and are matched byte for byte. Labels and station names
+  can't hold control characters, such as tabs.
+- Stations keep their order and may share a distance. A number keeps its value but not its spelling,
+  so 450.50 comes back as 450.5. One that's finer than 0.001 mm is refused, and never rounded.
+- `check` looks at each log in the scans that it's given, and ignores the stock's other logs.
+- A drawing shades a knot or a hollow only where it's more than the tolerance from the waves.
