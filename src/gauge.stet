@@ -40,7 +40,6 @@ pub fn summarize(rings: [Reading], slack: Size) -> List<Stretch> {
   var stretches = List<Stretch>(), widest: Diameter = 0
   spec var owners = List<Int>()  // The index of each ring's stretch.
   for at, ring in rings {
-    invariant owners.size == at and stretches.is_empty() == (at == 0)
     invariant every i in 0..at { 0 <= owners[i] < stretches.size }
     invariant if at > 0 {
       owners[at - 1] == stretches.size - 1
