@@ -2,7 +2,6 @@
 //
 // This only proposes. Wherever it's wrong, a patch makes up the difference, so a poor fit costs
 // bytes and not accuracy.
-import arrays
 import math { tau }
 import ./scan { Ring }
 import ./shape { Section, Wave, first_wave, turn, wave_count }
@@ -59,6 +58,11 @@ pub fn fit(ring: Ring, middle: Point, tolerance: Tolerance) -> Fitted {
 
 // Rounds a section's numbers to multiples of `step`, which take fewer bits to store.
 pub fn rounded(section: Section, step: Tolerance) -> Section {
+  var waves = section.waves
+  for edit wave in waves {
+    wave = Wave { cosine: nearest(F64(wave.cosine), step), sine: nearest(F64(wave.sine), step) }
+  }
+
   Section {
     distance: section.distance,
     center: Point {
@@ -66,9 +70,7 @@ pub fn rounded(section: Section, step: Tolerance) -> Section {
       y: nearest(F64(section.center.y), step),
     },
     radius: nearest(F64(section.radius), step),
-    waves: arrays.map(section.waves, wave => {
-      Wave { cosine: nearest(F64(wave.cosine), step), sine: nearest(F64(wave.sine), step) }
-    }),
+    waves,
   }
 }
 
