@@ -79,12 +79,15 @@ test "a rough ring measures as the plain version says, in any order" (seed: u32)
   expect plain - F64(resolution + 5) < F64(found.diameter) <= plain + 1e-6
 }
 
-test "no ring measures more than calipers would" (ring: Ring) {
-  expect F64(measure(ring).diameter) <= plain_calipers(ring.points) + 1e-6
+// The plain calipers take cubic time.
+type FewPoints = List<Point> where 3 <= it.size <= 80
+
+test "no ring measures more than calipers would" (points: FewPoints) {
+  expect F64(measure(Ring { distance: 0, points }).diameter) <= plain_calipers(points) + 1e-6
 }
 
 // On so small a grid, points often repeat, line up or fall on the middle.
 test "nor does one with points on a coarse grid" (cells: List<u8>) {
   ring = ring_of((cells + [0, 1, 5]).map(cell => (Int(cell) % 5, Int(cell) / 5 % 5)))
-  expect F64(measure(ring).diameter) <= plain_calipers(ring.points) + 1e-6
+  expect F64(measure(ring).diameter) <= plain_calipers(Set.of(ring.points).keys()) + 1e-6
 }
