@@ -22,10 +22,9 @@ const batch_points = 1_500_000
 type Command =
   | pack(scans: Files, PackOptions)  // pack the logs of some scan files into one stock file
   | list(stock: cli.File)  // list each log with its length and stations
-  // report cautious diameters
+  | diameter(stock: cli.File, label: Text, distance: List<Millimeters>)  // print cautious diameters
   | draw(stock: cli.File, label: Text, distance: List<Millimeters>)  // print sections as SVG
   | check(stock: cli.File, scans: Files)  // check a stock file against its scans
-  | diameter(stock: cli.File, label: Text, distance: List<Millimeters>)
 
 data PackOptions {
   out: cli.File,                        // the stock file to write
