@@ -2,15 +2,7 @@
 
 ## Open questions about the spec
 
-- **What is a point's measuring direction?** A scan holds only points, so it's taken to be the line
-  from the packed center line out through the point, in the plane of its ring. A scanner that
-  records its own ray for each point would need a new kind of scan line.
-- **What is a ring's measured minimum diameter?** It's taken to be the smaller of two measurements:
-  the narrowest opening of calipers, and the shortest way from a scanned point through the ring's
-  middle to the far side. Calipers alone would bridge a hollow.
-- **Does a distance follow the bend?** No. It runs straight along the scanner's bed, and sections
-  are parallel to the rings. Where a log runs steeply across the bed, a cut that's square to the
-  grain is narrower than the ring.
+None.
 
 ## Rules that must always hold
 
@@ -25,6 +17,12 @@
 
 ## Other rules
 
+- A point's measuring direction is the line from the packed center line out through the point, in
+  the plane of its ring.
+- A ring's measured minimum diameter is the smaller of two measurements: the narrowest opening of
+  calipers, and the shortest way from a scanned point through the ring's middle to the far side.
+- A distance runs straight along the scanner's bed, and sections are parallel to the rings. Where a
+  log runs steeply across the bed, a cut that's square to the grain is narrower than the ring.
 - A ring's middle is the centroid of its convex hull. Its outline joins its points in order around
   that, so a gap in the scan is bridged by a straight line, and makes the diameter smaller.
 - Measured diameters are rounded down to 0.1 mm. They come from the scan and not from the drawn

@@ -32,7 +32,7 @@ read or written.
 A label or a station's name is the rest of its line. A log's length comes before its stations and
 rings. Rings go in order of distance, and each has 3 or more points, as x and y, in any order.
 Numbers have up to 3 decimals, and are within 100 m of zero. FORMAT.md describes the stock file, and
-NOTES.md says what a measuring direction and a measured diameter are taken to be.
+NOTES.md says what a measuring direction and a measured diameter are.
 
 ## Size and speed
 
