@@ -158,3 +158,58 @@ test "a drawing has a section for each landmark, or each distance asked for" wit
       == refused("501 isn't on log pine, which runs from 0 to 500")
   })
 }
+
+// A log that's sawn on two sides. Each ring has a crack in its top, a little to one side.
+fn cracked_hinoki() -> Text {
+  outline = "100 0,100 39,100 75,100 106,75 130,39 145,-39 145,-75 130,-100 106,-100 75,-100 39,"
+    + "-100 0,-100 -39,-100 -75,-100 -106,-75 -130,-39 -145,0 -150,39 -145,75 -130,100 -106,"
+    + "100 -75,100 -39,"
+  var text = "log hinoki 7\nlength 400\nstation 150 tenon\n"
+  for i, x in ["-0.5", "-0.25", "0", "0.5", "0.25"] {
+    text.add("ring {100 * i}\n{outline.replace(",", "\n")}{x} 150\n{x} 140\n")
+  }
+
+  text
+}
+
+test "a log with a wandering crack packs, and is still checked point by point" with scenarios {
+  with_tool(() => {
+    write_file("checked", cracked_hinoki())
+    write_file("moved", cracked_hinoki().replace("ring 200\n100 0\n", "ring 200\n130 0\n"))
+    packing = run_command("pack checked -o stock")
+    expect packing.exit_code == 0 and packing.stdout == ""
+    expect run_command("check stock checked") == CommandResult { stdout: "hinoki 7\tok\n" }
+    expect run_command("diameter stock 'hinoki 7'")
+      == CommandResult { stdout: "0\t200\n150\t200\ttenon\n400\t200\n" }
+    expect run_command("check stock moved") == CommandResult {
+      exit_code: 1,
+      stdout: "hinoki 7\tthe point 130 0 of the ring at 200 is out of tolerance\n",
+      stderr: "timber: 1 log failed the check\n",
+    }
+  })
+}
+
+// A round log. Each ring has a step in its bark, a little above or below the x axis.
+fn stepped_keyaki() -> Text {
+  outline = "193 52,173 100,141 141,100 173,52 193,0 200,-52 193,-100 173,-141 141,-173 100,"
+    + "-193 52,-200 0,-193 -52,-173 -100,-141 -141,-100 -173,-52 -193,0 -200,52 -193,100 -173,"
+    + "141 -141,173 -100,193 -52,"
+  var text = "log 欅 12\nlength 200\n"
+  for i, y in [1, -1, 2, -2, 0] {
+    text.add("ring {50 * i}\n200 {y}\n{outline.replace(",", "\n")}180 {y}\n")
+  }
+
+  text
+}
+
+test "a log with a step in its bark packs with the rest of the yard" with scenarios {
+  with_tool(() => {
+    corners = "60 50\n-60 50\n-60 -50\n60 -50\n"
+    write_file("pole", "log pole\nlength 1000\nring 0\n{corners}ring 1000\n{corners}")
+    write_file("bark", stepped_keyaki())
+    packing = run_command("pack pole bark -o stock -t 8")
+    expect packing.exit_code == 0 and packing.stdout == ""
+    expect run_command("check stock pole bark") == CommandResult { stdout: "pole\tok\n欅 12\tok\n" }
+    expect run_command("diameter stock pole 500") == CommandResult { stdout: "500\t100\n" }
+  })
+}
