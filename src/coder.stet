@@ -65,6 +65,14 @@ pub fn pack(scan: Scan, tolerance: Tolerance) -> Log fails pins.Overhang {
   log
 }
 
+// A log is only refused for a ring that doesn't pack alone, and the refusal names that ring.
+pub proof fn only_a_hopeless_ring_refuses(scan: Scan, tolerance: Tolerance) {
+  claim if pack(scan, tolerance) fails pins.Overhang { distance } {
+    scan.rings.first_where(ring => ring.distance == distance) is some(named)
+      and not (pack(Scan { ..scan, rings: [named] }, tolerance) returns _)
+  }
+}
+
 // Rounding a section to these steps uses up about a tenth of the tolerance.
 fn section_step(tolerance: Tolerance) -> Tolerance { max(tolerance / 8, 1) }
 

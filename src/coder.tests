@@ -1,4 +1,5 @@
 import math { tau }
+import random
 import ./record { Record }
 import ./sample_logs { Knot, Tree }
 import ./scan { Ring }
@@ -117,4 +118,50 @@ test "any points at all are packed, or refused as an overhang" (
   rings.dedup_by(ring => ring.distance)
   scan = Scan { record: Record { label: "a", length: units.limit }, rings }
   _ = pack(scan, tolerance) catch pins.Overhang { .. } { return }
+}
+
+// One ring of a log. Its crack's points crowd into nearly one direction, so that it suits few
+// centers, and it's up to 25 mm off the line of the others.
+data Slice { crack_points: CrackPoints, offset: i8 }
+type CrackPoints = Int where 0 <= it <= 60
+type Slices = List<Slice> where 1 <= it.size <= 40
+
+fn cracked_scan(slices: [Slice], seed: Int) -> Scan {
+  var rng = random.new(seed)
+  var scan = Tree { ring_count: slices.size, point_count: 24, noise: 0.3 }.scan(seed)
+  for i, slice in slices {
+    edit points = scan.rings[i].points
+    for _ in 0..slice.crack_points {
+      points.push(Point { x: 650_000 - rng.below(60_000), y: -200_000 + rng.below(200) })
+    }
+
+    for edit point in points { point.y += 200 * Int(slice.offset) }
+  }
+
+  scan
+}
+
+fn solid_disc() -> List<Point> {
+  List
+    .filled_by(31 * 31, i => Point { x: 1000 * (i % 31 - 15), y: 1000 * (i / 31 - 15) })
+    .filter(point => point.x * point.x + point.y * point.y <= 15_000 * 15_000)
+}
+
+fn refused_ring(scan: Scan, tolerance: Tolerance) -> Distance? {
+  _ = pack(scan, tolerance) catch pins.Overhang { distance } { return distance }
+  none
+}
+
+test "a log is only refused for a ring that's refused alone" (
+  slices: Slices,
+  disc_at: u8?,
+  seed: u8,
+) {
+  tolerance = each(500, 2000)
+  var scan = cracked_scan(slices, seed)
+  if disc_at is some(at) { scan.rings[Int(at) % slices.size].points = solid_disc() }
+  hopeless = scan.rings.filter_map(ring => refused_ring(Scan { ..scan, rings: [ring] }, tolerance))
+  refused = refused_ring(scan, tolerance)
+  expect refused is none or hopeless.any(distance => distance == refused)
+  if disc_at is not none { expect refused is not none }
 }
