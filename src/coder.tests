@@ -1,8 +1,11 @@
 import math { tau }
 import random
+import ./patch { Patch }
 import ./record { Record }
 import ./sample_logs { Knot, Tree }
 import ./scan { Ring }
+import ./shape
+import ./units { Point }
 
 // The surface in floating point, from its description and with none of the decoder's code. Returns
 // how far outside it a point is.
@@ -93,21 +96,6 @@ test "a knot or a hollow goes in patches, and stays out of the waves" {
 
 test "the finest tolerance can be met" { expect pack(knotty(1).scan(), 1).tolerance == 1 }
 
-test "a crack that points straight at the center is packed" {
-  outline = [(100, 0), (0, 100), (-100, 0), (0, -100), (70, 70), (-70, 70), (70, -70), (-70, -70)]
-  points = (outline[..] + [(90, 0), (-90, 0)]).map(((x, y)) => Point { x: x * 1000, y: y * 1000 })
-  scan = Scan {
-    record: Record { label: "cracked", length: 0 },
-    rings: [Ring { distance: 0, points }],
-  }
-
-  sections = [fit_waves.fit(scan.rings[0], Point { x: 0, y: 0 }, 2000).section]
-  centered = [Section { ..sections[0], center: Point { x: 0, y: 0 } }]
-  expect find_patches(scan, centered, 2000) fails pins.Overhang { distance: 0 }
-  var moved = copy centered[..]
-  expect patch_around_overhangs(scan, edit moved, 2000).size > 0
-}
-
 // `pack` audits its own result, so this fails by a panic if a point is left out.
 test "any points at all are packed, or refused as an overhang" (
   first: Ring,
@@ -117,7 +105,7 @@ test "any points at all are packed, or refused as an overhang" (
   var rings = (others + [first]).sorted_by(ring => ring.distance)
   rings.dedup_by(ring => ring.distance)
   scan = Scan { record: Record { label: "a", length: units.limit }, rings }
-  _ = pack(scan, tolerance) catch pins.Overhang { .. } { return }
+  _ = pack(scan, tolerance) catch Overhang { .. } { return }
 }
 
 // One ring of a log. Its crack's points crowd into nearly one direction, so that it suits few
@@ -148,7 +136,7 @@ fn solid_disc() -> List<Point> {
 }
 
 fn refused_ring(scan: Scan, tolerance: Tolerance) -> Distance? {
-  _ = pack(scan, tolerance) catch pins.Overhang { distance } { return distance }
+  _ = pack(scan, tolerance) catch Overhang { distance } { return distance }
   none
 }
 
@@ -164,4 +152,24 @@ test "a log is only refused for a ring that's refused alone" (
   refused = refused_ring(scan, tolerance)
   expect refused is none or hopeless.any(distance => distance == refused)
   if disc_at is not none { expect refused is not none }
+}
+
+test "a refusal names the solid disc, and not a cracked ring before it" {
+  slices = [Slice { crack_points: 27, offset: 0 }, Slice { crack_points: 0, offset: 0 }]
+  var scan = cracked_scan(slices, 0)
+  scan.rings[1].points = solid_disc()
+  expect pack(scan, 500) fails Overhang { distance: 10_000 }
+}
+
+// The middle ring is square and far to one side, so the line passes it by. Its ledge is seen end on
+// from anywhere near the line, and side on from the ring's own center.
+test "a ring that's blocked all around the line gets its own center" {
+  var scan = Tree { ring_count: 3 }.scan()
+  corners = [(500, -200), (790, -200), (790, 100), (500, 100)]
+  square = corners.map(((x, y)) => Point { x: 1000 * x, y: 1000 * y })
+  ledge =
+    List.filled_by(3000, i => Point { x: 640_000 + 100 * (i % 100), y: -201_500 + 100 * (i / 100) })
+  scan.rings[1].points = square + ledge
+  alone = pack(Scan { ..scan, rings: [scan.rings[1]] }, 2000)
+  expect pack(scan, 2000).sections[1] == alone.sections[0]
 }

@@ -6,8 +6,8 @@ import system
 import ./audit
 import ./coder
 import ./drawing
+import ./overhangs { Overhang }
 import ./packed { Log }
-import ./pins
 import ./record { Station }
 import ./reports
 import ./scan { Scan }
@@ -102,7 +102,7 @@ fn pack(scans: [cli.File], out: cli.File, tolerance: Tolerance) {
 }
 
 fn pack_batch(batch: [Scan], tolerance: Tolerance) -> List<Log> {
-  parallel.map(batch, scanned => coder.pack(scanned, tolerance) catch pins.Overhang { distance } {
+  parallel.map(batch, scanned => coder.pack(scanned, tolerance) catch Overhang { distance } {
     fail Refusal { message: reports.overhang(scanned.record.label, distance) }
   })
 }

@@ -21,6 +21,33 @@ pub fn Misses.new(rings: [Ring], sections: [Section], tolerance: Tolerance) -> M
 // Misses are rounded to whole micrometers, so the last one of the tolerance isn't used.
 pub inline fn Misses.is_allowed(self, miss: Int) -> Bool { miss.abs() < @tolerance }
 
+// Returns the indexes of the rings that have an overhang.
+pub fn Misses.rings_with_overhangs(self) -> List<Int> {
+  var rings = List<Int>()
+  for ring, row in @rows {
+    if @has_overhang(row) { rings.push(ring) }
+  }
+
+  rings
+}
+
+// Whether two points at one bearing of a ring are too far apart for any one radius to suit both.
+// Patches move both alike, so only another center can change that.
+fn Misses.has_overhang(self, row: Row) -> Bool {
+  var low = 0, high = 0
+  for i, miss in row.misses {
+    if i == 0 or row.bearings[i] != row.bearings[i - 1] {
+      (low, high) = (miss, miss)
+      continue
+    }
+
+    (low, high) = (min(low, miss), max(high, miss))
+    if not @is_allowed((high - low).ceil_div(2)) { return true }
+  }
+
+  false
+}
+
 // Heights are multiples of this where they can be, since those take fewer bits.
 pub fn Misses.height_step(self) -> Tolerance { max(@tolerance / 4, 1) }
 

@@ -5,9 +5,7 @@ import ./patch { Patch }
 import ./shape { turn }
 import ./units { Distance }
 
-// Two points at one bearing of this ring are too far apart for any one radius to suit both.
-pub data Overhang { distance: Distance }
-
+// No ring may have an overhang.
 pub fn pin_the_rest(left: Misses) -> List<Patch> {
   var pins = List<Patch>()
   for ring, row in left.rows {
@@ -24,7 +22,7 @@ pub fn pin_the_rest(left: Misses) -> List<Patch> {
       }
 
       if left.is_allowed(low) and left.is_allowed(high) { continue }
-      height = height_between(left, low, high) else fail Overhang { distance }
+      height = height_between(left, low, high) else panic("the center line avoids overhangs")
       before = if start > 0 {
         row.bearings[start - 1]
       } else {

@@ -14,6 +14,8 @@ const negligible_share = 0.05
 // Leaves out the sections of rings that are much rougher than one nearby, apart from the first and
 // the last. The waves of such a ring are bent by a knot, which belongs in a patch.
 pub fn clear_of_knots(rings: [Fitted], tolerance: Tolerance) -> List<Section> {
+  claim if rings.size == 1 { result == [rings[0].section] }
+
   var clear = List<Section>(), start = 0, end = 0
   for i, ring in rings {
     distance = ring.section.distance
@@ -33,6 +35,8 @@ pub fn clear_of_knots(rings: [Fitted], tolerance: Tolerance) -> List<Section> {
 // `allowance` of its neighbors' interpolation.
 pub fn thin(sections: [Section], allowance: F64) -> List<Section> {
   require sections.size > 0
+
+  claim if sections.size == 1 { result == sections }
 
   reaches = sections.map(section => fit_waves.reach(section))
   var kept: List<Section> = [sections[0]], from = 0

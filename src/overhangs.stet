@@ -1,0 +1,147 @@
+// Steers the center line around overhangs.
+//
+// No surface suits two points of a ring that are at one bearing and far apart. They have to line up
+// exactly with the center for that, so moving the center a little usually parts them.
+import ./fit_waves
+import ./measure
+import ./misses { Misses }
+import ./scan { Ring }
+import ./shape { Section }
+import ./units { Coordinate, Distance, Point, Tolerance }
+
+// This ring has an overhang from every center that it would be given alone.
+pub data Overhang { distance: Distance }
+
+// Sections that are ready to store, and what they miss the rings by. No ring has an overhang.
+pub data Course { sections: List<Section>, left: Misses }
+
+const most_nudges = 8
+
+// The places that a ring's center may step aside to, in section steps and nearest first. It takes
+// this many since a very rough ring is blocked at most of them, and a log has hundreds of rings.
+const widest_sidestep = 4
+const sidesteps = places_within(widest_sidestep)
+
+// `line` is the sections that would do if there were no overhangs. If moving all of them doesn't
+// clear every ring, each ring that's blocked gets a section of its own.
+pub fn steer(rings: [Ring], line: [Section], tolerance: Tolerance) -> Course fails Overhang {
+  require line.size > 0
+
+  claim if fails Overhang { distance } {
+    any ring in rings {
+      ring.distance == distance and section_alone(ring, tolerance) fails
+    }
+  }
+
+  // A log of one ring is given no center that `section_alone` doesn't try.
+  claim if rings.size == 1
+      and own_section(rings[0], tolerance) returns own
+      and line == [own]
+      and section_alone(rings[0], tolerance) fails {
+    fails
+  }
+
+  prove if rings.size == 1 { rings == [rings[0]] }
+  var sections = rounded(line, tolerance)
+  if nudge_whole_line(rings, sections, tolerance) is some(course) { return course }
+
+  // A new section moves the center at the rings near it, so they have to be looked at again. But
+  // its own ring stays clear, so there's at most one round for each ring.
+  loop {
+    invariant if rings.size == 1
+        and own_section(rings[0], tolerance) returns own
+        and line == [own]
+        and section_alone(rings[0], tolerance) fails {
+      sections == rounded(line, tolerance)
+    }
+
+    left = Misses.new(rings, sections, tolerance)
+    blocked = left.rings_with_overhangs()
+    if blocked.is_empty() { return Course { sections, left } }
+    var detours = List<Section>()
+    for i in blocked {
+      detours.push(sidestep(rings[i], line, tolerance) else section_alone(rings[i], tolerance))
+    }
+
+    // A detour replaces any section that's at its distance.
+    sections = (detours + sections).sorted_by(section => section.distance)
+    sections.dedup_by(section => section.distance)
+  }
+}
+
+// The last resort, which tries every center that a log of just this ring would be given.
+fn section_alone(ring: Ring, tolerance: Tolerance) -> Section fails Overhang {
+  own = own_section(ring, tolerance)
+  if nudge_whole_line([ring], rounded([own], tolerance), tolerance) is some(course) {
+    return course.sections[0]
+  }
+
+  sidestep(ring, [own], tolerance) else fail Overhang { distance: ring.distance }
+}
+
+fn own_section(ring: Ring, tolerance: Tolerance) -> Section {
+  fit_waves.fit(ring, measure.measure(ring).middle, tolerance).section
+}
+
+// This adds no sections, but it has to suit all of the rings at once.
+fn nudge_whole_line(rings: [Ring], line: [Section], tolerance: Tolerance) -> Course? {
+  claim if result is none {
+    not Misses.new(rings, line, tolerance).rings_with_overhangs().is_empty()
+  }
+
+  var sections = copy line
+  for nudges in 0..=most_nudges {
+    invariant if nudges == 0 {
+      sections == line
+    } else {
+      not Misses.new(rings, line, tolerance).rings_with_overhangs().is_empty()
+    }
+
+    left = Misses.new(rings, sections, tolerance)
+    if left.rings_with_overhangs().is_empty() { return Course { sections, left } }
+    for edit section in sections { section.center = nudged(section.center, nudges, tolerance) }
+  }
+
+  none
+}
+
+// Takes a step in x or in y by turns, inward so that it stays in range. The steps grow, so that a
+// center near zero doesn't just go back and forth.
+fn nudged(center: Point, nudges: Int, tolerance: Tolerance) -> Point {
+  step = min(section_step(tolerance) * (nudges / 2 + 1), units.limit)
+  if nudges % 2 == 0 {
+    Point { ..center, x: if center.x > 0 { center.x - step } else { center.x + step } }
+  } else {
+    Point { ..center, y: if center.y > 0 { center.y - step } else { center.y + step } }
+  }
+}
+
+// Returns a section for this ring that leaves it no overhang, as near to the line as it can be.
+fn sidestep(ring: Ring, line: [Section], tolerance: Tolerance) -> Section? {
+  planned = fit_waves.rounded(shape.section_at(line, ring.distance), section_step(tolerance))
+  rings = [ring]
+  for (right, up) in sidesteps {
+    x = Coordinate.of(planned.center.x + right * section_step(tolerance)) else continue
+    y = Coordinate.of(planned.center.y + up * section_step(tolerance)) else continue
+    section = Section { ..planned, center: Point { x, y } }
+    if Misses.new(rings, [section], tolerance).rings_with_overhangs().is_empty() { return section }
+  }
+
+  none
+}
+
+fn places_within(steps: Int) -> List<(Int, Int)> {
+  var places = List<(Int, Int)>()
+  for right in -steps..=steps {
+    for up in -steps..=steps { places.push((right, up)) }
+  }
+
+  places.sorted_by(((right, up)) => right * right + up * up)
+}
+
+fn rounded(line: [Section], tolerance: Tolerance) -> List<Section> {
+  line.map(section => fit_waves.rounded(section, section_step(tolerance)))
+}
+
+// Rounding a section to these steps uses up about a tenth of the tolerance.
+fn section_step(tolerance: Tolerance) -> Tolerance { max(tolerance / 8, 1) }

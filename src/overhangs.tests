@@ -1,0 +1,51 @@
+import ./pins
+import ./shape { Wave, wave_count }
+
+fn round_section(distance: Distance) -> Section {
+  waves = [Wave { cosine: 0, sine: 0 }; wave_count]
+  Section { distance, center: Point { x: 0, y: 0 }, radius: 100_000, waves }
+}
+
+// A ring about the origin, with some more points. They're in micrometers.
+fn ring_with(distance: Distance, more: [Point]) -> Ring {
+  outline = [(100, 0), (0, 100), (-100, 0), (0, -100), (70, 70), (-70, 70), (70, -70), (-70, -70)]
+  Ring { distance, points: outline.map(((x, y)) => Point { x: x * 1000, y: y * 1000 }) + more }
+}
+
+test "a crack that points straight at the center is packed" {
+  rings = [ring_with(0, [Point { x: 90_000, y: 0 }, Point { x: -90_000, y: 0 }])]
+  expect Misses.new(rings, [round_section(0)], 2000).rings_with_overhangs() == [0]
+  expect pins.pin_the_rest(steer(rings, [round_section(0)], 2000).left).size > 0
+}
+
+test "points at one bearing are an overhang just when a pin can't suit them all" {
+  depth = each(3997, 3998, 3999, 4000)
+  ring = ring_with(0, [Point { x: 98_000, y: 0 }, Point { x: 100_000 - depth, y: 0 }])
+  left = Misses.new([ring], [round_section(0)], 2000)
+  expect left.rings_with_overhangs().is_empty() == (depth <= 3998)
+  if depth <= 3998 { expect pins.pin_the_rest(left).any(pin => pin.bearing == 0) }
+}
+
+// Each crack is level with one of the places that the whole line can be nudged to.
+fn cracks_at(heights: [Int]) -> List<Point> {
+  heights.flat_map(y => [Point { x: -95_000, y }, Point { x: -85_000, y }])
+}
+
+fn steered(cracks: [(Int, List<Int>)]) -> List<(Int, Point)> {
+  var rings = List.filled_by(100, i => ring_with(10_000 * i, []))
+  for (i, heights) in cracks { rings[i] = ring_with(10_000 * i, cracks_at(heights)) }
+  steer(rings, [round_section(0), round_section(990_000)], 2000).sections
+    .map(section => (section.distance / 10_000, section.center))
+}
+
+test "a line that suits every ring once it's nudged gains no sections" {
+  expect steered([]) == [(0, Point { x: 0, y: 0 }), (99, Point { x: 0, y: 0 })]
+  expect steered([(40, [0])]) == [(0, Point { x: 250, y: 250 }), (99, Point { x: 250, y: 250 })]
+}
+
+test "otherwise just the blocked ring gets a section, as near the line as it can be" {
+  (origin, aside) = (Point { x: 0, y: 0 }, Point { x: 0, y: -250 })
+  others: (Int, List<Int>) = (70, [250, -250, 500, -500])
+  expect steered([(40, [0]), others]) == [(0, origin), (40, aside), (99, origin)]
+  expect steered([(0, [0]), others]) == [(0, aside), (99, origin)]
+}
