@@ -41,7 +41,6 @@ pub fn steer(rings: [Ring], line: [Section], tolerance: Tolerance) -> Course fai
     fails
   }
 
-  prove if rings.size == 1 { rings == [rings[0]] }
   var sections = rounded(line, tolerance)
   if nudge_whole_line(rings, sections, tolerance) is some(course) { return course }
 
