@@ -14,6 +14,8 @@ None.
 4. My labels, lengths and marked stations come back exactly as I wrote them.
 5. A damaged stock file is refused. It doesn't crash the program or pass for a log.
 6. A pack that fails leaves my old stock file as it was, and no command writes over its own input.
+7. If each ring of a log packs alone, the log packs at that tolerance, however long it is. A refusal
+   names a ring that's refused alone too.
 
 ## Other rules
 
@@ -30,9 +32,13 @@ None.
 - Nothing is known between rings, so a hollow that no ring crossed isn't reported.
 - Before the first ring or after the last, a diameter or a section is that ring's, and is marked
   "not scanned". A distance that's below 0 or past the log's length is refused.
-- An overhang or a crack is packed as spikes through its points. If two points of a ring stay in one
-  direction from the center, and twice the tolerance or more apart, even after the center line is
-  nudged, the pack is refused.
+- An overhang or a crack is packed as spikes through its points. Two points of a ring can't be in
+  one direction from the center and twice the tolerance or more apart, so the center line is moved a
+  little to part them: all of it if that's enough, or else just at those rings, which takes more
+  sections. If none of the 90 or so centers that a ring is given alone will do, and none near the
+  log's line, the pack is refused. No point is dropped or moved, and the tolerance isn't widened.
+- A log of 6 m with a ring every 10 mm packs within ten seconds, straight or bent, even with a kerf
+  and 3,000 points a ring that vary by 2 mm.
 - One bad log refuses the whole pack. `pack` replaces the stock file, and doesn't add to it.
 - Labels have to differ within a stock, and are matched byte for byte. Labels and station names
   can't hold control characters, such as tabs.

@@ -39,7 +39,8 @@ NOTES.md says what a measuring direction and a measured diameter are.
 On four cores, 504 made-up logs of 6 m (109 million points, in 1.3 GB of text) pack into 360 KB in
 about 5 seconds, using 65 MB of memory. Drawing one takes a hundredth of a second. Keep the
 tolerance above the bark's roughness: each point that's rougher takes a patch of its own, and at
-0.5 mm those logs are over a hundred times as large.
+0.5 mm those logs are over a hundred times as large. One log with 3,000 points a ring, whose bark
+varies by 2 mm, takes about 3 seconds and 2.4 MB at the default tolerance.
 
 ## What's proved, checked and tested
 
@@ -49,6 +50,9 @@ tolerance above the bark's roughness: each point that's rougher takes a patch of
   ring, and printing the number, are only tested.
 - Packing a log doesn't change its label, length or stations. Reading them from a scan is only
   tested.
+- A well-formed log is only refused for one of its rings that doesn't pack alone at that tolerance,
+  and the refusal names that ring. Printing the message, and that packing finishes without a crash,
+  are only tested.
 - No bytes can crash the reading of a stock file.
 
 **Checked on every pack, before anything is saved**
@@ -57,7 +61,8 @@ tolerance above the bark's roughness: each point that's rougher takes a patch of
 
 **Only tested**
 - That the decoded surface is the one that FORMAT.md describes, by a second reader in Python.
-- That packing succeeds, keeps few sections, and puts knots in patches. All test logs are made up.
+- That packing succeeds, even with rough bark, a crack or a kerf, keeps few sections, and puts knots
+  in patches. All test logs are made up.
 - That damaged stock files are refused, and that a crash or a failing disk leaves the old file or
   the new one.
 - The drawings.
