@@ -1,6 +1,7 @@
 import ./coder
 import ./record { Record }
 import ./sample_logs { Knot, Tree }
+import ./short_scans { matsu_2, parsed, sewari_9, sugi_4, sugi_5 }
 
 // It has a knot on top at 100 mm and a hollow at 300 mm, and goes on past its last ring.
 fn marked_log() -> Log {
@@ -39,4 +40,29 @@ test "names are escaped, and an unscanned end says so" {
   svg = drawn_at(marked_log(), 500_000)
   expect svg.contains("&lt;欅&gt; &amp; co") and svg.contains("500 a&lt;b")
   expect svg.contains("not scanned; this is the ring at 410")
+}
+
+fn drawn_lifts(scan: Str, distance: Distance) -> List<Int> {
+  detailed_outline(coder.pack(parsed(scan), 2000).cut(distance)).lifts
+}
+
+// No point of sugi 4 is more than 12 mm high, and none of sugi 5 is more than 13 mm deep.
+test "rough bark isn't drawn as a knot or a hollow" {
+  expect drawn_lifts(sugi_4, 72_000).all(lift => lift <= 12_000 + 4000)
+  expect drawn_lifts(sugi_5, 29_000).all(lift => lift >= -13_000 - 4000)
+}
+
+// The log is 150 mm in radius. The waves swell beside the kerf, but not by 100 mm.
+test "a kerf isn't drawn as a spike" {
+  spots = detailed_outline(coder.pack(parsed(sewari_9), 2000).cut(50_000)).surface
+  expect spots.all(spot => spot.x.hypot(spot.y) <= 250_000.0)
+}
+
+test "a knot and a hollow that one point each shows are drawn and shaded" {
+  log = coder.pack(parsed(matsu_2(190, -120)), 2000)
+  svg = drawn_at(log, 50_000)
+  expect svg.contains(`<polygon class="knot"`) and svg.contains(`<polygon class="hollow"`)
+  lifts = detailed_outline(log.cut(50_000)).lifts
+  expect lifts.max() is some(knot) and (knot - 40_000).abs() <= 2000
+  expect lifts.min() is some(hollow) and (hollow + 30_000).abs() <= 2000
 }

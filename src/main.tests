@@ -1,6 +1,7 @@
 // These tests run the real main on a simulated machine.
 import server/scenarios { CommandResult, check_all_or_nothing, run_command }
 import server/scenarios { read_file, read_file_bytes, write_file }
+import ./short_scans { matsu_2, sewari_9, sugi_4, sugi_5 }
 
 // An eight-sided ring that's 2 * `half` wide.
 fn ring(distance: Int, half: Int) -> Text {
@@ -211,5 +212,33 @@ test "a log with a step in its bark packs with the rest of the yard" with scenar
     expect packing.exit_code == 0 and packing.stdout == ""
     expect run_command("check stock pole bark") == CommandResult { stdout: "pole\tok\n欅 12\tok\n" }
     expect run_command("diameter stock pole 500") == CommandResult { stdout: "500\t100\n" }
+  })
+}
+
+test "logs with rough bark or a kerf pass the check, and keep their diameters" with scenarios {
+  with_tool(() => {
+    write_file("bark", sugi_4 + sugi_5)
+    write_file("kerf", sewari_9)
+    packing = run_command("pack bark kerf -o stock")
+    expect packing.exit_code == 0 and packing.stdout == ""
+    expect run_command("check stock bark kerf")
+      == CommandResult { stdout: "sugi 4\tok\nsugi 5\tok\n背割り 9\tok\n" }
+    expect run_command("diameter stock 'sugi 5' 29") == CommandResult { stdout: "29\t285.2\n" }
+  })
+}
+
+test "a knot and a hollow of one point each are kept in the stock" with scenarios {
+  with_tool(() => {
+    write_file("knot", matsu_2(190, -120))
+    packing = run_command("pack knot -o stock")
+    expect packing.exit_code == 0 and packing.stdout == ""
+    expect run_command("check stock knot") == CommandResult { stdout: "matsu 2\tok\n" }
+    (smoothed, x) = each((matsu_2(150, -120), 150), (matsu_2(190, -150), -150))
+    write_file("smoothed", smoothed)
+    expect run_command("check stock smoothed") == CommandResult {
+      exit_code: 1,
+      stdout: "matsu 2\tthe point {x} 0 of the ring at 50 is out of tolerance\n",
+      stderr: "timber: 1 log failed the check\n",
+    }
   })
 }
