@@ -8,9 +8,10 @@ import ./measure
 import ./overhangs { Overhang }
 import ./packed { Log }
 import ./pins
-import ./scan { Scan }
+import ./scan { Ring, Scan }
+import ./shape { Bearing, Section }
 import ./thinning
-import ./units { Distance, Tolerance }
+import ./units { Distance, Point, Tolerance }
 
 // The share of the tolerance that interpolation may use. The rest is left for the bark's roughness.
 const interpolation_share = 0.35
@@ -68,4 +69,43 @@ pub proof fn only_a_hopeless_ring_refuses(scan: Scan, tolerance: Tolerance) {
     scan.rings.first_where(ring => ring.distance == distance) is some(named)
       and not (pack(Scan { ..scan, rings: [named] }, tolerance) returns _)
   }
+}
+
+// No knot or hollow goes more than twice the tolerance beyond the points of the rings beside it.
+pub proof fn no_knot_is_made_up(
+  scan: Scan,
+  tolerance: Tolerance,
+  distance: Distance,
+  bearings: [Bearing],
+) {
+  require scan.rings[0].distance <= distance <= scan.rings[scan.rings.size - 1].distance
+  require bearings.is_sorted()
+
+  claim if pack(scan, tolerance) returns log
+      and log.cut(distance) returns cut
+      and cut.radii(bearings) returns radii {
+    every i in 0..bearings.size {
+      height = radii[i] - max(cut.section.radius_at(bearings[i]), 0)
+      (height <= 0 or any_beside(scan, log, distance, seen => height <= seen + 2 * tolerance))
+        and (height >= 0 or any_beside(scan, log, distance, seen => height >= seen - 2 * tolerance))
+    }
+  }
+}
+
+// Whether the height of any point passes the test, in the ring at this distance or else in the two
+// on either side.
+spec fn any_beside(scan: Scan, log: Log, distance: Distance, passes: fn(Int) -> Bool) -> Bool {
+  any i in 0..scan.rings.size {
+    (i == 0 or scan.rings[i - 1].distance < distance)
+      and (i == scan.rings.size - 1 or distance < scan.rings[i + 1].distance)
+      and any point in scan.rings[i].points {
+        passes(height_of(point, shape.section_at(log.sections, scan.rings[i].distance)))
+      }
+  }
+}
+
+// How far a point is above the waves, along its measuring direction.
+spec fn height_of(point: Point, section: Section) -> Int {
+  (x, y) = (point.x - section.center.x, point.y - section.center.y)
+  (x * x + y * y).isqrt() - max(section.radius_at(shape.bearing_of(point, section.center)), 0)
 }

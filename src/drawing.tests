@@ -1,7 +1,12 @@
+import random
 import ./coder
+import ./overhangs { Overhang }
 import ./record { Record }
 import ./sample_logs { Knot, Tree }
+import ./scan { Ring, Scan }
+import ./shape
 import ./short_scans { matsu_2, parsed, sewari_9, sugi_4, sugi_5 }
+import ./units { Point, Tolerance }
 
 // It has a knot on top at 100 mm and a hollow at 300 mm, and goes on past its last ring.
 fn marked_log() -> Log {
@@ -65,4 +70,102 @@ test "a knot and a hollow that one point each shows are drawn and shaded" {
   lifts = detailed_outline(log.cut(50_000)).lifts
   expect lifts.max() is some(knot) and (knot - 40_000).abs() <= 2000
   expect lifts.min() is some(hollow) and (hollow + 30_000).abs() <= 2000
+}
+
+// How far a place about a section's center is above its waves.
+fn height_of(spot: Spot, section: Section) -> F64 {
+  bearing = (spot.y.atan2(spot.x) / tau * F64(turn)).round().to_int() else panic("it's an angle")
+  spot.x.hypot(spot.y) - F64(max(section.radius_at(bearing.floor_mod(turn)), 0))
+}
+
+fn scanned_heights(log: Log, ring: Ring) -> List<F64> {
+  section = shape.section_at(log.sections, ring.distance)
+  ring.points.map(point => {
+    spot = Spot { x: F64(point.x - section.center.x), y: F64(point.y - section.center.y) }
+    height_of(spot, section)
+  })
+}
+
+// Looks at the side views, and at sections at the rings, beside them, between them and through the
+// middle of each patch.
+fn expect_no_false_knots(scan: Scan, tolerance: Tolerance) {
+  log = coder.pack(scan, tolerance) catch Overhang { .. } { return }
+  var distances = log.patches.map(oval => oval.distance)
+  for i, ring in scan.rings {
+    gap = (scan.rings.get(i + 1) else ring).distance - ring.distance
+    for offset in [0, min(1, gap), gap / 4, gap / 2, max(gap - 1, 0)] {
+      distances.push(ring.distance + offset)
+    }
+  }
+
+  sections = Set.of(distances).keys().map(distance => {
+    cut = log.cut(log.nearest_scanned(distance))
+    ViewSlice { section: cut.section, surface: detailed_outline(cut).surface }
+  })
+
+  scanned = scan.rings.map(ring => scanned_heights(log, ring))
+  for slice in sections + view_slices(log) {
+    distance = slice.section.distance
+    before = scan.rings.find_last_where(ring => ring.distance <= distance) else panic("no ring")
+    after = scan.rings.find_where(ring => ring.distance >= distance) else panic("no ring")
+    var deepest = 0.0, highest = 0.0
+    for height in scanned[before] + scanned[after] {
+      deepest = min(deepest, height - 2.0 * F64(tolerance))
+      highest = max(highest, height + 2.0 * F64(tolerance))
+    }
+
+    // The surface is in whole micrometers. A place at the very center has no direction.
+    for spot in slice.surface.filter(spot => spot.x.hypot(spot.y) > 0.0) {
+      expect deepest - 1.0 <= height_of(spot, slice.section) <= highest + 1.0
+    }
+  }
+}
+
+// A short log, whose rings are unevenly spaced. Its lengths are in millimeters.
+data Timber {
+  gaps: List<Gap> where it.size <= 4,
+  point_count: Int where 8 <= it <= 60,
+  roughness: Int where 0 <= it <= 5,
+  knot_height: Int where -60 <= it <= 60,
+  kerf_depth: Int where 0 <= it <= 140,
+  seed: u8,
+}
+
+type Gap = Int where 1 <= it <= 80
+
+fn Timber.scan(self) -> Scan {
+  var rng = random.new(@seed)
+  knot = Knot { distance: 20.0 * rng.float(), angle: 2.0, size: 20.0, height: F64(@knot_height) }
+  tree = Tree {
+    ring_count: @gaps.size + 1,
+    point_count: @point_count,
+    noise: F64(@roughness),
+    knots: [knot],
+  }
+
+  var rings = tree.scan(@seed).rings
+  for i, edit ring in rings {
+    ring.distance = 1000 * @gaps[..i].sum()
+    for depth in 0..@kerf_depth by 15 {
+      for side in [-1, 1] {
+        y = -200_000 + side * (150 - depth) * 40 + rng.below(500)
+        ring.points.push(Point { x: 650_000 - 1000 * depth, y })
+      }
+    }
+  }
+
+  Scan { record: Record { label: "a", length: 1000 * @gaps.sum() }, rings }
+}
+
+test "nothing is drawn more than twice the tolerance beyond the points of the rings beside it" (
+  timber: Timber,
+) {
+  expect_no_false_knots(timber.scan(), each(500, 2000))
+}
+
+test "that holds for any points at all" (first: Ring, others: List<Ring>, tolerance: Tolerance) {
+  var rings = (others + [first]).sorted_by(ring => ring.distance)
+  rings.dedup_by(ring => ring.distance)
+  record = Record { label: "a", length: units.limit }
+  expect_no_false_knots(Scan { record, rings }, tolerance)
 }
