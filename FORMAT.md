@@ -5,7 +5,7 @@ scanner's x axis. A *varint* is unsigned LEB128.
 
 ## Layout
 
-The file is the bytes `TMBR`, the version byte 1, each log in turn, and the CRC-32 of all that in 4
+The file is the bytes `TMBR`, the version byte 2, each log in turn, and the CRC-32 of all that in 4
 bytes, lowest first. A log has these, where a text is a varint size and then UTF-8:
 
 1. Its label, a text.
@@ -17,6 +17,8 @@ bytes, lowest first. A log has these, where a text is a varint size and then UTF
 6. A table of patches, with 6 columns: distance, bearing, length code, width code, fullness, height.
 7. A table of stretches, in order of distance, with 3 columns: the first ring's distance, how much
    farther the last ring is, and the diameter.
+8. A table of caps, with 4 columns: the first distance, how much farther the last is, depth, height.
+   A file of version 1 doesn't have this table, and is otherwise the same.
 
 ## The surface
 
@@ -28,6 +30,10 @@ A code c stands for a reach of (8 + c mod 8) · 2^(c div 8) div 8, in micrometer
 bearings for a width. Let u and v be the offsets from a patch's middle, along the log and the short
 way round it, as fractions of those reaches, and let n be 1 - u² - v². The lift is 0 unless n is
 positive. Then it's height · n⁴ for fullness 0, and height · min(1, n · 2^(f - 1))² for fullness f.
+
+From a cap's first distance to its last, both included, the radius is then cut off so that it's at
+most the cap's height more, and its depth less, than it would be with no patches. Where two caps
+meet, both apply.
 
 The tolerance holds of the integer arithmetic in src/shape.stet and src/patch.stet, with a point's
 angle rounded to the nearest bearing. Floating point differs from that by a few micrometers, and

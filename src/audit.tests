@@ -1,7 +1,9 @@
+import ./cap { Band, Cap }
 import ./gauge { Stretch }
 import ./patch { Patch }
 import ./record { Record }
 import ./shape { Section, Wave, turn, wave_count }
+import ./units { Span }
 
 const written = Record { label: "pole", length: 10 }
 
@@ -15,6 +17,7 @@ fn pole() -> Log {
     patches: [
       Patch { distance: 10, bearing: turn / 4, length: 4, width: 40, fullness: 1, height: 500 },
     ],
+    caps: [],
     stretches: [Stretch { first: 0, last: 10, diameter: 1200 }],
   }
 }
@@ -40,4 +43,11 @@ test "a point may be just the tolerance away, and no more" {
 test "a patch counts where it is, and nowhere else" {
   expect not strays(10, 0, 1500) and strays(10, 0, 1000)
   expect strays(0, 0, 1500) and not strays(0, 0, 1000)
+}
+
+test "a cap cuts a patch off" {
+  caps = [Cap { span: Span { first: 10, last: 10 }, band: Band { low: 0, high: 200 } }]
+  log = Log { ..pole(), caps }
+  expect stray_point(log, scan_with(10, Point { x: 0, y: 1200 })) is none
+  expect stray_point(log, scan_with(10, Point { x: 0, y: 1500 })) is not none
 }

@@ -58,7 +58,15 @@ pub fn pack(scan: Scan, tolerance: Tolerance) -> Log fails Overhang {
   smooth = knots.cover(edit course.left)
   patches = smooth + pins.pin_the_rest(course.left)
   stretches = gauge.summarize(readings, 2 * tolerance)
-  log = Log { record: scan.record, tolerance, sections: course.sections, patches, stretches }
+  log = Log {
+    record: scan.record,
+    tolerance,
+    sections: course.sections,
+    patches,
+    caps: [],
+    stretches,
+  }
+
   if audit.stray_point(log, scan) is not none { panic("the patches left a point out of tolerance") }
   log
 }

@@ -1,4 +1,5 @@
 // A packed log, and the cuts through it.
+import ./cap { Band, Cap }
 import ./gauge { Stretch }
 import ./patch { Patch }
 import ./record { Record, Station }
@@ -11,11 +12,12 @@ pub data Log {
   tolerance: Tolerance,
   sections: List<Section>,
   patches: List<Patch>,
+  caps: List<Cap>,
   stretches: List<Stretch>,
 } where sections.size > 0, stretches.size > 0
 
 // The surface at one distance.
-pub data Cut { section: Section, patches: List<Patch> }
+pub data Cut { section: Section, patches: List<Patch>, band: Band }
 
 // Returns the distance itself, unless it's beyond the first or the last ring.
 pub fn Log.nearest_scanned(self, distance: Distance) -> Distance {
@@ -45,9 +47,10 @@ pub fn Log.cut(self, distance: Distance) -> Cut { @cuts([distance])[0] }
 
 // The distances have to be sorted.
 pub fn Log.cuts(self, distances: [Distance]) -> List<Cut> {
+  bands = cap.bands(@caps, distances)
   var cuts = List<Cut>()
   for i, patches in take patch.by_distance(@patches, distances) {
-    cuts.push(Cut { section: shape.section_at(@sections, distances[i]), patches })
+    cuts.push(Cut { section: shape.section_at(@sections, distances[i]), patches, band: bands[i] })
   }
 
   cuts
@@ -56,6 +59,11 @@ pub fn Log.cuts(self, distances: [Distance]) -> List<Cut> {
 // Returns how far the surface is from the center at each bearing. They have to be sorted.
 pub fn Cut.radii(self, bearings: [Bearing]) -> List<Int> {
   var radii = patch.lifts(@patches, @section.distance, bearings)
-  for i, edit radius in radii { radius = max(radius + @section.radius_at(bearings[i]), 0) }
+  for i, edit radius in radii {
+    waves = @section.radius_at(bearings[i])
+    bare = max(waves, 0)
+    radius = bare + (max(waves + radius, 0) - bare).clamp(@band.low, @band.high)
+  }
+
   radii
 }

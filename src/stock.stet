@@ -2,16 +2,18 @@
 import crc
 import cursor
 import leb128
+import ./cap { Band, Cap }
 import ./columns { Cell, Malformed }
 import ./gauge { Stretch }
 import ./packed { Log }
 import ./patch { Fullness, LengthCode, Patch, WidthCode }
 import ./record { Label, Record, Station, StationName }
 import ./shape { Bearing, Section, Wave, wave_count }
-import ./units { Coordinate, Diameter, Distance, Point, Tolerance }
+import ./units { Coordinate, Diameter, Distance, Point, Span, Tolerance }
 
 const magic = "TMBR"
-const version = 1
+const version = 2
+const version_without_caps = 1
 const checksum_size = 4
 const section_columns = 4 + 2 * wave_count
 
@@ -46,10 +48,11 @@ pub fn decode(bytes: [u8]) -> List<Log> fails Problem {
   if not bytes.starts_with(magic) { fail :not_a_stock_file }
   end = bytes.size - checksum_size
   if end <= magic.size or bytes.le32(end) != crc.crc32(0, bytes[..end]) { fail :damaged }
-  if bytes[magic.size] != version { fail :other_version }
+  has_caps = bytes[magic.size] == version
+  if not has_caps and bytes[magic.size] != version_without_caps { fail :other_version }
   var input = cursor.new(bytes[magic.size + 1..end]), logs = List<Log>()
   while not input.is_at_end() {
-    logs.push(read_log(edit input) catch _ { fail :damaged })
+    logs.push(read_log(edit input, has_caps) catch _ { fail :damaged })
   }
 
   logs
@@ -68,9 +71,10 @@ fn put_log(edit out: List<u8>, log: Log) {
   columns.put_table<section_columns>(edit out, log.sections.map(section => section_row(section)))
   columns.put_table<6>(edit out, log.patches.map(oval => patch_row(oval)))
   columns.put_table<3>(edit out, log.stretches.map(stretch => stretch_row(stretch)))
+  columns.put_table<4>(edit out, log.caps.map(cap => cap_row(cap)))
 }
 
-fn read_log(edit input: cursor.Cursor) -> Log {
+fn read_log(edit input: cursor.Cursor, has_caps: Bool) -> Log {
   label = valid(Label.of(valid(input.length_prefixed().utf8())))
   length = valid(Distance.of(input.varint_size()))
   var stations = List<Station>()
@@ -85,9 +89,14 @@ fn read_log(edit input: cursor.Cursor) -> Log {
   sections = columns.read_table<section_columns>(edit input).map(row => valid(section_of(row)))
   patches = columns.read_table<6>(edit input).map(row => valid(patch_of(row)))
   stretches = columns.read_table<3>(edit input).map(row => valid(stretch_of(row)))
+  var caps = List<Cap>()
+  if has_caps {
+    caps = columns.read_table<4>(edit input).map(row => valid(cap_of(row)))
+  }
+
   if sections.is_empty() or stretches.is_empty() { fail Malformed {} }
   if not is_in_order(sections, stretches, length) { fail Malformed {} }
-  Log { record: Record { label, length, stations }, tolerance, sections, patches, stretches }
+  Log { record: Record { label, length, stations }, tolerance, sections, patches, caps, stretches }
 }
 
 fn valid<T>(take value: T?) -> T { value else fail Malformed {} }
@@ -155,5 +164,17 @@ fn stretch_of(row: [Cell; 3]) -> Stretch? {
     first: try Distance.of(row[0]),
     last: try Distance.of(row[0] + row[1]),
     diameter: try Diameter.of(row[2]),
+  }
+}
+
+fn cap_row(cap: Cap) -> [Cell; 4] {
+  [cap.span.first, cap.span.last - cap.span.first, -cap.band.low, cap.band.high]
+}
+
+fn cap_of(row: [Cell; 4]) -> Cap? {
+  if row[1] < 0 or row[2] < 0 or row[3] < 0 { return none }
+  Cap {
+    span: Span { first: try Distance.of(row[0]), last: try Distance.of(row[0] + row[1]) },
+    band: Band { low: -row[2], high: row[3] },
   }
 }

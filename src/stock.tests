@@ -15,6 +15,9 @@ fn beam() -> Log {
     patches: [
       Patch { distance: 400_000, bearing: 777, length: 60, width: 61, fullness: 2, height: -8000 },
     ],
+    caps: [
+      Cap { span: Span { first: 390_000, last: 400_000 }, band: Band { low: -6000, high: 2000 } },
+    ],
     stretches: [
       Stretch { first: 0, last: 400_000, diameter: 270_100 },
       Stretch { first: 410_000, last: 900_000, diameter: 262_000 },
@@ -31,7 +34,25 @@ const saved_beam = [
 
 test "a file of version 1 still reads" {
   bytes = codec.from_hex(saved_beam.join("")) else panic("it's hex")
+  expect decode(bytes) == [Log { ..beam(), caps: [] }]
+}
+
+const saved_beam_with_caps = [
+  "544d42520206e6ac85203132a1f73602d4ab1206e381bbe3819e0000d00f0200001b774005807d20",
+  "701f40f800271017ef000119440e03e81f81c0e070381c0e070381c0c001000030d4000c018480c1",
+  "e00c1e80d00c003e800e020000320c80160009c42570c80c940586b4200100002f9b800c00138800",
+  "c002ee003003e800c08c3455f7",
+]
+
+test "a file of version 2 still reads" {
+  bytes = codec.from_hex(saved_beam_with_caps.join("")) else panic("it's hex")
   expect decode(bytes) == [beam()] and encode([beam()]) == bytes
+}
+
+test "a cap can't run backward, or leave out the waves" {
+  var row = cap_row(beam().caps[0])
+  row[each(0..4)] = -1
+  expect cap_of(row) is none
 }
 
 test "logs read back the same, whatever their patches" (patches: List<Patch>, label: Label) {
@@ -66,7 +87,7 @@ fn forged(position: Int, byte: u8) -> List<u8> {
   bytes
 }
 
-test "a later version is told from damage" { expect decode(forged(4, 2)) fails :other_version }
+test "a later version is told from damage" { expect decode(forged(4, 3)) fails :other_version }
 
 test "a forged file is refused, or can be cut anywhere" (
   position: u8,
@@ -90,5 +111,5 @@ test "sections or stretches that are out of order or off the log are refused" {
   var bytes = List<u8>()
   put_log(edit bytes, log)
   var input = cursor.new(bytes)
-  expect read_log(edit input) fails Malformed {}
+  expect read_log(edit input, true) fails Malformed {}
 }

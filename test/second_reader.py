@@ -50,20 +50,24 @@ def reach(code):
 def section_at(sections, distance):
     before, after = next(pair for pair in zip(sections, sections[1:]) if distance <= pair[1][0])
     share = (distance - before[0]) / (after[0] - before[0])
-    return [a + (b - a) * share for a, b in zip(before, after)]
+    return [distance] + [a + (b - a) * share for a, b in zip(before[1:], after[1:])]
 
 
-def miss(section, patches, point):
+def miss(section, patches, caps, point):
     distance, center_x, center_y, radius, *weights = section
     x, y = point[0] - center_x, point[1] - center_y
     angle = atan2(y, x)
     for i in range(6):
         radius += weights[2 * i] * cos((i + 2) * angle) + weights[2 * i + 1] * sin((i + 2) * angle)
+    waves = radius
     for middle, bearing, length, width, fullness, height in patches:
         offset = (angle / tau * 2**20 - bearing + 2**19) % 2**20 - 2**19
         nearness = 1 - ((distance - middle) / reach(length)) ** 2 - (offset / reach(width)) ** 2
         if nearness > 0:
             radius += height * (min(1, nearness * 2 ** (fullness - 1)) ** 2 if fullness else nearness**4)
+    for first, more, depth, height in caps:
+        if 0 <= distance - first <= more:
+            radius = min(max(radius, waves - depth), waves + height)
     return abs(hypot(x, y) - radius)
 
 
@@ -90,13 +94,13 @@ widths = [calipers(points) for points in rings.values()]
 for asked in [500, 2000, 8000]:
     run(program, "pack", "scan", "-o", "stock", "-t", str(asked / 1000))
     data = Path("stock").read_bytes()
-    assert data[:5] == b"TMBR\x01" and data[-4:] == zlib.crc32(data[:-4]).to_bytes(4, "little")
+    assert data[:5] == b"TMBR\x02" and data[-4:] == zlib.crc32(data[:-4]).to_bytes(4, "little")
     stock = Input(data[5:-4])
     assert (stock.text(), stock.varint()) == ("keyaki 1", 6_000_000)
     stations = [(stock.varint(), stock.text()) for _ in range(stock.varint())]
     assert stations == [(450_000, "tenon"), (2_400_000, "梁の中央")]
     assert stock.varint() == asked
-    sections, patches, stretches = stock.table(16), stock.table(6), stock.table(3)
+    sections, patches, stretches, caps = [stock.table(width) for width in (16, 6, 3, 4)]
     assert stock.at == len(stock.bits)
 
     for distance, points in rings.items():
@@ -104,7 +108,7 @@ for asked in [500, 2000, 8000]:
         near = [patch for patch in patches if abs(patch[0] - distance) < reach(patch[2])]
         # FORMAT.md says how far floating point may be from the decoder's integers.
         allowed = asked + 10 + 0.0008 * sum(abs(weight) for weight in section[4:])
-        assert max(miss(section, near, point) for point in points) <= allowed, distance
+        assert max(miss(section, near, caps, point) for point in points) <= allowed, distance
 
     lines = run(program, "diameter", "stock", "keyaki 1", *[str(at / 1000) for at in rings])
     for distance, width, line in zip(rings, widths, lines.splitlines(), strict=True):
