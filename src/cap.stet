@@ -6,6 +6,9 @@ pub data Band { low: Int, high: Int } where low <= 0 <= high
 
 const unbounded = Band { low: Int.min_value(), high: Int.max_value() }
 
+// The smallest band that has both the waves and these heights.
+pub fn Band.around(low: Int, high: Int) -> Band { Band { low: min(low, 0), high: max(high, 0) } }
+
 pub fn Band.holds(self, other: Band) -> Bool { @low <= other.low and other.high <= @high }
 
 pub fn Band.union(self, other: Band) -> Band {

@@ -1,6 +1,7 @@
 // Packs one scanned log.
 import parallel
 import ./audit
+import ./capping
 import ./fit_waves
 import ./gauge { Reading }
 import ./knots
@@ -63,7 +64,7 @@ pub fn pack(scan: Scan, tolerance: Tolerance) -> Log fails Overhang {
     tolerance,
     sections: course.sections,
     patches,
-    caps: [],
+    caps: capping.caps_for(scan.rings, course.sections, patches, tolerance),
     stretches,
   }
 

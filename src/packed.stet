@@ -4,7 +4,7 @@ import ./gauge { Stretch }
 import ./patch { Patch }
 import ./record { Record, Station }
 import ./shape { Bearing, Section }
-import ./units { Diameter, Distance, Tolerance }
+import ./units { Diameter, Distance, Span, Tolerance }
 
 // The sections and the stretches are in order of distance, from the first ring to the last.
 pub data Log {
@@ -49,7 +49,7 @@ pub fn Log.cut(self, distance: Distance) -> Cut { @cuts([distance])[0] }
 pub fn Log.cuts(self, distances: [Distance]) -> List<Cut> {
   bands = cap.bands(@caps, distances)
   var cuts = List<Cut>()
-  for i, patches in take patch.by_distance(@patches, distances) {
+  for i, patches in take patch.by_span(@patches, distances.map(distance => Span.at(distance))) {
     cuts.push(Cut { section: shape.section_at(@sections, distances[i]), patches, band: bands[i] })
   }
 

@@ -1,7 +1,7 @@
 // A patch raises or lowers an oval of the surface, for a knot or a hollow. Patches that overlap add
 // up.
 import ./shape { Bearing, one, turn }
-import ./units { Distance }
+import ./units { Distance, Span }
 
 // A patch's reach along the log or around it, on a scale that doubles every eight steps.
 pub const doubling = 8
@@ -95,11 +95,12 @@ pub inline fn Patch.each_bearing(self, bearings: [Bearing], visit: fn(Int)) {
   }
 }
 
-// Returns the patches that may touch each of the sorted distances.
-pub fn by_distance(patches: [Patch], distances: [Distance]) -> List<List<Patch>> {
-  var touching = List.filled(distances.size, List<Patch>())
+// Returns the patches that may touch each span. The spans have to be sorted by both of their ends.
+pub fn by_span(patches: [Patch], spans: [Span]) -> List<List<Patch>> {
+  var touching = List.filled(spans.size, List<Patch>())
   for patch in patches {
-    (start, end) = patch.distance_range(distances)
+    start = spans.partition_point(span => span.last <= patch.distance - reach(patch.length))
+    end = spans.partition_point(span => span.first < patch.distance + reach(patch.length))
     for i in start..end { touching[i].push(patch) }
   }
 

@@ -27,7 +27,7 @@ test "looking patches up finds every lift" (
 ) {
   distances = (some_distances + patches.map(patch => patch.distance)).sorted()
   bearings = (some_bearings + patches.map(patch => patch.bearing) + [0, turn - 1]).sorted()
-  for i, touching in by_distance(patches, distances) {
+  for i, touching in by_span(patches, distances.map(distance => Span.at(distance))) {
     expect lifts(touching, distances[i], bearings)
       == bearings.map(bearing => patches.sum(patch => patch.lift(distances[i], bearing)))
   }

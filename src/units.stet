@@ -18,6 +18,8 @@ pub data Point { x: Coordinate, y: Coordinate }
 // A part of a log, with both of its ends.
 pub data Span { first: Distance, last: Distance } where first <= last
 
+pub fn Span.at(distance: Distance) -> Span { Span { first: distance, last: distance } }
+
 // Reads millimeters, such as "-12.5". Returns none for a number that's out of range or finer than a
 // micrometer, since rounding it would change what was written.
 pub fn parse(text: [u8]) -> Coordinate? {

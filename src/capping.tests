@@ -1,0 +1,45 @@
+import ./shape { Wave, wave_count }
+import ./units { Point }
+
+const round = Section {
+  distance: 0,
+  center: Point { x: 0, y: 0 },
+  radius: 100_000,
+  waves: [Wave { cosine: 0, sine: 0 }; wave_count],
+}
+
+// Rings at 0, 10 mm and so on, each with one point that's this many micrometers above the waves.
+fn rings_with(heights: [Int]) -> List<Ring> {
+  List.filled_by(heights.size, i => {
+    places = [(100_000 + heights[i], 0), (0, 100_000), (0, -100_000)]
+    Ring { distance: 10_000 * i, points: places.map(((x, y)) => Point { x, y }) }
+  })
+}
+
+// It reaches 4 mm each way along the log.
+fn bump(distance: Int, height: Int) -> Patch {
+  Patch { distance, bearing: 0, length: 96, width: 120, fullness: 1, height }
+}
+
+fn capped(heights: [Int], patches: [Patch]) -> List<(Int, Int, Int, Int)> {
+  caps_for(rings_with(heights), [round], patches, 2000)
+    .map(cap => (cap.span.first, cap.span.last, cap.band.low, cap.band.high))
+}
+
+test "a patch that goes just twice the tolerance beyond a ring's points needs no cap" {
+  sign = each(1, -1)
+  expect capped([0, sign * 9000, 0], [bump(10_000, sign * 13_000)]).is_empty()
+  expect capped([0, sign * 9000, 0], [bump(10_000, sign * 13_001)])
+    == [(0, 20_000, min(sign * 10_000, 0), max(sign * 10_000, 0))]
+}
+
+test "between two rings, the points of both count, and no others" {
+  expect capped([0, 30_000, 0, 0], [bump(each(5000, 15_000), 30_000)]).is_empty()
+  expect capped([0, 30_000, 0, 0], [bump(25_000, 30_000)]) == [(20_000, 30_000, 0, 0)]
+}
+
+test "one cap goes on until it would cut into a scanned point" {
+  false_knots = [bump(5000, 50_000), bump(45_000, 50_000)]
+  expect capped([0, 0, 3000, 0, 0, 0], false_knots) == [(0, 50_000, 0, 4000)]
+  expect capped([0, 0, 4001, 0, 0, 0], false_knots) == [(0, 10_000, 0, 0), (40_000, 50_000, 0, 0)]
+}
