@@ -5,6 +5,7 @@ import ./record { Record }
 import ./sample_logs { Knot, Tree }
 import ./scan { Ring }
 import ./shape
+import ./stock
 import ./units { Point }
 
 // The surface in floating point, from its description and with none of the decoder's code. Returns
@@ -92,6 +93,31 @@ test "a knot or a hollow goes in patches, and stays out of the waves" {
   section = shape.section_at(log.sections, 200_000)
   expect (section.radius - 150_000).abs() <= 500
   expect section.waves[1..].all(wave => wave.cosine.abs() <= 500 and wave.sine.abs() <= 500)
+}
+
+// Caps are all that a log has gained since version 1 of the format.
+fn expect_small_caps(scan: Scan) {
+  log = pack(scan, 2000)
+  without = stock.encode([Log { ..log, caps: [] }]).size - 1
+  expect stock.encode([log]).size - without <= max(without / 4, 200)
+}
+
+// A log of 6 m, where one point of each ring stands out by its own amount. Its pins are about the
+// cheapest that patches can be, and overlap from each ring to the next.
+fn finned_scan(lowest: Int, highest: Int) -> Scan {
+  var rng = random.new(1)
+  Scan { record, rings } = Tree { ring_count: 601, point_count: 90 }.scan()
+  finned = rings.map(ring => {
+    fin = Point { x: 650_000 + 1000 * (lowest + rng.below(highest - lowest)), y: -200_000 }
+    Ring { ..ring, points: [fin] + ring.points[1..] }
+  })
+
+  Scan { record, rings: finned }
+}
+
+test "caps add at most a quarter to a log with a ragged fin or crack" {
+  (lowest, highest) = each((5, 40), (40, 90), (-60, -20))
+  expect_small_caps(finned_scan(lowest, highest))
 }
 
 test "the finest tolerance can be met" { expect pack(knotty(1).scan(), 1).tolerance == 1 }

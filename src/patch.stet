@@ -70,6 +70,11 @@ pub inline fn falloff(along: Fraction, around: Fraction, fullness: Fullness) -> 
 pub inline fn Patch.lift(self, distance: Distance, bearing: Bearing) -> Int {
   along = remoteness(distance - @distance, @length)
   around = remoteness(bearing_offset(@bearing, bearing), @width)
+  @lift_at(along, around)
+}
+
+// The same, for a place with these two remotenesses.
+pub inline fn Patch.lift_at(self, along: Fraction, around: Fraction) -> Int {
   @height * falloff(along, around, @fullness) / one
 }
 
