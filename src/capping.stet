@@ -30,7 +30,8 @@ pub fn caps_for(
     parts.size,
     i => overlap.stays_within(touching[i], parts[i].span, parts[i].allowed),
   )
-  shared_caps(parts, is_safe)
+  step = distance_step(rings)
+  shared_caps(parts, is_safe).map(cap => Cap { ..cap, span: rounded_out(cap.span, step) })
 }
 
 fn ring_part(ring: Ring, section: Section, tolerance: Tolerance) -> Part {
@@ -75,4 +76,17 @@ fn shared_caps(parts: [Part], is_safe: [Bool]) -> List<Cap> {
   }
 
   caps
+}
+
+// The ends of caps are multiples of this, since uneven ones take many more bits. It moves no end
+// more than a quarter of the way to the next ring.
+fn distance_step(rings: [Ring]) -> Int {
+  var common = 0
+  for ring in rings { common = common.gcd(ring.distance) }
+  gaps = List.filled_by(rings.size - 1, i => rings[i + 1].distance - rings[i].distance)
+  max(max(common, (gaps.min() else 0) / 4), 1)
+}
+
+fn rounded_out(span: Span, step: Int) -> Span {
+  Span { first: span.first.round_down(step), last: min(span.last.round_up(step), units.limit) }
 }

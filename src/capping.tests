@@ -43,3 +43,10 @@ test "one cap goes on until it would cut into a scanned point" {
   expect capped([0, 0, 3000, 0, 0, 0], false_knots) == [(0, 50_000, 0, 4000)]
   expect capped([0, 0, 4001, 0, 0, 0], false_knots) == [(0, 10_000, 0, 0), (40_000, 50_000, 0, 0)]
 }
+
+test "where rings are unevenly spaced, a cap's ends are rounded outward" {
+  var rings = rings_with([0, 0, 0, 0])
+  (rings[1].distance, rings[2].distance) = (8000, 20_001)
+  caps = caps_for(rings, [round], [bump(16_000, 50_000)], 2000)
+  expect caps.map(cap => cap.span) == [Span { first: 8000, last: 22_000 }]
+}

@@ -104,20 +104,20 @@ fn expect_small_caps(scan: Scan) {
 
 // A log of 6 m, where one point of each ring stands out by its own amount. Its pins are about the
 // cheapest that patches can be, and overlap from each ring to the next.
-fn finned_scan(lowest: Int, highest: Int) -> Scan {
+fn finned_scan(lowest: Int, highest: Int, unevenness: Int) -> Scan {
   var rng = random.new(1)
-  Scan { record, rings } = Tree { ring_count: 601, point_count: 90 }.scan()
+  rings = Tree { ring_count: 601, point_count: 90 }.scan().rings
   finned = rings.map(ring => {
     fin = Point { x: 650_000 + 1000 * (lowest + rng.below(highest - lowest)), y: -200_000 }
-    Ring { ..ring, points: [fin] + ring.points[1..] }
+    Ring { distance: ring.distance + rng.below(unevenness + 1), points: [fin] + ring.points[1..] }
   })
 
-  Scan { record, rings: finned }
+  Scan { record: Record { label: "a", length: 6_010_000 }, rings: finned }
 }
 
 test "caps add at most a quarter to a log with a ragged fin or crack" {
   (lowest, highest) = each((5, 40), (40, 90), (-60, -20))
-  expect_small_caps(finned_scan(lowest, highest))
+  expect_small_caps(finned_scan(lowest, highest, each(0, 2000)))
 }
 
 test "the finest tolerance can be met" { expect pack(knotty(1).scan(), 1).tolerance == 1 }
