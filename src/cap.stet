@@ -23,6 +23,15 @@ pub data Cap { span: Span, band: Band }
 
 // Returns the band that the caps leave at each of the sorted distances.
 pub fn bands(caps: [Cap], distances: [Distance]) -> List<Band> {
+  claim result.size == distances.size
+  claim if distances.is_sorted() {
+    every cap in caps {
+      every i in 0..distances.size {
+        if cap.span.first <= distances[i] <= cap.span.last { cap.band.holds(result[i]) }
+      }
+    }
+  }
+
   var left = List.filled(distances.size, unbounded)
   for cap in caps {
     start = distances.partition_point(distance => distance < cap.span.first)

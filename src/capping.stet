@@ -1,40 +1,101 @@
 // Caps the patches wherever they could make up a knot or a hollow.
 //
 // Patches are only fitted to the scanned points, so between those they can add up to anything.
+part proofs/capping
+
 import parallel
 import ./cap { Band, Cap }
 import ./overlap
-import ./patch { Patch }
-import ./scan { Ring }
-import ./shape { Section }
-import ./units { Span, Tolerance }
+import ./packed { Log }
+import ./patch
+import ./scan { Ring, Scan }
+import ./shape { Bearing, Section }
+import ./units { Distance, Point, Span, Tolerance }
+
+// Whether a height is at most twice the tolerance beyond one of the ring's points, or at the waves.
+pub spec fn allows(ring: Ring, sections: [Section], tolerance: Tolerance, height: Int) -> Bool {
+  section = shape.section_at(sections, ring.distance)
+  (height <= 0 or any point in ring.points { height <= height_of(point, section) + 2 * tolerance })
+    and (height >= 0
+      or any point in ring.points { height >= height_of(point, section) - 2 * tolerance })
+}
+
+// How far a point is above the waves, along its measuring direction.
+spec fn height_of(point: Point, section: Section) -> Int {
+  (x, y) = (point.x - section.center.x, point.y - section.center.y)
+  (x * x + y * y).isqrt() - max(section.radius_at(shape.bearing_of(point, section.center)), 0)
+}
+
+pub spec fn either_allows(log: Log, before: Ring, after: Ring, height: Int) -> Bool {
+  allows(before, log.sections, log.tolerance, height)
+    or allows(after, log.sections, log.tolerance, height)
+}
+
+// From one ring to the other, either the patches or one of the caps keep to what the rings allow.
+pub spec fn is_capped(log: Log, before: Ring, after: Ring) -> Bool {
+  (every distance: Distance {
+    every bearing: Bearing {
+      if before.distance <= distance <= after.distance {
+        either_allows(log, before, after, patch.total_lift(log.patches, distance, bearing))
+      }
+    }
+  })
+    or any cap in log.caps {
+      cap.span.first <= before.distance
+        and after.distance <= cap.span.last
+        and either_allows(log, before, after, cap.band.low)
+        and either_allows(log, before, after, cap.band.high)
+    }
+}
 
 // A ring, or the way from one ring to the next. A cap there has to leave `scanned` alone, and may
 // leave as much as `allowed`.
 data Part { span: Span, scanned: Band, allowed: Band }
 
-pub fn caps_for(
-  rings: [Ring],
-  sections: [Section],
-  patches: [Patch],
-  tolerance: Tolerance,
-) -> List<Cap> {
-  at_rings = parallel.map(
-    rings,
-    ring => ring_part(ring, shape.section_at(sections, ring.distance), tolerance),
-  )
-  parts =
-    List.filled_by(max(2 * rings.size - 1, 0), i => joined(at_rings[i / 2], at_rings[(i + 1) / 2]))
-  touching = patch.by_span(patches, parts.map(part => part.span))
-  is_safe = parallel.filled_by(
-    parts.size,
-    i => overlap.stays_within(touching[i], parts[i].span, parts[i].allowed),
-  )
-  step = distance_step(rings)
-  shared_caps(parts, is_safe).map(cap => Cap { ..cap, span: rounded_out(cap.span, step) })
+// Gives the log the caps that it needs.
+pub fn capped(log: Log, scan: Scan) -> Log {
+  claim result == Log { ..log, caps: result.caps }
+  claim every i in 0..2 * scan.rings.size - 1 {
+    is_capped(result, scan.rings[i / 2], scan.rings[(i + 1) / 2])
+  }
+
+  rings = parallel.map(scan.rings, ring => ring_part(ring, log.sections, log.tolerance))
+
+  // The even parts are the rings themselves.
+  parts = List.filled_by(2 * rings.size - 1, i => joined(rings[i / 2], rings[(i + 1) / 2]))
+  touching = patch.by_span(log.patches, parts.map(part => part.span))
+  is_safe = parallel.filled_by(parts.size, i => {
+    overlap.stays_within(touching[i], parts[i].span, parts[i].allowed)
+  })
+
+  step = distance_step(scan.rings)
+  caps = shared_caps(parts, is_safe).map(cap => Cap { ..cap, span: rounded_out(cap.span, step) })
+  finished = Log { ..log, caps }
+  prove is_sound(parts)
+  prove every i in 0..parts.size {
+    is_safe[i] or any cap in finished.caps { covers(cap, parts[i]) }
+  }
+
+  prove every i in 0..parts.size {
+    is_capped(finished, scan.rings[i / 2], scan.rings[(i + 1) / 2])
+  } by {
+    part_is_capped(finished, scan.rings[i / 2], scan.rings[(i + 1) / 2], parts[i], touching[i])
+  }
+
+  finished
 }
 
-fn ring_part(ring: Ring, section: Section, tolerance: Tolerance) -> Part {
+fn ring_part(ring: Ring, sections: [Section], tolerance: Tolerance) -> Part {
+  require sections.size > 0
+
+  claim result.span == Span.at(ring.distance) and result.allowed.holds(result.scanned)
+  claim every height: Int {
+    if result.allowed.low <= height <= result.allowed.high {
+      allows(ring, sections, tolerance, height)
+    }
+  }
+
+  section = shape.section_at(sections, ring.distance)
   var lowest = Int.max_value(), highest = Int.min_value()
   for point in ring.points {
     (x, y) = (point.x - section.center.x, point.y - section.center.y)
@@ -61,9 +122,34 @@ fn joined(before: Part, after: Part) -> Part {
 
 // Covers each part that isn't safe. One cap goes on for as long as a single band suits them all.
 fn shared_caps(parts: [Part], is_safe: [Bool]) -> List<Cap> {
+  require is_safe.size == parts.size
+
+  claim if is_sound(parts) {
+    every i in 0..parts.size {
+      is_safe[i] or any cap in result { covers(cap, parts[i]) }
+    }
+  }
+
   var caps = List<Cap>()
   var scanned = Band { low: 0, high: 0 }, allowed = scanned
+  spec var owners = List.filled(parts.size, 0)  // The index of each unsafe part's cap.
   for i, part in parts {
+    invariant if is_sound(parts) {
+      every k in 0..i {
+        is_safe[k]
+          or (0 <= owners[k] < caps.size
+            and covers(caps[owners[k]], parts[k])
+            and (owners[k] < caps.size - 1 or parts[k].allowed.holds(allowed)))
+      }
+    }
+
+    invariant if is_sound(parts) and caps.size > 0 {
+      every k in i..parts.size {
+        caps[caps.size - 1].span.first <= parts[k].span.first
+          and caps[caps.size - 1].span.last <= parts[k].span.last
+      }
+    }
+
     scanned = scanned.union(part.scanned)
     if is_safe[i] { continue }
     allowed = allowed.intersection(part.allowed)
@@ -73,6 +159,8 @@ fn shared_caps(parts: [Part], is_safe: [Bool]) -> List<Cap> {
       (scanned, allowed) = (part.scanned, part.allowed)
       caps.push(Cap { span: part.span, band: scanned })
     }
+
+    spec owners[i] = caps.size - 1
   }
 
   caps
@@ -81,6 +169,8 @@ fn shared_caps(parts: [Part], is_safe: [Bool]) -> List<Cap> {
 // The ends of caps are multiples of this, since uneven ones take many more bits. It moves no end
 // more than a quarter of the way to the next ring.
 fn distance_step(rings: [Ring]) -> Int {
+  claim result >= 1
+
   var common = 0
   for ring in rings { common = common.gcd(ring.distance) }
   gaps = List.filled_by(rings.size - 1, i => rings[i + 1].distance - rings[i].distance)
@@ -88,5 +178,9 @@ fn distance_step(rings: [Ring]) -> Int {
 }
 
 fn rounded_out(span: Span, step: Int) -> Span {
+  require step >= 1
+
+  claim result.first <= span.first and span.last <= result.last
+
   Span { first: span.first.round_down(step), last: min(span.last.round_up(step), units.limit) }
 }

@@ -9,10 +9,10 @@ import ./measure
 import ./overhangs { Overhang }
 import ./packed { Log }
 import ./pins
-import ./scan { Ring, Scan }
-import ./shape { Bearing, Section }
+import ./scan { Scan }
+import ./shape { Bearing }
 import ./thinning
-import ./units { Distance, Point, Tolerance }
+import ./units { Distance, Tolerance }
 
 // The share of the tolerance that interpolation may use. The rest is left for the bark's roughness.
 const interpolation_share = 0.35
@@ -24,6 +24,13 @@ pub fn pack(scan: Scan, tolerance: Tolerance) -> Log fails Overhang {
   }
 
   claim if succeeds { audit.stray_point(result, scan) is none }
+
+  // `no_knot_is_made_up` says what this means for the surface.
+  claim if succeeds {
+    every i in 0..2 * scan.rings.size - 1 {
+      capping.is_capped(result, scan.rings[i / 2], scan.rings[(i + 1) / 2])
+    }
+  }
 
   // At a ring, the reported diameter is at most the measured one, and close to it.
   claim if succeeds {
@@ -59,15 +66,16 @@ pub fn pack(scan: Scan, tolerance: Tolerance) -> Log fails Overhang {
   smooth = knots.cover(edit course.left)
   patches = smooth + pins.pin_the_rest(course.left)
   stretches = gauge.summarize(readings, 2 * tolerance)
-  log = Log {
+  uncapped = Log {
     record: scan.record,
     tolerance,
     sections: course.sections,
     patches,
-    caps: capping.caps_for(scan.rings, course.sections, patches, tolerance),
+    caps: [],
     stretches,
   }
 
+  log = capping.capped(uncapped, scan)
   if audit.stray_point(log, scan) is not none { panic("the patches left a point out of tolerance") }
   log
 }
@@ -81,13 +89,17 @@ pub proof fn only_a_hopeless_ring_refuses(scan: Scan, tolerance: Tolerance) {
 }
 
 // No knot or hollow goes more than twice the tolerance beyond the points of the rings beside it.
+// `before` and `after` are the indexes of those rings, which at a ring are both that ring's.
 pub proof fn no_knot_is_made_up(
   scan: Scan,
   tolerance: Tolerance,
+  before: Int,
+  after: Int,
   distance: Distance,
   bearings: [Bearing],
 ) {
-  require scan.rings[0].distance <= distance <= scan.rings[scan.rings.size - 1].distance
+  require 0 <= before <= after < scan.rings.size and after <= before + 1
+  require scan.rings[before].distance <= distance <= scan.rings[after].distance
   require bearings.is_sorted()
 
   claim if pack(scan, tolerance) returns log
@@ -95,26 +107,13 @@ pub proof fn no_knot_is_made_up(
       and cut.radii(bearings) returns radii {
     every i in 0..bearings.size {
       height = radii[i] - max(cut.section.radius_at(bearings[i]), 0)
-      (height <= 0 or any_beside(scan, log, distance, seen => height <= seen + 2 * tolerance))
-        and (height >= 0 or any_beside(scan, log, distance, seen => height >= seen - 2 * tolerance))
+      capping.allows(scan.rings[before], log.sections, tolerance, height)
+        or capping.allows(scan.rings[after], log.sections, tolerance, height)
     }
   }
-}
 
-// Whether the height of any point passes the test, in the ring at this distance or else in the two
-// on either side.
-spec fn any_beside(scan: Scan, log: Log, distance: Distance, passes: fn(Int) -> Bool) -> Bool {
-  any i in 0..scan.rings.size {
-    (i == 0 or scan.rings[i - 1].distance < distance)
-      and (i == scan.rings.size - 1 or distance < scan.rings[i + 1].distance)
-      and any point in scan.rings[i].points {
-        passes(height_of(point, shape.section_at(log.sections, scan.rings[i].distance)))
-      }
+  if pack(scan, tolerance) returns log {
+    prove (before + after) / 2 == before and (before + after + 1) / 2 == after
+    capping.cut_is_allowed(log, scan.rings[before], scan.rings[after], distance, bearings)
   }
-}
-
-// How far a point is above the waves, along its measuring direction.
-spec fn height_of(point: Point, section: Section) -> Int {
-  (x, y) = (point.x - section.center.x, point.y - section.center.y)
-  (x * x + y * y).isqrt() - max(section.radius_at(shape.bearing_of(point, section.center)), 0)
 }

@@ -1,8 +1,10 @@
 // Bounds what overlapping patches add up to, at every place in a part of a log.
+part proofs/overlap
+
 import ./cap { Band }
 import ./patch { Fraction, Patch }
 import ./shape { Bearing, one, turn }
-import ./units { Span }
+import ./units { Distance, Span }
 
 // How many times one search may look at a patch. Where patches are too many for that, a cap costs
 // little beside them.
@@ -12,18 +14,58 @@ data Area { span: Span, from: Bearing, to: Bearing } where from <= to
 
 // A true answer is sure. A false one may just mean that the search gave up.
 pub fn stays_within(patches: [Patch], span: Span, band: Band) -> Bool {
+  claim if result { is_within(patches, span, band) }
+
   var looks = most_looks
   area_stays_within(patches, Area { span, from: 0, to: turn - 1 }, band, edit looks)
 }
 
+pub spec fn is_within(patches: [Patch], span: Span, band: Band) -> Bool {
+  every distance: Distance {
+    every bearing: Bearing {
+      if span.first <= distance <= span.last {
+        band.low <= patch.total_lift(patches, distance, bearing) <= band.high
+      }
+    }
+  }
+}
+
 // Adds up each patch's least and most lift in the area. If that's too rough, tries each half.
 fn area_stays_within(patches: [Patch], area: Area, band: Band, edit looks: Int) -> Bool {
+  claim if result {
+    every distance: Distance {
+      every bearing: Bearing {
+        if area.has(distance, bearing) {
+          band.low <= patch.total_lift(patches, distance, bearing) <= band.high
+        }
+      }
+    }
+  }
+
   if looks < patches.size { return false }
   looks -= patches.size
   var least = 0, most = 0, doubt_along = 0, doubt_around = 0
-  for oval in patches {
+  for at, oval in patches {
+    invariant every distance: Distance {
+      every bearing: Bearing {
+        if area.has(distance, bearing) {
+          least <= patch.total_lift(patches[..at], distance, bearing) <= most
+        }
+      }
+    }
+
     (along, around) = (area.along(oval), area.around(oval))
     (inner, outer) = (oval.lift_at(along.near, around.near), oval.lift_at(along.far, around.far))
+    prove every distance: Distance {
+      every bearing: Bearing {
+        if area.has(distance, bearing) {
+          min(inner, outer) <= oval.lift(distance, bearing) <= max(inner, outer)
+        }
+      }
+    } by {
+      lift_is_between(oval, area, distance, bearing)
+    }
+
     (least, most) = (least + min(inner, outer), most + max(inner, outer))
     doubt_along += (inner - oval.lift_at(along.far, around.near)).abs()
     doubt_around += (inner - oval.lift_at(along.near, around.far)).abs()

@@ -43,7 +43,15 @@ pub fn Log.diameter(self, distance: Distance) -> Diameter {
     else panic("the stretches are in order")
 }
 
-pub fn Log.cut(self, distance: Distance) -> Cut { @cuts([distance])[0] }
+pub fn Log.cut(self, distance: Distance) -> Cut {
+  claim result.section.distance == distance
+  claim result.patches == @patches.filter(oval => oval.touches(Span.at(distance)))
+  claim every cap in @caps {
+    if cap.span.first <= distance <= cap.span.last { cap.band.holds(result.band) }
+  }
+
+  @cuts([distance])[0]
+}
 
 // The distances have to be sorted.
 pub fn Log.cuts(self, distances: [Distance]) -> List<Cut> {
@@ -58,6 +66,17 @@ pub fn Log.cuts(self, distances: [Distance]) -> List<Cut> {
 
 // Returns how far the surface is from the center at each bearing. They have to be sorted.
 pub fn Cut.radii(self, bearings: [Bearing]) -> List<Int> {
+  claim result.size == bearings.size
+
+  // The surface is in the band, and no farther from the waves than the patches take it.
+  claim if bearings.is_sorted() {
+    every i in 0..bearings.size {
+      lift = patch.total_lift(@patches, @section.distance, bearings[i])
+      height = result[i] - max(@section.radius_at(bearings[i]), 0)
+      @band.low <= height <= @band.high and min(lift, 0) <= height <= max(lift, 0)
+    }
+  }
+
   var radii = patch.lifts(@patches, @section.distance, bearings)
   for i, edit radius in radii {
     waves = @section.radius_at(bearings[i])

@@ -1,5 +1,7 @@
 // A patch raises or lowers an oval of the surface, for a knot or a hollow. Patches that overlap add
 // up.
+part proofs/patch
+
 import ./shape { Bearing, one, turn }
 import ./units { Distance, Span }
 
@@ -88,25 +90,56 @@ pub fn Patch.distance_range(self, distances: [Distance]) -> (Int, Int) {
 
 // Visits the index of each of the sorted bearings that the patch may touch.
 pub inline fn Patch.each_bearing(self, bearings: [Bearing], visit: fn(Int)) {
+  (first, second) = @bearing_ranges(bearings)
+  for i in first.0..first.1 { visit(i) }
+  for i in second.0..second.1 { visit(i) }
+}
+
+// Those indexes, as two starts and ends. The second range is empty unless the patch crosses 0.
+inline fn Patch.bearing_ranges(self, bearings: [Bearing]) -> ((Int, Int), (Int, Int)) {
+  claim if bearings.is_sorted() {
+    (first, second) = result
+    every i in 0..bearings.size {
+      (in_first, in_second) = (first.0 <= i < first.1, second.0 <= i < second.1)
+      not (in_first and in_second)
+        and (in_first or in_second or bearing_offset(@bearing, bearings[i]).abs() >= reach(@width))
+    }
+  }
+
   low = (@bearing - reach(@width) + 1).floor_mod(turn)
   high = (@bearing + reach(@width) - 1) % turn
   start = bearings.partition_point(bearing => bearing < low)
   end = bearings.partition_point(bearing => bearing <= high)
-  if low <= high {
-    for i in start..end { visit(i) }
-  } else {
-    for i in start..bearings.size { visit(i) }
-    for i in 0..end { visit(i) }
-  }
+  if low <= high { ((start, end), (0, 0)) } else { ((start, bearings.size), (0, end)) }
 }
 
 // Returns the patches that may touch each span. The spans have to be sorted by both of their ends.
 pub fn by_span(patches: [Patch], spans: [Span]) -> List<List<Patch>> {
+  claim result.size == spans.size
+  claim if is_in_order(spans) {
+    every i in 0..spans.size {
+      result[i] == patches.filter(patch => patch.touches(spans[i]))
+    }
+  }
+
   var touching = List.filled(spans.size, List<Patch>())
-  for patch in patches {
+  for at, patch in patches {
+    invariant if is_in_order(spans) {
+      every i in 0..spans.size {
+        touching[i] == patches[..at].filter(other => other.touches(spans[i]))
+      }
+    }
+
     start = spans.partition_point(span => span.last <= patch.distance - reach(patch.length))
     end = spans.partition_point(span => span.first < patch.distance + reach(patch.length))
-    for i in start..end { touching[i].push(patch) }
+    spec before = touching
+    for i in start..end {
+      invariant every k in 0..spans.size {
+        touching[k] == if start <= k < i { before[k] + [patch] } else { before[k] }
+      }
+
+      touching[i].push(patch)
+    }
   }
 
   touching
@@ -114,10 +147,63 @@ pub fn by_span(patches: [Patch], spans: [Span]) -> List<List<Patch>> {
 
 // Returns the total lift at each of the sorted bearings, at one distance.
 pub fn lifts(patches: [Patch], distance: Distance, bearings: [Bearing]) -> List<Int> {
+  claim result.size == bearings.size
+  claim if bearings.is_sorted() {
+    every i in 0..bearings.size { result[i] == total_lift(patches, distance, bearings[i]) }
+  }
+
   var totals = List.filled(bearings.size, 0)
-  for patch in patches {
-    patch.each_bearing(bearings, i => { totals[i] += patch.lift(distance, bearings[i]) })
+  for at, patch in patches {
+    invariant if bearings.is_sorted() {
+      every i in 0..bearings.size {
+        totals[i] == total_lift(patches[..at], distance, bearings[i])
+      }
+    }
+
+    patch.add_lifts(distance, bearings, edit totals)
   }
 
   totals
+}
+
+fn Patch.add_lifts(self, distance: Distance, bearings: [Bearing], edit totals: [Int]) {
+  require totals.size == bearings.size
+
+  claim if bearings.is_sorted() {
+    every i in 0..bearings.size { totals[i] == (old totals)[i] + @lift(distance, bearings[i]) }
+  }
+
+  (first, second) = @bearing_ranges(bearings)
+  for i in first.0..first.1 {
+    invariant every k in 0..totals.size {
+      totals[k] == (old totals)[k] + if first.0 <= k < i { @lift(distance, bearings[k]) } else { 0 }
+    }
+
+    totals[i] += @lift(distance, bearings[i])
+  }
+
+  spec halfway = totals
+  for i in second.0..second.1 {
+    invariant every k in 0..totals.size {
+      totals[k] == halfway[k] + if second.0 <= k < i { @lift(distance, bearings[k]) } else { 0 }
+    }
+
+    totals[i] += @lift(distance, bearings[i])
+  }
+}
+
+pub spec fn total_lift(patches: [Patch], distance: Distance, bearing: Bearing) -> Int {
+  patches.sum(patch => patch.lift(distance, bearing))
+}
+
+pub spec fn is_in_order(spans: [Span]) -> Bool {
+  every i in 0..spans.size {
+    every k in 0..i {
+      spans[k].first <= spans[i].first and spans[k].last <= spans[i].last
+    }
+  }
+}
+
+pub spec fn Patch.touches(self, span: Span) -> Bool {
+  @distance - reach(@length) < span.last and span.first < @distance + reach(@length)
 }
