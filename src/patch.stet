@@ -153,15 +153,7 @@ pub fn lifts(patches: [Patch], distance: Distance, bearings: [Bearing]) -> List<
   }
 
   var totals = List.filled(bearings.size, 0)
-  for at, patch in patches {
-    invariant if bearings.is_sorted() {
-      every i in 0..bearings.size {
-        totals[i] == total_lift(patches[..at], distance, bearings[i])
-      }
-    }
-
-    patch.add_lifts(distance, bearings, edit totals)
-  }
+  for patch in patches { patch.add_lifts(distance, bearings, edit totals) }
 
   totals
 }

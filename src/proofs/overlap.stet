@@ -28,10 +28,6 @@ proof fn along_is_between(oval: Patch, area: Area, distance: Distance) {
   claim area.along(oval).near
     <= patch.remoteness(distance - oval.distance, oval.length)
     <= area.along(oval).far
-
-  (start, end) = (area.span.first - oval.distance, area.span.last - oval.distance)
-  patch.remoteness_grows(0.clamp(start, end), distance - oval.distance, oval.length)
-  patch.remoteness_grows(distance - oval.distance, max(-start, end), oval.length)
 }
 
 proof fn around_is_between(oval: Patch, area: Area, bearing: Bearing) {

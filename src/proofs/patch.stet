@@ -28,6 +28,7 @@ pub proof fn lift_fades(patch: Patch, near: (Fraction, Fraction), far: (Fraction
     patch.lift_at(near.0, near.1) <= patch.lift_at(far.0, far.1)
   }
 
+  // Each product in `falloff` grows with nearness, and the height scales the result.
   (most, least) = (max(one - near.0 - near.1, 0), max(one - far.0 - far.1, 0))
   product_grows(least, least, most, most)
   product_grows(least * least / one, least, most * most / one, most)
