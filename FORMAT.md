@@ -32,8 +32,8 @@ way round it, as fractions of those reaches, and let n be 1 - u² - v². The lif
 positive. Then it's height · n⁴ for fullness 0, and height · min(1, n · 2^(f - 1))² for fullness f.
 
 From a cap's first distance to its last, both included, the radius is then cut off so that it's at
-most the cap's height more, and its depth less, than it would be with no patches. Where two caps
-meet, both apply.
+most the cap's height more, and its depth less, than it would be with no patches. Where caps
+overlap, all of them apply. A cap may run past the end of the log.
 
 The tolerance holds of the integer arithmetic in src/shape.stet and src/patch.stet, with a point's
 angle rounded to the nearest bearing. Floating point differs from that by a few micrometers, and

@@ -16,6 +16,8 @@ None.
 6. A pack that fails leaves my old stock file as it was, and no command writes over its own input.
 7. If each ring of a log packs alone, the log packs at that tolerance, however long it is. A refusal
    names a ring that's refused alone too.
+8. At any distance, no knot or hollow goes more than twice the tolerance beyond those that were
+   scanned in the rings beside it. README.md says how that's measured.
 
 ## Other rules
 
@@ -45,4 +47,9 @@ None.
 - Stations keep their order and may share a distance. A number keeps its value but not its spelling,
   so 450.50 comes back as 450.5. One that's finer than 0.001 mm is refused, and never rounded.
 - `check` looks at each log in the scans that it's given, and ignores the stock's other logs.
+- Keeping rule 8 may add a quarter to a log's size, or 200 bytes if that's more. If a log ever
+  needed more, it would get it, and wouldn't be refused.
+- A knot or a hollow that would break rule 8 is cut off level, and never short of a scanned point.
+- Where the waves would give a negative radius, heights are taken from the center, as they're drawn.
+- `check` doesn't look at rule 8, so a stock file from before it still passes.
 - A drawing shades a knot or a hollow only where it's more than the tolerance from the waves.

@@ -34,10 +34,21 @@ rings. Rings go in order of distance, and each has 3 or more points, as x and y,
 Numbers have up to 3 decimals, and are within 100 m of zero. FORMAT.md describes the stock file, and
 NOTES.md says what a measuring direction and a measured diameter are.
 
+## Between the scanned points
+
+A scan can't settle the shape between its points, so a drawing keeps to one limit there. Heights and
+depths are taken from the waves, along the measuring direction. No part of a section is higher than
+its ring's highest scanned point, or deeper than its deepest, by more than twice the tolerance.
+Between two rings, the points of both count. The waves themselves are always allowed, and the side
+views show the same surface. **Within that limit, the shape between points is a guess.**
+
+A stock file in version 1 of the format still opens, but may draw knots and cracks that aren't there
+until you pack it again.
+
 ## Size and speed
 
 On four cores, 504 made-up logs of 6 m (109 million points, in 1.3 GB of text) pack into 360 KB in
-about 5 seconds, using 65 MB of memory. Drawing one takes a hundredth of a second. Keep the
+about 6 seconds, using 65 MB of memory. Drawing one takes a hundredth of a second. Keep the
 tolerance above the bark's roughness: each point that's rougher takes a patch of its own, and at
 0.5 mm those logs are over a hundred times as large. One log with 3,000 points a ring, whose bark
 varies by 2 mm, takes about 3 seconds and 2.4 MB at the default tolerance.
@@ -48,6 +59,9 @@ varies by 2 mm, takes about 3 seconds and 2.4 MB at the default tolerance.
 - At a scanned ring, a packed log's diameter is never more than the ring measured, and at most twice
   the tolerance less. Between two rings it's never more than the thinner one measured. Measuring a
   ring, and printing the number, are only tested.
+- A packed log's surface keeps to the limit above, in every direction and at every distance from its
+  first ring to its last. The proof takes the waves and a point's direction as the program works
+  them out. Drawing that surface is only tested.
 - Packing a log doesn't change its label, length or stations. Reading them from a scan is only
   tested.
 - A well-formed log is only refused for one of its rings that doesn't pack alone at that tolerance,
@@ -63,6 +77,7 @@ varies by 2 mm, takes about 3 seconds and 2.4 MB at the default tolerance.
 - That the decoded surface is the one that FORMAT.md describes, by a second reader in Python.
 - That packing succeeds, even with rough bark, a crack or a kerf, keeps few sections, and puts knots
   in patches. All test logs are made up.
+- That keeping to the limit between points adds no more than a quarter to a log, or 200 bytes.
 - That damaged stock files are refused, and that a crash or a failing disk leaves the old file or
   the new one.
-- The drawings.
+- The drawings, and that they show real knots and hollows.
