@@ -22,22 +22,36 @@ bytes, lowest first. A log has these, where a text is a varint size and then UTF
 
 ## The surface
 
-Each number of the section at a distance is interpolated in a straight line between the stored
-sections on either side. The radius at an angle θ about that center is the mean radius, plus the
-waves, plus each patch's lift, or 0 if that's negative.
+The surface is a radius for each whole distance and each whole bearing. It's defined in integers,
+and **a reader has to round at each step as this section does.** Beside a crack, the radius can jump
+by the crack's whole depth from one bearing to the next, so a center that's off by half a micrometer
+can put a point centimeters from the surface. Floating point is no substitute, except for an angle.
 
-A code c stands for a reach of (8 + c mod 8) · 2^(c div 8) div 8, in micrometers for a length and in
-bearings for a width. Let u and v be the offsets from a patch's middle, along the log and the short
-way round it, as fractions of those reaches, and let n be 1 - u² - v². The lift is 0 unless n is
-positive. Then it's height · n⁴ for fullness 0, and height · min(1, n · 2^(f - 1))² for fullness f.
+Below, `/` rounds toward zero, `floor` rounds down, `mod` is never negative, and U is 32768.
 
-From a cap's first distance to its last, both included, the radius is then cut off so that it's at
-most the cap's height more, and its depth less, than it would be with no patches. Where caps
-overlap, all of them apply. A cap may run past the end of the log.
+**The section.** At a distance d, between stored sections at d₀ and d₁ whose numbers are a and b,
+each number is a + (b - a) · (d - d₀) / (d₁ - d₀). Beyond the first or the last, it's that one's.
 
-The tolerance holds of the integer arithmetic in src/shape.stet and src/patch.stet, with a point's
-angle rounded to the nearest bearing. Floating point differs from that by a few micrometers, and
-up to 0.08% of the waves' weights.
+**The waves.** Let S(i) be U · sin(2π · i ÷ 4096), to the nearest whole number. At a bearing t, the
+wave of k crests has the phase p = (k · t + 128) / 256, and is its cosine's weight times
+S(p + 1024), plus its sine's weight times S(p). If the six add up to w, the waves' radius is the
+mean radius plus floor((w + U ÷ 2) ÷ U).
+
+**A patch's lift.** A code c stands for a reach of (8 + c mod 8) · 2^(c / 8) / 8, in micrometers for
+a length and in bearings for a width. Take the offsets from the patch's middle, along the log and
+the short way round it. For each, let s be min(|offset| · U / reach, U), and take s · s / U away
+from U. Let n be what's left after both, or 0 if that's negative. The lift is height · q / U, where:
+- for fullness 0, q is n · n / U · n / U · n / U, from left to right.
+- for fullness f, q is m · m / U, with m = min(n · 2^(f - 1), U).
+
+**The radius** is the waves' radius plus each patch's lift, or 0 if that's negative. From a cap's
+first distance to its last, both included, it's then cut off so that it's at most the cap's height
+more, and its depth less, than it would be with no patches. Where caps overlap, all of them apply. A
+cap may run past the end of the log.
+
+**The tolerance.** A scanned point's bearing is the one nearest to its angle about its section's
+center, or 0 if it's at the center. Double precision is enough for that. The point's exact distance
+from the center is within the tolerance of the radius at that bearing.
 
 ## Diameters
 

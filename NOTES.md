@@ -2,7 +2,10 @@
 
 ## Open questions about the spec
 
-None.
+- Does anything have to read a stock file in floating point? FORMAT.md used to say that this differs
+  by a few micrometers, which is false beside a crack. It now gives the exact rounding, which holds
+  for files that are already packed too. To suit floating point, `pack` would have to keep a crack's
+  points farther apart as seen from the center, and would refuse some rough logs that pack today.
 
 ## Rules that must always hold
 
@@ -22,7 +25,8 @@ None.
 ## Other rules
 
 - A point's measuring direction is the line from the packed center line out through the point, in
-  the plane of its ring.
+  the plane of its ring, to the nearest of 2^20 bearings. Those are 0.001 mm apart at a radius of
+  170 mm.
 - A ring's measured minimum diameter is the smaller of two measurements: the narrowest opening of
   calipers, and the shortest way from a scanned point through the ring's middle to the far side.
 - A distance runs straight along the scanner's bed, and sections are parallel to the rings. Where a

@@ -74,7 +74,9 @@ varies by 2 mm, takes about 3 seconds and 2.4 MB at the default tolerance.
 - The stock file's bytes read back as exactly the logs that were packed.
 
 **Only tested**
-- That the decoded surface is the one that FORMAT.md describes, by a second reader in Python.
+- That the decoded surface is the one that FORMAT.md describes. A second reader in Python finds the
+  points within the tolerance, with nothing to spare for rounding, on smooth, rough, kerfed and
+  cracked logs. A reader has to round as FORMAT.md says, since floating point can miss a crack.
 - That packing succeeds, even with rough bark, a crack or a kerf, keeps few sections, and puts knots
   in patches. All test logs are made up.
 - That keeping to the limit between points adds no more than a quarter to a log, or 200 bytes.
