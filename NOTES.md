@@ -31,8 +31,10 @@
   calipers, and the shortest way from a scanned point through the ring's middle to the far side.
 - A distance runs straight along the scanner's bed, and sections are parallel to the rings. Where a
   log runs steeply across the bed, a cut that's square to the grain is narrower than the ring.
-- A ring's middle is the centroid of its convex hull. Its outline joins its points in order around
-  that, so a gap in the scan is bridged by a straight line, and makes the diameter smaller.
+- A ring's middle is the centroid of its convex hull, rounded toward zero to 0.001 mm. Its outline
+  joins its points in order around that, so a gap in the scan is bridged by a straight line, and
+  makes the diameter smaller. Of the points in one direction, it takes the nearest. A ring with a
+  point at its very middle measures 0.
 - Measured diameters are rounded down to 0.1 mm. They come from the scan and not from the drawn
   surface, so the two can differ a little.
 - Nothing is known between rings, so a hollow that no ring crossed isn't reported.

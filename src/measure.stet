@@ -99,11 +99,21 @@ fn shortest_way_through(points: [Point], middle: Point, at_most: Diameter) -> Di
     beyond = before.cross(after)
     toward = near.cross(before) - near.cross(after)
     if beyond <= 0 { return 0 }  // The ring is so thin that its middle isn't inside it.
-    scaled = i128(near.length_squared().isqrt()) * (toward + beyond)
-    if scaled < i128(shortest) * toward { shortest = Int(scaled / toward) }
+    shortest = near.scaled_length(toward + beyond, toward, shortest)
   }
 
   shortest
+}
+
+// Returns the length times `whole / part`, rounded down, or `at_most` if that's less.
+inline fn Arrow.scaled_length(self, whole: Int, part: Int, at_most: Diameter) -> Diameter {
+  // This spares most calls the divisions. It's no answer, since scaling magnifies its rounding.
+  if i128(@length_squared().isqrt()) * whole >= i128(at_most) * part { return at_most }
+
+  // The square is scaled in two steps, since an i128 has no room to do it in one.
+  once = i128(@length_squared()) * whole
+  twice = (once / part * whole + once % part * whole / part) / part
+  min(Int(twice).isqrt(), at_most)
 }
 
 // Returns the points counterclockwise. Of those in one direction, only the nearest is kept.
