@@ -1,12 +1,35 @@
 // The shape that a tape around a ring's points would make.
+part proofs/hull
+
 import ./arrow { Arrow }
 import ./units { Diameter, Point }
 
 // `width` is the narrowest opening of calipers, rounded down. A hull with no area has no centroid.
 pub data Hull { width: Diameter, centroid: Point? }
 
+// The direction that the jaws of calipers lie along. Its numbers have no limit, so it can come as
+// near as you like to any angle.
+pub spec data Jaws { x: Int, y: Int }
+
+// How far the jaws have to open to go from one point to the other, times the direction's length.
+pub spec fn Jaws.opening(self, from: Point, to: Point) -> Int {
+  @x * (to.y - from.y) - @y * (to.x - from.x)
+}
+
+// Whether these jaws have to open at least this far to get round the points.
+pub spec fn Jaws.open_to(self, points: [Point], width: Int) -> Bool {
+  any a in points {
+    any b in points {
+      @opening(a, b) * @opening(a, b) >= width * width * (@x * @x + @y * @y)
+    }
+  }
+}
+
 pub fn Hull.around(points: [Point]) -> Hull {
   require points.size > 0
+
+  // However the calipers are turned, they never close on less than the width.
+  claim every jaws: Jaws { jaws.open_to(points, result.width) }
 
   var sorted = copy points
   sorted.sort_by_int(point => rank(point))
@@ -15,7 +38,7 @@ pub fn Hull.around(points: [Point]) -> Hull {
   opposites = List.filled_by(sorted.size, i => opposite(sorted[sorted.size - 1 - i]))
   (lower, upper) = (underside(sorted), underside(opposites))
   corners = lower[1..] + upper[1..].map(corner => opposite(corner))
-  Hull { width: caliper_width(lower, upper), centroid: centroid(corners) }
+  Hull { width: caliper_width(lower, upper, proof_only(points)), centroid: centroid(corners) }
 }
 
 // Orders points from left to right, and then upward.
@@ -27,11 +50,21 @@ fn opposite(point: Point) -> Point { Point { x: -point.x, y: -point.y } }
 fn underside(sorted: [Point]) -> List<Point> {
   require sorted.size > 0
 
+  claim if is_ranked(sorted) { is_chain(result, sorted) }
+
   var chain: List<Point> = [sorted[0]]
   for at in 1..sorted.size {
+    invariant if is_ranked(sorted) { is_chain(chain, sorted[..at]) }
+
     point = sorted[at]
     if point == sorted[at - 1] { continue }
     while chain.size >= 2 and turn(chain[chain.size - 2], chain[chain.size - 1], point) <= 0 {
+      invariant chain.size > 0 and chain[0] == sorted[0]
+      invariant if is_ranked(sorted) { is_rising(chain) }
+      invariant if is_ranked(sorted) {
+        every corner in chain { sorted[..at].has(corner) }
+      }
+
       chain.truncate(chain.size - 1)
     }
 
@@ -59,15 +92,45 @@ fn centroid(corners: [Point]) -> Point? {
 
 // At the narrowest opening, one jaw lies along a side of the hull. The jaws start upright and make
 // half a turn, each time as far as the next side that either of them meets.
-fn caliper_width(lower: [Point], upper: [Point]) -> Diameter {
+fn caliper_width(lower: [Point], upper: [Point], points: ProofOnly<List<Point>>) -> Diameter {
+  proved require lower.size > 0 and upper.size > 0
+  proved require lower[0] == opposite(upper[upper.size - 1])
+  proved require upper[0] == opposite(lower[lower.size - 1])
+  proved require is_rising(lower) and is_rising(upper)
+  proved require every corner in lower { points.has(corner) }
+  proved require every corner in upper { points.has(opposite(corner)) }
+
+  claim every jaws: Jaws { jaws.open_to(points, result) }
+
   var i = 0, k = 0
   var width: Diameter = -upper[0].x - lower[0].x
+  spec (first, last) = (lower[0], opposite(upper[0]))
+  prove every jaws: Jaws {
+    if jaws.along(first, last) == 0 { jaws.open_to(points, width) }
+  } by {
+    square_on(jaws, points, first, last, width)
+  }
+
   while i + 1 < lower.size or k + 1 < upper.size {
+    invariant 0 <= i < lower.size and 0 <= k < upper.size
+    invariant every jaws: Jaws {
+      jaws.open_to(points, width)
+        or is_same_sign(jaws.along(first, last), jaws.along(lower[i], opposite(upper[k])))
+    }
+
+    spec (a, b, wider) = (lower[i], opposite(upper[k]), width)
     is_lower =
       k + 1 == upper.size or (i + 1 < lower.size and side(lower, i).cross(side(upper, k)) >= 0)
     jaw = if is_lower { side(lower, i) } else { side(upper, k) }
     width = narrower(width, jaw, Arrow(lower[i], opposite(upper[k])))
     if is_lower { i += 1 } else { k += 1 }
+    prove every jaws: Jaws {
+      jaws.open_to(points, width)
+        or is_same_sign(jaws.along(first, last), jaws.along(lower[i], opposite(upper[k])))
+    } by {
+      one_step(jaws, points, (a, b), (lower[i], opposite(upper[k])), jaw, width)
+      opens_to_less(jaws, points, wider, width)
+    }
   }
 
   width
@@ -77,7 +140,14 @@ fn side(chain: [Point], index: Int) -> Arrow { Arrow(chain[index], chain[index +
 
 // Returns the opening of jaws that lie along `jaw` and touch the ends of `across`, rounded down, or
 // `width` if that's less.
-inline fn narrower(width: Diameter, jaw: Arrow, across: Arrow) -> Diameter {
+fn narrower(width: Diameter, jaw: Arrow, across: Arrow) -> Diameter {
+  proved require jaw.length_squared() > 0
+
+  claim result <= width
+  claim result * result * jaw.length_squared() <= jaw.cross(across) * jaw.cross(across)
+  claim result == width
+    or jaw.cross(across) * jaw.cross(across) < (result + 1) * (result + 1) * jaw.length_squared()
+
   area = i128(jaw.cross(across))
   if area * area >= i128(width * width) * jaw.length_squared() { return width }
   Int(area * area / jaw.length_squared()).isqrt()
