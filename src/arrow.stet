@@ -11,3 +11,20 @@ pub fn Arrow.new(from: Point, to: Point) -> Arrow { Arrow { x: to.x - from.x, y:
 pub fn Arrow.cross(self, other: Arrow) -> Int { @x * other.y - @y * other.x }
 
 pub fn Arrow.length_squared(self) -> Int { @x * @x + @y * @y }
+
+// This is positive for the arrows that point to the right or straight up, which span less than half
+// a turn.
+pub fn Arrow.lead(self) -> Int { @x * 4 * units.limit + @y }
+
+// Within that half, left turns add up to a left turn.
+pub proof fn turns_add_up(a: Arrow, b: Arrow, c: Arrow) {
+  require a.lead() >= 0 and b.lead() > 0 and c.lead() >= 0
+  require a.cross(b) >= 0 and b.cross(c) >= 0
+
+  claim a.cross(c) >= 0
+
+  prove a.cross(c) * b.lead() == a.cross(b) * c.lead() + b.cross(c) * a.lead()
+
+  mul_nonnegative(a.cross(b), c.lead())
+  mul_nonnegative(b.cross(c), a.lead())
+}

@@ -25,11 +25,23 @@ pub spec fn Jaws.open_to(self, points: [Point], width: Int) -> Bool {
   }
 }
 
+// Whether these jaws get round the points before they've opened this far.
+pub spec fn Jaws.fit_within(self, points: [Point], width: Int) -> Bool {
+  every a in points {
+    every b in points {
+      @opening(a, b) * @opening(a, b) < width * width * (@x * @x + @y * @y)
+    }
+  }
+}
+
 pub fn Hull.around(points: [Point]) -> Hull {
   require points.size > 0
 
   // However the calipers are turned, they never close on less than the width.
   claim every jaws: Jaws { jaws.open_to(points, result.width) }
+
+  // And turned the right way, they do close to it.
+  claim any jaws: Jaws { jaws.fit_within(points, result.width + 1) }
 
   var sorted = copy points
   sorted.sort_by_int(point => rank(point))
@@ -37,6 +49,7 @@ pub fn Hull.around(points: [Point]) -> Hull {
   // The top of the hull is kept half a turn round, as the underside of the opposite points.
   opposites = List.filled_by(sorted.size, i => opposite(sorted[sorted.size - 1 - i]))
   (lower, upper) = (underside(sorted), underside(opposites))
+  proof halves_are_beneath(points, sorted, opposites, lower, upper)
   corners = lower[1..] + upper[1..].map(corner => opposite(corner))
   Hull { width: caliper_width(lower, upper, proof_only(points)), centroid: centroid(corners) }
 }
@@ -50,11 +63,13 @@ fn opposite(point: Point) -> Point { Point { x: -point.x, y: -point.y } }
 fn underside(sorted: [Point]) -> List<Point> {
   require sorted.size > 0
 
-  claim if is_ranked(sorted) { is_chain(result, sorted) }
+  claim if is_ranked(sorted) { is_chain(result, sorted) and is_under(result, sorted) }
 
   var chain: List<Point> = [sorted[0]]
   for at in 1..sorted.size {
-    invariant if is_ranked(sorted) { is_chain(chain, sorted[..at]) }
+    invariant if is_ranked(sorted) {
+      is_chain(chain, sorted[..at]) and is_under(chain, sorted[..at])
+    }
 
     point = sorted[at]
     if point == sorted[at - 1] { continue }
@@ -65,7 +80,18 @@ fn underside(sorted: [Point]) -> List<Point> {
         every corner in chain { sorted[..at].has(corner) }
       }
 
+      invariant if is_ranked(sorted) { is_under(chain, sorted[..at]) }
+      invariant if is_ranked(sorted) { clears(chain[chain.size - 1], point, sorted[..at]) }
+
+      prove if is_ranked(sorted) { clears(chain[chain.size - 2], point, sorted[..at]) } by {
+        corner_drops(chain[chain.size - 2], chain[chain.size - 1], point, sorted[..at])
+      }
+
       chain.truncate(chain.size - 1)
+    }
+
+    prove if is_ranked(sorted) { is_under(chain + [point], sorted[..at] + [point]) } by {
+      corner_joins(chain, point, sorted[..at])
     }
 
     chain.push(point)
@@ -93,13 +119,12 @@ fn centroid(corners: [Point]) -> Point? {
 // At the narrowest opening, one jaw lies along a side of the hull. The jaws start upright and make
 // half a turn, each time as far as the next side that either of them meets.
 fn caliper_width(lower: [Point], upper: [Point], points: ProofOnly<List<Point>>) -> Diameter {
-  proved require lower.size > 0 and upper.size > 0
+  spec opposites = points.map(point => opposite(point))
+  proved require is_beneath(lower, points) and is_beneath(upper, opposites)
   proved require lower[0] == opposite(upper[upper.size - 1])
   proved require upper[0] == opposite(lower[lower.size - 1])
-  proved require is_rising(lower) and is_rising(upper)
-  proved require every corner in lower { points.has(corner) }
-  proved require every corner in upper { points.has(opposite(corner)) }
 
+  claim any jaws: Jaws { jaws.fit_within(points, result + 1) }
   claim every jaws: Jaws { jaws.open_to(points, result) }
 
   var i = 0, k = 0
@@ -111,7 +136,12 @@ fn caliper_width(lower: [Point], upper: [Point], points: ProofOnly<List<Point>>)
     square_on(jaws, points, first, last, width)
   }
 
+  spec var best = Jaws { x: 0, y: 1 }
+  proof upright_jaws_fit(points, first, last)
+
   while i + 1 < lower.size or k + 1 < upper.size {
+    invariant best.fit_within(points, width + 1)
+    invariant has_passed(lower, i, upper, k) and has_passed(upper, k, lower, i)
     invariant 0 <= i < lower.size and 0 <= k < upper.size
     invariant every jaws: Jaws {
       jaws.open_to(points, width)
@@ -123,6 +153,31 @@ fn caliper_width(lower: [Point], upper: [Point], points: ProofOnly<List<Point>>)
       k + 1 == upper.size or (i + 1 < lower.size and side(lower, i).cross(side(upper, k)) >= 0)
     jaw = if is_lower { side(lower, i) } else { side(upper, k) }
     width = narrower(width, jaw, Arrow(lower[i], opposite(upper[k])))
+    prove supports(jaw, lower[i], points) and supports(jaw, upper[k], opposites) by {
+      if is_lower {
+        jaw_rests(lower, i, points, upper, k, opposites)
+      } else {
+        jaw_rests(upper, k, opposites, lower, i, points)
+      }
+    }
+
+    prove if is_lower {
+      has_passed(lower, i + 1, upper, k) and has_passed(upper, k, lower, i + 1)
+    } else {
+      has_passed(lower, i, upper, k + 1) and has_passed(upper, k + 1, lower, i)
+    } by {
+      if is_lower {
+        jaw_turns(lower, i, points, upper, k)
+      } else {
+        jaw_turns(upper, k, opposites, lower, i)
+      }
+    }
+
+    spec best = if width < wider { Jaws { x: jaw.x, y: jaw.y } } else { best }
+    prove if width < wider { best.fit_within(points, width + 1) } by {
+      resting_jaws_fit(jaw, points, lower[i], upper[k], width + 1)
+    }
+
     if is_lower { i += 1 } else { k += 1 }
     prove every jaws: Jaws {
       jaws.open_to(points, width)

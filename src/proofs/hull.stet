@@ -116,3 +116,216 @@ proof fn scaled_up(least: Int, side: Int, area: Int, size: Int, along: Int, acro
   mul_nonnegative(least, size)
   mul_monotonic(along * along, side * size, least * size)
 }
+
+// No point is on the right of any side of the chain.
+spec fn is_under(chain: [Point], points: [Point]) -> Bool {
+  every i in 1..chain.size {
+    every point in points { turn(chain[i - 1], chain[i], point) >= 0 }
+  }
+}
+
+// No point from `corner` on is on the right of the line from there to `next`.
+spec fn clears(corner: Point, next: Point, points: [Point]) -> Bool {
+  every point in points {
+    if rank(point) >= rank(corner) { turn(corner, next, point) >= 0 }
+  }
+}
+
+// The chain is the underside of the points, whatever their order.
+spec fn is_beneath(chain: [Point], points: [Point]) -> Bool {
+  chain.size > 0
+    and is_rising(chain)
+    and is_under(chain, points)
+    and (every corner in chain { points.has(corner) })
+    and every point in points { rank(chain[0]) <= rank(point) <= rank(chain[chain.size - 1]) }
+}
+
+proof fn halves_are_beneath(
+  points: [Point],
+  sorted: [Point],
+  opposites: [Point],
+  lower: [Point],
+  upper: [Point],
+) {
+  require is_permutation(sorted, points) and is_ranked(sorted) and opposites.size == sorted.size
+  require every i in 0..sorted.size { opposites[i] == opposite(sorted[sorted.size - 1 - i]) }
+  require is_chain(lower, sorted) and is_under(lower, sorted)
+  require is_chain(upper, opposites) and is_under(upper, opposites)
+
+  spec turned = points.map(point => opposite(point))
+  claim is_beneath(lower, points) and is_beneath(upper, turned)
+
+  order_is_ignored(lower, sorted, points)
+  prove every i in 0..sorted.size { opposites[sorted.size - 1 - i] == opposite(sorted[i]) }
+  prove every point in sorted { opposites.has(opposite(point)) }
+  prove every point in points { opposites.has(opposite(point)) }
+  prove every point in points { turned.has(opposite(point)) }
+  order_is_ignored(upper, opposites, turned)
+}
+
+proof fn order_is_ignored(chain: [Point], sorted: [Point], points: [Point]) {
+  require is_ranked(sorted) and is_chain(chain, sorted) and is_under(chain, sorted)
+  require every point in points { sorted.has(point) }
+  require every point in sorted { points.has(point) }
+
+  claim is_beneath(chain, points)
+}
+
+proof fn corner_drops(before: Point, corner: Point, next: Point, points: [Point]) {
+  require rank(before) < rank(corner)
+    and rank(before) < rank(next)
+    and turn(before, corner, next) <= 0
+  require every point in points { turn(before, corner, point) >= 0 }
+
+  claim clears(before, next, points)
+
+  prove every point in points {
+    if rank(point) >= rank(before) { turn(before, next, point) >= 0 }
+  } by {
+    arrow.turns_add_up(Arrow(before, next), Arrow(before, corner), Arrow(before, point))
+  }
+}
+
+proof fn corner_joins(chain: [Point], next: Point, points: [Point]) {
+  require chain.size > 0 and is_rising(chain) and is_under(chain, points)
+  require every corner in chain { points.has(corner) }
+  require every point in points { rank(chain[0]) <= rank(point) < rank(next) }
+
+  spec last = chain[chain.size - 1]
+
+  require clears(last, next, points)
+  require chain.size == 1 or turn(chain[chain.size - 2], last, next) > 0
+
+  claim is_under(chain + [next], points + [next])
+
+  prove every point in points { turn(last, next, point) >= 0 } by {
+    if rank(point) < rank(last) { new_side_is_under(chain[chain.size - 2], last, next, point) }
+  }
+
+  prove every i in 1..chain.size { turn(chain[i - 1], chain[i], next) >= 0 } by {
+    old_side_is_under(chain[i - 1], chain[i], last, next)
+  }
+}
+
+proof fn new_side_is_under(before: Point, last: Point, next: Point, point: Point) {
+  require rank(before) < rank(last) < rank(next) and rank(point) < rank(last)
+  require turn(before, last, next) > 0 and turn(before, last, point) >= 0
+
+  claim turn(last, next, point) >= 0
+
+  arrow.turns_add_up(Arrow(point, last), Arrow(before, last), Arrow(last, next))
+}
+
+proof fn old_side_is_under(from: Point, to: Point, last: Point, next: Point) {
+  require rank(from) < rank(to) <= rank(last) < rank(next)
+  require turn(from, to, last) >= 0 and turn(last, next, from) >= 0
+
+  claim turn(from, to, next) >= 0
+
+  arrow.turns_add_up(Arrow(from, to), Arrow(from, last), Arrow(last, next))
+}
+
+// The jaws have turned past the side behind one corner, and not yet past the side ahead of the
+// other.
+spec fn has_passed(chain: [Point], i: Int, other: [Point], k: Int) -> Bool {
+  if 0 < i < chain.size and 0 <= k < other.size - 1 {
+    Arrow(chain[i - 1], chain[i]).cross(Arrow(other[k], other[k + 1])) >= 0
+  } else {
+    true
+  }
+}
+
+// A jaw that touches the corner has no point on its right.
+spec fn supports(jaw: Arrow, corner: Point, points: [Point]) -> Bool {
+  every point in points { jaw.cross(Arrow(corner, point)) >= 0 }
+}
+
+proof fn jaw_rests(
+  chain: [Point],
+  i: Int,
+  points: [Point],
+  other: [Point],
+  k: Int,
+  opposites: [Point],
+) {
+  require is_beneath(chain, points) and is_beneath(other, opposites)
+  require 0 <= i < chain.size - 1 and 0 <= k < other.size and has_passed(other, k, chain, i)
+
+  spec jaw = Arrow(chain[i], chain[i + 1])
+
+  require k + 1 == other.size or jaw.cross(Arrow(other[k], other[k + 1])) >= 0
+
+  claim supports(jaw, chain[i], points) and supports(jaw, other[k], opposites)
+
+  prove every point in points { turn(chain[i], chain[i + 1], point) >= 0 }
+  prove every point in opposites { jaw.cross(Arrow(other[k], point)) >= 0 } by {
+    if rank(point) > rank(other[k]) {
+      prove turn(other[k], other[k + 1], point) >= 0
+      arrow.turns_add_up(jaw, Arrow(other[k], other[k + 1]), Arrow(other[k], point))
+    } else if rank(point) < rank(other[k]) {
+      prove turn(other[k - 1], other[k], point) >= 0
+      arrow.turns_add_up(Arrow(point, other[k]), Arrow(other[k - 1], other[k]), jaw)
+    }
+  }
+}
+
+proof fn jaw_turns(chain: [Point], i: Int, points: [Point], other: [Point], k: Int) {
+  require is_beneath(chain, points) and is_rising(other)
+  require 0 <= i < chain.size - 1 and 0 <= k < other.size and has_passed(other, k, chain, i)
+
+  spec jaw = Arrow(chain[i], chain[i + 1])
+
+  require k + 1 == other.size or jaw.cross(Arrow(other[k], other[k + 1])) >= 0
+
+  claim has_passed(chain, i + 1, other, k) and has_passed(other, k, chain, i + 1)
+
+  if k > 0 and i + 2 < chain.size {
+    prove turn(chain[i], chain[i + 1], chain[i + 2]) >= 0
+    arrow.turns_add_up(Arrow(other[k - 1], other[k]), jaw, Arrow(chain[i + 1], chain[i + 2]))
+  }
+}
+
+proof fn upright_jaws_fit(points: [Point], first: Point, last: Point) {
+  require every point in points { rank(first) <= rank(point) <= rank(last) }
+
+  claim Jaws { x: 0, y: 1 }.fit_within(points, last.x - first.x + 1)
+
+  prove every a in points {
+    every b in points {
+      (a.x - b.x) * (a.x - b.x) < (last.x - first.x + 1) * (last.x - first.x + 1)
+    }
+  } by {
+    square_grows(a.x - b.x, last.x - first.x)
+  }
+}
+
+proof fn resting_jaws_fit(jaw: Arrow, points: [Point], lower: Point, upper: Point, width: Int) {
+  require supports(jaw, lower, points)
+    and supports(jaw, upper, points.map(point => opposite(point)))
+
+  spec area = jaw.cross(Arrow(lower, opposite(upper)))
+
+  require area * area < width * width * jaw.length_squared()
+
+  spec jaws = Jaws { x: jaw.x, y: jaw.y }
+  claim jaws.fit_within(points, width)
+
+  prove every point in points { 0 <= jaws.opening(lower, point) <= area } by {
+    prove jaw.cross(Arrow(upper, opposite(point))) >= 0
+  }
+
+  prove every a in points {
+    every b in points { jaws.opening(a, b) * jaws.opening(a, b) <= area * area }
+  } by {
+    prove jaws.opening(a, b) == jaws.opening(lower, b) - jaws.opening(lower, a)
+    square_grows(jaws.opening(a, b), area)
+  }
+}
+
+proof fn square_grows(a: Int, most: Int) {
+  require -most <= a <= most
+
+  claim a * a <= most * most
+
+  mul_nonnegative(most - a, most + a)
+}
