@@ -16,6 +16,11 @@ pub fn Arrow.length_squared(self) -> Int { @x * @x + @y * @y }
 // a turn.
 pub fn Arrow.lead(self) -> Int { @x * 4 * units.limit + @y }
 
+// Whether both point the same way.
+pub fn Arrow.is_in_line_with(self, other: Arrow) -> Bool {
+  @cross(other) == 0 and (@lead() < 0) == (other.lead() < 0)
+}
+
 // Within that half, left turns add up to a left turn.
 pub proof fn turns_add_up(a: Arrow, b: Arrow, c: Arrow) {
   require a.lead() >= 0 and b.lead() > 0 and c.lead() >= 0

@@ -9,7 +9,7 @@ import ./measure
 import ./overhangs { Overhang }
 import ./packed { Log }
 import ./pins
-import ./scan { Scan }
+import ./scan { Ring, Scan }
 import ./shape { Bearing }
 import ./thinning
 import ./units { Distance, Tolerance }
@@ -78,6 +78,29 @@ pub fn pack(scan: Scan, tolerance: Tolerance) -> Log fails Overhang {
   log = capping.capped(uncapped, scan)
   if audit.stray_point(log, scan) is not none { panic("the patches left a point out of tolerance") }
   log
+}
+
+// What the diameter at a ring says about that ring's own points. They're at least that far across
+// everywhere, and somewhere less than twice the tolerance and 0.1 mm more.
+pub proof fn diameter_fits_the_points(scan: Scan, tolerance: Tolerance, ring: Ring) {
+  require scan.rings.has(ring)
+
+  claim if pack(scan, tolerance) returns log and measure.measure(ring) returns measured {
+    told = log.diameter(ring.distance)
+    measure.is_as_thick(ring, measured.middle, told)
+      and measure.is_thinner(ring, measured.middle, told + 2 * tolerance + 100)
+  }
+
+  if pack(scan, tolerance) returns log and measure.measure(ring) returns measured {
+    told = log.diameter(ring.distance)
+    measure.is_as_thick_as_less(ring, measured.middle, measured.diameter, told)
+    measure.is_thinner_than_more(
+      ring,
+      measured.middle,
+      measured.diameter + 100,
+      told + 2 * tolerance + 100,
+    )
+  }
 }
 
 // A log is only refused for a ring that doesn't pack alone, and the refusal names that ring.

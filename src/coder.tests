@@ -3,7 +3,6 @@ import random
 import ./patch { Patch }
 import ./record { Record }
 import ./sample_logs { Knot, Tree }
-import ./scan { Ring }
 import ./shape
 import ./stock
 import ./units { Point }

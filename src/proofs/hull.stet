@@ -29,7 +29,16 @@ spec fn Jaws.along(self, from: Point, to: Point) -> Int {
 
 spec fn is_same_sign(a: Int, b: Int) -> Bool { (a > 0 and b > 0) or (a < 0 and b < 0) }
 
-proof fn opens_to_less(jaws: Jaws, points: [Point], wider: Int, width: Int) {
+pub proof fn fits_within_more(jaws: Jaws, points: [Point], width: Int, wider: Int) {
+  require 0 <= width <= wider
+
+  claim if jaws.fit_within(points, width) { jaws.fit_within(points, wider) }
+
+  product_grows(width, width, wider, wider)
+  mul_monotonic(width * width, wider * wider, jaws.x * jaws.x + jaws.y * jaws.y)
+}
+
+pub proof fn opens_to_less(jaws: Jaws, points: [Point], wider: Int, width: Int) {
   require 0 <= width <= wider
 
   claim if jaws.open_to(points, wider) { jaws.open_to(points, width) }
