@@ -51,3 +51,13 @@ test "a cap cuts a patch off" {
   expect stray_point(log, scan_with(10, Point { x: 0, y: 1200 })) is none
   expect stray_point(log, scan_with(10, Point { x: 0, y: 1500 })) is not none
 }
+
+test "a stock that's told thicker than a ring measured fails the check, by however little" {
+  scan = scan_with(0, Point { x: 1000, y: 0 })
+  measured = measure.measure(scan.rings[0]).diameter
+  var log = pole()
+  log.stretches[0].diameter = measured
+  expect first_breach(log, scan) is none
+  log.stretches[0].diameter = measured + 1
+  expect first_breach(log, scan) == :diameter(0)
+}

@@ -21,19 +21,31 @@ pub fn Band.intersection(self, other: Band) -> Band {
 
 pub data Cap { span: Span, band: Band }
 
+// The band that the caps leave at one distance.
+pub spec fn band_at(caps: [Cap], distance: Distance) -> Band {
+  claim every cap in caps {
+    if cap.span.first <= distance <= cap.span.last { cap.band.holds(result) }
+  }
+
+  cap = caps.last() else return unbounded
+  others = band_at(caps[..caps.size - 1], distance)
+  if not (cap.span.first <= distance <= cap.span.last) { return others }
+  Band { low: max(others.low, cap.band.low), high: min(others.high, cap.band.high) }
+}
+
 // Returns the band that the caps leave at each of the sorted distances.
 pub fn bands(caps: [Cap], distances: [Distance]) -> List<Band> {
   claim result.size == distances.size
   claim if distances.is_sorted() {
-    every cap in caps {
-      every i in 0..distances.size {
-        if cap.span.first <= distances[i] <= cap.span.last { cap.band.holds(result[i]) }
-      }
-    }
+    every i in 0..distances.size { result[i] == band_at(caps, distances[i]) }
   }
 
   var left = List.filled(distances.size, unbounded)
-  for cap in caps {
+  for at, cap in caps {
+    invariant if distances.is_sorted() {
+      every i in 0..distances.size { left[i] == band_at(caps[..at], distances[i]) }
+    }
+
     start = distances.partition_point(distance => distance < cap.span.first)
     end = distances.partition_point(distance => distance <= cap.span.last)
     for i in start..end { left[i] = left[i].intersection(cap.band) }

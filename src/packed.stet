@@ -43,30 +43,61 @@ pub fn Log.diameter(self, distance: Distance) -> Diameter {
     else panic("the stretches are in order")
 }
 
+// Whether this is the log's cut at a distance.
+pub spec fn Log.has_cut(self, distance: Distance, cut: Cut) -> Bool {
+  cut.section == shape.section_at(@sections, distance)
+    and cut.section.distance == distance
+    and cut.patches == @patches.filter(oval => oval.touches(Span.at(distance)))
+    and cut.band == cap.band_at(@caps, distance)
+}
+
 pub fn Log.cut(self, distance: Distance) -> Cut {
-  claim result.section.distance == distance
-  claim result.patches == @patches.filter(oval => oval.touches(Span.at(distance)))
-  claim every cap in @caps {
-    if cap.span.first <= distance <= cap.span.last { cap.band.holds(result.band) }
-  }
+  claim @has_cut(distance, result)
 
   @cuts([distance])[0]
 }
 
 // The distances have to be sorted.
 pub fn Log.cuts(self, distances: [Distance]) -> List<Cut> {
+  claim result.size == distances.size
+  claim if distances.is_sorted() {
+    every i in 0..distances.size { @has_cut(distances[i], result[i]) }
+  }
+
   bands = cap.bands(@caps, distances)
   var cuts = List<Cut>()
   for i, patches in take patch.by_span(@patches, distances.map(distance => Span.at(distance))) {
+    invariant cuts.size == i
+    invariant if distances.is_sorted() {
+      every k in 0..i { @has_cut(distances[k], cuts[k]) }
+    }
+
     cuts.push(Cut { section: shape.section_at(@sections, distances[i]), patches, band: bands[i] })
   }
 
   cuts
 }
 
+// How far the surface is from the center, as FORMAT.md defines it.
+pub spec fn Log.radius(self, distance: Distance, bearing: Bearing) -> Int {
+  waves = shape.section_at(@sections, distance).radius_at(bearing)
+  capped_radius(waves, patch.total_lift(@patches, distance, bearing), cap.band_at(@caps, distance))
+}
+
+pub spec fn capped_radius(waves: Int, lift: Int, band: Band) -> Int {
+  min(max(max(waves + lift, 0), max(waves, 0) + band.low), max(waves, 0) + band.high)
+}
+
 // Returns how far the surface is from the center at each bearing. They have to be sorted.
 pub fn Cut.radii(self, bearings: [Bearing]) -> List<Int> {
   claim result.size == bearings.size
+
+  claim if bearings.is_sorted() {
+    every i in 0..bearings.size {
+      lift = patch.total_lift(@patches, @section.distance, bearings[i])
+      result[i] == capped_radius(@section.radius_at(bearings[i]), lift, @band)
+    }
+  }
 
   // The surface is in the band, and no farther from the waves than the patches take it.
   claim if bearings.is_sorted() {
@@ -85,4 +116,15 @@ pub fn Cut.radii(self, bearings: [Bearing]) -> List<Int> {
   }
 
   radii
+}
+
+// A cut shows the log's own surface, whether it was taken alone or with others.
+pub proof fn cut_shows_surface(log: Log, distance: Distance, cut: Cut, bearing: Bearing) {
+  require log.has_cut(distance, cut)
+
+  spec lift = patch.total_lift(cut.patches, distance, bearing)
+  claim capped_radius(cut.section.radius_at(bearing), lift, cut.band)
+    == log.radius(distance, bearing)
+
+  patch.others_lift_nothing(log.patches, Span.at(distance), distance, bearing)
 }
