@@ -39,10 +39,16 @@ data Block {
 }
 
 pub fn cover(edit left: Misses) -> List<Patch> {
+  claim if (old left).is_sound() { left.is_left_by(old left, result) }
+
   var patches = List<Patch>()
   var given_up = left.rows.map(row => List.filled(row.misses.size, false))
   for _ in 0..rounds {
+    invariant if (old left).is_sound() { left.is_left_by(old left, patches) }
+
     for seed in worst_first(left) {
+      invariant if (old left).is_sound() { left.is_left_by(old left, patches) }
+
       if given_up[seed.ring][seed.index] or left.is_allowed(seed.miss(left)) { continue }
       guess = first_guess(left, seed) else continue
       if refine(guess, left) is some(refined) and pays(refined, left) {

@@ -3,14 +3,83 @@ import parallel
 import ./patch { Patch }
 import ./scan { Ring }
 import ./shape { Bearing, Section }
-import ./units { Distance, Tolerance }
+import ./units { Distance, Point, Tolerance }
 
 // One ring's points in order of bearing. A miss is positive if its point is outside the surface.
 pub data Row { bearings: List<Bearing>, misses: List<Int> }
 
 pub data Misses { distances: List<Distance>, rows: List<Row>, tolerance: Tolerance }
 
+pub spec fn Row.is_sound(self) -> Bool { @bearings.is_sorted() and @misses.size == @bearings.size }
+
+// The rings are in order, and each has a row.
+pub spec fn Misses.is_sound(self) -> Bool {
+  @rows.size == @distances.size
+    and (every row in @rows { row.is_sound() })
+    and every i in 0..@distances.size {
+      every k in 0..i { @distances[k] < @distances[i] }
+    }
+}
+
+// Each point is in the row, with what the waves alone miss it by.
+pub spec fn Row.surveys(self, ring: Ring, section: Section) -> Bool {
+  @is_sound() and every point in ring.points {
+    any k in 0..@bearings.size {
+      @bearings[k] == shape.bearing_of(point, section.center)
+        and @misses[k] == radius_of(point, section.center) - section.radius_at(@bearings[k])
+    }
+  }
+}
+
+pub spec fn Misses.surveys(self, rings: [Ring], sections: [Section], tolerance: Tolerance) -> Bool {
+  @tolerance == tolerance
+    and @distances.size == rings.size
+    and @rows.size == rings.size
+    and sections.size > 0
+    and every i in 0..rings.size {
+      @distances[i] == rings[i].distance
+        and @rows[i].surveys(rings[i], shape.section_at(sections, rings[i].distance))
+    }
+}
+
+// These are the misses that are left of `before` once the patches are added.
+pub spec fn Misses.is_left_by(self, before: Misses, patches: [Patch]) -> Bool {
+  @tolerance == before.tolerance
+    and @distances == before.distances
+    and @rows.size == before.rows.size
+    and @rows.size == @distances.size
+    and every i in 0..@rows.size { @rows[i].is_left_by(before.rows[i], patches, @distances[i]) }
+}
+
+pub spec fn Row.is_left_by(self, before: Row, patches: [Patch], distance: Distance) -> Bool {
+  @bearings == before.bearings
+    and @misses.size == @bearings.size
+    and before.misses.size == @bearings.size
+    and every k in 0..@bearings.size {
+      @misses[k] == before.misses[k] - patch.total_lift(patches, distance, @bearings[k])
+    }
+}
+
+// One radius can suit all of the points at each bearing.
+pub spec fn Row.is_clear(self, tolerance: Tolerance) -> Bool {
+  @is_sound() and every i in 0..@bearings.size {
+    every k in 0..i {
+      if @bearings[k] == @bearings[i] {
+        2 - 2 * tolerance <= @misses[i] - @misses[k] <= 2 * tolerance - 2
+      }
+    }
+  }
+}
+
+pub spec fn Misses.is_clear(self) -> Bool {
+  every row in @rows { row.is_clear(@tolerance) }
+}
+
 pub fn Misses.new(rings: [Ring], sections: [Section], tolerance: Tolerance) -> Misses {
+  require sections.size > 0
+
+  claim result.surveys(rings, sections, tolerance)
+
   Misses {
     distances: rings.map(ring => ring.distance),
     rows: parallel.map(rings, ring => survey(ring, shape.section_at(sections, ring.distance))),
@@ -23,8 +92,16 @@ pub inline fn Misses.is_allowed(self, miss: Int) -> Bool { miss.abs() < @toleran
 
 // Returns the indexes of the rings that have an overhang.
 pub fn Misses.rings_with_overhangs(self) -> List<Int> {
+  claim if result.is_empty() and (every row in @rows { row.is_sound() }) { @is_clear() }
+
   var rings = List<Int>()
   for ring, row in @rows {
+    invariant if rings.is_empty() {
+      every k in 0..ring {
+        if @rows[k].is_sound() { @rows[k].is_clear(@tolerance) }
+      }
+    }
+
     if @has_overhang(row) { rings.push(ring) }
   }
 
@@ -34,8 +111,26 @@ pub fn Misses.rings_with_overhangs(self) -> List<Int> {
 // Whether two points at one bearing of a ring are too far apart for any one radius to suit both.
 // Patches move both alike, so only another center can change that.
 fn Misses.has_overhang(self, row: Row) -> Bool {
+  claim if row.is_sound() and not result { row.is_clear(@tolerance) }
+
   var low = 0, high = 0
   for i, miss in row.misses {
+    invariant if row.is_sound() {
+      every k in 0..i {
+        if row.bearings[k] == row.bearings[i - 1] { low <= row.misses[k] <= high }
+      }
+    }
+
+    invariant if row.is_sound() {
+      every j in 0..i {
+        every k in 0..j {
+          if row.bearings[k] == row.bearings[j] {
+            2 - 2 * @tolerance <= row.misses[j] - row.misses[k] <= 2 * @tolerance - 2
+          }
+        }
+      }
+    }
+
     if i == 0 or row.bearings[i] != row.bearings[i - 1] {
       (low, high) = (miss, miss)
       continue
@@ -51,23 +146,46 @@ fn Misses.has_overhang(self, row: Row) -> Bool {
 // Heights are multiples of this where they can be, since those take fewer bits.
 pub fn Misses.height_step(self) -> Tolerance { max(@tolerance / 4, 1) }
 
-pub fn Misses.apply(edit self, patch: Patch) {
-  (start, end) = patch.distance_range(@distances)
+pub fn Misses.apply(edit self, oval: Patch) {
+  claim if (old self).is_sound() { @is_left_by(old self, [oval]) }
+
+  (start, end) = oval.distance_range(@distances)
   for ring in start..end {
-    distance = @distances[ring]
-    edit row = @rows[ring]
-    patch.each_bearing(row.bearings, i => {
-      row.misses[i] -= patch.lift(distance, row.bearings[i])
-    })
+    invariant @tolerance == old @tolerance
+      and @distances == old @distances
+      and @rows.size == (old @rows).size
+    invariant if (old self).is_sound() {
+      every i in 0..@rows.size {
+        if start <= i < ring {
+          @rows[i].is_left_by((old @rows)[i], [oval], @distances[i])
+        } else {
+          @rows[i] == (old @rows)[i]
+        }
+      }
+    }
+
+    @rows[ring].apply(oval, @distances[ring])
   }
 }
 
-fn survey(ring: Ring, section: Section) -> Row {
-  var rays = ring.points.map(point => {
-    (x, y) = (point.x - section.center.x, point.y - section.center.y)
-    (shape.bearing_of(point, section.center), (x * x + y * y).isqrt())
-  })
+fn Row.apply(edit self, oval: Patch, distance: Distance) {
+  claim if (old self).is_sound() { @is_left_by(old self, [oval], distance) }
 
+  Patch { ..oval, height: -oval.height }.add_lifts(distance, @bearings, edit @misses)
+}
+
+// How far a point is from the center, rounded down.
+pub inline fn radius_of(point: Point, center: Point) -> Int {
+  (x, y) = (point.x - center.x, point.y - center.y)
+  (x * x + y * y).isqrt()
+}
+
+fn survey(ring: Ring, section: Section) -> Row {
+  claim result.surveys(ring, section)
+
+  var rays = ring.points.map(
+    point => (shape.bearing_of(point, section.center), radius_of(point, section.center))
+  )
   rays.sort_by_int(ray => ray.0)
   Row {
     bearings: rays.map(ray => ray.0),

@@ -27,6 +27,10 @@ const sidesteps = places_within(widest_sidestep)
 pub fn steer(rings: [Ring], line: [Section], tolerance: Tolerance) -> Course fails Overhang {
   require line.size > 0
 
+  claim if succeeds {
+    result.left.surveys(rings, result.sections, tolerance) and result.left.is_clear()
+  }
+
   claim if fails Overhang { distance } {
     any ring in rings {
       ring.distance == distance and section_alone(ring, tolerance) fails
@@ -84,6 +88,10 @@ fn own_section(ring: Ring, tolerance: Tolerance) -> Section {
 
 // This adds no sections, but it has to suit all of the rings at once.
 fn nudge_whole_line(rings: [Ring], line: [Section], tolerance: Tolerance) -> Course? {
+  claim if result is some(course) {
+    course.left.surveys(rings, course.sections, tolerance) and course.left.is_clear()
+  }
+
   claim if result is none {
     not Misses.new(rings, line, tolerance).rings_with_overhangs().is_empty()
   }

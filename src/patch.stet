@@ -82,6 +82,13 @@ pub inline fn Patch.lift_at(self, along: Fraction, around: Fraction) -> Int {
 
 // Returns the start and end of the sorted distances that the patch may touch.
 pub fn Patch.distance_range(self, distances: [Distance]) -> (Int, Int) {
+  claim 0 <= result.0 <= distances.size and 0 <= result.1 <= distances.size
+  claim if distances.is_sorted() {
+    every i in 0..distances.size {
+      (result.0 <= i < result.1) == @touches(Span.at(distances[i]))
+    }
+  }
+
   (
     distances.partition_point(distance => distance <= @distance - reach(@length)),
     distances.partition_point(distance => distance < @distance + reach(@length)),
@@ -158,7 +165,8 @@ pub fn lifts(patches: [Patch], distance: Distance, bearings: [Bearing]) -> List<
   totals
 }
 
-fn Patch.add_lifts(self, distance: Distance, bearings: [Bearing], edit totals: [Int]) {
+// Adds the lift at each of the sorted bearings to its total.
+pub fn Patch.add_lifts(self, distance: Distance, bearings: [Bearing], edit totals: [Int]) {
   require totals.size == bearings.size
 
   claim if bearings.is_sorted() {
