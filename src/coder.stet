@@ -6,6 +6,7 @@ import ./fit_waves
 import ./gauge { Reading }
 import ./knots
 import ./measure
+import ./misses
 import ./overhangs { Overhang }
 import ./packed { Log }
 import ./pins
@@ -63,7 +64,10 @@ pub fn pack(scan: Scan, tolerance: Tolerance) -> Log fails Overhang {
   clear = thinning.clear_of_knots(fitted, tolerance)
   line = thinning.thin(clear, interpolation_share * F64(tolerance))
   var course = overhangs.steer(scan.rings, line, tolerance)
+  spec bare = course.left
+  prove bare.is_sound()
   smooth = knots.cover(edit course.left)
+  proof misses.stays_clear(bare, course.left, smooth)
   patches = smooth + pins.pin_the_rest(course.left)
   stretches = gauge.summarize(readings, 2 * tolerance)
   uncapped = Log {

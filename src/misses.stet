@@ -192,3 +192,14 @@ fn survey(ring: Ring, section: Section) -> Row {
     misses: rays.map(((bearing, radius)) => radius - section.radius_at(bearing)),
   }
 }
+
+// Patches move all of the points at one bearing alike, so they never make an overhang.
+pub proof fn stays_clear(before: Misses, after: Misses, patches: [Patch]) {
+  require before.is_sound() and before.is_clear() and after.is_left_by(before, patches)
+
+  claim after.is_sound() and after.is_clear()
+
+  prove every i in 0..after.rows.size { after.rows[i].is_clear(after.tolerance) } by {
+    prove before.rows[i].is_clear(before.tolerance)
+  }
+}

@@ -42,6 +42,8 @@ pub fn reach(code: LengthCode) -> Int {
 pub fn code_within(room: Int, most: LengthCode) -> LengthCode {
   require room >= 1
 
+  claim result <= most and reach(result) <= room
+
   most.partition_point(code => reach(code + 1) <= room)
 }
 
