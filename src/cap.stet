@@ -27,6 +27,14 @@ pub spec fn band_at(caps: [Cap], distance: Distance) -> Band {
     if cap.span.first <= distance <= cap.span.last { cap.band.holds(result) }
   }
 
+  claim every height: Int {
+    if every cap in caps {
+      if cap.span.first <= distance <= cap.span.last { cap.band.low <= height <= cap.band.high }
+    } {
+      result.low <= height <= result.high
+    }
+  }
+
   cap = caps.last() else return unbounded
   others = band_at(caps[..caps.size - 1], distance)
   if not (cap.span.first <= distance <= cap.span.last) { return others }

@@ -21,7 +21,7 @@ pub spec fn allows(ring: Ring, sections: [Section], tolerance: Tolerance, height
 }
 
 // How far a point is above the waves, along its measuring direction.
-spec fn height_of(point: Point, section: Section) -> Int {
+pub spec fn height_of(point: Point, section: Section) -> Int {
   (x, y) = (point.x - section.center.x, point.y - section.center.y)
   (x * x + y * y).isqrt() - max(section.radius_at(shape.bearing_of(point, section.center)), 0)
 }
@@ -48,6 +48,13 @@ pub spec fn is_capped(log: Log, before: Ring, after: Ring) -> Bool {
     }
 }
 
+// Whether this cap leaves alone the height of each point of the ring, or doesn't reach the ring.
+pub spec fn spares(cap: Cap, ring: Ring, sections: [Section]) -> Bool {
+  section = shape.section_at(sections, ring.distance)
+  not (cap.span.first <= ring.distance <= cap.span.last)
+    or every point in ring.points { cap.band.low <= height_of(point, section) <= cap.band.high }
+}
+
 // A ring, or the way from one ring to the next. A cap there has to leave `scanned` alone, and may
 // leave as much as `allowed`.
 data Part { span: Span, scanned: Band, allowed: Band }
@@ -57,6 +64,10 @@ pub fn capped(log: Log, scan: Scan) -> Log {
   claim result == Log { ..log, caps: result.caps }
   claim every i in 0..2 * scan.rings.size - 1 {
     is_capped(result, scan.rings[i / 2], scan.rings[(i + 1) / 2])
+  }
+
+  claim every cap in result.caps {
+    every ring in scan.rings { spares(cap, ring, log.sections) }
   }
 
   rings = parallel.map(scan.rings, ring => ring_part(ring, log.sections, log.tolerance))
@@ -69,7 +80,8 @@ pub fn capped(log: Log, scan: Scan) -> Log {
   })
 
   step = distance_step(scan.rings)
-  caps = shared_caps(parts, is_safe).map(cap => Cap { ..cap, span: rounded_out(cap.span, step) })
+  shared = shared_caps(parts, is_safe)
+  caps = shared.map(cap => Cap { ..cap, span: rounded_out(cap.span, step) })
   finished = Log { ..log, caps }
   prove is_sound(parts)
   prove every i in 0..parts.size {
@@ -82,13 +94,20 @@ pub fn capped(log: Log, scan: Scan) -> Log {
     part_is_capped(finished, scan.rings[i / 2], scan.rings[(i + 1) / 2], parts[i], touching[i])
   }
 
+  prove every i in 0..rings.size { is_part_of(rings[i], scan.rings[i], log.sections) }
+  prove every k in 0..shared.size {
+    every i in 0..rings.size { spares(finished.caps[k], scan.rings[i], log.sections) }
+  } by {
+    run_spares_rings(shared[k], parts, rings, scan, log.sections, step, i)
+  }
+
   finished
 }
 
 fn ring_part(ring: Ring, sections: [Section], tolerance: Tolerance) -> Part {
   require sections.size > 0
 
-  claim result.span == Span.at(ring.distance) and result.allowed.holds(result.scanned)
+  claim is_part_of(result, ring, sections) and result.allowed.holds(result.scanned)
   claim every height: Int {
     if result.allowed.low <= height <= result.allowed.high {
       allows(ring, sections, tolerance, height)
@@ -97,7 +116,9 @@ fn ring_part(ring: Ring, sections: [Section], tolerance: Tolerance) -> Part {
 
   section = shape.section_at(sections, ring.distance)
   var lowest = Int.max_value(), highest = Int.min_value()
-  for point in ring.points {
+  for at, point in ring.points {
+    invariant every k in 0..at { lowest <= height_of(ring.points[k], section) <= highest }
+
     (x, y) = (point.x - section.center.x, point.y - section.center.y)
     waves = section.radius_at(shape.bearing_of(point, section.center))
     height = (x * x + y * y).isqrt() - max(waves, 0)
@@ -130,7 +151,10 @@ fn shared_caps(parts: [Part], is_safe: [Bool]) -> List<Cap> {
     }
   }
 
+  claim every cap in result { is_run(cap, parts) }
+
   var caps = List<Cap>()
+  spec var opened = 0  // The part that the last cap starts at.
   var scanned = Band { low: 0, high: 0 }, allowed = scanned
   spec var owners = List.filled(parts.size, 0)  // The index of each unsafe part's cap.
   for i, part in parts {
@@ -150,6 +174,13 @@ fn shared_caps(parts: [Part], is_safe: [Bool]) -> List<Cap> {
       }
     }
 
+    invariant every cap in caps { is_run(cap, parts) }
+    invariant if caps.size > 0 {
+      0 <= opened < i
+        and caps[caps.size - 1].span.first == parts[opened].span.first
+        and every k in opened..i { scanned.holds(parts[k].scanned) }
+    }
+
     scanned = scanned.union(part.scanned)
     if is_safe[i] { continue }
     allowed = allowed.intersection(part.allowed)
@@ -158,8 +189,10 @@ fn shared_caps(parts: [Part], is_safe: [Bool]) -> List<Cap> {
     } else {
       (scanned, allowed) = (part.scanned, part.allowed)
       caps.push(Cap { span: part.span, band: scanned })
+      spec opened = i
     }
 
+    proof makes_a_run(caps[caps.size - 1], parts, opened, i)
     spec owners[i] = caps.size - 1
   }
 
@@ -169,10 +202,19 @@ fn shared_caps(parts: [Part], is_safe: [Bool]) -> List<Cap> {
 // The ends of caps are multiples of this, since uneven ones take many more bits. It moves no end
 // more than a quarter of the way to the next ring.
 fn distance_step(rings: [Ring]) -> Int {
-  claim result >= 1
+  claim 1 <= result <= units.limit and is_fine(result, rings)
 
   var common = 0
-  for ring in rings { common = common.gcd(ring.distance) }
+  for at, ring in rings {
+    invariant 0 <= common <= units.limit and every k in 0..at { divides(common, rings[k].distance) }
+
+    prove every k in 0..at { divides(common.gcd(ring.distance), rings[k].distance) } by {
+      factor_divides(common.gcd(ring.distance), common, rings[k].distance)
+    }
+
+    common = common.gcd(ring.distance)
+  }
+
   gaps = List.filled_by(rings.size - 1, i => rings[i + 1].distance - rings[i].distance)
   max(max(common, (gaps.min() else 0) / 4), 1)
 }
@@ -181,6 +223,9 @@ fn rounded_out(span: Span, step: Int) -> Span {
   require step >= 1
 
   claim result.first <= span.first and span.last <= result.last
+  claim span.first - step < result.first and result.last < span.last + step
+  claim (span.first % step != 0 or result.first == span.first)
+    and (span.last % step != 0 or result.last == span.last)
 
   Span { first: span.first.round_down(step), last: min(span.last.round_up(step), units.limit) }
 }

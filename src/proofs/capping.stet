@@ -81,3 +81,96 @@ proof fn height_is_allowed(
 
   claim either_allows(log, before, after, height)
 }
+
+spec fn is_part_of(part: Part, ring: Ring, sections: [Section]) -> Bool {
+  section = shape.section_at(sections, ring.distance)
+  part.span == Span.at(ring.distance) and every point in ring.points {
+    part.scanned.low <= height_of(point, section) <= part.scanned.high
+  }
+}
+
+// The cap runs from one part to another, and leaves alone what was scanned in all of them.
+spec fn runs(cap: Cap, parts: [Part], from: Int, to: Int) -> Bool {
+  0 <= from <= to < parts.size
+    and cap.span.first == parts[from].span.first
+    and cap.span.last == parts[to].span.last
+    and every k in from..=to { cap.band.holds(parts[k].scanned) }
+}
+
+spec fn is_run(cap: Cap, parts: [Part]) -> Bool {
+  any from in 0..parts.size {
+    any to in 0..parts.size { runs(cap, parts, from, to) }
+  }
+}
+
+proof fn makes_a_run(cap: Cap, parts: [Part], from: Int, to: Int) {
+  require runs(cap, parts, from, to)
+
+  claim is_run(cap, parts)
+}
+
+spec fn divides(factor: Int, number: Int) -> Bool {
+  if factor == 0 { number == 0 } else { number % factor == 0 }
+}
+
+proof fn factor_divides(a: Int, b: Int, c: Int) {
+  require a >= 0 and b >= 0 and c >= 0 and divides(a, b) and divides(b, c)
+
+  claim divides(a, c)
+
+  if a > 0 and b > 0 { prove c == a * (b / a * (c / b)) }
+}
+
+// Rounding a ring's distance to this step doesn't take it as far as another ring.
+spec fn is_fine(step: Int, rings: [Ring]) -> Bool {
+  (every ring in rings { divides(step, ring.distance) })
+    or every i in 1..rings.size { rings[i].distance - rings[i - 1].distance >= step }
+}
+
+proof fn run_spares_rings(
+  cap: Cap,
+  parts: [Part],
+  own: [Part],
+  scan: Scan,
+  sections: [Section],
+  step: Int,
+  i: Int,
+) {
+  require sections.size > 0 and own.size == scan.rings.size and parts.size == 2 * own.size - 1
+  require every k in 0..own.size { is_part_of(own[k], scan.rings[k], sections) }
+  require every k in 0..parts.size { is_join(parts[k], own[k / 2], own[(k + 1) / 2]) }
+  require is_run(cap, parts)
+    and 1 <= step <= units.limit
+    and is_fine(step, scan.rings)
+    and 0 <= i < own.size
+
+  spec wider = Cap { ..cap, span: rounded_out(cap.span, step) }
+  claim spares(wider, scan.rings[i], sections)
+
+  prove every a in 0..own.size {
+    every b in 0..a { scan.rings[b].distance < scan.rings[a].distance }
+  }
+
+  prove every from in 0..parts.size {
+    every to in 0..parts.size {
+      if runs(cap, parts, from, to) { spares(wider, scan.rings[i], sections) }
+    }
+  } by {
+    prove cap.span.first == scan.rings[from / 2].distance
+      and cap.span.last == scan.rings[(to + 1) / 2].distance
+    if i < from / 2 {
+      prove scan.rings[i].distance <= scan.rings[from / 2 - 1].distance < wider.span.first
+    } else if i > (to + 1) / 2 {
+      prove wider.span.last < scan.rings[(to + 1) / 2 + 1].distance <= scan.rings[i].distance
+    } else {
+      prove parts[min(max(2 * i, from), to)].scanned.holds(own[i].scanned)
+    }
+  }
+}
+
+spec fn is_join(part: Part, before: Part, after: Part) -> Bool {
+  part.span.first == before.span.first
+    and part.span.last == after.span.last
+    and part.scanned.holds(before.scanned)
+    and part.scanned.holds(after.scanned)
+}
