@@ -1,19 +1,23 @@
 // Packs one scanned log.
+part proofs/coder
+
 import parallel
 import ./audit
+import ./cap
 import ./capping
 import ./fit_waves
 import ./gauge { Reading }
 import ./knots
 import ./measure
-import ./misses
+import ./misses { Misses }
 import ./overhangs { Overhang }
 import ./packed { Log }
+import ./patch { Patch }
 import ./pins
 import ./scan { Ring, Scan }
 import ./shape { Bearing }
 import ./thinning
-import ./units { Distance, Tolerance }
+import ./units { Distance, Point, Tolerance }
 
 // The share of the tolerance that interpolation may use. The rest is left for the bark's roughness.
 const interpolation_share = 0.35
@@ -24,7 +28,8 @@ pub fn pack(scan: Scan, tolerance: Tolerance) -> Log fails Overhang {
     result.record == scan.record and result.tolerance == tolerance
   }
 
-  claim if succeeds { audit.stray_point(result, scan) is none }
+  // Every scanned point is within the tolerance of the surface, along its measuring direction.
+  claim if succeeds { audit.keeps_every_point(result, scan) }
 
   // `no_knot_is_made_up` says what this means for the surface.
   claim if succeeds {
@@ -67,20 +72,27 @@ pub fn pack(scan: Scan, tolerance: Tolerance) -> Log fails Overhang {
   spec bare = course.left
   prove bare.is_sound()
   smooth = knots.cover(edit course.left)
-  proof misses.stays_clear(bare, course.left, smooth)
-  patches = smooth + pins.pin_the_rest(course.left)
+  spec left = course.left
+  proof misses.stays_clear(bare, left, smooth)
+  pinned = pins.pin_the_rest(course.left)
+  spec both = (smooth, pinned)
   stretches = gauge.summarize(readings, 2 * tolerance)
   uncapped = Log {
     record: scan.record,
     tolerance,
     sections: course.sections,
-    patches,
+    patches: smooth + pinned,
     caps: [],
     stretches,
   }
 
   log = capping.capped(uncapped, scan)
-  if audit.stray_point(log, scan) is not none { panic("the patches left a point out of tolerance") }
+  prove every i in 0..scan.rings.size {
+    every point in scan.rings[i].points { audit.is_near(log, scan.rings[i].distance, point) }
+  } by {
+    point_is_near(log, scan, bare, left, both.0, both.1, i, point)
+  }
+
   log
 }
 

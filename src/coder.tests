@@ -1,11 +1,9 @@
 import math { tau }
 import random
-import ./patch { Patch }
 import ./record { Record }
 import ./sample_logs { Knot, Tree }
 import ./shape
 import ./stock
-import ./units { Point }
 
 // The surface in floating point, from its description and with none of the decoder's code. Returns
 // how far outside it a point is.
@@ -97,6 +95,7 @@ test "a knot or a hollow goes in patches, and stays out of the waves" {
 // Caps are all that a log has gained since version 1 of the format.
 fn expect_small_caps(scan: Scan) {
   log = pack(scan, 2000)
+  expect audit.stray_point(log, scan) is none
   without = stock.encode([Log { ..log, caps: [] }]).size - 1
   expect stock.encode([log]).size - without <= max(without / 4, 200)
 }
@@ -119,9 +118,11 @@ test "caps add at most a quarter to a log with a ragged fin or crack" {
   expect_small_caps(finned_scan(lowest, highest, each(0, 2000)))
 }
 
-test "the finest tolerance can be met" { expect pack(knotty(1).scan(), 1).tolerance == 1 }
+test "the finest tolerance can be met" {
+  log = pack(knotty(1).scan(), 1)
+  expect log.tolerance == 1 and audit.stray_point(log, knotty(1).scan()) is none
+}
 
-// `pack` audits its own result, so this fails by a panic if a point is left out.
 test "any points at all are packed, or refused as an overhang" (
   first: Ring,
   others: List<Ring>,
@@ -130,7 +131,8 @@ test "any points at all are packed, or refused as an overhang" (
   var rings = (others + [first]).sorted_by(ring => ring.distance)
   rings.dedup_by(ring => ring.distance)
   scan = Scan { record: Record { label: "a", length: units.limit }, rings }
-  _ = pack(scan, tolerance) catch Overhang { .. } { return }
+  log = pack(scan, tolerance) catch Overhang { .. } { return }
+  expect audit.first_breach(log, scan) is none
 }
 
 // One ring of a log. Its crack's points crowd into nearly one direction, so that it suits few
@@ -161,7 +163,8 @@ fn solid_disc() -> List<Point> {
 }
 
 fn refused_ring(scan: Scan, tolerance: Tolerance) -> Distance? {
-  _ = pack(scan, tolerance) catch Overhang { distance } { return distance }
+  log = pack(scan, tolerance) catch Overhang { distance } { return distance }
+  expect audit.stray_point(log, scan) is none
   none
 }
 

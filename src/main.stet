@@ -102,8 +102,15 @@ fn pack(scans: [cli.File], out: cli.File, tolerance: Tolerance) {
 }
 
 fn pack_batch(batch: [Scan], tolerance: Tolerance) -> List<Log> {
-  parallel.map(batch, scanned => coder.pack(scanned, tolerance) catch Overhang { distance } {
-    fail Refusal { message: reports.overhang(scanned.record.label, distance) }
+  parallel.map(batch, scanned => {
+    log = coder.pack(scanned, tolerance) catch Overhang { distance } {
+      fail Refusal { message: reports.overhang(scanned.record.label, distance) }
+    }
+
+    // `coder.pack` proves that there's none. This is kept out of it so that its proof can't lean on
+    // a crash, and kept at all since the scans may be thrown away once they're packed.
+    if audit.stray_point(log, scanned) is not none { panic("a point is out of tolerance") }
+    log
   })
 }
 
