@@ -48,6 +48,17 @@ pub spec fn is_capped(log: Log, before: Ring, after: Ring) -> Bool {
     }
 }
 
+// Rule 8, at one place. At a ring only that ring counts, and between two rings both do.
+pub spec fn keeps_limit(log: Log, scan: Scan, distance: Distance, bearing: Bearing) -> Bool {
+  waves = shape.section_at(log.sections, distance).radius_at(bearing)
+  height = log.radius(distance, bearing) - max(waves, 0)
+  scan.rings[0].distance <= distance <= scan.rings[scan.rings.size - 1].distance
+    and every i in 0..2 * scan.rings.size - 1 {
+      (before, after) = (scan.rings[i / 2], scan.rings[(i + 1) / 2])
+      if before.distance <= distance <= after.distance { either_allows(log, before, after, height) }
+    }
+}
+
 // Whether this cap leaves alone the height of each point of the ring, or doesn't reach the ring.
 pub spec fn spares(cap: Cap, ring: Ring, sections: [Section]) -> Bool {
   section = shape.section_at(sections, ring.distance)

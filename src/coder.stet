@@ -38,6 +38,13 @@ pub fn pack(scan: Scan, tolerance: Tolerance) -> Log fails Overhang {
     }
   }
 
+  // What counts as scanned runs from the first ring to the last.
+  claim if succeeds {
+    result.stretches[0].first == scan.rings[0].distance
+      and result.stretches[result.stretches.size - 1].last
+        == scan.rings[scan.rings.size - 1].distance
+  }
+
   // At a ring, the reported diameter is at most the measured one, and close to it.
   claim if succeeds {
     every ring in scan.rings {

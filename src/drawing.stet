@@ -1,11 +1,16 @@
 // Draws a sheet as SVG: the log from two sides, and below that its sections, all at one scale.
+part proofs/drawing
+
 import markup
 import math { tau }
+import ./capping
+import ./coder
 import ./packed { Cut, Log }
 import ./record { Station }
 import ./reports
+import ./scan { Scan }
 import ./shape { Bearing, Section, turn }
-import ./units { Distance }
+import ./units { Distance, Tolerance }
 
 // The sheet's layout, in pixels.
 const sheet_width = 960.0
@@ -40,6 +45,55 @@ data Outline { surface: List<Spot>, waves: List<Spot>, lifts: List<Int> }
 
 data ViewSlice { section: Section, surface: List<Spot> }
 
+spec fn Spot.is_at(self, log: Log, distance: Distance, bearing: Bearing) -> Bool {
+  radius = log.radius(distance, bearing)
+  0 <= radius <= Int.max_value() and identical(self, spot_at(bearing, radius))
+}
+
+// Whether there's an outline at a scanned distance, whose every corner is on the log's surface.
+spec fn is_on_surface(corners: [Spot], log: Log, distance: Distance) -> Bool {
+  corners.size > 0
+    and log.stretches[0].first <= distance <= log.stretches[log.stretches.size - 1].last
+    and every corner in corners {
+      any bearing: Bearing { corner.is_at(log, distance, bearing) }
+    }
+}
+
+spec fn is_within_limit(corners: [Spot], log: Log, scan: Scan, distance: Distance) -> Bool {
+  every corner in corners {
+    any bearing: Bearing {
+      corner.is_at(log, distance, bearing) and capping.keeps_limit(log, scan, distance, bearing)
+    }
+  }
+}
+
+// Rule 8 holds of every cut that the side views are made from, and of the section at any distance.
+// Turning those outlines into SVG is only tested.
+pub proof fn no_false_knot_is_traced(scan: Scan, tolerance: Tolerance, distance: Distance) {
+  claim if coder.pack(scan, tolerance) returns log and view_slices(log) returns slices {
+    every slice in slices {
+      is_within_limit(slice.surface, log, scan, slice.section.distance)
+    }
+  }
+
+  claim if coder.pack(scan, tolerance) returns log
+      and detailed_outline(log, distance) returns section {
+    is_within_limit(section.surface, log, scan, log.nearest_scanned(distance))
+  }
+
+  if coder.pack(scan, tolerance) returns log and view_slices(log) returns slices {
+    prove every slice in slices {
+      is_within_limit(slice.surface, log, scan, slice.section.distance)
+    } by {
+      corners_keep_limit(slice.surface, log, scan, slice.section.distance)
+    }
+  }
+
+  if coder.pack(scan, tolerance) returns log and detailed_outline(log, distance) returns section {
+    corners_keep_limit(section.surface, log, scan, log.nearest_scanned(distance))
+  }
+}
+
 pub fn sheet(log: Log, places: [Station]) -> Text {
   var parts = List<Html>(), top = 60.0
   slices = view_slices(log)
@@ -49,9 +103,7 @@ pub fn sheet(log: Log, places: [Station]) -> Text {
     top += height + 40.0
   }
 
-  sections = places.map(place => {
-    detailed_outline(log.cut(log.nearest_scanned(place.distance)))
-  })
+  sections = places.map(place => detailed_outline(log, place.distance))
 
   var widest = 1.0
   for section in sections {
@@ -182,28 +234,63 @@ fn legend(log: Log, scale: F64) -> Html {
 
 // Cuts one at a time, since each cut has its own copy of the patches that it crosses.
 fn view_slices(log: Log) -> List<ViewSlice> {
+  claim result.size == view_cuts + 1
+  claim every slice in result {
+    slice.section == shape.section_at(log.sections, slice.section.distance)
+      and is_on_surface(slice.surface, log, slice.section.distance)
+  }
+
   (first, last) = (log.nearest_scanned(0), log.nearest_scanned(log.record.length))
   bearings = evenly_spaced(outline_points / 8)
-  List.filled_by(view_cuts + 1, i => {
+  var slices = List<ViewSlice>()
+  for i in 0..view_cuts + 1 {
+    invariant slices.size == i
+    invariant every slice in slices {
+      slice.section == shape.section_at(log.sections, slice.section.distance)
+        and is_on_surface(slice.surface, log, slice.section.distance)
+    }
+
     cut = log.cut(first + (last - first) * i / view_cuts)
-    ViewSlice { section: cut.section, surface: outline(cut, bearings).surface }
-  })
+    slices.push(ViewSlice {
+      section: cut.section,
+      surface: outline(cut, bearings, proof_only(log)).surface,
+    })
+  }
+
+  slices
 }
 
 // Includes the middle of each patch, so that even the narrowest one is drawn.
-fn detailed_outline(cut: Cut) -> Outline {
+fn detailed_outline(log: Log, distance: Distance) -> Outline {
+  claim is_on_surface(result.surface, log, log.nearest_scanned(distance))
+
+  cut = log.cut(log.nearest_scanned(distance))
   bearings = evenly_spaced(outline_points) + cut.patches.map(patch => patch.bearing)
-  outline(cut, bearings.sorted())
+  outline(cut, bearings.sorted(), proof_only(log))
 }
 
 // The first bearing comes again, as nearly as it can, so that shading goes all the way round.
 fn evenly_spaced(count: Int) -> List<Bearing> {
+  require count > 0
+
+  claim result.is_sorted() and result.size == count + 1
+
   List.filled_by<Bearing>(count + 1, i => min(i * turn / count, turn - 1))
 }
 
-fn outline(cut: Cut, bearings: [Bearing]) -> Outline {
+fn outline(cut: Cut, bearings: [Bearing], log: ProofOnly<Log>) -> Outline {
+  spec distance = cut.section.distance
+  proved require bearings.is_sorted() and log.has_cut(distance, cut)
+
+  claim result.surface.size == bearings.size
+  claim every i, bearing in bearings { result.surface[i].is_at(log, distance, bearing) }
+
   var traced = Outline { surface: [], waves: [], lifts: [] }
   for i, radius in cut.radii(bearings) {
+    invariant traced.surface.size == i
+    invariant every k in 0..i { traced.surface[k].is_at(log, distance, bearings[k]) }
+
+    proof packed.cut_shows_surface(log, distance, cut, bearings[i])
     smooth = max(cut.section.radius_at(bearings[i]), 0)
     traced.surface.push(spot_at(bearings[i], radius))
     traced.waves.push(spot_at(bearings[i], smooth))

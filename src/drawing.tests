@@ -1,12 +1,11 @@
 import random
-import ./coder
 import ./overhangs { Overhang }
 import ./record { Record }
 import ./sample_logs { Knot, Tree }
-import ./scan { Ring, Scan }
+import ./scan { Ring }
 import ./shape
 import ./short_scans { matsu_2, parsed, sewari_9, sugi_4, sugi_5 }
-import ./units { Point, Tolerance }
+import ./units { Point }
 
 // It has a knot on top at 100 mm and a hollow at 300 mm, and goes on past its last ring.
 fn marked_log() -> Log {
@@ -35,10 +34,44 @@ test "knots and hollows are shaded on the sections that cross them" {
 }
 
 test "a knot on top is drawn on top, at its height" {
-  spots = detailed_outline(marked_log().cut(100_000)).surface
+  spots = detailed_outline(marked_log(), 100_000).surface
   top = spots.max_by(spot => spot.y) else panic("an outline has points")
   expect (top.y - 170_000.0).abs() <= 2000.0 and top.x.abs() <= 5000.0
   expect points([Spot { x: 1000.0, y: 2000.0 }], 0.01) == "10.0,-20.0"
+}
+
+// Reads the upper and lower edges of a sheet's side view or top view, in micrometers.
+fn drawn_edges(svg: Str, view: Int, length: Int) -> (List<Spot>, List<Spot>) {
+  polygon = svg.lines().filter(line => line.starts_with(`<polygon class="wood"`))[view]
+  drawn = (polygon.split('"').get(3) else panic("it has points")).words().map(pair => {
+    [some(x), some(y)] = pair.split(',').map(number => number.to_float()) else panic("it's a pair")
+    Spot { x, y }
+  })
+
+  scale = drawn[drawn.size / 2].x / F64(length)
+  spots = drawn.map(spot => Spot { x: spot.x / scale, y: -spot.y / scale })
+  (spots[..spots.size / 2], spots[spots.size / 2..].reversed())
+}
+
+// Both knots stand 30 mm out of one view's edge. There's a cut at each ring.
+test "the side views follow the scanned rings, with their bend and their knots" {
+  knots = [
+    Knot { distance: 100.0, angle: tau / 4.0, size: 40.0, height: 30.0 },
+    Knot { distance: 450.0, angle: tau / 2.0, size: 40.0, height: 30.0 },
+  ]
+
+  scan = Tree { ring_count: 61, point_count: 120, bow: 40.0, oval: 9.0, taper: 10.0, knots }.scan()
+  view = each(0, 1)
+  (upper, lower) = drawn_edges(sheet(coder.pack(scan, 2000), []), view, 600_000)
+  for i, ring in scan.rings {
+    across = ring.points.map(point => F64(if view == 0 { point.y } else { point.x })).sorted()
+    (high, low) = (upper[5 * i], lower[5 * i])
+
+    // Beside the tolerance, a millimeter is for the rounding of pixels and the gaps between points.
+    expect (high.x - F64(ring.distance)).abs() <= 1000.0 and high.x == low.x
+    expect (high.y - across[across.size - 1]).abs() <= 3000.0
+      and (low.y - across[0]).abs() <= 3000.0
+  }
 }
 
 test "names are escaped, and an unscanned end says so" {
@@ -48,7 +81,7 @@ test "names are escaped, and an unscanned end says so" {
 }
 
 fn drawn_lifts(scan: Str, distance: Distance) -> List<Int> {
-  detailed_outline(coder.pack(parsed(scan), 2000).cut(distance)).lifts
+  detailed_outline(coder.pack(parsed(scan), 2000), distance).lifts
 }
 
 // No point of sugi 4 is more than 12 mm high, and none of sugi 5 is more than 13 mm deep.
@@ -59,7 +92,7 @@ test "rough bark isn't drawn as a knot or a hollow" {
 
 // The log is 150 mm in radius. The waves swell beside the kerf, but not by 100 mm.
 test "a kerf isn't drawn as a spike" {
-  spots = detailed_outline(coder.pack(parsed(sewari_9), 2000).cut(50_000)).surface
+  spots = detailed_outline(coder.pack(parsed(sewari_9), 2000), 50_000).surface
   expect spots.all(spot => spot.x.hypot(spot.y) <= 250_000.0)
 }
 
@@ -67,7 +100,7 @@ test "a knot and a hollow that one point each shows are drawn and shaded" {
   log = coder.pack(parsed(matsu_2(190, -120)), 2000)
   svg = drawn_at(log, 50_000)
   expect svg.contains(`<polygon class="knot"`) and svg.contains(`<polygon class="hollow"`)
-  lifts = detailed_outline(log.cut(50_000)).lifts
+  lifts = detailed_outline(log, 50_000).lifts
   expect lifts.max() is some(knot) and (knot - 40_000).abs() <= 2000
   expect lifts.min() is some(hollow) and (hollow + 30_000).abs() <= 2000
 }
@@ -100,7 +133,7 @@ fn expect_no_false_knots(scan: Scan, tolerance: Tolerance) {
 
   sections = Set.of(distances).keys().map(distance => {
     cut = log.cut(log.nearest_scanned(distance))
-    ViewSlice { section: cut.section, surface: detailed_outline(cut).surface }
+    ViewSlice { section: cut.section, surface: detailed_outline(log, distance).surface }
   })
 
   scanned = scan.rings.map(ring => scanned_heights(log, ring))

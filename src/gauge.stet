@@ -16,6 +16,10 @@ pub data Stretch { first: Distance, last: Distance, diameter: Diameter }
 // Groups the rings so that no stretch gives away more than `slack` at any of them.
 pub fn summarize(rings: [Reading], slack: Size) -> List<Stretch> {
   claim result.is_empty() == rings.is_empty()
+  claim if rings.size > 0 {
+    result[0].first == rings[0].distance
+      and result[result.size - 1].last == rings[rings.size - 1].distance
+  }
 
   // At a ring, the report is never more than was measured, and never needlessly less.
   claim if is_rising(rings) {
@@ -43,6 +47,7 @@ pub fn summarize(rings: [Reading], slack: Size) -> List<Stretch> {
     invariant every i in 0..at { 0 <= owners[i] < stretches.size }
     invariant if at > 0 {
       owners[at - 1] == stretches.size - 1
+        and stretches[0].first == rings[0].distance
         and stretches[stretches.size - 1].last == rings[at - 1].distance
         and widest <= stretches[stretches.size - 1].diameter + slack
     }

@@ -62,6 +62,26 @@ pub proof fn cut_is_allowed(
   }
 }
 
+pub proof fn surface_keeps_limit(log: Log, scan: Scan, distance: Distance, bearing: Bearing) {
+  require every i in 0..2 * scan.rings.size - 1 {
+    is_capped(log, scan.rings[i / 2], scan.rings[(i + 1) / 2])
+  }
+
+  require scan.rings[0].distance <= distance <= scan.rings[scan.rings.size - 1].distance
+
+  claim keeps_limit(log, scan, distance, bearing)
+
+  waves = shape.section_at(log.sections, distance).radius_at(bearing)
+  height = log.radius(distance, bearing) - max(waves, 0)
+  prove every i in 0..2 * scan.rings.size - 1 {
+    if scan.rings[i / 2].distance <= distance <= scan.rings[(i + 1) / 2].distance {
+      either_allows(log, scan.rings[i / 2], scan.rings[(i + 1) / 2], height)
+    }
+  } by {
+    height_is_allowed(log, scan.rings[i / 2], scan.rings[(i + 1) / 2], distance, bearing, height)
+  }
+}
+
 proof fn height_is_allowed(
   log: Log,
   before: Ring,
