@@ -19,3 +19,7 @@ test "a length is written without trailing zeros" {
 test "a length that's written reads back the same" (length: Coordinate) {
   expect parse(text(length)) == length
 }
+
+test "any length is written as std's decimals would be" (length: Int) {
+  expect text(length) == Millimeters.units(length).text().without_trailing_zeros()
+}
