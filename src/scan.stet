@@ -44,8 +44,107 @@ pub type Reader { line: Int = 0, draft: Draft? = none }
 
 pub fn Reader.new() -> Reader { Reader {} }
 
+// A text's first word, and all that follows the one space after it.
+spec fn first_word(text: [u8]) -> [u8] { text.trim_start().cut(' ').0 }
+spec fn after_word(text: [u8]) -> [u8] { text.trim_start().cut(' ').1 else [] }
+
+spec fn is_point_line(line: [u8]) -> Bool {
+  line.trim_start().first() is some(first) and (first == '-' or '0' <= first <= '9')
+}
+
+spec fn spells_point(text: [u8], point: Point) -> Bool {
+  units.length_at(text, 0) == point.x
+    and units.length_at(text, text.skip(units.spelling_at(text, 0).end, blank)) == point.y
+}
+
+spec fn spells_station(text: [u8], station: Station) -> Bool {
+  units.length_in(first_word(text).trim()) == station.distance
+    and station.name.bytes == after_word(text)
+}
+
+// The log is as it was, apart from what this line adds to its record.
+spec fn Draft.has_record_after(self, before: Draft, line: [u8]) -> Bool {
+  @label == before.label
+    and (if first_word(line) == "length" {
+      before.length is none
+        and @length is some(length)
+        and units.length_in(after_word(line).trim()) == length
+    } else {
+      @length == before.length
+    })
+    and if first_word(line) == "station" {
+      @stations.last() is some(added)
+        and @stations == before.stations + [added]
+        and spells_station(after_word(line), added)
+    } else {
+      @stations == before.stations
+    }
+}
+
+// And the same for its rings.
+spec fn Draft.has_rings_after(self, before: Draft, line: [u8]) -> Bool {
+  if first_word(line) == "ring" {
+    before.has_rings(@rings)
+      and @open_ring is some(open)
+      and open.points.is_empty()
+      and units.length_in(after_word(line).trim()) == open.distance
+  } else if is_point_line(line) {
+    @rings == before.rings
+      and before.open_ring is some(was)
+      and @open_ring is some(open)
+      and open.distance == was.distance
+      and open.points.last() is some(added)
+      and open.points == was.points + [added]
+      and spells_point(line.trim_start(), added)
+  } else {
+    @rings == before.rings and @open_ring == before.open_ring
+  }
+}
+
+// Whether these are all of its rings, including the open one.
+spec fn Draft.has_rings(self, rings: [Ring]) -> Bool {
+  open = @open_ring else return rings == @rings
+  rings.last() is some(last)
+    and rings == @rings + [last]
+    and last.distance == open.distance
+    and last.points == open.points
+}
+
+// Whether the scan has just what was in the draft, or there's neither.
+spec fn is_finished(draft: Draft?, finished: Scan?) -> Bool {
+  read = draft else return finished is none
+  finished is some(scan)
+    and scan.record.label == read.label
+    and read.length == scan.record.length
+    and scan.record.stations == read.stations
+    and read.has_rings(scan.rings)
+}
+
 // Takes the next line. If it starts a log, returns the log before it, which is now complete.
 pub fn Reader.add_line(edit self, line: [u8]) -> Scan? {
+  // A `log` line hands over the log before it, and starts an empty one with the rest as its label.
+  claim if succeeds and first_word(line) == "log" {
+    is_finished(old @draft, result)
+      and @draft is some(new)
+      and new.label.bytes == after_word(line)
+      and new.length is none
+      and new.stations.is_empty()
+      and new.rings.is_empty()
+      and new.open_ring is none
+  }
+
+  // Any other line adds just what it says. Before the first log, it can only be blank or a comment.
+  claim if succeeds and first_word(line) != "log" {
+    result is none
+      and if old @draft is some(before) {
+        @draft is some(now)
+          and now.has_record_after(before, line)
+          and now.has_rings_after(before, line)
+      } else {
+        @draft is none and (line.trim_start().is_empty() or line.trim_start()[0] == '#')
+      }
+  }
+
   @line += 1
   content = line.trim_start()
   if content.is_empty() or content[0] == '#' { return none }
@@ -82,6 +181,8 @@ pub fn Reader.add_line(edit self, line: [u8]) -> Scan? {
 
 // Returns the log that's being read, if there is one. Call it at the end of the file.
 pub fn Reader.finish(edit self) -> Scan? {
+  claim if succeeds { is_finished(old @draft, result) and @draft is none }
+
   var draft = try @draft.take()
   draft.close_ring()
   Draft { first_line, label, length, stations, rings, .. } = take draft
@@ -91,6 +192,8 @@ pub fn Reader.finish(edit self) -> Scan? {
 }
 
 fn parse_point(text: [u8], line: Int) -> Point {
+  claim if succeeds { spells_point(text, result) }
+
   var at: Size = 0
   x = units.parse_at(text, edit at) else fail Error { line, problem: :bad_number }
   end_of_x = at

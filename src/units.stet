@@ -31,6 +31,8 @@ pub spec data Spelling { is_negative: Bool, start: Int, point: Int, end: Int }
 pub spec fn spelling_at(text: [u8], at: Int) -> Spelling {
   require 0 <= at <= text.size
 
+  claim at <= result.start <= result.point <= result.end <= text.size
+
   is_negative = text.get(at) == '-'
   start = if is_negative { at + 1 } else { at }
   point = text.skip(start, digits)
