@@ -1,6 +1,10 @@
 // These tests run the real main on a simulated machine.
+import shlex
 import server/scenarios { CommandResult, check_all_or_nothing, run_command }
 import server/scenarios { read_file, read_file_bytes, write_file }
+import ./plain_measure
+import ./record { Label, StationName }
+import ./sample_logs { Knot, Tree }
 import ./short_scans { matsu_2, sewari_9, sugi_4, sugi_5 }
 
 // An eight-sided ring that's 2 * `half` wide.
@@ -48,6 +52,78 @@ test "labels, lengths and stations are listed as they were written" with scenari
         # 2 sections and 0 patches, within 1.5 mm
 
       """
+  })
+}
+
+data Written {
+  label: Label,
+  length: units.Distance,
+  stations: List<(units.Distance, StationName)> where it.size <= 5,
+}
+
+type Yard = List<Written> where 1 <= it.size <= 3
+
+fn spelled(micrometers: Int) -> Text { Millimeters.units(micrometers).text() }
+
+test "any labels, lengths and stations come back, and a label finds its own log" (
+  yard: Yard,
+  is_crlf: Bool,
+) with scenarios {
+  logs = Map.of(yard, log => (log.label, log)).values()
+  var scan = "", listed = List<Text>()
+  for i, log in logs {
+    scan.add("log {log.label}\nlength {spelled(log.length)}\n")
+    listed.append(["log {log.label}", "  length {spelled(log.length).without_trailing_zeros()}"])
+    for (distance, name) in log.stations {
+      at = spelled(distance % (log.length + 1))
+      scan.add("station {at} {name}\n")
+      listed.push(
+        "  station {at.without_trailing_zeros()}" + if name.is_empty() { "" } else { " {name}" }
+      )
+    }
+
+    scan.add("ring 0\n0 0\n0 100\n{i + 1} 0\n{i + 1} 100\n")
+  }
+
+  with_tool(() => {
+    write_file("yard", if is_crlf { scan.replace("\n", "\r\n") } else { scan })
+    expect run_command("pack yard -o stock").exit_code == 0
+    listing = run_command("list stock").stdout
+    expect listing.lines().filter(line => not line.starts_with("  #")).join("\n")
+      == listed.join("\n")
+    for i, log in logs {
+      expect run_command(shlex.join(["diameter", "stock", "--", log.label, "0"])).stdout
+        == "0\t{i + 1}\n"
+    }
+  })
+}
+
+// From the text of a scan to the printed number, against a measurement that shares no code with it.
+test "printed diameters are cautious, and waste no more than twice the tolerance" (seed: u8)
+    with scenarios {
+  hollow = Knot { distance: 30.0, angle: F64(seed), size: 25.0, height: -40.0 }
+  rings = Tree { ring_count: 8, point_count: 24, taper: 9.0, noise: 1.0, knots: [hollow] }.scan(
+    seed
+  ).rings
+  var scan = "log a\nlength 70\n"
+  for each_ring in rings {
+    scan.add("ring {spelled(each_ring.distance)}\n")
+    for point in each_ring.points { scan.add("{spelled(point.x)} {spelled(point.y)}\n") }
+  }
+
+  measured =
+    rings.map(each_ring => (plain_measure.diameter(each_ring.points) / 100.0).floor() * 100.0)
+  with_tool(() => {
+    write_file("scan", scan)
+    expect run_command("pack scan -o stock").exit_code == 0
+    distances = List.filled_by(15, i => "{5 * i}").join(" ")
+    lines = run_command("diameter stock a {distances}").stdout.lines()
+    expect lines.size == 15
+    for i, line in lines {
+      told = F64((Millimeters.read(line.cut('\t').1 else "") else panic("it's a number")).units)
+      expect told <= min(measured[i / 2], measured[(i + 1) / 2])
+      if i % 2 == 0 { expect told >= measured[i / 2] - 4000.0 }
+    }
   })
 }
 
@@ -113,6 +189,14 @@ test "there's no diameter off the log, or for a log that isn't there" with scena
     expect run_command("diameter stock pine 0 {distance}")
       == refused("{distance} isn't on log pine, which runs from 0 to 500")
     expect run_command("diameter stock oak") == refused("stock: no log is labeled oak")
+  })
+}
+
+test "a distance that's finer than a micrometer is refused, and not rounded onto a ring"
+    with scenarios {
+  with_stock(() => {
+    asking = run_command("diameter stock '欅 12' 100.0004")
+    expect asking.exit_code == 2 and asking.stdout == ""
   })
 }
 
