@@ -40,6 +40,9 @@ PackOptions is cli.Cli { out as "-o --out STOCK", tolerance as "-t --tolerance M
 // What was read or asked for is wrong. Trouble with a file itself is an io.Error.
 data Refusal { message: Text }
 
+// The one way that a file is changed is by a save, which writes all or nothing.
+claim never uses files except [files.read, io.save_or_print]
+
 fn main() -> u8 {
   command = cli.read<Command>("timber") catch e { return cli.report(e) }
   run(command) catch e {
@@ -53,6 +56,8 @@ fn main() -> u8 {
 }
 
 fn run(command: Command) {
+  claim if command is not :pack(..) { io.save_or_print never called }
+
   match command {
     :pack(scans, options) => pack(scans, options.out, options.tolerance.units)
     :list(file) => print(reports.listing(read_stock(file)))
@@ -69,6 +74,11 @@ fn run(command: Command) {
 }
 
 fn pack(scans: [cli.File], out: cli.File, tolerance: Tolerance) {
+  // The old stock is only replaced once, after every step that could refuse the pack has passed.
+  claim io.save_or_print.calls.size <= 1
+  claim if fails Refusal(_) { io.save_or_print never called }
+  claim before io.save_or_print(_, _) { each_scan never failed and stock.encode returned _ }
+
   for file in scans {
     if io.is_same_file(file.path(), out.path()) {
       fail Refusal { message: "{out.text()}: the stock file would replace a scan" }

@@ -19,3 +19,16 @@ code=0
 test "$code" = 1
 grep -q '^timber: log disc: the ring at 1 has two points in one direction' message
 cmp stock before
+
+# A scan isn't written over by another of its names.
+printf 'log a\nlength 1\nring 0\n100 0\n-50 87\n-50 -87\n' > scan
+cp scan before
+ln scan hard
+ln -s scan soft
+for pair in 'scan -o hard' 'scan -o soft' 'soft -o scan' '/dev/stdin -o scan'; do
+  code=0
+  "$PROGRAM" pack $pair < scan 2> message || code=$?
+  test "$code" = 1
+  grep -q 'the stock file would replace a scan$' message
+  cmp scan before
+done
