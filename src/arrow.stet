@@ -28,8 +28,6 @@ pub proof fn turns_add_up(a: Arrow, b: Arrow, c: Arrow) {
 
   claim a.cross(c) >= 0
 
+  // Each factor on the right is at least 0.
   prove a.cross(c) * b.lead() == a.cross(b) * c.lead() + b.cross(c) * a.lead()
-
-  mul_nonnegative(a.cross(b), c.lead())
-  mul_nonnegative(b.cross(c), a.lead())
 }

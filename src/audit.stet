@@ -51,7 +51,6 @@ pub fn stray_point(log: Log, scan: Scan) -> Stray? {
 
   cuts = log.cuts(scan.rings.map(ring => ring.distance))
   strays = parallel.filled_by(cuts.size, i => stray_in_ring(cuts[i], scan.rings[i], log.tolerance))
-  prove every i in 0..cuts.size { log.has_cut(scan.rings[i].distance, cuts[i]) }
   prove every i in 0..cuts.size {
     every point in scan.rings[i].points {
       is_near_cut(cuts[i], point, log.tolerance) == is_near(log, scan.rings[i].distance, point)

@@ -56,7 +56,15 @@ pub fn bands(caps: [Cap], distances: [Distance]) -> List<Band> {
 
     start = distances.partition_point(distance => distance < cap.span.first)
     end = distances.partition_point(distance => distance <= cap.span.last)
-    for i in start..end { left[i] = left[i].intersection(cap.band) }
+    spec before = left
+    for i in start..end {
+      // The prover needs a long search to find this by itself.
+      invariant every k in 0..left.size {
+        left[k] == if start <= k < i { before[k].intersection(cap.band) } else { before[k] }
+      }
+
+      left[i] = left[i].intersection(cap.band)
+    }
   }
 
   left

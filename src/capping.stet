@@ -178,14 +178,6 @@ fn shared_caps(parts: [Part], is_safe: [Bool]) -> List<Cap> {
       }
     }
 
-    invariant if is_sound(parts) and caps.size > 0 {
-      every k in i..parts.size {
-        caps[caps.size - 1].span.first <= parts[k].span.first
-          and caps[caps.size - 1].span.last <= parts[k].span.last
-      }
-    }
-
-    invariant every cap in caps { is_run(cap, parts) }
     invariant if caps.size > 0 {
       0 <= opened < i
         and caps[caps.size - 1].span.first == parts[opened].span.first
@@ -203,7 +195,6 @@ fn shared_caps(parts: [Part], is_safe: [Bool]) -> List<Cap> {
       spec opened = i
     }
 
-    proof makes_a_run(caps[caps.size - 1], parts, opened, i)
     spec owners[i] = caps.size - 1
   }
 
@@ -218,10 +209,6 @@ fn distance_step(rings: [Ring]) -> Int {
   var common = 0
   for at, ring in rings {
     invariant 0 <= common <= units.limit and every k in 0..at { divides(common, rings[k].distance) }
-
-    prove every k in 0..at { divides(common.gcd(ring.distance), rings[k].distance) } by {
-      factor_divides(common.gcd(ring.distance), common, rings[k].distance)
-    }
 
     common = common.gcd(ring.distance)
   }

@@ -80,7 +80,6 @@ pub fn pack(scan: Scan, tolerance: Tolerance) -> Log fails Overhang {
   prove bare.is_sound()
   smooth = knots.cover(edit course.left)
   spec left = course.left
-  proof misses.stays_clear(bare, left, smooth)
   pinned = pins.pin_the_rest(course.left)
   spec both = (smooth, pinned)
   stretches = gauge.summarize(readings, 2 * tolerance)

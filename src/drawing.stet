@@ -88,10 +88,6 @@ pub proof fn no_false_knot_is_traced(scan: Scan, tolerance: Tolerance, distance:
       corners_keep_limit(slice.surface, log, scan, slice.section.distance)
     }
   }
-
-  if coder.pack(scan, tolerance) returns log and detailed_outline(log, distance) returns section {
-    corners_keep_limit(section.surface, log, scan, log.nearest_scanned(distance))
-  }
 }
 
 pub fn sheet(log: Log, places: [Station]) -> Text {
@@ -244,12 +240,6 @@ fn view_slices(log: Log) -> List<ViewSlice> {
   bearings = evenly_spaced(outline_points / 8)
   var slices = List<ViewSlice>()
   for i in 0..view_cuts + 1 {
-    invariant slices.size == i
-    invariant every slice in slices {
-      slice.section == shape.section_at(log.sections, slice.section.distance)
-        and is_on_surface(slice.surface, log, slice.section.distance)
-    }
-
     cut = log.cut(first + (last - first) * i / view_cuts)
     slices.push(ViewSlice {
       section: cut.section,
@@ -288,7 +278,6 @@ fn outline(cut: Cut, bearings: [Bearing], log: ProofOnly<Log>) -> Outline {
   var traced = Outline { surface: [], waves: [], lifts: [] }
   for i, radius in cut.radii(bearings) {
     invariant traced.surface.size == i
-    invariant every k in 0..i { traced.surface[k].is_at(log, distance, bearings[k]) }
 
     proof packed.cut_shows_surface(log, distance, cut, bearings[i])
     smooth = max(cut.section.radius_at(bearings[i]), 0)

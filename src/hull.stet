@@ -75,13 +75,7 @@ fn underside(sorted: [Point]) -> List<Point> {
     if point == sorted[at - 1] { continue }
     while chain.size >= 2 and turn(chain[chain.size - 2], chain[chain.size - 1], point) <= 0 {
       invariant chain.size > 0 and chain[0] == sorted[0]
-      invariant if is_ranked(sorted) { is_rising(chain) }
-      invariant if is_ranked(sorted) {
-        every corner in chain { sorted[..at].has(corner) }
-      }
-
       invariant if is_ranked(sorted) { is_under(chain, sorted[..at]) }
-      invariant if is_ranked(sorted) { clears(chain[chain.size - 1], point, sorted[..at]) }
 
       prove if is_ranked(sorted) { clears(chain[chain.size - 2], point, sorted[..at]) } by {
         corner_drops(chain[chain.size - 2], chain[chain.size - 1], point, sorted[..at])
@@ -136,13 +130,13 @@ fn caliper_width(lower: [Point], upper: [Point], points: ProofOnly<List<Point>>)
     square_on(jaws, points, first, last, width)
   }
 
-  spec var best = Jaws { x: 0, y: 1 }
-  proof upright_jaws_fit(points, first, last)
-
+  spec var best = Jaws { x: 0, y: 1 }  // The jaws that gave `width`.
   while i + 1 < lower.size or k + 1 < upper.size {
     invariant best.fit_within(points, width + 1)
     invariant has_passed(lower, i, upper, k) and has_passed(upper, k, lower, i)
-    invariant 0 <= i < lower.size and 0 <= k < upper.size
+
+    // The way across the hull ends up reversed, so it passes square to any jaws at some step. From
+    // then on, those jaws are known to open as far as `width`.
     invariant every jaws: Jaws {
       jaws.open_to(points, width)
         or is_same_sign(jaws.along(first, last), jaws.along(lower[i], opposite(upper[k])))
@@ -166,6 +160,7 @@ fn caliper_width(lower: [Point], upper: [Point], points: ProofOnly<List<Point>>)
     } else {
       has_passed(lower, i, upper, k + 1) and has_passed(upper, k + 1, lower, i)
     } by {
+      // The two halves are alike.
       if is_lower {
         jaw_turns(lower, i, points, upper, k)
       } else {

@@ -96,12 +96,6 @@ pub fn Misses.rings_with_overhangs(self) -> List<Int> {
 
   var rings = List<Int>()
   for ring, row in @rows {
-    invariant if rings.is_empty() {
-      every k in 0..ring {
-        if @rows[k].is_sound() { @rows[k].is_clear(@tolerance) }
-      }
-    }
-
     if @has_overhang(row) { rings.push(ring) }
   }
 
@@ -190,16 +184,5 @@ fn survey(ring: Ring, section: Section) -> Row {
   Row {
     bearings: rays.map(ray => ray.0),
     misses: rays.map(((bearing, radius)) => radius - section.radius_at(bearing)),
-  }
-}
-
-// Patches move all of the points at one bearing alike, so they never make an overhang.
-pub proof fn stays_clear(before: Misses, after: Misses, patches: [Patch]) {
-  require before.is_sound() and before.is_clear() and after.is_left_by(before, patches)
-
-  claim after.is_sound() and after.is_clear()
-
-  prove every i in 0..after.rows.size { after.rows[i].is_clear(after.tolerance) } by {
-    prove before.rows[i].is_clear(before.tolerance)
   }
 }

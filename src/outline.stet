@@ -75,10 +75,8 @@ pub fn shortest_way_through(spokes: [Arrow], at_most: Diameter) -> Diameter {
   corners = corners_of(spokes)
   var shortest = at_most, far = 0
   for i, near in corners {
-    invariant 0 <= far < corners.size and shortest <= at_most
     invariant i == corners.size or far == i or is_behind(corners, i, far)
     invariant every k in 0..i { has_way_of(spokes, corners[k], shortest) }
-    invariant shortest == at_most or has_way_under(spokes, shortest + 1)
 
     if far == i { far = next(far, corners.size) }
     while near.cross(corners[far]) > 0 {
@@ -137,7 +135,6 @@ fn scaled_length(way: Arrow, whole: Int, part: Int, at_most: Diameter) -> Diamet
   twice = (once / part * whole + once % part * whole / part) / part
   length = Int(twice).isqrt()
   proof two_steps_lose_nothing(once, whole, part, twice)
-  proof root_of_quotient(scaled, part, twice, length, min(length, at_most))
   min(length, at_most)
 }
 
@@ -149,7 +146,7 @@ fn corners_of(spokes: [Arrow]) -> List<Arrow> {
   claim are_corners(spokes, result)
 
   var sorted = copy spokes
-  prove is_strict_weak_order(sorted, (a, b) => sorts_before(a, b)) by { sorting_is_sound(sorted) }
+  prove is_strict_weak_order(sorted, (a, b) => sorts_before(a, b))
   sorted.sort_with((a, b) => sorts_before(a, b))
   var corners: List<Arrow> = [sorted[0]]
   for i in 1..sorted.size {

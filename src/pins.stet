@@ -26,7 +26,6 @@ pub fn pin_the_rest(left: Misses) -> List<Patch> {
 
   var pins = List<Patch>()
   for ring in 0..left.rows.size {
-    invariant every i in 0..ring { mends(pins, left, i, left.rows[i].bearings.size) }
     invariant every i in ring..left.rows.size { passes_by(pins, left.distances[i]) }
 
     more = pin_ring(left, ring)
@@ -49,16 +48,13 @@ fn pin_ring(left: Misses, ring: Int) -> List<Patch> {
 
   (row, distance) = (left.rows[ring], left.distances[ring])
   length = patch.code_within(room_along(left.distances, ring), patch.longest)
-  prove row.is_clear(left.tolerance)
   var pins = List<Patch>(), end = 0
   while end < row.bearings.size {
+    // The bearings that are done are mended, and the others are untouched.
     invariant 0 <= end <= row.bearings.size and mends(pins, left, ring, end)
-    invariant end == 0 or end == row.bearings.size or row.bearings[end - 1] < row.bearings[end]
     invariant every k in end..row.bearings.size {
       patch.total_lift(pins, distance, row.bearings[k]) == 0
     }
-
-    invariant every pin in pins { pin.distance == distance and pin.length == length }
 
     start = end
     bearing = row.bearings[start]

@@ -123,22 +123,8 @@ spec fn is_run(cap: Cap, parts: [Part]) -> Bool {
   }
 }
 
-proof fn makes_a_run(cap: Cap, parts: [Part], from: Int, to: Int) {
-  require runs(cap, parts, from, to)
-
-  claim is_run(cap, parts)
-}
-
 spec fn divides(factor: Int, number: Int) -> Bool {
   if factor == 0 { number == 0 } else { number % factor == 0 }
-}
-
-proof fn factor_divides(a: Int, b: Int, c: Int) {
-  require a >= 0 and b >= 0 and c >= 0 and divides(a, b) and divides(b, c)
-
-  claim divides(a, c)
-
-  if a > 0 and b > 0 { prove c == a * (b / a * (c / b)) }
 }
 
 // Rounding a ring's distance to this step doesn't take it as far as another ring.
@@ -178,11 +164,9 @@ proof fn run_spares_rings(
   } by {
     prove cap.span.first == scan.rings[from / 2].distance
       and cap.span.last == scan.rings[(to + 1) / 2].distance
-    if i < from / 2 {
-      prove scan.rings[i].distance <= scan.rings[from / 2 - 1].distance < wider.span.first
-    } else if i > (to + 1) / 2 {
-      prove wider.span.last < scan.rings[(to + 1) / 2 + 1].distance <= scan.rings[i].distance
-    } else {
+
+    // Rounding takes in no other ring, and each of these is in one of the cap's parts.
+    if from / 2 <= i <= (to + 1) / 2 {
       prove parts[min(max(2 * i, from), to)].scanned.holds(own[i].scanned)
     }
   }

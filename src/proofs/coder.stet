@@ -32,7 +32,6 @@ proof fn point_is_near(
   // A cap can only move the surface toward the point.
   band = cap.band_at(log.caps, distance)
   prove band.low <= capping.height_of(point, section) <= band.high
-  prove -log.tolerance < radius - log.radius(distance, bearing) < log.tolerance
   rounding_fits(point, section.center, radius, log.radius(distance, bearing), log.tolerance)
 }
 
@@ -41,9 +40,4 @@ proof fn rounding_fits(point: Point, center: Point, rounded: Int, radius: Int, t
   require rounded == misses.radius_of(point, center) and -tolerance < rounded - radius < tolerance
 
   claim audit.is_about(point, center, radius, tolerance)
-
-  product_grows(rounded + 1, rounded + 1, radius + tolerance, radius + tolerance)
-  if radius > tolerance {
-    product_grows(radius - tolerance, radius - tolerance, rounded, rounded)
-  }
 }

@@ -35,7 +35,6 @@ pub proof fn fits_within_more(jaws: Jaws, points: [Point], width: Int, wider: In
   claim if jaws.fit_within(points, width) { jaws.fit_within(points, wider) }
 
   product_grows(width, width, wider, wider)
-  mul_monotonic(width * width, wider * wider, jaws.x * jaws.x + jaws.y * jaws.y)
 }
 
 pub proof fn opens_to_less(jaws: Jaws, points: [Point], wider: Int, width: Int) {
@@ -44,7 +43,6 @@ pub proof fn opens_to_less(jaws: Jaws, points: [Point], wider: Int, width: Int) 
   claim if jaws.open_to(points, wider) { jaws.open_to(points, width) }
 
   product_grows(width, width, wider, wider)
-  mul_monotonic(width * width, wider * wider, jaws.x * jaws.x + jaws.y * jaws.y)
 }
 
 proof fn square_on(jaws: Jaws, points: [Point], a: Point, b: Point, width: Int) {
@@ -56,7 +54,6 @@ proof fn square_on(jaws: Jaws, points: [Point], a: Point, b: Point, width: Int) 
   (opening, along) = (jaws.opening(a, b), jaws.along(a, b))
   (size, rise) = (jaws.x * jaws.x + jaws.y * jaws.y, b.y - a.y)
   prove opening * opening + along * along == width * width * size + rise * rise * size
-  mul_nonnegative(rise * rise, size)
 }
 
 // The way across the hull moves by `side` as the calipers turn. If that takes it past square to
@@ -105,14 +102,6 @@ proof fn mean_is_between(a: Int, b: Int, m: Int, n: Int, least: Int) {
   require least * (a + b) * (a + b) <= (a * m + b * n) * (a * m + b * n)
 
   claim least <= m * m or least <= n * n
-
-  if m * m < least and n * n < least {
-    mul_nonnegative(a, b)
-    mul_nonnegative(a * b, (m - n) * (m - n))
-    mul_nonnegative(a * (a + b), least - m * m - 1)
-    mul_nonnegative(b * (a + b), least - n * n)
-    prove a * (a + b) > 0
-  }
 }
 
 proof fn scaled_up(least: Int, side: Int, area: Int, size: Int, along: Int, across: Int) {
@@ -120,10 +109,6 @@ proof fn scaled_up(least: Int, side: Int, area: Int, size: Int, along: Int, acro
   require side * size == along * along + across * across
 
   claim least * size * along * along <= (area * size) * (area * size)
-
-  mul_monotonic(least * side, area * area, size * size)
-  mul_nonnegative(least, size)
-  mul_monotonic(along * along, side * size, least * size)
 }
 
 // No point is on the right of any side of the chain.
@@ -164,11 +149,8 @@ proof fn halves_are_beneath(
   spec turned = points.map(point => opposite(point))
   claim is_beneath(lower, points) and is_beneath(upper, turned)
 
-  order_is_ignored(lower, sorted, points)
   prove every i in 0..sorted.size { opposites[sorted.size - 1 - i] == opposite(sorted[i]) }
   prove every point in sorted { opposites.has(opposite(point)) }
-  prove every point in points { opposites.has(opposite(point)) }
-  prove every point in points { turned.has(opposite(point)) }
   order_is_ignored(upper, opposites, turned)
 }
 
@@ -190,8 +172,6 @@ proof fn corner_drops(before: Point, corner: Point, next: Point, points: [Point]
 
   prove every point in points {
     if rank(point) >= rank(before) { turn(before, next, point) >= 0 }
-  } by {
-    arrow.turns_add_up(Arrow(before, next), Arrow(before, corner), Arrow(before, point))
   }
 }
 
@@ -207,22 +187,11 @@ proof fn corner_joins(chain: [Point], next: Point, points: [Point]) {
 
   claim is_under(chain + [next], points + [next])
 
-  prove every point in points { turn(last, next, point) >= 0 } by {
-    if rank(point) < rank(last) { new_side_is_under(chain[chain.size - 2], last, next, point) }
-  }
+  prove every point in points { turn(last, next, point) >= 0 }
 
   prove every i in 1..chain.size { turn(chain[i - 1], chain[i], next) >= 0 } by {
     old_side_is_under(chain[i - 1], chain[i], last, next)
   }
-}
-
-proof fn new_side_is_under(before: Point, last: Point, next: Point, point: Point) {
-  require rank(before) < rank(last) < rank(next) and rank(point) < rank(last)
-  require turn(before, last, next) > 0 and turn(before, last, point) >= 0
-
-  claim turn(last, next, point) >= 0
-
-  arrow.turns_add_up(Arrow(point, last), Arrow(before, last), Arrow(last, next))
 }
 
 proof fn old_side_is_under(from: Point, to: Point, last: Point, next: Point) {
@@ -230,8 +199,6 @@ proof fn old_side_is_under(from: Point, to: Point, last: Point, next: Point) {
   require turn(from, to, last) >= 0 and turn(last, next, from) >= 0
 
   claim turn(from, to, next) >= 0
-
-  arrow.turns_add_up(Arrow(from, to), Arrow(from, last), Arrow(last, next))
 }
 
 // The jaws have turned past the side behind one corner, and not yet past the side ahead of the
@@ -266,14 +233,11 @@ proof fn jaw_rests(
 
   claim supports(jaw, chain[i], points) and supports(jaw, other[k], opposites)
 
-  prove every point in points { turn(chain[i], chain[i + 1], point) >= 0 }
   prove every point in opposites { jaw.cross(Arrow(other[k], point)) >= 0 } by {
     if rank(point) > rank(other[k]) {
-      prove turn(other[k], other[k + 1], point) >= 0
       arrow.turns_add_up(jaw, Arrow(other[k], other[k + 1]), Arrow(other[k], point))
     } else if rank(point) < rank(other[k]) {
       prove turn(other[k - 1], other[k], point) >= 0
-      arrow.turns_add_up(Arrow(point, other[k]), Arrow(other[k - 1], other[k]), jaw)
     }
   }
 }
@@ -289,22 +253,7 @@ proof fn jaw_turns(chain: [Point], i: Int, points: [Point], other: [Point], k: I
   claim has_passed(chain, i + 1, other, k) and has_passed(other, k, chain, i + 1)
 
   if k > 0 and i + 2 < chain.size {
-    prove turn(chain[i], chain[i + 1], chain[i + 2]) >= 0
     arrow.turns_add_up(Arrow(other[k - 1], other[k]), jaw, Arrow(chain[i + 1], chain[i + 2]))
-  }
-}
-
-proof fn upright_jaws_fit(points: [Point], first: Point, last: Point) {
-  require every point in points { rank(first) <= rank(point) <= rank(last) }
-
-  claim Jaws { x: 0, y: 1 }.fit_within(points, last.x - first.x + 1)
-
-  prove every a in points {
-    every b in points {
-      (a.x - b.x) * (a.x - b.x) < (last.x - first.x + 1) * (last.x - first.x + 1)
-    }
-  } by {
-    square_grows(a.x - b.x, last.x - first.x)
   }
 }
 
@@ -319,14 +268,9 @@ proof fn resting_jaws_fit(jaw: Arrow, points: [Point], lower: Point, upper: Poin
   spec jaws = Jaws { x: jaw.x, y: jaw.y }
   claim jaws.fit_within(points, width)
 
-  prove every point in points { 0 <= jaws.opening(lower, point) <= area } by {
-    prove jaw.cross(Arrow(upper, opposite(point))) >= 0
-  }
-
   prove every a in points {
     every b in points { jaws.opening(a, b) * jaws.opening(a, b) <= area * area }
   } by {
-    prove jaws.opening(a, b) == jaws.opening(lower, b) - jaws.opening(lower, a)
     square_grows(jaws.opening(a, b), area)
   }
 }
@@ -335,6 +279,4 @@ proof fn square_grows(a: Int, most: Int) {
   require -most <= a <= most
 
   claim a * a <= most * most
-
-  mul_nonnegative(most - a, most + a)
 }

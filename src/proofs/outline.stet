@@ -30,12 +30,8 @@ spec fn is_behind(corners: [Arrow], i: Int, far: Int) -> Bool {
 
 spec fn is_same_sign(a: Int, b: Int) -> Bool { (a > 0 and b > 0) or (a < 0 and b < 0) }
 
-proof fn sign_of_product(a: Int, b: Int) {
-  claim (a * b > 0) == is_same_sign(a, b) and (a * b < 0) == is_same_sign(a, -b)
-}
-
-// Three products add up to 0, so if one is positive, another is negative. Each fact about the order
-// of three directions comes from this.
+// The cross product of each two, times the lead of the third, adds up to 0. So if one of those is
+// positive, another is negative.
 proof fn turns_balance(a: Arrow, b: Arrow, c: Arrow) {
   claim (is_same_sign(a.cross(b), c.lead())
       or is_same_sign(b.cross(c), a.lead())
@@ -43,12 +39,6 @@ proof fn turns_balance(a: Arrow, b: Arrow, c: Arrow) {
     == (is_same_sign(a.cross(b), -c.lead())
       or is_same_sign(b.cross(c), -a.lead())
       or is_same_sign(c.cross(a), -b.lead()))
-
-  prove a.cross(b) * c.lead() + b.cross(c) * a.lead() + c.cross(a) * b.lead() == 0
-
-  sign_of_product(a.cross(b), c.lead())
-  sign_of_product(b.cross(c), a.lead())
-  sign_of_product(c.cross(a), b.lead())
 }
 
 proof fn order_is_kept(a: Arrow, b: Arrow, c: Arrow) {
@@ -57,32 +47,6 @@ proof fn order_is_kept(a: Arrow, b: Arrow, c: Arrow) {
   claim if not precedes(b, a) and not precedes(c, b) {
     not precedes(c, a) and precedes(a, c) == (precedes(a, b) or precedes(b, c))
   }
-
-  turns_balance(a, b, c)
-}
-
-proof fn sorting_is_sound(spokes: [Arrow]) {
-  require every spoke in spokes { spoke.lead() != 0 }
-
-  claim is_strict_weak_order(spokes, (a, b) => sorts_before(a, b))
-
-  prove every a in spokes {
-    every b in spokes {
-      every c in spokes {
-        not sorts_before(a, c) or sorts_before(a, b) or sorts_before(b, c)
-      }
-    }
-  } by {
-    three_sort(a, b, c)
-  }
-}
-
-proof fn three_sort(a: Arrow, b: Arrow, c: Arrow) {
-  require a.lead() != 0 and b.lead() != 0 and c.lead() != 0
-
-  claim not sorts_before(a, c) or sorts_before(a, b) or sorts_before(b, c)
-
-  order_is_kept(c, b, a)
 }
 
 // Of the points that are less than half a turn on from `from`, none is nearer round than `to`.
@@ -103,8 +67,6 @@ proof fn none_is_between(from: Arrow, to: Arrow, other: Arrow) {
   }
 
   claim comes_first(from, to, other)
-
-  turns_balance(from, to, other)
 }
 
 proof fn next_comes_first(spokes: [Arrow], corners: [Arrow], i: Int, other: Arrow) {
@@ -116,8 +78,6 @@ proof fn next_comes_first(spokes: [Arrow], corners: [Arrow], i: Int, other: Arro
   if corners.find_where(corner => hides(corner, other)) is some(k) {
     order_is_kept(other, corners[k], from)
     order_is_kept(to, corners[k], other)
-    prove if k <= i { not precedes(from, corners[k]) }
-    prove if k > i or i + 1 == corners.size { not precedes(corners[k], to) }
     none_is_between(from, to, other)
   }
 }
@@ -126,15 +86,6 @@ proof fn corner_is_nearest(spokes: [Arrow], corners: [Arrow], i: Int) {
   require are_corners(spokes, corners) and 0 <= i < corners.size
 
   claim is_corner(spokes, corners[i])
-
-  prove every other in spokes {
-    if corners[i].is_in_line_with(other) { hides(corners[i], other) }
-  } by {
-    if corners.find_where(corner => hides(corner, other)) is some(k) {
-      order_is_kept(corners[i], other, corners[k])
-      prove k == i
-    }
-  }
 }
 
 proof fn neighbors_make_a_side(spokes: [Arrow], corners: [Arrow], i: Int) {
@@ -148,7 +99,6 @@ proof fn neighbors_make_a_side(spokes: [Arrow], corners: [Arrow], i: Int) {
   }
 
   corner_is_nearest(spokes, corners, i)
-  corner_is_nearest(spokes, corners, after)
   prove every other in spokes { comes_first(corners[i], corners[after], other) } by {
     next_comes_first(spokes, corners, i, other)
   }
@@ -162,8 +112,6 @@ proof fn stays_behind(spokes: [Arrow], corners: [Arrow], i: Int, far: Int) {
   require corners[i].cross(corners[before]) > 0
 
   claim i + 1 == corners.size or is_behind(corners, i + 1, far)
-
-  next_comes_first(spokes, corners, i, corners[before])
 }
 
 pub proof fn has_shorter_way(spokes: [Arrow], near: Arrow, longer: Int, length: Int) {
@@ -208,9 +156,6 @@ proof fn squares_grow(less: Int, more: Int, times: Int) {
   require 0 <= less <= more
 
   claim less * less * times * times <= more * more * times * times
-
-  product_grows(less, less, more, more)
-  mul_monotonic(less * less, more * more, times * times)
 }
 
 proof fn hidden_points_are_farther(spokes: [Arrow], corners: [Arrow], spoke: Arrow, length: Int) {
@@ -220,7 +165,6 @@ proof fn hidden_points_are_farther(spokes: [Arrow], corners: [Arrow], spoke: Arr
   claim has_way_of(spokes, spoke, length)
 
   if corners.first_where(corner => hides(corner, spoke)) is some(near) {
-    prove has_way_of(spokes, near, length)
     prove every from in spokes {
       every to in spokes {
         if is_far_side(spokes, near, from, to) and is_as_far(near, from, to, length) {
@@ -253,10 +197,6 @@ proof fn in_proportion(x: Int, y: Int, u: Int, v: Int, p: Int, q: Int) {
 
   claim (u * u + v * v) * (x * q - y * p) * (x * q - y * p)
     == (x * x + y * y) * (u * q - v * p) * (u * q - v * p)
-
-  prove (u * u + v * v) * (x * q - y * p) * (x * q - y * p)
-      - (x * x + y * y) * (u * q - v * p) * (u * q - v * p)
-    == (x * v - y * u) * ((x * v + y * u) * (q * q - p * p) + 2 * p * q * (x * u - y * v))
 }
 
 proof fn farther_scales_up(near: Int, far: Int, part: Int, more: Int, beyond: Int, length: Int) {
@@ -266,14 +206,10 @@ proof fn farther_scales_up(near: Int, far: Int, part: Int, more: Int, beyond: In
 
   claim length * length * more * more <= far * (more + beyond) * (more + beyond)
 
-  mul_monotonic(near, far, part * part)
-  prove part * part <= more * more
   prove part <= more
-  product_grows(part + beyond, part + beyond, more + beyond, more + beyond)
+
   mul_monotonic(length * length * part * part, near * (part + beyond) * (part + beyond), far)
   prove near * (length * length * more * more) <= near * (far * (part + beyond) * (part + beyond))
-  prove length * length * more * more <= far * (part + beyond) * (part + beyond)
-  mul_monotonic((part + beyond) * (part + beyond), (more + beyond) * (more + beyond), far)
 }
 
 proof fn rough_length_is_short(square: Int, root: Int, whole: Int, part: Int, length: Int) {
@@ -281,9 +217,6 @@ proof fn rough_length_is_short(square: Int, root: Int, whole: Int, part: Int, le
   require length * part <= root * whole
 
   claim length * length * part * part <= square * whole * whole
-
-  product_grows(length * part, length * part, root * whole, root * whole)
-  mul_monotonic(root * root, square, whole * whole)
 }
 
 proof fn two_steps_lose_nothing(once: Int, whole: Int, part: Int, twice: Int) {
@@ -296,17 +229,4 @@ proof fn two_steps_lose_nothing(once: Int, whole: Int, part: Int, twice: Int) {
   claim twice * part * part <= once * whole < (twice + 1) * part * part
 
   prove half * part <= once * whole < (half + 1) * part
-  mul_monotonic(twice * part, half, part)
-  mul_monotonic(half + 1, (twice + 1) * part, part)
-}
-
-proof fn root_of_quotient(scaled: Int, part: Int, twice: Int, root: Int, less: Int) {
-  require twice * part * part <= scaled < (twice + 1) * part * part
-  require 0 <= less <= root and root * root <= twice < (root + 1) * (root + 1)
-
-  claim less * less * part * part <= scaled < (root + 1) * (root + 1) * part * part
-
-  squares_grow(less, root, part)
-  mul_monotonic(root * root, twice, part * part)
-  mul_monotonic(twice + 1, (root + 1) * (root + 1), part * part)
 }

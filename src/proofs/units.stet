@@ -6,6 +6,4 @@ proof fn one_more_digit(text: [u8], start: Int, at: Int, point: Int) {
   spec more = value_of_digits(text[start..at + 1], 10)
   claim more == 10 * value_of_digits(text[start..at], 10) + text[at] - '0'
   claim more <= value_of_digits(text[start..point], 10)
-
-  valued_on(text[start..point], 10, at + 1 - start)
 }
