@@ -57,15 +57,30 @@ pub fn bands(caps: [Cap], distances: [Distance]) -> List<Band> {
     start = distances.partition_point(distance => distance < cap.span.first)
     end = distances.partition_point(distance => distance <= cap.span.last)
     spec before = left
-    for i in start..end {
-      // The prover needs a long search to find this by itself.
-      invariant every k in 0..left.size {
-        left[k] == if start <= k < i { before[k].intersection(cap.band) } else { before[k] }
-      }
+    for i in start..end { left[i] = left[i].intersection(cap.band) }
 
-      left[i] = left[i].intersection(cap.band)
+    // The prover needs a long search to find this by itself.
+    prove every i in 0..distances.size {
+      if distances.is_sorted() { left[i] == band_at(caps[..at + 1], distances[i]) }
+    } by {
+      prove (start <= i < end) == (cap.span.first <= distances[i] <= cap.span.last)
+      prove before[i] == band_at(caps[..at], distances[i])
+      prove left[i] == if start <= i < end { before[i].intersection(cap.band) } else { before[i] }
+      one_more_cap(caps, at, distances[i])
     }
   }
 
   left
+}
+
+proof fn one_more_cap(caps: [Cap], at: Int, distance: Distance) {
+  require 0 <= at < caps.size
+
+  spec (cap, others) = (caps[at], band_at(caps[..at], distance))
+  claim band_at(caps[..at + 1], distance)
+    == if cap.span.first <= distance <= cap.span.last {
+      others.intersection(cap.band)
+    } else {
+      others
+    }
 }
