@@ -55,31 +55,49 @@ varies by 2 mm, takes about 3 seconds and 2.4 MB at the default tolerance.
 
 ## What's proved, checked and tested
 
+The proofs are about calls that finish. That packing, checking and drawing never crash or hang is
+only tested.
+
 **Proved**
+- Every scanned point is within the tolerance of the packed surface, along its measuring direction,
+  whatever patches and caps the log is given. The proof takes the waves, a patch's shape and a
+  point's direction as the program works them out.
+- `check` passes a log just when its label, length and stations match the scan, each point is within
+  the tolerance, and no ring is told thicker than it measures. Finding the log and printing the
+  verdict are only tested.
 - At a scanned ring, a packed log's diameter is never more than the ring measured, and at most twice
-  the tolerance less. Between two rings it's never more than the thinner one measured. Measuring a
-  ring, and printing the number, are only tested.
+  the tolerance less. Between two rings it's never more than the thinner one measured.
+- What a ring measures is true of its points. Calipers at any angle open at least that far, and no
+  way from a point through the middle is shorter. One of those is less than 0.1 mm more, unless the
+  outline doesn't go round the middle. Finding the middle is only tested.
 - A packed log's surface keeps to the limit above, in every direction and at every distance from its
-  first ring to its last. The proof takes the waves and a point's direction as the program works
-  them out. Drawing that surface is only tested.
-- Packing a log doesn't change its label, length or stations. Reading them from a scan is only
+  first ring to its last. This takes the waves and a point's direction as the program works them out.
+  Each corner of a section's outline, and of every cut that the side views are made from, is on that
+  surface. Placing a corner from its bearing and radius, and making the SVG, are only tested.
+- A scan's numbers are read exactly, or refused if they're too fine or too large. A length that's
+  written out as millimeters has exactly its value.
+- Each line of a scan that's accepted adds just what it says to its log: the label, the length, a
+  station, a ring or a point. Packing doesn't change the label, length or stations. Splitting a file
+  into lines, accepting every good scan, gathering the logs and laying out what's printed are only
   tested.
 - A well-formed log is only refused for one of its rings that doesn't pack alone at that tolerance,
-  and the refusal names that ring. Printing the message, and that packing finishes without a crash,
-  are only tested.
+  and the refusal names that ring. Printing the message is only tested.
+- Only `pack` saves a file. It saves at most once, and never if it refuses a scan or a log.
 - No bytes can crash the reading of a stock file.
 
 **Checked on every pack, before anything is saved**
-- Every scanned point is within the tolerance of the decoded surface, along its measuring direction.
 - The stock file's bytes read back as exactly the logs that were packed.
+- Every scanned point is within the tolerance, although that's proved too.
 
 **Only tested**
 - That the decoded surface is the one that FORMAT.md describes. A second reader in Python finds the
   points within the tolerance, with nothing to spare for rounding, on smooth, rough, kerfed and
   cracked logs. A reader has to round as FORMAT.md says, since floating point can miss a crack.
+- A ring's middle, against a plain version that shares no code with the real one.
 - That packing succeeds, even with rough bark, a crack or a kerf, keeps few sections, and puts knots
   in patches. All test logs are made up.
 - That keeping to the limit between points adds no more than a quarter to a log, or 200 bytes.
-- That damaged stock files are refused, and that a crash or a failing disk leaves the old file or
-  the new one.
-- The drawings, and that they show real knots and hollows.
+- That damaged stock files are refused, that a scan is never written over, and that a crash or a
+  failing disk leaves the old file or the new one.
+- Reading the command line's numbers.
+- The drawings, that the side views follow the rings, and that they show real knots and hollows.
