@@ -151,6 +151,15 @@ test "a scan is never written over" with scenarios {
   })
 }
 
+// The shell makes this of `pack -o *.scan`, when the stock file's name is forgotten.
+test "nor is a scan that isn't being packed" with scenarios {
+  with_tool(() => {
+    expect run_command("pack -o keyaki pine")
+      == refused("keyaki: the stock file would replace a scan")
+    expect read_file("keyaki") == keyaki
+  })
+}
+
 test "whatever fails, the stock file is the old one or the new one" with scenarios {
   with_stock(() => check_all_or_nothing("pack pine -o stock", reads: ["list stock"]))
 }
