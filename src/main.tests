@@ -160,6 +160,42 @@ test "nor is a scan that isn't being packed" with scenarios {
   })
 }
 
+// What a scan may have before its first log.
+table Opening | text: Str {
+  blank       | " \t\n"
+  comment     | "# From the north shed.\n"
+  indented    | "  #TMBR\n"
+}
+
+test "no pack changes a scan, however that begins and whatever is packed" (
+  openings: List<Opening>,
+  label: Label,
+  has_byte_order_mark: Bool,
+  is_crlf: Bool,
+) with scenarios {
+  lines = openings.map(opening => opening.text).join("") + pine.replace("pine", label)
+  scan = (if has_byte_order_mark { "\u{feff}" } else { "" })
+    + lines.replace("\n", if is_crlf { "\r\n" } else { "\n" })
+  with_tool(() => {
+    write_file("scan", scan)
+    expect run_command("pack scan -o stock").exit_code == 0
+    for inputs in ["keyaki", "scan", "keyaki scan"] {
+      expect run_command("pack {inputs} -o scan")
+        == refused("scan: the stock file would replace a scan")
+      expect read_file("scan") == scan
+    }
+  })
+}
+
+test "a stock file is replaced, even if it's damaged or empty" with scenarios {
+  with_stock(() => {
+    sound = read_file_bytes("stock") else panic("it was saved")
+    write_file("stock", each(sound[..], sound[..50], sound[1..], sound[..0]))
+    expect run_command("pack pine -o stock").exit_code == 0
+    expect run_command("check stock pine") == CommandResult { stdout: "pine\tok\n" }
+  })
+}
+
 test "whatever fails, the stock file is the old one or the new one" with scenarios {
   with_stock(() => check_all_or_nothing("pack pine -o stock", reads: ["list stock"]))
 }
