@@ -16,7 +16,7 @@
    measured.
 4. My labels, lengths and marked stations come back exactly as I wrote them.
 5. A damaged stock file is refused. It doesn't crash the program or pass for a log.
-6. A pack that fails leaves my old stock file as it was, and no command writes over its own input.
+6. A pack that fails leaves my old stock file as it was, and no command writes over a scan.
 7. If each ring of a log packs alone, the log packs at that tolerance, however long it is. A refusal
    names a ring that's refused alone too.
 8. At any distance, no knot or hollow goes more than twice the tolerance beyond those that were
@@ -48,6 +48,8 @@
 - A log of 6 m with a ring every 10 mm packs within ten seconds, straight or bent, even with a kerf
   and 3,000 points a ring that vary by 2 mm.
 - One bad log refuses the whole pack. `pack` replaces the stock file, and doesn't add to it.
+- `pack` won't replace one of its inputs, or any file that begins with a `log` line after its blank
+  lines and comments. It replaces any other file that it can read.
 - Labels have to differ within a stock, and are matched byte for byte. Labels and station names
   can't hold control characters, such as tabs.
 - Stations keep their order and may share a distance. A number keeps its value but not its spelling,

@@ -79,10 +79,8 @@ fn pack(scans: [cli.File], out: cli.File, tolerance: Tolerance) {
   claim if fails Refusal(_) { io.save_or_print never called }
   claim before io.save_or_print(_, _) { each_scan never failed and stock.encode returned _ }
 
-  for file in scans {
-    if io.is_same_file(file.path(), out.path()) {
-      fail Refusal { message: "{out.text()}: the stock file would replace a scan" }
-    }
+  if scans.any(file => io.is_same_file(file.path(), out.path())) or holds_scan(out) {
+    fail Refusal { message: "{out.text()}: the stock file would replace a scan" }
   }
 
   var logs = List<Log>(), labels = Set<Text>(), batch = List<Scan>()
@@ -109,6 +107,18 @@ fn pack(scans: [cli.File], out: cli.File, tolerance: Tolerance) {
   bytes = stock.encode(logs)
   io.save_or_print(out.path(), add => add(bytes))
   io.print_error(reports.pack_summary(logs.size, points_read, bytes.size))
+}
+
+// A pipe or a device isn't read, since that could wait forever.
+fn holds_scan(file: cli.File) -> Bool {
+  stat = io.stat(file.path()) else return false
+  if stat.kind is not :file or stat.size == 0 { return false }
+  var reader = io.reader(file.path())
+  while reader.read_line() is some(line) {
+    if scan.opens_scan(line) is some(is_scan) { return is_scan }
+  }
+
+  false
 }
 
 fn pack_batch(batch: [Scan], tolerance: Tolerance) -> List<Log> {

@@ -147,7 +147,7 @@ pub fn Reader.add_line(edit self, line: [u8]) -> Scan? {
 
   @line += 1
   content = line.trim_start()
-  if content.is_empty() or content[0] == '#' { return none }
+  if is_skipped(content) { return none }
   if content[0].is_digit() or content[0] == '-' {
     edit draft = @draft else fail Error { line: @line, problem: :no_log }
     edit ring = draft.open_ring else fail Error { line: @line, problem: :point_outside_ring }
@@ -178,6 +178,15 @@ pub fn Reader.add_line(edit self, line: [u8]) -> Scan? {
 
   none
 }
+
+// Whether a file is a scan, going by its first line that says anything. Returns none for a blank
+// line or a comment.
+pub fn opens_scan(line: [u8]) -> Bool? {
+  content = line.trim_start()
+  if is_skipped(content) { none } else { content.cut(' ').0 == "log" }
+}
+
+inline fn is_skipped(content: [u8]) -> Bool { content.is_empty() or content[0] == '#' }
 
 // Returns the log that's being read, if there is one. Call it at the end of the file.
 pub fn Reader.finish(edit self) -> Scan? {

@@ -32,3 +32,18 @@ for pair in 'scan -o hard' 'scan -o soft' 'soft -o scan' '/dev/stdin -o scan'; d
   grep -q 'the stock file would replace a scan$' message
   cmp scan before
 done
+
+# Nor by a link to it, when it isn't being packed.
+cp scan other
+for name in hard soft; do
+  code=0
+  "$PROGRAM" pack other -o $name 2> message || code=$?
+  test "$code" = 1
+  cmp scan before
+done
+
+# Looking for a scan doesn't get in the way of a pipe or of standard output.
+"$PROGRAM" pack scan -o stock
+"$PROGRAM" pack scan -o /dev/stdout | cmp - stock
+"$PROGRAM" pack scan -o /dev/stdout > printed
+cmp printed stock
