@@ -105,6 +105,17 @@ test "a knot and a hollow that one point each shows are drawn and shaded" {
   expect lifts.min() is some(hollow) and (hollow + 30_000).abs() <= 2000
 }
 
+// Only the last ring but one has cracks. Each is level with a place that the center could go to.
+test "a crack doesn't put knots and hollows on the round wood far from it" {
+  var scan = Tree { ring_count: 40 }.scan()
+  for y in [-200_000, -199_750, -199_250, -198_500] {
+    scan.rings[38].points.append([Point { x: 640_000, y }, Point { x: 630_000, y }])
+  }
+
+  svg = drawn_at(coder.pack(scan, 2000), 100_000)
+  expect not svg.contains(`<polygon class="knot"`) and not svg.contains(`<polygon class="hollow"`)
+}
+
 // How far a place about a section's center is above its waves.
 fn height_of(spot: Spot, section: Section) -> F64 {
   bearing = (spot.y.atan2(spot.x) / tau * F64(turn)).round().to_int() else panic("it's an angle")
