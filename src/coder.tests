@@ -201,3 +201,39 @@ test "a ring that's blocked all around the line gets its own center" {
   alone = pack(Scan { ..scan, rings: [scan.rings[1]] }, 2000)
   expect pack(scan, 2000).sections[1] == alone.sections[0]
 }
+
+// What may be in a ring's way. Splits lie side by side, and block each center that's level with
+// one.
+type Flaw = crack(CrackPoints) | splits(SplitsEachSide)
+type SplitsEachSide = Int where 0 <= it <= 16
+type Flaws = List<(u8, Flaw)> where 1 <= it.size <= 12
+
+fn Flaw.points(self, edit rng: random.Rng) -> List<Point> {
+  match self {
+    :crack(count) => List.filled_by(count, _ => {
+      Point { x: 650_000 - rng.below(60_000), y: -200_000 + rng.below(200) }
+    })
+    :splits(count) => List.filled_by(4 * count + 2, i => {
+      Point { x: 645_000 - 10_000 * (i % 2), y: -200_000 + 250 * (i / 2 - count) }
+    })
+  }
+}
+
+// Rule 8 takes heights from the waves, so it says nothing if the waves themselves are off the wood.
+test "the waves alone fit every sound ring, whatever is wrong with the others" (
+  flaws: Flaws,
+  seed: u8,
+) {
+  var rng = random.new(seed)
+  sound = Tree { ring_count: 30, point_count: 72, oval: 5.0, taper: 3.0 }.scan(seed)
+  var scan = copy sound
+  for (at, flaw) in flaws {
+    scan.rings[Int(at) % 30].points.append(flaw.points(edit rng))
+  }
+
+  log = pack(scan, 2000) catch Overhang { .. } { return }
+  left = Misses.new(sound.rings, log.sections, 2000)
+  for i, row in left.rows {
+    if scan.rings[i] == sound.rings[i] { expect row.misses.all(miss => miss.abs() < 2000) }
+  }
+}
