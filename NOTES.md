@@ -42,9 +42,10 @@
   "not scanned". A distance that's below 0 or past the log's length is refused.
 - An overhang or a crack is packed as spikes through its points. Two points of a ring can't be in
   one direction from the center and twice the tolerance or more apart, so the center line is moved a
-  little to part them: all of it if that's enough, or else just at those rings, which takes more
-  sections. If none of the 90 or so centers that a ring is given alone will do, and none near the
-  log's line, the pack is refused. No point is dropped or moved, and the tolerance isn't widened.
+  little to part them: all of it by up to an eighth of the tolerance in x and in y, or else just at
+  those rings, which takes more sections. If none of the 90 or so centers that a ring is given alone
+  will do, and none near the log's line, the pack is refused. No point is dropped or moved, and the
+  tolerance isn't widened.
 - A log of 6 m with a ring every 10 mm packs within ten seconds, straight or bent, even with a kerf
   and 3,000 points a ring that vary by 2 mm.
 - One bad log refuses the whole pack. `pack` replaces the stock file, and doesn't add to it.

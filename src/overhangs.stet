@@ -15,7 +15,10 @@ pub data Overhang { distance: Distance }
 // Sections that are ready to store, and what they miss the rings by. No ring has an overhang.
 pub data Course { sections: List<Section>, left: Misses }
 
-const most_nudges = 8
+// The whole line only takes a step each way. Any more would take its waves off the sound rings,
+// which would then be drawn with a knot on one side and a hollow on the other.
+const line_nudges = 2
+const ring_nudges = 8
 
 // The places that a ring's center may step aside to, in section steps and nearest first. It takes
 // this many since a very rough ring is blocked at most of them, and a log has hundreds of rings.
@@ -46,7 +49,7 @@ pub fn steer(rings: [Ring], line: [Section], tolerance: Tolerance) -> Course fai
   }
 
   var sections = rounded(line, tolerance)
-  if nudge_whole_line(rings, sections, tolerance) is some(course) { return course }
+  if nudge_whole_line(rings, sections, line_nudges, tolerance) is some(course) { return course }
 
   // A new section moves the center at the rings near it, so they have to be looked at again. But
   // its own ring stays clear, so there's at most one round for each ring.
@@ -61,21 +64,42 @@ pub fn steer(rings: [Ring], line: [Section], tolerance: Tolerance) -> Course fai
     left = Misses.new(rings, sections, tolerance)
     blocked = left.rings_with_overhangs()
     if blocked.is_empty() { return Course { sections, left } }
-    var detours = List<Section>()
+    var detours = List<Section>(), anchors = List<Section>()
     for i in blocked {
-      detours.push(sidestep(rings[i], line, tolerance) else section_alone(rings[i], tolerance))
+      detour = sidestep(rings[i], line, tolerance) else section_alone(rings[i], tolerance)
+      detours.push(detour)
+
+      // A wide detour would drag the line along with it, unless the rings beside it hold that back.
+      if is_by_the_line(detour, line, tolerance) { continue }
+      for beside in [i - 1, i + 1] {
+        if rings.get(beside) is some(ring) {
+          anchors.push(planned_at(ring.distance, line, tolerance))
+        }
+      }
     }
 
-    // A detour replaces any section that's at its distance.
-    sections = (detours + sections).sorted_by(section => section.distance)
+    // A detour replaces any section that's at its distance, and an anchor replaces none.
+    sections = (detours + sections + anchors).sorted_by(section => section.distance)
     sections.dedup_by(section => section.distance)
   }
+}
+
+fn planned_at(distance: Distance, line: [Section], tolerance: Tolerance) -> Section {
+  fit_waves.rounded(shape.section_at(line, distance), section_step(tolerance))
+}
+
+// Whether a section is the line's own, apart from a step each way.
+fn is_by_the_line(section: Section, line: [Section], tolerance: Tolerance) -> Bool {
+  planned = planned_at(section.distance, line, tolerance)
+  (right, up) = (section.center.x - planned.center.x, section.center.y - planned.center.y)
+  section == Section { ..planned, center: section.center }
+    and max(right.abs(), up.abs()) <= section_step(tolerance)
 }
 
 // The last resort, which tries every center that a log of just this ring would be given.
 fn section_alone(ring: Ring, tolerance: Tolerance) -> Section fails Overhang {
   own = own_section(ring, tolerance)
-  if nudge_whole_line([ring], rounded([own], tolerance), tolerance) is some(course) {
+  if nudge_whole_line([ring], rounded([own], tolerance), ring_nudges, tolerance) is some(course) {
     return course.sections[0]
   }
 
@@ -87,29 +111,41 @@ fn own_section(ring: Ring, tolerance: Tolerance) -> Section {
 }
 
 // This adds no sections, but it has to suit all of the rings at once.
-fn nudge_whole_line(rings: [Ring], line: [Section], tolerance: Tolerance) -> Course? {
+fn nudge_whole_line(rings: [Ring], line: [Section], most: Size, tolerance: Tolerance) -> Course? {
   claim if result is some(course) {
     course.left.surveys(rings, course.sections, tolerance) and course.left.is_clear()
   }
 
-  claim if result is none {
-    not Misses.new(rings, line, tolerance).rings_with_overhangs().is_empty()
+  claim (result is none) == every nudges in 0..most + 1 {
+    is_blocked(rings, nudged_line(line, nudges, tolerance), tolerance)
   }
 
-  var sections = copy line
-  for nudges in 0..=most_nudges {
-    invariant if nudges == 0 {
-      sections == line
-    } else {
-      not Misses.new(rings, line, tolerance).rings_with_overhangs().is_empty()
+  for nudges in 0..most + 1 {
+    invariant every fewer in 0..nudges {
+      is_blocked(rings, nudged_line(line, fewer, tolerance), tolerance)
     }
 
+    sections = nudged_line(line, nudges, tolerance)
     left = Misses.new(rings, sections, tolerance)
     if left.rings_with_overhangs().is_empty() { return Course { sections, left } }
-    for edit section in sections { section.center = nudged(section.center, nudges, tolerance) }
   }
 
   none
+}
+
+fn is_blocked(rings: [Ring], sections: [Section], tolerance: Tolerance) -> Bool {
+  not Misses.new(rings, sections, tolerance).rings_with_overhangs().is_empty()
+}
+
+fn nudged_line(line: [Section], nudges: Int, tolerance: Tolerance) -> List<Section> {
+  claim result.size == line.size and (nudges > 0 or result == line)
+
+  var sections = copy line
+  for done in 0..nudges {
+    for edit section in sections { section.center = nudged(section.center, done, tolerance) }
+  }
+
+  sections
 }
 
 // Takes a step in x or in y by turns, inward so that it stays in range. The steps grow, so that a
@@ -125,13 +161,13 @@ fn nudged(center: Point, nudges: Int, tolerance: Tolerance) -> Point {
 
 // Returns a section for this ring that leaves it no overhang, as near to the line as it can be.
 fn sidestep(ring: Ring, line: [Section], tolerance: Tolerance) -> Section? {
-  planned = fit_waves.rounded(shape.section_at(line, ring.distance), section_step(tolerance))
+  planned = planned_at(ring.distance, line, tolerance)
   rings = [ring]
   for (right, up) in sidesteps {
     x = Coordinate.of(planned.center.x + right * section_step(tolerance)) else continue
     y = Coordinate.of(planned.center.y + up * section_step(tolerance)) else continue
     section = Section { ..planned, center: Point { x, y } }
-    if Misses.new(rings, [section], tolerance).rings_with_overhangs().is_empty() { return section }
+    if not is_blocked(rings, [section], tolerance) { return section }
   }
 
   none

@@ -49,3 +49,9 @@ test "otherwise just the blocked ring gets a section, as near the line as it can
   expect steered([(40, [0]), others]) == [(0, origin), (40, aside), (99, origin)]
   expect steered([(0, [0]), others]) == [(0, aside), (99, origin)]
 }
+
+test "a wider detour is held in by the rings beside it" {
+  origin = Point { x: 0, y: 0 }
+  expect steered([(40, [0, 250, -250])])
+    == [(0, origin), (39, origin), (40, Point { x: 0, y: -500 }), (41, origin), (99, origin)]
+}
