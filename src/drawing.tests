@@ -74,6 +74,23 @@ test "the side views follow the scanned rings, with their bend and their knots" 
   }
 }
 
+// A pole of 6 m, with a stub that stands 60 mm out at one point of one of its rings.
+fn pole_with_stub(distance: Distance, degrees: Int) -> Scan {
+  var rings = Tree { ring_count: 5, point_count: 120 }.scan().rings
+  for i, at in [0, distance - 10_000, distance, distance + 10_000, 6_000_000] {
+    rings[i].distance = at
+  }
+
+  edit tip = rings[2].points[degrees / 3]
+  tip = Point { x: 500_000 + (tip.x - 500_000) * 7 / 5, y: -200_000 + (tip.y + 200_000) * 7 / 5 }
+  Scan { record: Record { label: "a", length: 6_000_000 }, rings }
+}
+
+test "a narrow stub shows in the side view of a long log" {
+  (upper, _) = drawn_edges(sheet(coder.pack(pole_with_stub(3_010_000, 90), 2000), []), 0, 6_000_000)
+  expect upper.any(spot => (spot.y - 10_000.0).abs() <= 3000.0)
+}
+
 test "names are escaped, and an unscanned end says so" {
   svg = drawn_at(marked_log(), 500_000)
   expect svg.contains("&lt;欅&gt; &amp; co") and svg.contains("500 a&lt;b")
