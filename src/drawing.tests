@@ -91,6 +91,28 @@ test "a narrow stub shows in the side view of a long log" {
   expect upper.any(spot => (spot.y - 10_000.0).abs() <= 3000.0)
 }
 
+type InnerDistance = Int where 20_000 <= it <= 5_980_000
+
+// Beside the tolerance, 2 mm are for the rounding of pixels and the gaps between bearings.
+test "the side views reach every scanned point, wherever a stub is" (
+  distance: InnerDistance,
+  facing: u16,
+) {
+  scan = pole_with_stub(distance, Int(facing) % 360)
+  svg = sheet(coder.pack(scan, 2000), [])
+  for view in [0, 1] {
+    (upper, lower) = drawn_edges(svg, view, 6_000_000)
+    for ring in scan.rings {
+      across = ring.points.map(point => F64(if view == 0 { point.y } else { point.x })).sorted()
+      nearby = List
+        .filled_by(upper.size, i => i)
+        .filter(i => (upper[i].x - F64(ring.distance)).abs() <= 20_000.0)
+      expect nearby.any(i => upper[i].y >= across[across.size - 1] - 4000.0)
+      expect nearby.any(i => lower[i].y <= across[0] + 4000.0)
+    }
+  }
+}
+
 test "names are escaped, and an unscanned end says so" {
   svg = drawn_at(marked_log(), 500_000)
   expect svg.contains("&lt;欅&gt; &amp; co") and svg.contains("500 a&lt;b")
