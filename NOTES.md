@@ -61,4 +61,6 @@
 - A knot or a hollow that would break rule 8 is cut off level, and never short of a scanned point.
 - Where the waves would give a negative radius, heights are taken from the center, as they're drawn.
 - `check` doesn't look at rule 8, so a stock file from before it still passes.
+- The side views are made from a cut every 300th of the log, and one through the tallest knot and the
+  deepest hollow on each of its four sides in each 300th. A lesser one beside those may not show.
 - A drawing shades a knot or a hollow only where it's more than the tolerance from the waves.

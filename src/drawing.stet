@@ -6,6 +6,7 @@ import math { tau }
 import ./capping
 import ./coder
 import ./packed { Cut, Log }
+import ./patch { Patch }
 import ./record { Station }
 import ./reports
 import ./scan { Scan }
@@ -22,6 +23,9 @@ const tallest_view = 130.0
 
 const outline_points = 720
 const view_cuts = 300
+
+// Each cut has its own copy of the patches that it crosses, so they aren't all taken at once.
+const cuts_at_once = 32
 
 const style: Html = """
   <style>
@@ -50,13 +54,15 @@ spec fn Spot.is_at(self, log: Log, distance: Distance, bearing: Bearing) -> Bool
   0 <= radius <= Int.max_value() and identical(self, spot_at(bearing, radius))
 }
 
+spec fn is_scanned(log: Log, distance: Distance) -> Bool {
+  log.stretches[0].first <= distance <= log.stretches[log.stretches.size - 1].last
+}
+
 // Whether there's an outline at a scanned distance, whose every corner is on the log's surface.
 spec fn is_on_surface(corners: [Spot], log: Log, distance: Distance) -> Bool {
-  corners.size > 0
-    and log.stretches[0].first <= distance <= log.stretches[log.stretches.size - 1].last
-    and every corner in corners {
-      any bearing: Bearing { corner.is_at(log, distance, bearing) }
-    }
+  corners.size > 0 and is_scanned(log, distance) and every corner in corners {
+    any bearing: Bearing { corner.is_at(log, distance, bearing) }
+  }
 }
 
 spec fn is_within_limit(corners: [Spot], log: Log, scan: Scan, distance: Distance) -> Bool {
@@ -228,26 +234,66 @@ fn legend(log: Log, scale: F64) -> Html {
     """
 }
 
-// Cuts one at a time, since each cut has its own copy of the patches that it crosses.
-fn view_slices(log: Log) -> List<ViewSlice> {
-  claim result.size == view_cuts + 1
-  claim every slice in result {
-    slice.section == shape.section_at(log.sections, slice.section.distance)
-      and is_on_surface(slice.surface, log, slice.section.distance)
-  }
+spec fn ViewSlice.shows(self, log: Log) -> Bool {
+  @section == shape.section_at(log.sections, @section.distance)
+    and is_on_surface(@surface, log, @section.distance)
+}
 
-  (first, last) = (log.nearest_scanned(0), log.nearest_scanned(log.record.length))
-  bearings = evenly_spaced(outline_points / 8)
+fn view_slices(log: Log) -> List<ViewSlice> {
+  claim result.size > view_cuts
+  claim every slice in result { slice.shows(log) }
+
+  peaks = peaks_of(log)
+  distances = view_distances(log, peaks)
   var slices = List<ViewSlice>()
-  for i in 0..view_cuts + 1 {
-    cut = log.cut(first + (last - first) * i / view_cuts)
-    slices.push(ViewSlice {
-      section: cut.section,
-      surface: outline(cut, bearings, proof_only(log)).surface,
-    })
+  while slices.size < distances.size {
+    invariant every slice in slices { slice.shows(log) }
+
+    batch = distances[slices.size..min(slices.size + cuts_at_once, distances.size)]
+    for cut in log.cuts(batch) {
+      invariant every slice in slices { slice.shows(log) }
+
+      slices.push(slice_of(cut, peaks, proof_only(log)))
+    }
   }
 
   slices
+}
+
+// Evenly spaced distances, and those of the peaks, which could otherwise fall between them.
+fn view_distances(log: Log, peaks: [Patch]) -> List<Distance> {
+  claim result.size > view_cuts and result.is_sorted()
+  claim every distance in result { is_scanned(log, distance) }
+
+  (first, last) = (log.nearest_scanned(0), log.nearest_scanned(log.record.length))
+  even = List.filled_by<Distance>(view_cuts + 1, i => first + (last - first) * i / view_cuts)
+  more = Set.of(peaks.map(peak => peak.distance)).keys()
+  (even + more).map(distance => log.nearest_scanned(distance)).sorted()
+}
+
+fn slice_of(cut: Cut, peaks: [Patch], log: ProofOnly<Log>) -> ViewSlice {
+  proved require log.has_cut(cut.section.distance, cut) and is_scanned(log, cut.section.distance)
+
+  claim result.shows(log)
+
+  crossed =
+    peaks.filter(peak => (peak.distance - cut.section.distance).abs() < patch.reach(peak.length))
+  bearings = evenly_spaced(outline_points / 8) + crossed.map(peak => peak.bearing)
+  ViewSlice { section: cut.section, surface: outline(cut, bearings.sorted(), log).surface }
+}
+
+// The tallest knot and the deepest hollow on each of the log's four sides, in each of `view_cuts`
+// parts of its length. Rough bark has far too many patches to cut through them all.
+fn peaks_of(log: Log) -> List<Patch> {
+  var peaks = Map<(Int, Int, Int), Patch>()
+  for oval in log.patches {
+    part = oval.distance * view_cuts / max(log.record.length, 1)
+    side = (oval.bearing + turn / 8) % turn / (turn / 4)
+    edit peak = peaks.get_or_insert((part, side, oval.height.sign()), oval)
+    if oval.height.abs() > peak.height.abs() { peak = oval }
+  }
+
+  peaks.values()
 }
 
 // Includes the middle of each patch, so that even the narrowest one is drawn.
@@ -255,7 +301,7 @@ fn detailed_outline(log: Log, distance: Distance) -> Outline {
   claim is_on_surface(result.surface, log, log.nearest_scanned(distance))
 
   cut = log.cut(log.nearest_scanned(distance))
-  bearings = evenly_spaced(outline_points) + cut.patches.map(patch => patch.bearing)
+  bearings = evenly_spaced(outline_points) + cut.patches.map(oval => oval.bearing)
   outline(cut, bearings.sorted(), proof_only(log))
 }
 

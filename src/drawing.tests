@@ -63,9 +63,10 @@ test "the side views follow the scanned rings, with their bend and their knots" 
   scan = Tree { ring_count: 61, point_count: 120, bow: 40.0, oval: 9.0, taper: 10.0, knots }.scan()
   view = each(0, 1)
   (upper, lower) = drawn_edges(sheet(coder.pack(scan, 2000), []), view, 600_000)
-  for i, ring in scan.rings {
+  for ring in scan.rings {
     across = ring.points.map(point => F64(if view == 0 { point.y } else { point.x })).sorted()
-    (high, low) = (upper[5 * i], lower[5 * i])
+    at = upper.find_min_by(spot => (spot.x - F64(ring.distance)).abs()) else panic("it has cuts")
+    (high, low) = (upper[at], lower[at])
 
     // Beside the tolerance, a millimeter is for the rounding of pixels and the gaps between points.
     expect (high.x - F64(ring.distance)).abs() <= 1000.0 and high.x == low.x
