@@ -47,3 +47,9 @@ done
 "$PROGRAM" pack scan -o /dev/stdout | cmp - stock
 "$PROGRAM" pack scan -o /dev/stdout > printed
 cmp printed stock
+
+# Verdicts that can't be written are trouble with a file, and not a crash.
+code=0
+"$PROGRAM" check stock scan > /dev/full 2> message || code=$?
+test "$code" = 2
+grep -q 'the disk is full$' message
