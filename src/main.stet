@@ -58,6 +58,9 @@ fn main() -> u8 {
 fn run(command: Command) {
   claim if command is not :pack(..) { io.save_or_print never called }
 
+  // Output only goes by calls that fail when it is lost.
+  claim never uses Console except [io.save_or_print, io.with_stdout]
+
   match command {
     :pack(scans, options) => pack(scans, options.out, options.tolerance.units)
     :list(file) => print(reports.listing(read_stock(file)))
