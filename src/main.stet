@@ -151,7 +151,7 @@ fn check(stock_file: cli.File, scans: [cli.File]) {
       }
 
       if breach is not none { failures += 1 }
-      Console.print("{label}\t{reports.verdict(breach)}")
+      print("{label}\t{reports.verdict(breach)}\n")
     })
   }
 
@@ -160,7 +160,7 @@ fn check(stock_file: cli.File, scans: [cli.File]) {
   }
 }
 
-fn each_scan(file: cli.File, visit: fn(take Scan) fails Refusal) {
+fn each_scan(file: cli.File, visit: fn(take Scan) fails Refusal | io.Error) {
   var reader = scan.Reader.new()
   {
     io.reader(file.path()).each_line(line => { visit(reader.add_line(line) else return) })
