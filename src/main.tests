@@ -208,6 +208,24 @@ test "a file that isn't sound stock is refused" with scenarios {
   })
 }
 
+// Writes the logs of several scans to one stock file, as another program might join them.
+fn write_joined_stock(scans: [Text]) {
+  logs = scans.flat_map(scan => {
+    write_file("part", scan)
+    expect run_command("pack part -o stock").exit_code == 0
+    stock.decode(read_file_bytes("stock") else panic("it was saved"))
+  })
+
+  write_file("stock", stock.encode(logs))
+}
+
+test "the check doesn't pass a stock in which a thicker log has the same label" with scenarios {
+  with_tool(() => {
+    write_joined_stock([keyaki.replace("欅 12", "pine"), pine])
+    expect run_command("check stock pine") == refused("stock: a second log is labeled pine")
+  })
+}
+
 // The rings are narrowest across their slanted sides: 210, 196 and 182 times the square root of 2.
 test "diameters at the landmarks, and at any distance" with scenarios {
   with_stock(() => {
