@@ -226,6 +226,16 @@ test "the check doesn't pass a stock in which a thicker log has the same label" 
   })
 }
 
+test "every command refuses a stock just when a label is repeated" with scenarios {
+  labels = [each("pine", "oak"), "pine", each("pine", "oak", "Pine")]
+  with_tool(() => {
+    write_joined_stock(labels.map(label => pine.replace("pine", label)))
+    for command in ["list stock", "diameter stock pine", "draw stock pine", "check stock pine"] {
+      expect run_command(command).exit_code == if Set.of(labels).size == 3 { 0 } else { 1 }
+    }
+  })
+}
+
 // The rings are narrowest across their slanted sides: 210, 196 and 182 times the square root of 2.
 test "diameters at the landmarks, and at any distance" with scenarios {
   with_stock(() => {
