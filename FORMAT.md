@@ -8,7 +8,7 @@ scanner's x axis. A *varint* is unsigned LEB128.
 The file is the bytes `TMBR`, the version byte 2, each log in turn, and the CRC-32 of all that in 4
 bytes, lowest first. A log has these, where a text is a varint size and then UTF-8:
 
-1. Its label, a text.
+1. Its label, a text, which no other log in the file has.
 2. Its length, a varint.
 3. A varint count of stations, and for each a varint distance and its name, a text.
 4. The tolerance, a varint.

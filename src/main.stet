@@ -63,7 +63,7 @@ fn run(command: Command) {
 
   match command {
     :pack(scans, options) => pack(scans, options.out, options.tolerance.units)
-    :list(file) => print(reports.listing(read_stock(file)))
+    :list(file) => print(reports.listing(read_stock(file).values()))
     :diameter(file, label, asked) => {
       log = read_log(file, label)
       print(reports.diameters(log, places(log, asked)))
@@ -91,10 +91,7 @@ fn pack(scans: [cli.File], out: cli.File, tolerance: Tolerance) {
   for file in scans {
     each_scan(file, (take scanned) => {
       label = scanned.record.label
-      if labels.has(label) {
-        fail Refusal { message: "{file.text()}: a second log is labeled {label}" }
-      }
-
+      if labels.has(label) { fail second_log(file, label) }
       labels.add(label)
       points_read += scanned.rings.sum(ring => ring.points.size)
       batch.push(scanned)
@@ -139,13 +136,12 @@ fn pack_batch(batch: [Scan], tolerance: Tolerance) -> List<Log> {
 
 fn check(stock_file: cli.File, scans: [cli.File]) {
   logs = read_stock(stock_file)
-  indexes = Map.of_pairs(List.filled_by(logs.size, i => (Text(logs[i].record.label), i)))
   var failures = 0
   for file in scans {
     each_scan(file, scanned => {
       label = scanned.record.label
-      breach = if indexes.get(label) is some(i) {
-        audit.first_breach(logs[i], scanned)
+      breach = if logs.get(label) is some(log) {
+        audit.first_breach(log, scanned)
       } else {
         :missing
       }
@@ -171,13 +167,29 @@ fn each_scan(file: cli.File, visit: fn(take Scan) fails Refusal | io.Error) {
   }
 }
 
-fn read_stock(file: cli.File) -> List<Log> {
+// Returns the logs by their labels, in the file's order.
+fn read_stock(file: cli.File) -> Map<Text, Log> {
   bytes = io.reader(file.path()).read_all()
-  stock.decode(bytes) catch problem { fail Refusal { message: "{file.text()}: {problem.message}" } }
+  decoded = stock.decode(bytes) catch problem {
+    fail Refusal { message: "{file.text()}: {problem.message}" }
+  }
+
+  var logs = Map<Text, Log>()
+  for log in take decoded {
+    label = Text(log.record.label)
+    if logs.has(label) { fail second_log(file, label) }
+    logs[label] = log
+  }
+
+  logs
+}
+
+fn second_log(file: cli.File, label: Str) -> Refusal {
+  Refusal { message: "{file.text()}: a second log is labeled {label}" }
 }
 
 fn read_log(file: cli.File, label: Str) -> Log {
-  read_stock(file).first_where(log => log.record.label == label)
+  read_stock(file).get(label)
     else fail Refusal { message: "{file.text()}: no log is labeled {label}" }
 }
 
