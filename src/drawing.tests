@@ -120,6 +120,15 @@ test "names are escaped, and an unscanned end says so" {
   expect svg.contains("not scanned; this is the ring at 410")
 }
 
+fn drawn_with_name(name: Str) -> Text {
+  log = Log { ..marked_log(), record: Record { label: name, length: 500_000 } }
+  sheet(log, [Station { distance: 0, name }])
+}
+
+test "a character that XML doesn't have is drawn as a replacement" {
+  expect drawn_with_name("a\u{ffff}b").count("a\u{fffd}b") == 2
+}
+
 fn drawn_lifts(scan: Str, distance: Distance) -> List<Int> {
   detailed_outline(coder.pack(parsed(scan), 2000), distance).lifts
 }
