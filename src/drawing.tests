@@ -129,6 +129,17 @@ test "a character that XML doesn't have is drawn as a replacement" {
   expect drawn_with_name("a\u{ffff}b").count("a\u{fffd}b") == 2
 }
 
+test "a sheet has only XML's characters, whatever a name has" {
+  var name = ""
+  for code in 0..=0x10ffff {
+    if Char.of(u32(code)) is some(char) and not char.is_unsafe_to_print() { name.push_char(char) }
+  }
+
+  for char in drawn_with_name(name).chars {
+    expect Int(char) is 0x9 | 0xa | 0xd | 0x20..=0xd7ff | 0xe000..=0xfffd | 0x10000..=0x10ffff
+  }
+}
+
 fn drawn_lifts(scan: Str, distance: Distance) -> List<Int> {
   detailed_outline(coder.pack(parsed(scan), 2000), distance).lifts
 }
