@@ -52,7 +52,7 @@
 - `pack` won't replace one of its inputs, or any file that begins with a `log` line after its blank
   lines and comments. It replaces any other file that it can read.
 - Labels have to differ within a stock, and are matched byte for byte. Labels and station names
-  can't hold control characters, such as tabs.
+  can't hold control characters, such as tabs. A drawing shows U+FFFE and U+FFFF as U+FFFD.
 - Stations keep their order and may share a distance. A number keeps its value but not its spelling,
   so 450.50 comes back as 450.5. One that's finer than 0.001 mm is refused, and never rounded.
 - `check` looks at each log in the scans that it's given, and ignores the stock's other logs.

@@ -133,7 +133,8 @@ pub fn sheet(log: Log, places: [Station]) -> Text {
 
     """
 
-  page.text()
+  // A name may hold these two characters, but XML can't, even escaped.
+  page.text().replace("\u{fffe}", "\u{fffd}").replace("\u{ffff}", "\u{fffd}")
 }
 
 table Axis | caption: Str {
