@@ -14,9 +14,9 @@ Build it with `stet release -o out/timber`. All lengths are in millimeters.
     out/timber check yard.stock yard.scan                # compares the stock with its scans
 
 `pack` and `check` take any number of scan files. With no distances, `diameter` and `draw` use the
-first ring, the marked stations and the last ring. The exit code is 1 if a scan, a stock file, a
-label or a distance is refused or a check fails, and 2 for a wrong option or a file that can't be
-read or written.
+first ring, the marked stations and the last ring. Put `--` before a label that begins with a dash.
+The exit code is 1 if a scan, a stock file, a label or a distance is refused or a check fails, and 2
+for a wrong option or a file that can't be read or written.
 
 ## Scan files
 
@@ -69,11 +69,12 @@ only tested.
   the tolerance less. Between two rings it's never more than the thinner one measured.
 - What a ring measures is true of its points. Calipers at any angle open at least that far, and no
   way from a point through the middle is shorter. One of those is less than 0.1 mm more, unless the
-  outline doesn't go round the middle. Finding the middle is only tested.
+  outline doesn't go round the middle. Finding the middle is only tested. A neck that's off the
+  middle, as in a fork, isn't measured.
 - A packed log's surface keeps to the limit above, in every direction and at every distance from its
   first ring to its last. This takes the waves and a point's direction as the program works them out.
   Each corner of a section's outline, and of every cut that the side views are made from, is on that
-  surface. Placing a corner from its bearing and radius, and making the SVG, are only tested.
+  surface. Choosing the cuts and the corners, placing them and making the SVG are only tested.
 - A scan's numbers are read exactly, or refused if they're too fine or too large. A length that's
   written out as millimeters has exactly its value.
 - Each line of a scan that's accepted adds just what it says to its log: the label, the length, a
@@ -83,7 +84,7 @@ only tested.
 - A well-formed log is only refused for one of its rings that doesn't pack alone at that tolerance,
   and the refusal names that ring. Printing the message is only tested.
 - Only `pack` saves a file. It saves at most once, and never if it refuses a scan or a log.
-- No bytes can crash the reading of a stock file.
+- No bytes can crash the decoding of a stock file.
 
 **Checked on every pack, before anything is saved**
 - The stock file's bytes read back as exactly the logs that were packed.
@@ -95,9 +96,13 @@ only tested.
   cracked logs. A reader has to round as FORMAT.md says, since floating point can miss a crack.
 - A ring's middle, against a plain version that shares no code with the real one.
 - That packing succeeds, even with rough bark, a crack or a kerf, keeps few sections, and puts knots
-  in patches. All test logs are made up.
+  in patches. All test logs are made up. A kerf that's scanned very finely, or packed at a tolerance
+  of 1 mm or less, may be refused.
+- That a crack in one ring leaves the waves on the sound rings. No proof says that the waves are
+  near the wood, and beside a kerf they aren't, so sound wood there is shaded as a knot.
 - That keeping to the limit between points adds no more than a quarter to a log, or 200 bytes.
 - That damaged stock files are refused, that a scan is never written over, and that a crash or a
   failing disk leaves the old file or the new one.
 - Reading the command line's numbers.
 - The drawings, that the side views follow the rings, and that they show real knots and hollows.
+  On rough bark, a section's outline can pass about 2 pixels from a scanned point.
