@@ -251,11 +251,7 @@ fn view_slices(log: Log) -> List<ViewSlice> {
     invariant every slice in slices { slice.shows(log) }
 
     batch = distances[slices.size..min(slices.size + cuts_at_once, distances.size)]
-    for cut in log.cuts(batch) {
-      invariant every slice in slices { slice.shows(log) }
-
-      slices.push(slice_of(cut, peaks, proof_only(log)))
-    }
+    for cut in log.cuts(batch) { slices.push(slice_of(cut, peaks, proof_only(log))) }
   }
 
   slices

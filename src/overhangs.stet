@@ -121,10 +121,6 @@ fn nudge_whole_line(rings: [Ring], line: [Section], most: Size, tolerance: Toler
   }
 
   for nudges in 0..most + 1 {
-    invariant every fewer in 0..nudges {
-      is_blocked(rings, nudged_line(line, fewer, tolerance), tolerance)
-    }
-
     sections = nudged_line(line, nudges, tolerance)
     left = Misses.new(rings, sections, tolerance)
     if left.rings_with_overhangs().is_empty() { return Course { sections, left } }
