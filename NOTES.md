@@ -2,28 +2,7 @@
 
 ## Open questions about the spec
 
-- **Should a finely scanned kerf pack, at the cost of its drawing?** A kerf with a point every 3 mm
-  packs at a tolerance of 2 mm, and is refused at 1 mm. With a point every 0.5 mm, or every 1 mm to
-  the heart, it can be refused at 2 mm, and so is bark with 10,000 points a ring that vary by 2 mm.
-  Trying centers up to an eighth of the radius away packs most such kerfs, but not all. It puts a
-  center up to 17 mm off, and at 0.5 mm it packs solid discs, which are meant to be refused.
-- **Should the wood beside a kerf be shaded as a knot?** A kerf pulls the waves in with it, so a
-  round log is drawn with a knot of about 17 mm on each side of the cut. The outline is right, and
-  rule 8 allows it. Fitting the waves to the bark alone would move the center, and so change which
-  kerfs pack.
-- **Should a scan file say where it ends?** One that's cut off among its points packs as a log with
-  fewer rings, and passes `check` against itself. Its last ring can be partial, or end in part of a
-  number. An `end` line would catch that, but today's scans don't have one.
-- **Should a neck that's off the middle count as a diameter?** A fork with stems of 300 and 160 mm,
-  joined by 40 mm of wood, is told as 275.5 mm, since no way through the middle crosses the neck.
-- **Does a drawing have to keep the tolerance between its corners?** Its legend gives the surface's
-  tolerance, but on rough bark the straight lines between corners can pass 2 pixels from a scanned
-  point. That's 2.3 mm on a log of 300 mm that's packed to 0.5 mm. Three corners for each patch
-  would about halve it, and make such a sheet half as large again.
-- Does anything have to read a stock file in floating point? FORMAT.md used to say that this differs
-  by a few micrometers, which is false beside a crack. It now gives the exact rounding, which holds
-  for files that are already packed too. To suit floating point, `pack` would have to keep a crack's
-  points farther apart as seen from the center, and would refuse some rough logs that pack today.
+None.
 
 ## Rules that must always hold
 
@@ -53,6 +32,8 @@
   joins its points in order around that, so a gap in the scan is bridged by a straight line. That
   makes round wood measure less, but hides any hollow in the gap. Of the points in one direction,
   the outline takes the nearest. A ring with a point at its very middle measures 0.
+- A neck that's off the middle isn't a diameter. A fork with stems of 300 and 160 mm, joined by 40 mm
+  of wood, is told as 275.5 mm.
 - Measured diameters are rounded down to 0.1 mm. They come from the scan and not from the drawn
   surface, so the two can differ a little.
 - Nothing is known between rings, so a hollow that no ring crossed isn't reported.
@@ -64,9 +45,12 @@
   those rings, which takes more sections. If none of the 90 or so centers that a ring is given alone
   will do, and none near the log's line, the pack is refused. No point is dropped or moved, and the
   tolerance isn't widened.
+- Solid discs are refused, and a very finely scanned kerf may be.
 - A log of 6 m with a ring every 10 mm packs within ten seconds, straight or bent, even with a kerf
   and 3,000 points a ring that vary by 2 mm.
 - One bad log refuses the whole pack. `pack` replaces the stock file, and doesn't add to it.
+- A scan whose last byte isn't a line feed may be cut short. `pack` says so once it has saved the
+  stock, and `check` once it has read the file without refusing it, once for each file.
 - `pack` won't replace one of its inputs, or any file that begins with a `log` line after its blank
   lines and comments. It replaces any other file that it can read.
 - Labels have to differ within a stock, and are matched byte for byte. Labels and station names
@@ -82,3 +66,5 @@
 - The side views are made from a cut every 300th of the log, and one through the tallest knot and the
   deepest hollow on each of its four sides in each 300th. A lesser one beside those may not show.
 - A drawing shades a knot or a hollow only where it's more than the tolerance from the waves.
+- The tolerance is the surface's. A drawn outline needn't keep it between its corners.
+- Nothing has to read a stock file in floating point. A reader rounds as FORMAT.md says.
