@@ -34,6 +34,9 @@ rings. Rings go in order of distance, and each has 3 or more points, as x and y,
 Numbers have up to 3 decimals, and are within 100 m of zero. FORMAT.md describes the stock file, and
 NOTES.md says what a measuring direction and a measured diameter are.
 
+If a scan's last line has no line break, `pack` and `check` warn that it may be cut short, and go on.
+**A cut at the very end of a line goes unnoticed.**
+
 A ring is refused if it has two points in one direction from every center that's tried. That happens
 to a solid disc, and may to a very finely scanned kerf. Try a larger tolerance, or fewer points.
 

@@ -2,6 +2,7 @@
 import cli
 import io
 import parallel
+import streams
 import system
 import ./audit
 import ./coder
@@ -17,6 +18,8 @@ import ./units { Millimeters, Tolerance }
 // Logs are packed side by side in batches of about this many points, so that the scans needn't fit
 // in memory.
 const batch_points = 1_500_000
+
+const byte_order_mark = "\u{feff}"
 
 // Packs scans of curved logs, and reads sections and diameters back. Lengths are in millimeters.
 type Command =
@@ -39,6 +42,9 @@ PackOptions is cli.Cli { out as "-o --out STOCK", tolerance as "-t --tolerance M
 
 // What was read or asked for is wrong. Trouble with a file itself is an io.Error.
 data Refusal { message: Text }
+
+// Where a scan file ends. A copy that broke off is likely to end in the middle of a line.
+type Ending = line_break | mid_line
 
 // The one way that a file is changed is by a save, which writes all or nothing.
 claim never uses files except [files.read, io.save_or_print]
@@ -87,9 +93,9 @@ fn pack(scans: [cli.File], out: cli.File, tolerance: Tolerance) {
   }
 
   var logs = List<Log>(), labels = Set<Text>(), batch = List<Scan>()
-  var points_read = 0, points_packed = 0
+  var points_read = 0, points_packed = 0, cut_short = List<cli.File>()
   for file in scans {
-    each_scan(file, (take scanned) => {
+    ending = each_scan(file, (take scanned) => {
       label = scanned.record.label
       if labels.has(label) { fail second_log(file, label) }
       labels.add(label)
@@ -101,11 +107,14 @@ fn pack(scans: [cli.File], out: cli.File, tolerance: Tolerance) {
         points_packed = points_read
       }
     })
+
+    if ending is :mid_line { cut_short.push(file) }
   }
 
   logs.append(pack_batch(batch, tolerance))
   bytes = stock.encode(logs)
   io.save_or_print(out.path(), add => add(bytes))
+  for file in cut_short { warn_cut_short(file) }
   io.print_error(reports.pack_summary(logs.size, points_read, bytes.size))
 }
 
@@ -136,9 +145,9 @@ fn pack_batch(batch: [Scan], tolerance: Tolerance) -> List<Log> {
 
 fn check(stock_file: cli.File, scans: [cli.File]) {
   logs = read_stock(stock_file)
-  var failures = 0
+  var failures = 0, cut_short = List<cli.File>()
   for file in scans {
-    each_scan(file, scanned => {
+    ending = each_scan(file, scanned => {
       label = scanned.record.label
       breach = if logs.get(label) is some(log) {
         audit.first_breach(log, scanned)
@@ -149,6 +158,12 @@ fn check(stock_file: cli.File, scans: [cli.File]) {
       if breach is not none { failures += 1 }
       print("{label}\t{reports.verdict(breach)}\n")
     })
+
+    if ending is :mid_line
+        and not cut_short.any(seen => io.is_same_file(seen.path(), file.path())) {
+      warn_cut_short(file)
+      cut_short.push(file)
+    }
   }
 
   if failures > 0 {
@@ -156,15 +171,35 @@ fn check(stock_file: cli.File, scans: [cli.File]) {
   }
 }
 
-fn each_scan(file: cli.File, visit: fn(take Scan) fails Refusal | io.Error) {
+fn each_scan(file: cli.File, visit: fn(take Scan) fails Refusal | io.Error) -> Ending {
   var reader = scan.Reader.new()
   {
-    io.reader(file.path()).each_line(line => { visit(reader.add_line(line) else return) })
+    ending = each_line(file, line => { visit(reader.add_line(line) else return) })
 
     visit(reader.finish() else fail Refusal { message: "{file.text()}: it has no logs" })
+    ending
   } catch scan.Error { line, problem } {
     fail Refusal { message: "{file.text()}:{line}: {problem.message}" }
   }
+}
+
+// Gives the same lines as `io.Reader.each_line`, which doesn't tell how the last one ends.
+fn each_line<E>(file: cli.File, visit: fn([u8]) fails E | io.Error) -> Ending {
+  var input = io.reader(file.path()), lines = streams.LineReader.new(system.no_limit)
+  var is_whole = true
+  while (lines.next(() => input.next()) catch streams.LineTooLong(_) {
+    panic("there's no limit")
+  }) {
+    line = lines.line()
+    is_whole = line.size < lines.line_with_ending().size
+    visit(if lines.number == 1 { line.strip_prefix(byte_order_mark) else line } else { line })
+  }
+
+  if is_whole { :line_break } else { :mid_line }
+}
+
+fn warn_cut_short(file: cli.File) {
+  io.print_error("timber: {system.unquoted_line(reports.cut_short(file.text()))}")
 }
 
 // Returns the logs by their labels, in the file's order.

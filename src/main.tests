@@ -143,6 +143,48 @@ test "a pack that's refused leaves the old stock file" with scenarios {
   })
 }
 
+fn cut_short(file: Str) -> Text {
+  "timber: {file}: the last line has no line break, so the scan may be cut short\n"
+}
+
+test "a scan with no last line break is packed and checked, with a warning" with scenarios {
+  with_tool(() => {
+    corners = "60 50\n-60 50\n-60 -50\n60 -50"
+    write_file("pole.scan", "log pole\nlength 3000\nring 0\n{corners}\nring 1000\n{corners}")
+    packing = run_command("pack pole.scan -o pole.stock")
+    expect packing.exit_code == 0 and packing.stdout == ""
+    expect packing.stderr.starts_with(cut_short("pole.scan") + "packed 1 log ")
+    expect run_command("check pole.stock pole.scan")
+      == CommandResult { stdout: "pole\tok\n", stderr: cut_short("pole.scan") }
+    expect run_command("diameter pole.stock pole 1000 3000").stdout
+      == "1000\t100\n3000\t100\t(not scanned; this is the ring at 1000)\n"
+  })
+}
+
+test "wherever a scan is cut, it's warned of just when it packs and ends mid-line" with scenarios {
+  whole = "{pine}# The end.\n".replace("\n", each("\n", "\r\n"))
+  with_tool(() => {
+    for size in whole.size - 50..=whole.size {
+      write_file("part", whole[..size])
+      packing = run_command("pack keyaki part -o stock")
+      is_warned = packing.exit_code == 0 and whole[size - 1] != '\n'
+      expect packing.stderr.count("cut short") == Int(is_warned)
+      expect packing.stderr.starts_with(cut_short("part")) == is_warned
+    }
+  })
+}
+
+test "the check warns once for each file, even if it fails" with scenarios {
+  with_stock(() => {
+    write_file("both", (keyaki + pine).trim_end())
+    write_file("oak", pine.replace("pine", "oak").trim_end())
+    checking = run_command("check stock both pine ./both oak")
+    expect checking.exit_code == 1 and checking.stdout.count("\tok\n") == 5
+    expect checking.stderr
+      == cut_short("both") + cut_short("oak") + "timber: 1 log failed the check\n"
+  })
+}
+
 test "a scan is never written over" with scenarios {
   with_tool(() => {
     expect run_command("pack keyaki pine -o ./pine")

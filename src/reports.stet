@@ -64,3 +64,7 @@ pub fn overhang(label: Str, distance: Distance) -> Text {
   "log {label}: the ring at {units.text(distance)} has two points in one direction from the center, "
     + "too far apart for this tolerance"
 }
+
+pub fn cut_short(file: Str) -> Text {
+  "{file}: the last line has no line break, so the scan may be cut short"
+}

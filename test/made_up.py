@@ -31,7 +31,7 @@ def scan(outline, count, roughness, bow, length=6000, decimals=1):
         for angle, radius in outline(count):
             radius += rng.gauss(0, roughness)
             lines.append(f"{x + radius * cos(angle):.{decimals}f} {y + radius * sin(angle):.{decimals}f}")
-    return "\n".join(lines)
+    return "\n".join(lines) + "\n"
 
 
 def ring_in(block):

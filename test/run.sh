@@ -8,6 +8,10 @@ printf 'log 松 3\r\nlength 10.5\r\nring 0\r\n100 0\r\n-50 87\r\n-50 -87\r\n' |
 grep -qx 'log 松 3' listing
 grep -qx '  length 10.5' listing
 
+# A pipe that breaks off is noticed as a file is.
+printf 'log a\nlength 1\nring 0\n100 0\n-50 87\n-50 -8' | "$PROGRAM" pack /dev/stdin -o part 2> message
+grep -qx 'timber: /dev/stdin: the last line has no line break, so the scan may be cut short' message
+
 # No surface can pass near every point of a solid disc, wherever its center is moved.
 awk 'BEGIN {
   print "log disc\nlength 1\nring 1"
