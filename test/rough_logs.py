@@ -4,10 +4,11 @@ and reads their points and drawings back."""
 import os
 import re
 import subprocess
+from concurrent.futures import ProcessPoolExecutor
 from math import dist, hypot
 from pathlib import Path
 
-from made_up import bark, kerf, ring_in, scan
+from made_up import bark, kerf, ring_in, rng, scan
 from stock_format import Log, bearing_of, waves
 
 
@@ -26,27 +27,45 @@ def drawn_heights(svg):
         yield [(a - b) * millimeters / pixels for a, b in zip(surface, waves, strict=True)]
 
 
-def check_drawings(log, rings):
+def check_drawings(stock, log, rings):
     distances = range(0, 6000, 205)
-    svg = subprocess.check_output([program, "draw", "stock", "rough", *map(str, distances)], encoding="utf-8")
+    svg = subprocess.check_output([program, "draw", stock, "rough", *map(str, distances)], encoding="utf-8")
     for distance, drawn in zip(distances, drawn_heights(svg), strict=True):
         beside = {distance // 10 * 10, -(-distance // 10) * 10}
         scanned = [height for ring in beside for height in scanned_heights(log, rings[ring // 10])]
         # Rounding two outlines to a tenth of a pixel moves them up to 0.25 mm apart.
-        assert min(scanned) - 4.25 <= min(drawn) and max(drawn) <= max(scanned) + 4.25, distance
+        assert min(scanned) - 4.25 <= min(drawn) and max(drawn) <= max(scanned) + 4.25, (stock, distance)
+
+
+def write_scan(seed, case):
+    outline, count, roughness, bow = case
+    name = f"{outline.__name__}-of-{count}-points-bowed-by-{bow}"
+    rng.seed(seed)
+    Path(f"{name}.scan").write_text(scan(outline, count, roughness, bow))
+    return name
+
+
+def read_back(name):
+    stock = f"{name}.stock"
+    assert subprocess.check_output([program, "check", stock, f"{name}.scan"]) == b"rough\tok\n", name
+    assert subprocess.check_output([program, "list", stock]).endswith(b"within 2 mm\n"), name
+    log, rings = Log(Path(stock).read_bytes()), Path(f"{name}.scan").read_text().split("ring ")[1:]
+    assert (log.label, log.length, log.stations, log.tolerance) == ("rough", 6_000_000, [], 2000), name
+    for distance, points in map(ring_in, rings[::150]):
+        assert not list(log.strays(distance, points)), (name, distance)
+    check_drawings(stock, log, rings)
 
 
 program = os.environ["PROGRAM"]
-for outline, count, roughness in [(bark, 720, 1.5), (kerf, 360, 0.3), (bark, 3000, 2), (kerf, 3000, 2)]:
-    for bow in [0, 300]:
-        print(outline.__name__, count, "points, bowed by", bow, flush=True)
-        text = scan(outline, count, roughness, bow)
-        Path("scan").write_text(text)
-        subprocess.run([program, "pack", "scan", "-o", "stock"], check=True, timeout=10)
-        assert subprocess.check_output([program, "check", "stock", "scan"]) == b"rough\tok\n"
-        assert subprocess.check_output([program, "list", "stock"]).endswith(b"within 2 mm\n")
-        log, rings = Log(Path("stock").read_bytes()), text.split("ring ")[1:]
-        assert (log.label, log.length, log.stations, log.tolerance) == ("rough", 6_000_000, [], 2000)
-        for distance, points in map(ring_in, rings[::150]):
-            assert not list(log.strays(distance, points)), distance
-        check_drawings(log, rings)
+kinds = [(bark, 3000, 2), (kerf, 3000, 2), (bark, 720, 1.5), (kerf, 360, 0.3)]
+cases = [(*kind, bow) for kind in kinds for bow in [0, 300]]
+
+# Most of the time goes on Python, so that's done side by side. A core is left for the timed packs.
+if __name__ == "__main__":
+    with ProcessPoolExecutor(min(max(os.cpu_count() - 1, 1), 4)) as pool:
+        readings = []
+        for name in pool.map(write_scan, range(len(cases)), cases):
+            subprocess.run([program, "pack", f"{name}.scan", "-o", f"{name}.stock"], check=True, timeout=10)
+            readings.append(pool.submit(read_back, name))
+        for reading in readings:
+            reading.result()
