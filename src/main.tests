@@ -5,7 +5,7 @@ import server/scenarios { read_file, read_file_bytes, write_file }
 import ./plain_measure
 import ./record { Label, StationName }
 import ./sample_logs { Knot, Tree }
-import ./short_scans { matsu_2, sewari_9, sugi_4, sugi_5 }
+import ./short_scans { bark_again, hinoki_8, matsu_2, matsu_5, sewari_3, sewari_9, sugi_4, sugi_5 }
 
 // An eight-sided ring that's 2 * `half` wide.
 fn ring(distance: Int, half: Int) -> Text {
@@ -438,6 +438,43 @@ test "a knot and a hollow of one point each are kept in the stock" with scenario
       exit_code: 1,
       stdout: "matsu 2\tthe point {x} 0 of the ring at 50 is out of tolerance\n",
       stderr: "timber: 1 log failed the check\n",
+    }
+  })
+}
+
+fn with_seasoned_stock(scene: fn()) {
+  with_tool(() => {
+    write_file("yard", sewari_3 + hinoki_8 + matsu_5(true))
+    packing = run_command("pack yard -o stock")
+    expect packing.exit_code == 0 and packing.stdout == ""
+    scene()
+  })
+}
+
+test "a kerf and a crack keep their points and diameters, and so does a knot beside them"
+    with scenarios {
+  with_seasoned_stock(() => {
+    expect run_command("check stock yard")
+      == CommandResult { stdout: "背割り 3\tok\nhinoki 8\tok\nmatsu 5\tok\n" }
+    expect run_command("diameter stock '背割り 3' 0 25 50 100")
+      == CommandResult { stdout: "0\t210\n25\t210\n50\t210\n100\t210\n" }
+    expect run_command("draw stock 'matsu 5' 50").stdout.contains(`<polygon class="knot"`)
+    write_file("no-knot", matsu_5(false))
+    checking = run_command("check stock no-knot")
+    expect checking.exit_code == 1
+    expect checking.stdout
+      == "matsu 5\tthe point 80.6 126.5 of the ring at 50 is out of tolerance\n"
+  })
+}
+
+test "the bark beside a kerf or a crack has no knots, and passes a second scan" with scenarios {
+  with_seasoned_stock(() => {
+    write_file("kerfed", bark_again("背割り 3", "13.1 149.4,0 150,-13.1 149.4,"))
+    write_file("cracked", bark_again("hinoki 8", "-144.9 -38.8,-141 -51.3,-135.9 -63.4,"))
+    expect run_command("check stock kerfed cracked")
+      == CommandResult { stdout: "背割り 3\tok\nhinoki 8\tok\n" }
+    for label in ["背割り 3", "hinoki 8"] {
+      expect not run_command("draw stock '{label}' 50").stdout.contains(`<polygon class="knot"`)
     }
   })
 }
