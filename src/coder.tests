@@ -2,6 +2,7 @@ import math { tau }
 import random
 import ./record { Record }
 import ./sample_logs { Knot, Tree }
+import ./seasoned_logs { Seasoned }
 import ./shape
 import ./stock
 
@@ -235,5 +236,14 @@ test "the waves alone fit every sound ring, whatever is wrong with the others" (
   left = Misses.new(sound.rings, log.sections, 2000)
   for i, row in left.rows {
     if scan.rings[i] == sound.rings[i] { expect row.misses.all(miss => miss.abs() < 2000) }
+  }
+}
+
+test "the waves follow the bark beside any cut, at the rings and between them" (log: Seasoned) {
+  tolerance = each(2000, 3000, 8000)
+  sections = pack(log.scan(), tolerance).sections
+  bark = log.distances().map(distance => Ring { distance, points: log.sound_bark(distance) })
+  for row in Misses.new(bark, sections, tolerance).rows {
+    expect row.misses.all(miss => miss.abs() <= tolerance)
   }
 }

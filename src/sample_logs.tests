@@ -52,6 +52,6 @@ fn Tree.radius(self, distance: F64, share: F64, angle: F64) -> F64 {
   radius
 }
 
-fn micrometers(millimeters: F64) -> Coordinate {
+pub fn micrometers(millimeters: F64) -> Coordinate {
   (millimeters * 1000.0).round().to_int() else panic("a sample log is small")
 }
