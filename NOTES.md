@@ -39,12 +39,15 @@ None.
 - Nothing is known between rings, so a hollow that no ring crossed isn't reported.
 - Before the first ring or after the last, a diameter or a section is that ring's, and is marked
   "not scanned". A distance that's below 0 or past the log's length is refused.
+- A cut is a dent that's at most 30 mm across, sudden on both sides, and deeper than the bark is
+  rough. Anything wider is a hollow. A ring's center and waves are fitted without its cuts.
 - An overhang or a crack is packed as spikes through its points. Two points of a ring can't be in
   one direction from the center and twice the tolerance or more apart, so the center line is moved a
   little to part them: all of it by up to an eighth of the tolerance in x and in y, or else just at
-  those rings, which takes more sections. If none of the 90 or so centers that a ring is given alone
-  will do, and none near the log's line, the pack is refused. No point is dropped or moved, and the
-  tolerance isn't widened.
+  those rings, which takes more sections. A ring with a cut first tries some 1,250 centers within
+  half the tolerance, and last those that the cut would pull it to. If none of the centers that a
+  ring is given alone will do, and none near the log's line, the pack is refused. No point is
+  dropped or moved, and the tolerance isn't widened.
 - Solid discs are refused, and a very finely scanned kerf may be.
 - A log of 6 m with a ring every 10 mm packs within ten seconds, straight or bent, even with a kerf
   and 3,000 points a ring that vary by 2 mm.

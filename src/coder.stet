@@ -5,7 +5,7 @@ import parallel
 import ./audit
 import ./cap
 import ./capping
-import ./fit_waves
+import ./cuts
 import ./gauge { Reading }
 import ./knots
 import ./measure
@@ -70,7 +70,7 @@ pub fn pack(scan: Scan, tolerance: Tolerance) -> Log fails Overhang {
   })
 
   fitted = parallel.filled_by(measured.size, i => {
-    fit_waves.fit(scan.rings[i], measured[i].middle, tolerance)
+    cuts.fit(scan.rings[i], measured[i].middle, tolerance)
   })
 
   clear = thinning.clear_of_knots(fitted, tolerance)

@@ -4,10 +4,11 @@
 // bytes and not accuracy.
 import math { tau }
 import ./scan { Ring }
-import ./shape { Section, Wave, first_wave, turn, wave_count }
-import ./units { Coordinate, Point, Tolerance }
+import ./shape { Bearing, Section, Wave, first_wave, turn, wave_count }
+import ./units { Coordinate, Distance, Point, Tolerance }
 
 pub const sample_count = 64
+const bin_width = turn / sample_count
 
 // A radius at each of the evenly spaced bearings.
 pub type Profile = [F64; sample_count]
@@ -25,17 +26,51 @@ const most_recenterings = 4
 // `roughness` is how far the ring is from its section, as a root mean square.
 pub data Fitted { section: Section, roughness: F64 }
 
+// A point as it's seen from a center.
+pub data Polar { bearing: Bearing, radius: F64 }
+
 // `middle` is a first guess at the center.
 pub fn fit(ring: Ring, middle: Point, tolerance: Tolerance) -> Fitted {
-  var center = middle, samples = sample(ring.points, middle)
+  var center = middle, samples = sample(polar(ring.points, middle))
   var series = Series.of(samples)
   for _ in 0..most_recenterings {
     if series.cosines[1].hypot(series.sines[1]) <= F64(tolerance) { break }
     center = series.true_center(center)
-    samples = sample(ring.points, center)
+    samples = sample(polar(ring.points, center))
     series = Series.of(samples)
   }
 
+  fitted(ring.distance, center, samples, series)
+}
+
+// Fits some of a ring's points again, given a section that's near them. A straight line across a
+// gap would flatten an oval, so gaps are bridged along that section's oval.
+pub fn refit(points: [Point], near: Section) -> Fitted {
+  var samples = sample(made_round(points, near))
+  for i, bulge in oval_of(near) { samples[i] += bulge }
+  fitted(near.distance, near.center, samples, Series.of(samples))
+}
+
+// The points about a section's center, with its wave of two crests taken off them.
+pub fn made_round(points: [Point], section: Section) -> List<Polar> {
+  oval = oval_of(section)
+  var places = polar(points, section.center)
+  for edit place in places {
+    (bin, share) = (place.bearing / bin_width, F64(place.bearing % bin_width) / F64(bin_width))
+    place.radius -= oval[bin] + (oval[(bin + 1) % sample_count] - oval[bin]) * share
+  }
+
+  places
+}
+
+fn oval_of(section: Section) -> Profile {
+  var series = Series.zero()
+  series.cosines[first_wave] = F64(section.waves[0].cosine)
+  series.sines[first_wave] = F64(section.waves[0].sine)
+  series.profile()
+}
+
+fn fitted(distance: Distance, center: Point, samples: Profile, series: Series) -> Fitted {
   var waves = [Wave { cosine: 0, sine: 0 }; wave_count]
   for i in 0..wave_count {
     waves[i] = Wave {
@@ -45,7 +80,7 @@ pub fn fit(ring: Ring, middle: Point, tolerance: Tolerance) -> Fitted {
   }
 
   section = Section {
-    distance: ring.distance,
+    distance,
     center: series.true_center(center),
     radius: nearest(series.cosines[0]),
     waves,
@@ -88,16 +123,21 @@ pub fn reach(section: Section) -> Profile {
   series.profile()
 }
 
+fn polar(points: [Point], center: Point) -> List<Polar> {
+  points.map(point => {
+    (x, y) = (F64(point.x - center.x), F64(point.y - center.y))
+    Polar { bearing: shape.bearing_of(point, center), radius: (x * x + y * y).sqrt() }
+  })
+}
+
 // Averages the points near each bearing, and bridges any gaps with straight lines.
-fn sample(points: [Point], center: Point) -> Profile {
+fn sample(points: [Polar]) -> Profile {
   var counts = [0.0; sample_count], places = [0.0; sample_count], radii = [0.0; sample_count]
   for point in points {
-    bearing = shape.bearing_of(point, center)
-    bin = bearing / (turn / sample_count)
-    (x, y) = (F64(point.x - center.x), F64(point.y - center.y))
+    bin = point.bearing / bin_width
     counts[bin] += 1.0
-    places[bin] += F64(bearing)
-    radii[bin] += (x * x + y * y).sqrt()
+    places[bin] += F64(point.bearing)
+    radii[bin] += point.radius
   }
 
   var nodes = List<(F64, F64)>()
@@ -109,7 +149,7 @@ fn sample(points: [Point], center: Point) -> Profile {
   nodes.push((first.0 + F64(turn), first.1))
   var profile = [0.0; sample_count], before = (last.0 - F64(turn), last.1), next = 0
   for i in 0..sample_count {
-    place = F64(i * (turn / sample_count))
+    place = F64(i * bin_width)
     while nodes[next].0 <= place {
       before = nodes[next]
       next += 1

@@ -5,7 +5,7 @@ import ./arrow { Arrow }
 import ./units { Diameter, Point }
 
 // `width` is the narrowest opening of calipers, rounded down. A hull with no area has no centroid.
-pub data Hull { width: Diameter, centroid: Point? }
+pub data Hull { width: Diameter, centroid: Point?, corners: List<Point> }
 
 // The direction that the jaws of calipers lie along. Its numbers have no limit, so it can come as
 // near as you like to any angle.
@@ -51,7 +51,11 @@ pub fn Hull.around(points: [Point]) -> Hull {
   (lower, upper) = (underside(sorted), underside(opposites))
   proof halves_are_beneath(points, sorted, opposites, lower, upper)
   corners = lower[1..] + upper[1..].map(corner => opposite(corner))
-  Hull { width: caliper_width(lower, upper, proof_only(points)), centroid: centroid(corners) }
+  Hull {
+    width: caliper_width(lower, upper, proof_only(points)),
+    centroid: centroid(corners),
+    corners,
+  }
 }
 
 // Orders points from left to right, and then upward.

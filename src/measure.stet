@@ -31,7 +31,7 @@ pub fn measure(ring: Ring) -> Measurement {
   claim is_as_thick(ring, result.middle, result.diameter)
   claim is_thinner(ring, result.middle, result.diameter + resolution)
 
-  Hull { width, centroid } = Hull.around(ring.points)
+  Hull { width, centroid, .. } = Hull.around(ring.points)
   middle = centroid else ring.points[0]
   exact = outline.shortest_way_through(ring.points.map(point => Arrow(middle, point)), width)
   diameter = exact.round_down(resolution)

@@ -2,11 +2,12 @@
 //
 // No surface suits two points of a ring that are at one bearing and far apart. They have to line up
 // exactly with the center for that, so moving the center a little usually parts them.
+import ./cuts
 import ./fit_waves
 import ./measure
 import ./misses { Misses }
 import ./scan { Ring }
-import ./shape { Section }
+import ./shape { Bearing, Section }
 import ./units { Coordinate, Distance, Point, Tolerance }
 
 // This ring has an overhang from every center that it would be given alone.
@@ -24,6 +25,13 @@ const ring_nudges = 8
 // this many since a very rough ring is blocked at most of them, and a log has hundreds of rings.
 const widest_sidestep = 4
 const sidesteps = places_within(widest_sidestep)
+
+// A shuffle goes at most half the tolerance in any direction, which leaves the waves on the bark.
+const shuffles_per_step = 5
+const widest_shuffle = 4 * shuffles_per_step
+
+const shuffles = places_within(widest_shuffle)
+  .filter(((right, up)) => right * right + up * up <= widest_shuffle.pow(2))
 
 // `line` is the sections that would do if there were no overhangs. If moving all of them doesn't
 // clear every ring, each ring that's blocked gets a section of its own.
@@ -66,7 +74,7 @@ pub fn steer(rings: [Ring], line: [Section], tolerance: Tolerance) -> Course fai
     if blocked.is_empty() { return Course { sections, left } }
     var detours = List<Section>(), anchors = List<Section>()
     for i in blocked {
-      detour = sidestep(rings[i], line, tolerance) else section_alone(rings[i], tolerance)
+      detour = detour_by(line, rings[i], tolerance) else section_alone(rings[i], tolerance)
       detours.push(detour)
 
       // A wide detour would drag the line along with it, unless the rings beside it hold that back.
@@ -98,15 +106,27 @@ fn is_by_the_line(section: Section, line: [Section], tolerance: Tolerance) -> Bo
 
 // The last resort, which tries every center that a log of just this ring would be given.
 fn section_alone(ring: Ring, tolerance: Tolerance) -> Section fails Overhang {
-  own = own_section(ring, tolerance)
-  if nudge_whole_line([ring], rounded([own], tolerance), ring_nudges, tolerance) is some(course) {
+  section_near(ring, own_section(ring, tolerance), tolerance)
+    else section_near(ring, pulled_section(ring, tolerance), tolerance)
+    else fail Overhang { distance: ring.distance }
+}
+
+fn section_near(ring: Ring, start: Section, tolerance: Tolerance) -> Section? {
+  if shuffle(ring, [start], tolerance) is some(section) { return section }
+  if nudge_whole_line([ring], rounded([start], tolerance), ring_nudges, tolerance) is some(course) {
     return course.sections[0]
   }
 
-  sidestep(ring, [own], tolerance) else fail Overhang { distance: ring.distance }
+  sidestep(ring, [start], tolerance)
 }
 
 fn own_section(ring: Ring, tolerance: Tolerance) -> Section {
+  cuts.fit(ring, measure.measure(ring).middle, tolerance).section
+}
+
+// A cut pulls this section off the bark. But its walls point at the heart, so their points may only
+// part from here.
+fn pulled_section(ring: Ring, tolerance: Tolerance) -> Section {
   fit_waves.fit(ring, measure.measure(ring).middle, tolerance).section
 }
 
@@ -155,18 +175,57 @@ fn nudged(center: Point, nudges: Int, tolerance: Tolerance) -> Point {
   }
 }
 
+// One step from the line takes the fewest bytes. More could take the waves off the bark beside a
+// cut.
+fn detour_by(line: [Section], ring: Ring, tolerance: Tolerance) -> Section? {
+  aside = sidestep(ring, line, tolerance)
+  if aside is some(section) and is_by_the_line(section, line, tolerance) { return section }
+  shuffle(ring, line, tolerance) else aside
+}
+
 // Returns a section for this ring that leaves it no overhang, as near to the line as it can be.
 fn sidestep(ring: Ring, line: [Section], tolerance: Tolerance) -> Section? {
   planned = planned_at(ring.distance, line, tolerance)
   rings = [ring]
-  for (right, up) in sidesteps {
-    x = Coordinate.of(planned.center.x + right * section_step(tolerance)) else continue
-    y = Coordinate.of(planned.center.y + up * section_step(tolerance)) else continue
-    section = Section { ..planned, center: Point { x, y } }
+  for place in sidesteps {
+    section = moved(planned, place, section_step(tolerance)) else continue
     if not is_blocked(rings, [section], tolerance) { return section }
   }
 
   none
+}
+
+// The same in finer steps, which are only for a ring with a cut.
+fn shuffle(ring: Ring, line: [Section], tolerance: Tolerance) -> Section? {
+  planned = planned_at(ring.distance, line, tolerance)
+  inside = cuts.find(ring, planned, tolerance).points
+  if inside.is_empty() { return none }
+  rings = [ring]
+  for place in shuffles {
+    section =
+      moved(planned, place, max(section_step(tolerance) / shuffles_per_step, 1)) else continue
+    if lines_up(inside, section.center, tolerance) { continue }
+    if not is_blocked(rings, [section], tolerance) { return section }
+  }
+
+  none
+}
+
+// Rules out most centers quickly, by stopping at the first overhang among a cut's points.
+fn lines_up(points: [Point], center: Point, tolerance: Tolerance) -> Bool {
+  var seen = Map<Bearing, Point>()
+  for point in points {
+    other = seen.get_or_insert(shape.bearing_of(point, center), point)
+    if other != point and misses.radius_of(point, other) > 2 * tolerance { return true }
+  }
+
+  false
+}
+
+fn moved(section: Section, steps: (Int, Int), step: Tolerance) -> Section? {
+  x = try Coordinate.of(section.center.x + steps.0 * step)
+  y = try Coordinate.of(section.center.y + steps.1 * step)
+  Section { ..section, center: Point { x, y } }
 }
 
 fn places_within(steps: Int) -> List<(Int, Int)> {

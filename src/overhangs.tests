@@ -1,4 +1,6 @@
+import random
 import ./pins
+import ./seasoned_logs { Seasoned }
 import ./shape { Wave, wave_count }
 
 fn round_section(distance: Distance) -> Section {
@@ -31,27 +33,56 @@ fn cracks_at(heights: [Int]) -> List<Point> {
   heights.flat_map(y => [Point { x: -95_000, y }, Point { x: -85_000, y }])
 }
 
-fn steered(cracks: [(Int, List<Int>)]) -> List<(Int, Point)> {
+// These block the same places, but stand out of the bark.
+fn fins_at(heights: [Int]) -> List<Point> {
+  heights.flat_map(y => [Point { x: -115_000, y }, Point { x: -105_000, y }])
+}
+
+fn steered(cracks: [(Int, List<Int>)], flaw: fn([Int]) -> List<Point>) -> List<(Int, Point)> {
   var rings = List.filled_by(100, i => ring_with(10_000 * i, []))
-  for (i, heights) in cracks { rings[i] = ring_with(10_000 * i, cracks_at(heights)) }
+  for (i, heights) in cracks { rings[i] = ring_with(10_000 * i, flaw(heights)) }
   steer(rings, [round_section(0), round_section(990_000)], 2000).sections
     .map(section => (section.distance / 10_000, section.center))
 }
 
 test "a line that suits every ring once it's nudged gains no sections" {
-  expect steered([]) == [(0, Point { x: 0, y: 0 }), (99, Point { x: 0, y: 0 })]
-  expect steered([(40, [0])]) == [(0, Point { x: 250, y: 250 }), (99, Point { x: 250, y: 250 })]
+  expect steered([], cracks_at) == [(0, Point { x: 0, y: 0 }), (99, Point { x: 0, y: 0 })]
+  expect steered([(40, [0])], cracks_at)
+    == [(0, Point { x: 250, y: 250 }), (99, Point { x: 250, y: 250 })]
 }
 
 test "otherwise just the blocked ring gets a section, as near the line as it can be" {
   (origin, aside) = (Point { x: 0, y: 0 }, Point { x: 0, y: -250 })
   others: (Int, List<Int>) = (70, [250, -250, 500, -500])
-  expect steered([(40, [0]), others]) == [(0, origin), (40, aside), (99, origin)]
-  expect steered([(0, [0]), others]) == [(0, aside), (99, origin)]
+  expect steered([(40, [0]), others], cracks_at) == [(0, origin), (40, aside), (99, origin)]
+  expect steered([(0, [0]), others], cracks_at) == [(0, aside), (99, origin)]
 }
 
 test "a wider detour is held in by the rings beside it" {
   origin = Point { x: 0, y: 0 }
-  expect steered([(40, [0, 250, -250])])
+  expect steered([(40, [0, 250, -250])], fins_at)
     == [(0, origin), (39, origin), (40, Point { x: 0, y: -500 }), (41, origin), (99, origin)]
+}
+
+test "a ring with a cut takes finer steps, and so stays by the line" {
+  origin = Point { x: 0, y: 0 }
+  expect steered([(40, [0, 250, -250])], cracks_at)
+    == [(0, origin), (40, Point { x: 0, y: -50 }), (99, origin)]
+}
+
+// The crack has a point every 0.25 mm. They line up from anywhere near the heart, but not from
+// where the kerf pulls the center.
+test "a ring that only packs with its center off the bark still packs" {
+  var rng = random.new(1)
+  var ring = copy Seasoned {
+    ring_count: 1,
+    width: 20,
+    depth_percent: 90,
+    facing_degrees: 90,
+  }.scan().rings[0]
+
+  for x in 60_000..150_000 by 250 { ring.points.push(Point { x, y: rng.below(400) - 200 }) }
+  own = own_section(ring, 2000)
+  expect own.center.y.abs() <= 500 and section_near(ring, own, 2000) is none
+  expect steer([ring], [own], 2000).sections[0].center.y <= -2000
 }

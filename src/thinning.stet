@@ -1,5 +1,6 @@
 // Chooses the sections to store: only those that are needed to interpolate the rest.
 import ./fit_waves { Fitted, Profile, sample_count }
+import ./misses
 import ./shape { Section }
 import ./units { Tolerance }
 
@@ -28,7 +29,24 @@ pub fn clear_of_knots(rings: [Fitted], tolerance: Tolerance) -> List<Section> {
     }
   }
 
-  clear
+  if clear.size == rings.size { return clear }
+  bends = rings.map(ring => ring.section).filter(section => is_on_bend(section, clear, tolerance))
+  (clear + bends).sorted_by(section => section.distance)
+}
+
+// Whether leaving this section out would cut the corner of a bend. A knot moves the center too, but
+// hardly more than it moves the waves.
+fn is_on_bend(section: Section, clear: [Section], tolerance: Tolerance) -> Bool {
+  guess = shape.section_at(clear, section.distance)
+  var most = 0
+  for i, wave in section.waves {
+    most = max(
+      most,
+      (wave.cosine - guess.waves[i].cosine).abs() + (wave.sine - guess.waves[i].sine).abs(),
+    )
+  }
+
+  misses.radius_of(section.center, guess.center) > most + tolerance / 3
 }
 
 // Keeps the first and last sections, and enough others that each one that's dropped is within

@@ -47,3 +47,11 @@ test "a rough ring is passed over, unless it's at an end or its neighbors are as
   expect clear_indexes([100.0, 900.0, 100.0, 120.0, 900.0]) == [0, 2, 3, 4]
   expect clear_indexes([100.0, 900.0, 900.0, 900.0, 900.0]) == [0, 2, 3, 4]
 }
+
+test "a rough ring is kept if the log bends there, but not if a knot has moved its center" {
+  var sections = centered_at([0, 3000, 0])
+  has_knot = each(false, true)
+  if has_knot { sections[1].waves[0].cosine = 2800 }
+  rings = List.filled_by(3, i => Fitted { section: sections[i], roughness: [0.0, 900.0, 0.0][i] })
+  expect clear_of_knots(rings, 2000).size == if has_knot { 2 } else { 3 }
+}
