@@ -3,6 +3,7 @@ import ./overhangs { Overhang }
 import ./record { Record }
 import ./sample_logs { Knot, Tree }
 import ./scan { Ring }
+import ./seasoned_logs { Seasoned }
 import ./shape
 import ./short_scans { matsu_2, parsed, sewari_9, sugi_4, sugi_5 }
 import ./units { Point }
@@ -174,6 +175,36 @@ test "a crack doesn't put knots and hollows on the round wood far from it" {
 
   svg = drawn_at(coder.pack(scan, 2000), 100_000)
   expect not svg.contains(`<polygon class="knot"`) and not svg.contains(`<polygon class="hollow"`)
+}
+
+// How far to the side of the cut each shaded corner of the bark is, in millimeters.
+fn shaded_bark(seasoned: Seasoned, log: Log, distance: Distance) -> List<F64> {
+  shading(detailed_outline(log, distance), log.tolerance, 0.01).flat_map(polygon => {
+    corners = (polygon.text().split('"').get(3) else panic("it has points")).words().map(pair => {
+      [some(x), some(y)] =
+        pair.split(',').map(number => number.to_float()) else panic("it's a pair")
+      seasoned.beside_cut((-y).atan2(x))
+    })
+
+    copy corners[corners.size / 2..]
+  })
+}
+
+test "the hollow of a deep kerf stays off the bark beside it" {
+  seasoned = Seasoned {
+    width: 20,
+    depth_percent: 95,
+    is_wedge: each(true, false),
+    roughness_tenths: 3,
+  }
+
+  log = coder.pack(seasoned.scan(), 2000)
+  for distance in [20_000, 25_000] {
+    shaded = shaded_bark(seasoned, log, distance)
+    expect not shaded.is_empty() and shaded.all(beside => beside <= 10.0)
+  }
+
+  expect detailed_outline(log, 20_000).lifts.any(lift => lift <= -135_000)
 }
 
 // How far a place about a section's center is above its waves.
