@@ -207,6 +207,39 @@ test "the hollow of a deep kerf stays off the bark beside it" {
   expect detailed_outline(log, 20_000).lifts.any(lift => lift <= -135_000)
 }
 
+// The surface has to go through a wall's point even where that's in front of the bark. So it may be
+// off the waves at the very bearing of a scanned point, but nothing there may be shaded.
+test "no bark that's over 10 mm to the side of a cut is shaded, or off the waves" (
+  seasoned: Seasoned,
+) {
+  (scan, tolerance) = (seasoned.scan(), each(2000, 3000, 8000))
+  log = coder.pack(scan, tolerance)
+  for distance in seasoned.distances() {
+    expect shaded_bark(seasoned, log, distance).all(beside => beside <= 10.0)
+    cut = log.cut(distance)
+    scanned = scan.rings.filter(ring => ring.distance == distance).flat_map(ring => {
+      ring.points.map(point => shape.bearing_of(point, cut.section.center))
+    })
+
+    bearings = seasoned.sound_bark(distance)
+      .map(point => shape.bearing_of(point, cut.section.center))
+      .filter(bearing => not scanned.has(bearing))
+      .sorted()
+    for i, radius in cut.radii(bearings) {
+      expect (radius - cut.section.radius_at(bearings[i])).abs() <= tolerance
+    }
+  }
+}
+
+test "any cut is drawn to its scanned depth" (seasoned: Seasoned) {
+  scan = seasoned.scan()
+  log = coder.pack(scan, 2000)
+  for ring in scan.rings {
+    deepest = scanned_heights(log, ring).min() else panic("a ring has points")
+    expect detailed_outline(log, ring.distance).lifts.any(lift => F64(lift) <= deepest + 2000.0)
+  }
+}
+
 // How far a place about a section's center is above its waves.
 fn height_of(spot: Spot, section: Section) -> F64 {
   bearing = (spot.y.atan2(spot.x) / tau * F64(turn)).round().to_int() else panic("it's an angle")
