@@ -18,6 +18,8 @@ None.
    names a ring that's refused alone too.
 8. At any distance, no knot or hollow goes more than twice the tolerance beyond those that were
    scanned in the rings beside it. README.md says how that's measured.
+9. A kerf or a crack puts no knot or hollow on the smooth bark beside it, within the limits that
+   README.md gives.
 
 ## Other rules
 
@@ -39,8 +41,10 @@ None.
 - Nothing is known between rings, so a hollow that no ring crossed isn't reported.
 - Before the first ring or after the last, a diameter or a section is that ring's, and is marked
   "not scanned". A distance that's below 0 or past the log's length is refused.
-- A cut is a dent that's at most 30 mm across, sudden on both sides, and deeper than the bark is
+- A cut is a dent that's at most about 30 mm across, sudden on both sides, and deeper than the bark is
   rough. Anything wider is a hollow. A ring's center and waves are fitted without its cuts.
+- A cut's patches stay within 5 mm of its lips. A wall's point that's in front of the bark beyond
+  that, as seen from the center, is reached by a hairline at its own ring, which isn't shaded.
 - An overhang or a crack is packed as spikes through its points. Two points of a ring can't be in
   one direction from the center and twice the tolerance or more apart, so the center line is moved a
   little to part them: all of it by up to an eighth of the tolerance in x and in y, or else just at

@@ -5,17 +5,17 @@ import parallel
 import ./audit
 import ./cap
 import ./capping
-import ./cuts
+import ./cuts { Cuts }
 import ./gauge { Reading }
 import ./knots
 import ./measure
 import ./misses { Misses }
-import ./overhangs { Overhang }
+import ./overhangs { Course, Overhang }
 import ./packed { Log }
 import ./patch { Patch }
 import ./pins
 import ./scan { Ring, Scan }
-import ./shape { Bearing }
+import ./shape { Bearing, Section }
 import ./thinning
 import ./units { Distance, Point, Tolerance }
 
@@ -76,6 +76,7 @@ pub fn pack(scan: Scan, tolerance: Tolerance) -> Log fails Overhang {
   clear = thinning.clear_of_knots(fitted, tolerance)
   line = thinning.thin(clear, interpolation_share * F64(tolerance))
   var course = overhangs.steer(scan.rings, line, tolerance)
+  course.left.cuts = cuts_of(scan, clear, course, fitted.any(ring => ring.has_cut))
   spec bare = course.left
   prove bare.is_sound()
   smooth = knots.cover(edit course.left)
@@ -100,6 +101,22 @@ pub fn pack(scan: Scan, tolerance: Tolerance) -> Log fails Overhang {
   }
 
   log
+}
+
+// The `clear` sections are nearer to the bark than the few that are stored. But they may have
+// dipped into a nick, which matters if the stored ones leave it for a patch.
+fn cuts_of(scan: Scan, clear: [Section], course: Course, has_cut: Bool) -> List<Cuts> {
+  parallel.filled_by(scan.rings.size, i => {
+    ring = scan.rings[i]
+    stored = shape.section_at(course.sections, ring.distance)
+    if has_cut {
+      found = cuts.find(ring, shape.section_at(clear, ring.distance), stored.center)
+      if not found.mouths.is_empty() { return found }
+    }
+
+    is_dented = course.left.rows[i].misses.any(miss => miss <= -course.left.tolerance)
+    if is_dented { cuts.find(ring, stored, stored.center) } else { Cuts {} }
+  })
 }
 
 // What the diameter at a ring says about that ring's own points. They're at least that far across

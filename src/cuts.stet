@@ -11,8 +11,17 @@ import ./scan { Ring }
 import ./shape { Bearing, Section, turn }
 import ./units { Point, Tolerance, millimeter }
 
-// Anything wider is a hollow. This has room for a kerf of 20 mm that's seen a little from the side.
-const widest_cut = 30.0 * F64(millimeter)
+// Anything wider is a hollow. A kerf of 20 mm can measure half as much again, as it's seen from
+// one of its lips.
+const widest_cut = 32.0 * F64(millimeter)
+
+// On smooth bark, a point is sunken if it's this far below the waves. On rougher bark it has to be
+// deeper, by this many times the extra roughness.
+const least_sunken = 1500
+const roughnesses_deeper = 9
+
+// No measure of smooth bark's roughness comes to more than this.
+const smooth_bark = 450
 
 // A cut's lips are its points that are at most this much more than sunken.
 const lip_depth = 7 * millimeter
@@ -26,16 +35,13 @@ const margin = 5 * millimeter
 // With more bearings than this in its mouths, a ring is rough, or isn't the outline of a log.
 const most_in_mouths = turn / 4
 
-// Bark that's rough has no dent that's this many times its roughness.
-const roughnesses_deep = 8
-
 const most_passes = 5
 
 // Where a cut opens: the bearings that are less than `reach` from `middle`.
 pub data Mouth { middle: Bearing, reach: Int }
 
 // A deep cut's points needn't be in its mouth, since from the center they can be in front of bark.
-pub data Cuts { mouths: List<Mouth> = [], points: List<Point> = [] }
+pub data Cuts { mouths: List<Mouth> = [], points: List<Point> = [], bearings: Set<Bearing> = Set() }
 
 // A point as it's seen from a section's center. Its depth is below the waves.
 data Ray { point: Point, bearing: Bearing, radius: Int, depth: Int }
@@ -43,8 +49,13 @@ data Ray { point: Point, bearing: Bearing, radius: Int, depth: Int }
 // Fits the bark alone if the ring has a cut, and otherwise all of its points.
 pub fn fit(ring: Ring, middle: Point, tolerance: Tolerance) -> Fitted {
   whole = fit_waves.fit(ring, middle, tolerance)
-  if not has_notch(ring, Section { ..whole.section, center: middle }, tolerance) { return whole }
-  fit_bark(ring, middle, tolerance) else whole
+  var places = fit_waves.made_round(ring.points, Section { ..whole.section, center: middle })
+  places.sort_by_int(place => place.bearing)
+  if has_notch(places, tolerance) and fit_bark(ring, middle, tolerance) is some(fitted) {
+    return fitted
+  }
+
+  if has_gap(places) { fit_waves.refit(ring.points, whole.section) } else { whole }
 }
 
 // Returns none if the ring has no cut.
@@ -54,104 +65,110 @@ fn fit_bark(ring: Ring, middle: Point, tolerance: Tolerance) -> Fitted? {
   corners = Hull.around(ring.points).corners
   if corners.size < 3 { return none }
   var fitted = fit_waves.fit(Ring { ..ring, points: corners }, middle, tolerance)
-  var bark = List<Point>()
+  var bark = List<Point>(), found = Cuts {}
   for _ in 0..most_passes {
-    left = find(ring, fitted.section, tolerance).bark(ring, fitted.section.center)
-    if left.is_empty() { return none }
+    center = fitted.section.center
+    found = find(ring, fitted.section, center)
+    left = ring.points.filter(point => found.is_bark(shape.bearing_of(point, center)))
     fitted = fit_waves.refit(left, fitted.section)
     if left == bark { break }
     bark = left
   }
 
-  if bark.size < ring.points.size { fitted } else { none }
+  // With no wall, it could be the bottom of a hollow or the foot of a knot that's bent the waves.
+  if found.mouths.is_empty()
+      or not (found.has_wall(middle) or fitted.roughness <= F64(smooth_bark)) {
+    return none
+  }
+
+  Fitted { ..fitted, has_cut: true }
 }
 
-// The section's waves have to be on the bark.
-pub fn find(ring: Ring, section: Section, tolerance: Tolerance) -> Cuts {
-  var rays = rays_of(ring, section)
-  least = sunken_depth(tolerance)
-  start = rays.find_where(ray => ray.depth < least) else return Cuts {}
-  sunken = max(least, roughnesses_deep * roughness(rays.filter(ray => ray.depth < least)))
+// Whether one of the points is steeply below another.
+fn Cuts.has_wall(self, center: Point) -> Bool {
+  @points.any(upper => @points.any(lower => {
+    drop = misses.radius_of(upper, center) - misses.radius_of(lower, center)
+    drop >= least_sunken and 10 * drop >= 9 * misses.radius_of(upper, lower)
+  }))
+}
+
+// The section's waves have to be on the bark. Bearings are taken from `center`, which is near its
+// own.
+pub fn find(ring: Ring, section: Section, center: Point) -> Cuts {
+  var rays = rays_of(ring, section, center)
+  start = rays.find_where(ray => ray.depth < least_sunken) else return Cuts {}
   rays.rotate_left(start)
+  rough = roughness(rays.filter(ray => ray.depth < least_sunken))
+  sunken = least_sunken + roughnesses_deeper * max(rough - smooth_bark, 0)
   var narrow = List<Ray>()
   for run in rays.split_where(ray => ray.depth < sunken) {
-    if not run.is_empty() and width_of(run, section.center) <= widest_cut { narrow.extend(run) }
+    if width_of(run) <= widest_cut { narrow.extend(run) }
   }
 
   mouths = mouths_of(narrow.filter(ray => ray.depth <= sunken + lip_depth))
   if mouths.is_empty() or mouths.sum(mouth => 2 * mouth.reach) > most_in_mouths { return Cuts {} }
-  var points = List<Point>()
+  var found = Cuts { mouths }
   for ray in narrow.sorted_by(ray => -ray.radius) {
-    if ray.depth <= sunken + lip_depth
-        or points.find_last_where(other => misses.radius_of(ray.point, other) <= longest_hop)
-          is not none {
-      points.push(ray.point)
+    if ray.depth <= sunken + lip_depth or found.is_a_hop_from(ray.point) {
+      found.points.push(ray.point)
+      found.bearings.add(ray.bearing)
     }
   }
 
-  Cuts { mouths, points }
+  if rays.any(ray => found.is_bark(ray.bearing)) { found } else { Cuts {} }
 }
 
-// How far a bearing is inside the mouth, which is 0 or less if it's outside.
-pub fn Mouth.room_at(self, bearing: Bearing) -> Int {
-  @reach - patch.bearing_offset(@middle, bearing).abs()
+fn Cuts.is_a_hop_from(self, point: Point) -> Bool {
+  @points.find_last_where(other => misses.radius_of(point, other) <= longest_hop) is not none
 }
 
-// The tops of the walls aren't sunken, so all of the points in a mouth are left out.
-fn Cuts.bark(self, ring: Ring, center: Point) -> List<Point> {
-  if @mouths.is_empty() { return ring.points }
-  inside = Set.of(@points)
-  ring.points.filter(point => {
-    bearing = shape.bearing_of(point, center)
-    not inside.has(point) and @mouths.all(mouth => mouth.room_at(bearing) <= 0)
-  })
+// How far a bearing is inside a mouth, which is 0 if it isn't in one.
+pub fn Cuts.room_at(self, bearing: Bearing) -> Int {
+  var room = 0
+  for mouth in @mouths {
+    room = max(room, mouth.reach - patch.bearing_offset(mouth.middle, bearing).abs())
+  }
+
+  room
 }
 
-fn rays_of(ring: Ring, section: Section) -> List<Ray> {
+// The tops of the walls aren't sunken, so no point in a mouth counts as bark.
+pub fn Cuts.is_bark(self, bearing: Bearing) -> Bool {
+  @room_at(bearing) == 0 and not @bearings.has(bearing)
+}
+
+fn rays_of(ring: Ring, section: Section, center: Point) -> List<Ray> {
   var rays = ring.points.map(point => {
-    (bearing, radius) =
-      (shape.bearing_of(point, section.center), misses.radius_of(point, section.center))
-    Ray { point, bearing, radius, depth: section.radius_at(bearing) - radius }
+    radius = misses.radius_of(point, section.center)
+    depth = section.radius_at(shape.bearing_of(point, section.center)) - radius
+    Ray { point, bearing: shape.bearing_of(point, center), radius, depth }
   })
 
   rays.sort_by_int(ray => ray.bearing)
   rays
 }
 
-// A point is sunken if it's this far below the waves. Less could be the bark's own roughness, and
-// by much more a kerf's walls have gone under the bark beside it.
-fn sunken_depth(tolerance: Tolerance) -> Int { tolerance.clamp(2 * millimeter, 6 * millimeter) }
-
-// How far half of the points are from the usual depth. A knot makes little difference to that.
+// The median step from one point to the next, which a knot makes little difference to.
 fn roughness(rays: [Ray]) -> Int {
-  usual = median(rays.map(ray => ray.depth))
-  median(rays.map(ray => (ray.depth - usual).abs()))
-}
-
-fn median(take numbers: List<Int>) -> Int {
-  numbers.sort_by_int(number => number)
-  numbers[numbers.size / 2]
+  var steps =
+    List.filled_by(rays.size, i => (rays[i].depth - rays[(i + 1) % rays.size].depth).abs())
+  steps.sort_by_int(step => step)
+  steps[steps.size / 2]
 }
 
 // A quick look for any sign of a cut: a sudden fall, and soon after it a sudden rise. Each is from
-// one point to the next, or over several that are steeper than 2 to 1.
-fn has_notch(ring: Ring, near: Section, tolerance: Tolerance) -> Bool {
-  var places = fit_waves.made_round(ring.points, near)
-  places.sort_by_int(place => place.bearing)
-  sudden = F64(sunken_depth(tolerance))
-  var climb = 0.0, foot: Polar? = none, before = places[places.size - 1]
+// one point to the next, or over a stretch that's steeper than 2 to 1 and the steps beside it.
+fn has_notch(places: [Polar], tolerance: Tolerance) -> Bool {
+  sudden = F64(tolerance.clamp(2 * millimeter, 6 * millimeter))
+  var climb = 0.0, was_steep = false, foot: Polar? = none, before = places[places.size - 1]
   for _ in 0..2 {
     for place in places {
       step = place.radius - before.radius
-      climb = if step * climb > 0.0 and step.abs() > 2.0 * way(before, place) {
-        climb + step
-      } else {
-        step
-      }
-
+      is_steep = step.abs() > 2.0 * way(before, place)
+      climb = if step * climb > 0.0 and (is_steep or was_steep) { climb + step } else { step }
       if climb >= sudden and foot is some(left) and way(left, before) <= widest_cut { return true }
       if climb <= -sudden { foot = place }
-      before = place
+      (before, was_steep) = (place, is_steep)
     }
 
     if foot is none { break }
@@ -160,19 +177,29 @@ fn has_notch(ring: Ring, near: Section, tolerance: Tolerance) -> Bool {
   false
 }
 
+// A cut that's too shallow to find may still have taken the place of a point or two. That only
+// bends the waves if the points are far apart.
+fn has_gap(places: [Polar]) -> Bool {
+  var widest = turn + places[0].bearing - places[places.size - 1].bearing
+  for i in 1..places.size {
+    widest = max(widest, places[i].bearing - places[i - 1].bearing)
+  }
+
+  max(turn / 24, turn * 3 / 2 / places.size) < widest < turn / 6
+}
+
 // The way round counterclockwise, at the smaller radius.
 fn way(from: Polar, to: Polar) -> F64 {
   arc((to.bearing - from.bearing).floor_mod(turn), min(from.radius, to.radius))
 }
 
-// Measures across the direction that the points have on the whole.
-fn width_of(run: [Ray], center: Point) -> F64 {
-  offsets = run.map(ray => (F64(ray.point.x - center.x), F64(ray.point.y - center.y)))
-  angle = offsets.sum(offset => offset.1).atan2(offsets.sum(offset => offset.0))
-  (cosine, sine) = (angle.cos(), angle.sin())
-  var low = F64.infinity(), high = -F64.infinity()
-  for (x, y) in offsets {
-    (low, high) = (min(low, y * cosine - x * sine), max(high, y * cosine - x * sine))
+// Measures square to the direction of the outermost point.
+fn width_of(run: [Ray]) -> F64 {
+  outermost = run.max_by(ray => ray.radius) else return 0.0
+  var low = 0.0, high = 0.0
+  for ray in run {
+    aside = F64(ray.radius) * arc(ray.bearing - outermost.bearing, 1.0).sin()
+    (low, high) = (min(low, aside), max(high, aside))
   }
 
   high - low

@@ -3,7 +3,8 @@ import ./sample_logs { Knot, Tree }
 import ./seasoned_logs { Seasoned }
 
 fn cuts_in(ring: Ring) -> Cuts {
-  find(ring, fit(ring, measure.measure(ring).middle, 2000).section, 2000)
+  section = fit(ring, measure.measure(ring).middle, 2000).section
+  find(ring, section, section.center)
 }
 
 // The kerf is 90 mm deep, so each wall has 29 or 30 points.
@@ -35,5 +36,5 @@ test "nor is a hollow, where the waves are on the bark" {
   hollow = Knot { distance: 0.0, angle: 1.0, size: 25.0, height: each(-8.0, -25.0, -60.0) }
   tree = Tree { ring_count: 1, point_count: each(72, 360), noise: 0.3 }
   sound = fit(tree.scan().rings[0], Point { x: 500_000, y: -200_000 }, 2000).section
-  expect find(Tree { ..tree, knots: [hollow] }.scan().rings[0], sound, 2000) == Cuts {}
+  expect find(Tree { ..tree, knots: [hollow] }.scan().rings[0], sound, sound.center) == Cuts {}
 }

@@ -24,6 +24,9 @@ const tallest_view = 130.0
 const outline_points = 720
 const view_cuts = 300
 
+// This many bearings are far less than a pixel.
+const widest_hairline = 16
+
 // Each cut has its own copy of the patches that it crosses, so they aren't all taken at once.
 const cuts_at_once = 32
 
@@ -45,7 +48,7 @@ const style: Html = """
 data Spot { x: F64, y: F64 }
 
 // A cut's outline about its center, with and without its patches.
-data Outline { surface: List<Spot>, waves: List<Spot>, lifts: List<Int> }
+data Outline { bearings: List<Bearing>, surface: List<Spot>, waves: List<Spot>, lifts: List<Int> }
 
 data ViewSlice { section: Section, surface: List<Spot> }
 
@@ -206,12 +209,14 @@ fn section_cell(log: Log, place: Station, section: Outline, scale: F64) -> Html 
     """
 }
 
-// Fills in the space between the waves and the surface, where that's more than the tolerance.
+// Fills in the space between the waves and the surface, where that's more than the tolerance. A
+// hairline isn't shaded, since it only leads to a cut's wall from the sound bark over it.
 fn shading(section: Outline, tolerance: Int, scale: F64) -> List<Html> {
   var shapes = List<Html>(), start = 0
   for run in section.lifts.chunks_by(lift => if lift.abs() > tolerance { lift.sign() } else { 0 }) {
-    if run[0].abs() > tolerance {
-      (from, to) = (max(start - 1, 0), min(start + run.size + 1, section.lifts.size))
+    (from, to) = (max(start - 1, 0), min(start + run.size + 1, section.lifts.size))
+    if run[0].abs() > tolerance
+        and section.bearings[to - 1] - section.bearings[from] > widest_hairline {
       edge = section.surface[from..to] + section.waves[from..to].reversed()
       kind = if run[0] > 0 { "knot" } else { "hollow" }
       shapes.push("<polygon class=\"{kind}\" points=\"{points(edge, scale)}\"/>")
@@ -298,8 +303,15 @@ fn detailed_outline(log: Log, distance: Distance) -> Outline {
   claim is_on_surface(result.surface, log, log.nearest_scanned(distance))
 
   cut = log.cut(log.nearest_scanned(distance))
-  bearings = evenly_spaced(outline_points) + cut.patches.map(oval => oval.bearing)
+  bearings = evenly_spaced(outline_points) + cut.patches.flat_map(oval => corners_for(oval))
   outline(cut, bearings.sorted(), proof_only(log))
+}
+
+// A patch of one bearing is a hairline, which would be drawn as a notch without the bearings beside
+// it.
+fn corners_for(oval: Patch) -> List<Bearing> {
+  if patch.reach(oval.width) > 1 { return [oval.bearing] }
+  [(oval.bearing + turn - 1) % turn, oval.bearing, (oval.bearing + 1) % turn]
 }
 
 // The first bearing comes again, as nearly as it can, so that shading goes all the way round.
@@ -318,7 +330,7 @@ fn outline(cut: Cut, bearings: [Bearing], log: ProofOnly<Log>) -> Outline {
   claim result.surface.size == bearings.size
   claim every i, bearing in bearings { result.surface[i].is_at(log, distance, bearing) }
 
-  var traced = Outline { surface: [], waves: [], lifts: [] }
+  var traced = Outline { bearings: copy bearings, surface: [], waves: [], lifts: [] }
   for i, radius in cut.radii(bearings) {
     invariant traced.surface.size == i
 

@@ -1,7 +1,7 @@
 import random
 import ./overhangs { Overhang }
 import ./record { Record }
-import ./sample_logs { Knot, Tree }
+import ./sample_logs { Knot, Tree, micrometers }
 import ./scan { Ring }
 import ./seasoned_logs { Seasoned }
 import ./shape
@@ -179,11 +179,14 @@ test "a crack doesn't put knots and hollows on the round wood far from it" {
 
 // How far to the side of the cut each shaded corner of the bark is, in millimeters.
 fn shaded_bark(seasoned: Seasoned, log: Log, distance: Distance) -> List<F64> {
+  (center, heart) = (log.cut(distance).section.center, seasoned.heart(distance))
   shading(detailed_outline(log, distance), log.tolerance, 0.01).flat_map(polygon => {
     corners = (polygon.text().split('"').get(3) else panic("it has points")).words().map(pair => {
       [some(x), some(y)] =
         pair.split(',').map(number => number.to_float()) else panic("it's a pair")
-      seasoned.beside_cut((-y).atan2(x))
+      seasoned.beside_cut(
+        (F64(center.y - heart.y) - 100.0 * y).atan2(F64(center.x - heart.x) + 100.0 * x)
+      )
     })
 
     copy corners[corners.size / 2..]
@@ -207,12 +210,41 @@ test "the hollow of a deep kerf stays off the bark beside it" {
   expect detailed_outline(log, 20_000).lifts.any(lift => lift <= -135_000)
 }
 
+test "a real knot beside a kerf is drawn at its height, and the bark across the kerf isn't shaded" {
+  seasoned = Seasoned {
+    ring_count: 11,
+    point_count: 360,
+    width: 20,
+    depth_percent: 90,
+    is_wedge: each(true, false),
+  }
+
+  var scan = seasoned.scan()
+  for edit ring in scan.rings {
+    for edit point in ring.points {
+      (x, y) = (F64(point.x), F64(point.y))
+      far = (x - 144_500.0).hypot(y - 40_000.0).hypot(F64(ring.distance - 50_000))
+      if y < 12_000.0 { continue }
+      swelling = 1.0 + 20.0 / 150.0 * (-(far / 15_000.0).powi(2)).exp()
+      point = Point { x: micrometers(swelling * x / 1000.0), y: micrometers(swelling * y / 1000.0) }
+    }
+  }
+
+  log = coder.pack(scan, 2000)
+  expect drawn_at(log, 50_000).contains(`<polygon class="knot"`)
+  section = detailed_outline(log, 50_000)
+  knot = section.bearings.partition_point(bearing => bearing < turn * 155 / 3600)
+  expect (section.lifts[knot] - 20_000).abs() <= 2000
+  expect shaded_bark(seasoned, log, 50_000).all(beside => beside <= 60.0)
+  for i, spot in section.waves {
+    if spot.y < -20_000.0 and section.lifts[i] > -50_000 { expect section.lifts[i].abs() <= 2000 }
+  }
+}
+
 // The surface has to go through a wall's point even where that's in front of the bark. So it may be
 // off the waves at the very bearing of a scanned point, but nothing there may be shaded.
-test "no bark that's over 10 mm to the side of a cut is shaded, or off the waves" (
-  seasoned: Seasoned,
-) {
-  (scan, tolerance) = (seasoned.scan(), each(2000, 3000, 8000))
+fn expect_clean_bark(seasoned: Seasoned, tolerance: Tolerance) {
+  scan = seasoned.scan()
   log = coder.pack(scan, tolerance)
   for distance in seasoned.distances() {
     expect shaded_bark(seasoned, log, distance).all(beside => beside <= 10.0)
@@ -229,6 +261,88 @@ test "no bark that's over 10 mm to the side of a cut is shaded, or off the waves
       expect (radius - cut.section.radius_at(bearings[i])).abs() <= tolerance
     }
   }
+}
+
+test "no bark that's over 10 mm to the side of a cut is shaded, or off the waves" (
+  seasoned: Seasoned,
+) {
+  expect_clean_bark(seasoned, each(2000, 3000, 8000))
+}
+
+test "nor is it beside the kerfs that were once missed" {
+  sparse = Seasoned {
+    radius: 187,
+    oval_percent: 23,
+    ring_count: 7,
+    ring_gap: 5,
+    point_count: 27,
+    width: 18,
+    is_wedge: false,
+    depth_percent: 1,
+    facing_degrees: 13,
+    whole_before: 3,
+    whole_after: 3,
+    seed: 3,
+  }
+
+  partial = Seasoned {
+    radius: 195,
+    oval_percent: 12,
+    bow: 157,
+    ring_count: 9,
+    ring_gap: 31,
+    point_count: 32,
+    roughness_tenths: 3,
+    width: 5,
+    is_wedge: false,
+    has_floor: true,
+    depth_percent: 1,
+    facing_degrees: 256,
+    whole_after: 4,
+    seed: 21,
+  }
+
+  thin = Seasoned {
+    radius: 60,
+    oval_percent: 13,
+    bow: 280,
+    ring_count: 2,
+    ring_gap: 5,
+    point_count: 108,
+    width: 14,
+    is_wedge: false,
+    has_floor: true,
+    depth_percent: 8,
+    facing_degrees: 1,
+    seed: 116,
+  }
+
+  gapped = Seasoned {
+    radius: 187,
+    oval_percent: 25,
+    ring_count: 8,
+    ring_gap: 5,
+    point_count: 25,
+    roughness_tenths: 2,
+    width: 4,
+    depth_percent: 1,
+    facing_degrees: 1,
+    seed: 6,
+  }
+
+  deep = Seasoned {
+    radius: 174,
+    oval_percent: 24,
+    ring_count: 3,
+    ring_gap: 5,
+    point_count: 33,
+    width: 20,
+    is_wedge: false,
+    depth_percent: 98,
+    seed: 45,
+  }
+
+  expect_clean_bark(each(sparse, partial, thin, gapped, deep), each(2000, 3000))
 }
 
 test "any cut is drawn to its scanned depth" (seasoned: Seasoned) {

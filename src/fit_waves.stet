@@ -24,7 +24,7 @@ const sines: List<Profile> = List.filled_by(most_crests + 1, crests => basis(cre
 const most_recenterings = 4
 
 // `roughness` is how far the ring is from its section, as a root mean square.
-pub data Fitted { section: Section, roughness: F64 }
+pub data Fitted { section: Section, roughness: F64, has_cut: Bool = false }
 
 // A point as it's seen from a center.
 pub data Polar { bearing: Bearing, radius: F64 }

@@ -5,7 +5,7 @@
 import math
 import ./misses { Misses, Row }
 import ./patch { Fullness, Height, Patch, doubling }
-import ./shape { turn }
+import ./shape { Bearing, turn }
 import ./units { Distance }
 
 // A later round mends what the patches of the round before left at their edges.
@@ -24,6 +24,11 @@ const distance_step = 500
 const size_by_fullness = [3, 0, -4, -5, -6]
 
 type Move = along | around | longer | wider | fuller
+
+// A patch on the bark may go anywhere. One in a cut's mouth has to stay there, since between the
+// scanned points nothing else would keep it off the bark.
+type Part = bark | mouths
+
 data Seed { ring: Int, index: Int }
 
 // Some misses, with their offsets from the middle of `origin`.
@@ -38,7 +43,23 @@ data Block {
   misses: [F32; lanes] = [F32(0); lanes],
 }
 
+// The bark goes first and by itself, so that a cut doesn't bend the patch of a knot beside it.
 pub fn cover(edit left: Misses) -> List<Patch> {
+  claim if (old left).is_sound() { left.is_left_by(old left, result) }
+
+  if left.cuts.all(found => found.mouths.is_empty()) { return cover_part(edit left, :bark) }
+  var bark = left.of_bark()
+  knots = cover_part(edit bark, :bark)
+  for at, oval in knots {
+    invariant if (old left).is_sound() { left.is_left_by(old left, knots[..at]) }
+
+    left.apply(oval)
+  }
+
+  knots + cover_part(edit left, :mouths)
+}
+
+fn cover_part(edit left: Misses, part: Part) -> List<Patch> {
   claim if (old left).is_sound() { left.is_left_by(old left, result) }
 
   var patches = List<Patch>()
@@ -50,8 +71,8 @@ pub fn cover(edit left: Misses) -> List<Patch> {
       invariant if (old left).is_sound() { left.is_left_by(old left, patches) }
 
       if given_up[seed.ring][seed.index] or left.is_allowed(seed.miss(left)) { continue }
-      guess = first_guess(left, seed) else continue
-      if refine(guess, left) is some(refined) and pays(refined, left) {
+      guess = part.guess_at(seed, left) else continue
+      if refine(guess, left, part) is some(refined) and pays(refined, left) {
         left.apply(refined)
         patches.push(refined)
       } else {
@@ -64,6 +85,19 @@ pub fn cover(edit left: Misses) -> List<Patch> {
 }
 
 fn Seed.miss(self, left: Misses) -> Int { left.rows[@ring].misses[@index] }
+
+fn Seed.bearing(self, left: Misses) -> Bearing { left.rows[@ring].bearings[@index] }
+
+// A cut's point that's in front of the bark is in neither part, and is left for a pin.
+fn Part.guess_at(self, seed: Seed, left: Misses) -> Patch? {
+  (cuts, bearing) = (left.cuts[seed.ring], seed.bearing(left))
+  match self {
+    :bark if cuts.is_bark(bearing) => first_guess(left, seed)
+    :mouths if cuts.room_at(bearing) > 0 =>
+      shrunk_into_mouths(try first_guess(left, seed), left, seed)
+    else => none
+  }
+}
 
 fn worst_first(left: Misses) -> List<Seed> {
   var seeds = List<Seed>()
@@ -96,6 +130,39 @@ fn first_guess(left: Misses, seed: Seed) -> Patch? {
     fullness: 1,
     height: 0,
   }
+}
+
+// Whether the patch stays in the cuts' mouths, at each ring that it touches and on to the next.
+fn is_in_mouths(oval: Patch, left: Misses) -> Bool {
+  (start, end) = oval.distance_range(left.distances)
+  for ring in start..end {
+    back = left.distances[max(ring - 1, 0)]
+    ahead = left.distances[min(ring + 1, left.distances.size - 1)]
+    along = F64(oval.distance.clamp(back, ahead) - oval.distance) / F64(patch.reach(oval.length))
+    widest = F64(patch.reach(oval.width)) * (1.0 - along * along).sqrt()
+    if widest > F64(left.cuts[ring].room_at(oval.bearing)) { return false }
+  }
+
+  true
+}
+
+// Shrinks a guess toward its seed, until it's in the mouths with some room to move.
+fn shrunk_into_mouths(guess: Patch, left: Misses, seed: Seed) -> Patch? {
+  cuts = left.cuts[seed.ring]
+  var oval = guess
+  if 2 * cuts.room_at(oval.bearing) < cuts.room_at(seed.bearing(left)) {
+    oval.bearing = seed.bearing(left)
+  }
+
+  room = cuts.room_at(oval.bearing)
+  oval.width = min(oval.width, patch.code_within(room - room / 4, patch.widest))
+  while not is_in_mouths(oval, left) {
+    if oval.length == 0 { return none }
+    oval = resized(oval, -2, 0)
+    oval.distance += (left.distances[seed.ring] - oval.distance) / 4 / distance_step * distance_step
+  }
+
+  oval
 }
 
 // One side of a peak: its points above half height, and how far it is to the halfway mark.
@@ -138,7 +205,7 @@ fn slope_along(left: Misses, seed: Seed, direction: Int) -> Slope {
 fn is_above_half(miss: Int, peak: Int) -> Bool { 2 * miss * peak.sign() > peak.abs() }
 
 // Moves and reshapes the guess a step at a time, for as long as that fits the misses better.
-fn refine(guess: Patch, left: Misses) -> Patch? {
+fn refine(guess: Patch, left: Misses, part: Part) -> Patch? {
   samples = samples_near(guess, left)
   var best = guess, best_fit = least_squares(guess, samples), fineness = 8
   for _ in 0..most_passes {
@@ -147,7 +214,7 @@ fn refine(guess: Patch, left: Misses) -> Patch? {
       for sign in [-1, 1] {
         candidate = moved(best, move, sign, fineness) else continue
         fit = least_squares(candidate, samples)
-        if fit.gain > best_fit.gain {
+        if fit.gain > best_fit.gain and (part is :bark or is_in_mouths(candidate, left)) {
           (best, best_fit) = (candidate, fit)
           break
         }

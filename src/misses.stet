@@ -1,14 +1,23 @@
 // How far the scanned points are from the surface so far, as patches are added to it.
 import parallel
+import ./cuts { Cuts }
 import ./patch { Patch }
 import ./scan { Ring }
 import ./shape { Bearing, Section }
 import ./units { Distance, Point, Tolerance }
 
+const shallow = 6 * units.millimeter
+
 // One ring's points in order of bearing. A miss is positive if its point is outside the surface.
 pub data Row { bearings: List<Bearing>, misses: List<Int> }
 
-pub data Misses { distances: List<Distance>, rows: List<Row>, tolerance: Tolerance }
+// Each ring has its cuts too, which are none until they've been looked for.
+pub data Misses {
+  distances: List<Distance>,
+  rows: List<Row>,
+  cuts: List<Cuts>,
+  tolerance: Tolerance,
+}
 
 pub spec fn Row.is_sound(self) -> Bool { @bearings.is_sorted() and @misses.size == @bearings.size }
 
@@ -83,8 +92,26 @@ pub fn Misses.new(rings: [Ring], sections: [Section], tolerance: Tolerance) -> M
   Misses {
     distances: rings.map(ring => ring.distance),
     rows: parallel.map(rings, ring => survey(ring, shape.section_at(sections, ring.distance))),
+    cuts: List.filled(rings.size, Cuts {}),
     tolerance,
   }
+}
+
+// Leaves out the cuts' points, apart from shallow ones, which may be the edge of a hollow.
+pub fn Misses.of_bark(self) -> Misses {
+  rows = List.filled_by(@rows.size, ring => {
+    var bark = Row { bearings: [], misses: [] }
+    for i, bearing in @rows[ring].bearings {
+      if @cuts[ring].is_bark(bearing) or @rows[ring].misses[i] > -shallow {
+        bark.bearings.push(bearing)
+        bark.misses.push(@rows[ring].misses[i])
+      }
+    }
+
+    bark
+  })
+
+  Misses { ..self, rows }
 }
 
 // Misses are rounded to whole micrometers, so the last one of the tolerance isn't used.

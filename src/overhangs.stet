@@ -198,7 +198,7 @@ fn sidestep(ring: Ring, line: [Section], tolerance: Tolerance) -> Section? {
 // The same in finer steps, which are only for a ring with a cut.
 fn shuffle(ring: Ring, line: [Section], tolerance: Tolerance) -> Section? {
   planned = planned_at(ring.distance, line, tolerance)
-  inside = cuts.find(ring, planned, tolerance).points
+  inside = cuts.find(ring, planned, planned.center).points
   if inside.is_empty() { return none }
   rings = [ring]
   for place in shuffles {

@@ -66,8 +66,10 @@ test "a wider detour is held in by the rings beside it" {
 
 test "a ring with a cut takes finer steps, and so stays by the line" {
   origin = Point { x: 0, y: 0 }
-  expect steered([(40, [0, 250, -250])], cracks_at)
-    == [(0, origin), (40, Point { x: 0, y: -50 }), (99, origin)]
+  expect steered(
+    [(40, [0, 250, -250])],
+    heights => cracks_at(heights) + [Point { x: -92_000, y: 100 }],
+  ) == [(0, origin), (40, Point { x: 0, y: -50 }), (99, origin)]
 }
 
 // The crack has a point every 0.25 mm. They line up from anywhere near the heart, but not from

@@ -2,6 +2,7 @@
 // can't disturb each other, they can mend whatever is still out of tolerance in a single pass.
 part proofs/pins
 
+import ./cuts { Cuts }
 import ./misses { Misses, Row }
 import ./patch { LengthCode, Patch }
 import ./shape { Bearing, turn }
@@ -61,12 +62,13 @@ fn pin_ring(left: Misses, ring: Int) -> List<Patch> {
     end = end_of_run(row.bearings, start)
     (low, high) = extremes(row, start, end)
     if left.is_allowed(low) and left.is_allowed(high) { continue }
-    width = patch.code_within(room_around(row.bearings, start, end), patch.widest)
+    (most_along, most_around) = largest_pin(left.cuts[ring], bearing)
+    room = min(room_around(row.bearings, start, end), most_around)
     pin = Patch {
       distance,
       bearing,
-      length,
-      width,
+      length: min(length, most_along),
+      width: patch.code_within(room, patch.widest),
       fullness: 1,
       height: height_between(left, low, high),
     }
@@ -83,6 +85,16 @@ fn pin_ring(left: Misses, ring: Int) -> List<Patch> {
   }
 
   pins
+}
+
+// A length code and a number of bearings. A cut's pin stays in its mouth, and one for a point
+// that's in front of the bark is a hairline at just its own ring.
+fn largest_pin(cuts: Cuts, bearing: Bearing) -> (LengthCode, Int) {
+  claim result.1 >= 1
+
+  if cuts.is_bark(bearing) { return (patch.longest, turn) }
+  room = cuts.room_at(bearing)
+  if room > 0 { (patch.longest, room) } else { (0, 1) }
 }
 
 // Returns the index after the last bearing that's the same as the one at `start`.

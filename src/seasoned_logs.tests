@@ -59,6 +59,8 @@ pub fn Seasoned.sound_bark(self, distance: Distance) -> List<Point> {
     })
 }
 
+pub fn Seasoned.heart(self, distance: Distance) -> Point { @place(distance, 0.0, 0.0) }
+
 // How far the bark at an angle about the heart is to the side of the cut.
 pub fn Seasoned.beside_cut(self, angle: F64) -> F64 {
   turned = angle - @facing()
