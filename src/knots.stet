@@ -3,9 +3,10 @@
 // This only saves bytes. A patch is kept if it brings enough points within the tolerance, and the
 // points that are left get a pin each.
 import math
-import ./misses { Misses, Row }
-import ./patch { Fullness, Height, Patch, doubling }
+import ./misses { Effect, Misses, Row }
+import ./patch { Fullness, Height, Patch, distance_step, doubling }
 import ./shape { Bearing, turn }
+import ./streaks
 import ./units { Distance }
 
 // A later round mends what the patches of the round before left at their edges.
@@ -16,9 +17,6 @@ const most_rings_each_way = 48
 const most_bearings_each_way = turn / 8
 const most_samples_each_way = 20
 const most_passes = 12
-
-// Patches move along the log by multiples of this, which keeps their distances cheap to store.
-const distance_step = 500
 
 // A fuller patch has to be this many codes smaller to be as wide at half its height.
 const size_by_fullness = [3, 0, -4, -5, -6]
@@ -56,7 +54,20 @@ pub fn cover(edit left: Misses) -> List<Patch> {
     left.apply(oval)
   }
 
-  knots + cover_part(edit left, :mouths)
+  // Streaks can spoil the way for smooth patches that would have done better, so both are tried.
+  var streaked = copy left
+  smooth_first = cover_part(edit left, :mouths) + streaks.cover(edit left, 3)
+  long = streaks.cover(edit streaked, 8)
+  if long.is_empty() { return knots + smooth_first }
+  streaks_first = long + cover_part(edit streaked, :mouths) + streaks.cover(edit streaked, 3)
+  if cost(smooth_first, left) <= cost(streaks_first, streaked) { return knots + smooth_first }
+  left = streaked
+  knots + streaks_first
+}
+
+// A patch costs a little more than the pin that each stray point will get.
+fn cost(patches: [Patch], left: Misses) -> Int {
+  3 * patches.size + 2 * left.rows.sum(row => row.misses.count(miss => not left.is_allowed(miss)))
 }
 
 fn cover_part(edit left: Misses, part: Part) -> List<Patch> {
@@ -320,17 +331,7 @@ simd fn least_squares(candidate: Patch, samples: Samples) -> Fit {
 // A patch costs about as much as a pin, so it has to save two. A large one has to save more, or a
 // rough log could be gone over again and again for a few points each time.
 fn pays(candidate: Patch, left: Misses) -> Bool {
-  (start, end) = candidate.distance_range(left.distances)
-  var saved = 0, touched = 0
-  for ring in start..end {
-    row = left.rows[ring]
-    candidate.each_bearing(row.bearings, i => {
-      after = row.misses[i] - candidate.lift(left.distances[ring], row.bearings[i])
-      saved += Int(left.is_allowed(after)) - Int(left.is_allowed(row.misses[i]))
-      touched += 1
-    })
-  }
-
+  Effect { saved, touched } = left.effect_of(candidate)
   saved >= 2 + touched / 200
 }
 

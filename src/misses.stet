@@ -167,6 +167,24 @@ fn Misses.has_overhang(self, row: Row) -> Bool {
 // Heights are multiples of this where they can be, since those take fewer bits.
 pub fn Misses.height_step(self) -> Tolerance { max(@tolerance / 4, 1) }
 
+// How many more points a patch brings within the tolerance, and how many it touches.
+pub data Effect { saved: Int, touched: Int }
+
+pub fn Misses.effect_of(self, oval: Patch) -> Effect {
+  (start, end) = oval.distance_range(@distances)
+  var saved = 0, touched = 0
+  for ring in start..end {
+    row = @rows[ring]
+    oval.each_bearing(row.bearings, i => {
+      after = row.misses[i] - oval.lift(@distances[ring], row.bearings[i])
+      saved += Int(@is_allowed(after)) - Int(@is_allowed(row.misses[i]))
+      touched += 1
+    })
+  }
+
+  Effect { saved, touched }
+}
+
 pub fn Misses.apply(edit self, oval: Patch) {
   claim if (old self).is_sound() { @is_left_by(old self, [oval]) }
 

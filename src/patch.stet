@@ -20,6 +20,9 @@ pub type Fullness = Int where 0 <= it <= fullest
 pub const highest = 1 << 32
 pub type Height = Int where -highest <= it <= highest
 
+// Patches move along the log by multiples of this, which keeps their distances cheap to store.
+pub const distance_step = 500
+
 pub data Patch {
   distance: Distance,
   bearing: Bearing,
