@@ -5,7 +5,7 @@ import ./sample_logs { Knot, Tree, micrometers }
 import ./scan { Ring }
 import ./seasoned_logs { Seasoned }
 import ./shape
-import ./short_scans { matsu_2, parsed, sewari_9, sugi_4, sugi_5 }
+import ./short_scans { matsu_2, matsu_5, parsed, sewari_9, sugi_4, sugi_5 }
 import ./units { Point }
 
 // It has a knot on top at 100 mm and a hollow at 300 mm, and goes on past its last ring.
@@ -241,6 +241,14 @@ test "a real knot beside a kerf is drawn at its height, and the bark across the 
   }
 }
 
+test "a real knot doesn't let a false one stand in the kerf" {
+  log = coder.pack(parsed(matsu_5(true)), 2000)
+  section = detailed_outline(log, each(25_000, 50_000))
+  for i, spot in section.waves {
+    if spot.x < 40_000.0 { expect section.lifts[i] <= 2000 }
+  }
+}
+
 // The surface has to go through a wall's point even where that's in front of the bark. So it may be
 // off the waves at the very bearing of a scanned point, but nothing there may be shaded.
 fn expect_clean_bark(seasoned: Seasoned, tolerance: Tolerance) {
@@ -248,6 +256,7 @@ fn expect_clean_bark(seasoned: Seasoned, tolerance: Tolerance) {
   log = coder.pack(scan, tolerance)
   for distance in seasoned.distances() {
     expect shaded_bark(seasoned, log, distance).all(beside => beside <= 10.0)
+    expect detailed_outline(log, distance).lifts.all(lift => lift <= tolerance)
     cut = log.cut(distance)
     scanned = scan.rings.filter(ring => ring.distance == distance).flat_map(ring => {
       ring.points.map(point => shape.bearing_of(point, cut.section.center))
