@@ -41,7 +41,13 @@ const most_passes = 5
 pub data Mouth { middle: Bearing, reach: Int }
 
 // A deep cut's points needn't be in its mouth, since from the center they can be in front of bark.
-pub data Cuts { mouths: List<Mouth> = [], points: List<Point> = [], bearings: Set<Bearing> = Set() }
+// `has_knot` is whether anything stands out of the ring that they're in.
+pub data Cuts {
+  mouths: List<Mouth> = [],
+  points: List<Point> = [],
+  bearings: Set<Bearing> = Set(),
+  has_knot: Bool = false,
+}
 
 // A point as it's seen from a section's center. Its depth is below the waves.
 data Ray { point: Point, bearing: Bearing, radius: Int, depth: Int }
@@ -107,7 +113,7 @@ pub fn find(ring: Ring, section: Section, center: Point) -> Cuts {
 
   mouths = mouths_of(narrow.filter(ray => ray.depth <= sunken + lip_depth))
   if mouths.is_empty() or mouths.sum(mouth => 2 * mouth.reach) > most_in_mouths { return Cuts {} }
-  var found = Cuts { mouths }
+  var found = Cuts { mouths, has_knot: rays.any(ray => ray.depth <= -sunken) }
   for ray in narrow.sorted_by(ray => -ray.radius) {
     if ray.depth <= sunken + lip_depth or found.is_a_hop_from(ray.point) {
       found.points.push(ray.point)

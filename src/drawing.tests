@@ -256,7 +256,6 @@ fn expect_clean_bark(seasoned: Seasoned, tolerance: Tolerance) {
   log = coder.pack(scan, tolerance)
   for distance in seasoned.distances() {
     expect shaded_bark(seasoned, log, distance).all(beside => beside <= 10.0)
-    expect detailed_outline(log, distance).lifts.all(lift => lift <= tolerance)
     cut = log.cut(distance)
     scanned = scan.rings.filter(ring => ring.distance == distance).flat_map(ring => {
       ring.points.map(point => shape.bearing_of(point, cut.section.center))

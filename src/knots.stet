@@ -83,7 +83,7 @@ fn cover_part(edit left: Misses, part: Part) -> List<Patch> {
 
       if given_up[seed.ring][seed.index] or left.is_allowed(seed.miss(left)) { continue }
       guess = part.guess_at(seed, left) else continue
-      if refine(guess, left, part) is some(refined) and pays(refined, left) {
+      if refine(guess, left, part) is some(refined) and pays(refined, left, part) {
         left.apply(refined)
         patches.push(refined)
       } else {
@@ -330,9 +330,9 @@ simd fn least_squares(candidate: Patch, samples: Samples) -> Fit {
 
 // A patch costs about as much as a pin, so it has to save two. A large one has to save more, or a
 // rough log could be gone over again and again for a few points each time.
-fn pays(candidate: Patch, left: Misses) -> Bool {
-  Effect { saved, touched } = left.effect_of(candidate)
-  saved >= 2 + touched / 200
+fn pays(candidate: Patch, left: Misses, part: Part) -> Bool {
+  Effect { saved, touched, is_risky } = left.effect_of(candidate)
+  saved >= 2 + touched / 200 and not (part is :mouths and is_risky)
 }
 
 // The points near a failed guess would lead to much the same one, so they aren't tried.

@@ -168,21 +168,29 @@ fn Misses.has_overhang(self, row: Row) -> Bool {
 pub fn Misses.height_step(self) -> Tolerance { max(@tolerance / 4, 1) }
 
 // How many more points a patch brings within the tolerance, and how many it touches.
-pub data Effect { saved: Int, touched: Int }
+//
+// Between the points, a patch that raises a cut could stand out of it, and so could the pin for a
+// point that's been sunk too far. Caps cut those off, but not beside a real knot, where they're
+// risky.
+pub data Effect { saved: Int, touched: Int, is_risky: Bool }
 
 pub fn Misses.effect_of(self, oval: Patch) -> Effect {
   (start, end) = oval.distance_range(@distances)
-  var saved = 0, touched = 0
+  var saved = 0, touched = 0, is_risky = false
   for ring in start..end {
     row = @rows[ring]
+    is_by_knot = @cuts[max(ring - 1, 0)..min(ring + 2, @cuts.size)].any(found => found.has_knot)
     oval.each_bearing(row.bearings, i => {
       after = row.misses[i] - oval.lift(@distances[ring], row.bearings[i])
       saved += Int(@is_allowed(after)) - Int(@is_allowed(row.misses[i]))
       touched += 1
+      if is_by_knot and (oval.height > 0 or after >= max(@tolerance, row.misses[i] + 1)) {
+        is_risky = true
+      }
     })
   }
 
-  Effect { saved, touched }
+  Effect { saved, touched, is_risky }
 }
 
 pub fn Misses.apply(edit self, oval: Patch) {

@@ -2,7 +2,7 @@
 //
 // This only saves bytes. A wall's points crowd into nearly one direction, where no smooth patch
 // suits more than a few. But along a straight cut, each may come again in ring after ring.
-import ./misses { Misses }
+import ./misses { Effect, Misses }
 import ./patch { Patch, WidthCode, distance_step, doubling }
 import ./shape { Bearing }
 
@@ -35,8 +35,8 @@ fn best_from(left: Misses, ring: Int, index: Int, fewest: Int) -> Patch? {
   var best: Patch? = none, needed = fewest
   for width in 0..=patch.code_within(room_at(left, ring, bearing), patch.widest) by doubling {
     streak = streak_from(left, ring, bearing, width) else continue
-    saved = left.effect_of(streak).saved
-    if saved >= needed { (best, needed) = (streak, saved + 1) }
+    Effect { saved, is_risky, .. } = left.effect_of(streak)
+    if saved >= needed and not is_risky { (best, needed) = (streak, saved + 1) }
   }
 
   best
