@@ -30,13 +30,15 @@ pub fn clear_of_knots(rings: [Fitted], tolerance: Tolerance) -> List<Section> {
   }
 
   if clear.size == rings.size { return clear }
-  bends = rings.map(ring => ring.section).filter(section => is_on_bend(section, clear, tolerance))
+  bends = rings.filter(ring => is_on_bend(ring, clear, tolerance)).map(ring => ring.section)
   (clear + bends).sorted_by(section => section.distance)
 }
 
-// Whether leaving this section out would cut the corner of a bend. A knot moves the center too, but
-// hardly more than it moves the waves.
-fn is_on_bend(section: Section, clear: [Section], tolerance: Tolerance) -> Bool {
+// Whether leaving this ring out would cut the corner of a bend. A knot moves the center too, but
+// hardly more than it moves the waves. The center of a very rough ring could be anywhere.
+fn is_on_bend(ring: Fitted, clear: [Section], tolerance: Tolerance) -> Bool {
+  if ring.roughness > F64(tolerance) / 2.0 { return false }
+  section = ring.section
   guess = shape.section_at(clear, section.distance)
   var most = 0
   for i, wave in section.waves {

@@ -55,3 +55,9 @@ test "a rough ring is kept if the log bends there, but not if a knot has moved i
   rings = List.filled_by(3, i => Fitted { section: sections[i], roughness: [0.0, 900.0, 0.0][i] })
   expect clear_of_knots(rings, 2000).size == if has_knot { 2 } else { 3 }
 }
+
+test "a very rough ring is passed over, wherever its center is" {
+  sections = centered_at([0, 30_000, 0])
+  rings = List.filled_by(3, i => Fitted { section: sections[i], roughness: [0.0, 5000.0, 0.0][i] })
+  expect clear_of_knots(rings, 2000).size == 2
+}
