@@ -44,7 +44,8 @@ None.
 - A cut is a dent that's at most about 30 mm across, sudden on both sides, and deeper than the bark is
   rough. Anything wider is a hollow. A ring's center and waves are fitted without its cuts.
 - A cut's patches stay within 5 mm of its lips. A wall's point that's in front of the bark beyond
-  that, as seen from the center, is reached by a hairline at its own ring, which isn't shaded.
+  that, as seen from the center, is reached by a hairline of one bearing. A drawing gives each of
+  those a dot, draws just the deepest as a line, and shades none.
 - An overhang or a crack is packed as spikes through its points. Two points of a ring can't be in
   one direction from the center and twice the tolerance or more apart, so the center line is moved a
   little to part them: all of it by up to an eighth of the tolerance in x and in y, or else just at

@@ -23,6 +23,7 @@ const tallest_view = 130.0
 
 const outline_points = 720
 const view_cuts = 300
+const probes_each_way = 16
 
 // This many bearings are far less than a pixel.
 const widest_hairline = 16
@@ -48,7 +49,13 @@ const style: Html = """
 data Spot { x: F64, y: F64 }
 
 // A cut's outline about its center, with and without its patches.
-data Outline { bearings: List<Bearing>, surface: List<Spot>, waves: List<Spot>, lifts: List<Int> }
+data Outline {
+  bearings: List<Bearing>,
+  surface: List<Spot>,
+  waves: List<Spot>,
+  lifts: List<Int>,
+  dots: List<Spot> = [],
+}
 
 data ViewSlice { section: Section, surface: List<Spot> }
 
@@ -201,7 +208,7 @@ fn section_cell(log: Log, place: Station, section: Outline, scale: F64) -> Html 
   """
     <polygon class="wood" points="{points(section.surface, scale)}"/>
     {shading(section, log.tolerance, scale)}
-    <polygon class="guide" points="{points(section.waves, scale)}"/>
+    <polygon class="guide" points="{points(section.waves, scale)}"/>{dots(section.dots, scale)}
     <path class="mark" d="M-6 0H6M0 -6V6"/>
     <text class="middle" y="158">{units.text(place.distance)} {place.name}</text>
     <text class="middle" y="177">cautious diameter {units.text(log.diameter(place.distance))} mm</text>
@@ -226,6 +233,12 @@ fn shading(section: Outline, tolerance: Int, scale: F64) -> List<Html> {
   }
 
   shapes
+}
+
+fn dots(spots: [Spot], scale: F64) -> List<Html> {
+  spots.map<Html>(spot => {
+    "<circle r=\"0.7\" cx=\"{pixels(spot.x * scale)}\" cy=\"{pixels(-spot.y * scale)}\"/>"
+  })
 }
 
 fn legend(log: Log, scale: F64) -> Html {
@@ -298,20 +311,54 @@ fn peaks_of(log: Log) -> List<Patch> {
   peaks.values()
 }
 
-// Includes the middle of each patch, so that even the narrowest one is drawn.
+// Includes the middle of each patch, so that even the narrowest one is drawn. But hairlines would
+// blacken the bark over a kerf's walls, so each gets a dot instead. The deepest place is always a
+// corner.
 fn detailed_outline(log: Log, distance: Distance) -> Outline {
   claim is_on_surface(result.surface, log, log.nearest_scanned(distance))
 
   cut = log.cut(log.nearest_scanned(distance))
-  bearings = evenly_spaced(outline_points) + cut.patches.flat_map(oval => corners_for(oval))
-  outline(cut, bearings.sorted(), proof_only(log))
+  hairlines = cut.patches.filter(oval => is_hairline(oval)).map(oval => oval.bearing).sorted()
+  tips = outline(cut, hairlines, proof_only(log))
+  middles = cut.patches.filter(oval => not is_hairline(oval)).map(oval => oval.bearing)
+  var bearings = evenly_spaced(outline_points) + middles
+  if deepest_bearing(cut) is some(deepest) { bearings.push(deepest) }
+
+  // A corner on a hairline would be drawn as a notch, without the bearings beside it.
+  crossed = Set.of(hairlines)
+  beside = bearings.filter(bearing => crossed.has(bearing)).flat_map(bearing => {
+    [next_clear(bearing, -1, crossed), next_clear(bearing, 1, crossed)]
+  })
+
+  Outline { ..outline(cut, (bearings + beside).sorted(), proof_only(log)), dots: tips.surface }
 }
 
-// A patch of one bearing is a hairline, which would be drawn as a notch without the bearings beside
-// it.
-fn corners_for(oval: Patch) -> List<Bearing> {
-  if patch.reach(oval.width) > 1 { return [oval.bearing] }
-  [(oval.bearing + turn - 1) % turn, oval.bearing, (oval.bearing + 1) % turn]
+// Where the patches in a cut overlap, it's deepest between their middles.
+fn deepest_bearing(cut: Cut) -> Bearing? {
+  bearings = cut.patches
+    .filter(oval => oval.height < 0)
+    .flat_map(oval => {
+      List.filled_by<Bearing>(2 * probes_each_way - 1, i => {
+        (
+          oval.bearing + patch.reach(oval.width) * (i + 1 - probes_each_way) / probes_each_way
+        ).floor_mod(turn)
+      })
+    })
+    .sorted()
+  radii = cut.radii(bearings)
+  indexes = List.filled_by(bearings.size, i => i)
+  bearings[try indexes.find_min_by(i => radii[i] - cut.section.radius_at(bearings[i]))]
+}
+
+fn is_hairline(oval: Patch) -> Bool { patch.reach(oval.width) == 1 and oval.height < 0 }
+
+fn next_clear(from: Bearing, direction: Int, hairlines: Set<Bearing>) -> Bearing {
+  var bearing = from
+  for _ in 0..widest_hairline / 2 {
+    if hairlines.has(bearing) { bearing = (bearing + direction).floor_mod(turn) }
+  }
+
+  bearing
 }
 
 // The first bearing comes again, as nearly as it can, so that shading goes all the way round.

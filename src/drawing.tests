@@ -210,6 +210,20 @@ test "the hollow of a deep kerf stays off the bark beside it" {
   expect detailed_outline(log, 20_000).lifts.any(lift => lift <= -135_000)
 }
 
+test "the walls that are in front of the bark are dotted, and don't blacken it" {
+  seasoned = Seasoned { width: 20, depth_percent: 90, is_wedge: false, roughness_tenths: 3 }
+  log = coder.pack(seasoned.scan(), 2000)
+  section = detailed_outline(log, 20_000)
+  expect section.dots.size >= 40
+  expect section.dots.all(dot => (dot.y.abs() - 10_000.0).abs() <= 2000.0)
+  expect drawn_at(log, 20_000).count("<circle") == section.dots.size
+  lines = List.filled_by(section.lifts.size, i => i).filter(i => {
+    section.lifts[i] < -2000 and section.waves[i].y.abs() > 20_000.0
+  })
+
+  expect lines.size == 1
+}
+
 test "a real knot beside a kerf is drawn at its height, and the bark across the kerf isn't shaded" {
   seasoned = Seasoned {
     ring_count: 11,
@@ -353,12 +367,13 @@ test "nor is it beside the kerfs that were once missed" {
   expect_clean_bark(each(sparse, partial, thin, gapped, deep), each(2000, 3000))
 }
 
+// The tolerance is the surface's, and an outline only samples that, so it gets as much again.
 test "any cut is drawn to its scanned depth" (seasoned: Seasoned) {
   scan = seasoned.scan()
   log = coder.pack(scan, 2000)
   for ring in scan.rings {
     deepest = scanned_heights(log, ring).min() else panic("a ring has points")
-    expect detailed_outline(log, ring.distance).lifts.any(lift => F64(lift) <= deepest + 2000.0)
+    expect detailed_outline(log, ring.distance).lifts.any(lift => F64(lift) <= deepest + 4000.0)
   }
 }
 
