@@ -2,7 +2,11 @@
 
 ## Open questions about the spec
 
-None.
+- **Which gives way, clean bark or the limit on growth?** I kept the bark clean, as it must hold.
+  Seen from the true center, a cut's points suit fewer patches, and its patches can no longer spread
+  over the bark. Most cut logs got smaller, but some grew by more than a quarter and 200 bytes: about
+  1 in 100 made-up logs with a crack or a wedge, and 1 in 20 with a straight-sided kerf. The worst,
+  at a tolerance of 10 mm, grew from 0.5 to 2.2 KB.
 
 ## Rules that must always hold
 

@@ -51,6 +51,23 @@ views show the same surface. **Within that limit, the shape between points is a 
 A stock file in version 1 of the format still opens, but may draw knots and cracks that aren't there
 until you pack it again.
 
+## Kerfs and cracks
+
+The waves follow the bark, and a cut is drawn as a hollow to its scanned depth. At a tolerance of
+2 mm or more, no bark that's over 10 mm to the side of it is shaded, at the rings or between them.
+That's for a round or oval log, 120 mm thick or more, whose bark is smooth to within 0.5 mm. The cut
+may be a crack, or a kerf up to 20 mm wide, with a point every 3 mm on each wall.
+
+- **Packing comes first.** If a ring only packs with its center or its waves off the bark, its sound
+  wood may be shaded as knots and hollows. That can happen if the cut is scanned more finely, or
+  goes deep into a log that's over 400 mm thick.
+- Seen from the center, the deep walls of a straight-sided kerf are in front of the bark beside it.
+  Their points are drawn as dots. The surface reaches each by a hairline about 0.001 mm wide, so a
+  point of a second scan that falls on just that line fails `check`.
+- A knot in the first or the last ring bends the waves there, with or without a cut.
+
+Pack older stock again to mend its drawings.
+
 ## Size and speed
 
 On four cores, 504 made-up logs of 6 m (109 million points, in 1.3 GB of text) pack into 360 KB in
@@ -104,11 +121,12 @@ only tested.
 - That packing succeeds, even with rough bark, a crack or a kerf, keeps few sections, and puts knots
   in patches. All test logs are made up. A kerf that's scanned very finely, or packed at a tolerance
   of 1 mm or less, may be refused.
-- That a crack in one ring leaves the waves on the sound rings. No proof says that the waves are
-  near the wood, and beside a kerf they aren't, so sound wood there is shaded as a knot.
+- That the waves follow the bark, that none of it is shaded beside a kerf or a crack, and that the
+  cut is drawn to within twice the tolerance of its depth. The logs for that are 120 to 500 mm thick,
+  with 24 to 360 points of bark in a ring. No proof says that the waves are near the wood.
 - That keeping to the limit between points adds no more than a quarter to a log, or 200 bytes.
 - That damaged stock files are refused, that a scan is never written over, and that a crash or a
   failing disk leaves the old file or the new one.
-- Reading the command line's numbers.
+- Reading the command line's numbers, and the warning of a scan that's cut short.
 - The drawings, that the side views follow the rings, and that they show real knots and hollows.
   On rough bark, a section's outline can pass about 2 pixels from a scanned point.
