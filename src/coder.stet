@@ -22,6 +22,9 @@ import ./units { Distance, Point, Tolerance }
 // The share of the tolerance that interpolation may use. The rest is left for the bark's roughness.
 const interpolation_share = 0.35
 
+// With less radius than this for each of its points, a ring has one every 5 mm or so.
+const finely_scanned = 800
+
 // Fails if a ring has an overhang that can't be got around, even when the ring is packed alone.
 pub fn pack(scan: Scan, tolerance: Tolerance) -> Log fails Overhang {
   claim if succeeds {
@@ -104,7 +107,8 @@ pub fn pack(scan: Scan, tolerance: Tolerance) -> Log fails Overhang {
 }
 
 // The `clear` sections are nearer to the bark than the few that are stored. But they may have
-// dipped into a nick, which matters if the stored ones leave it for a patch.
+// dipped into a nick, which matters if the stored ones leave it for a patch. In a finely scanned
+// log, the fitting would have met it.
 fn cuts_of(scan: Scan, clear: [Section], course: Course, has_cut: Bool) -> List<Cuts> {
   parallel.filled_by(scan.rings.size, i => {
     ring = scan.rings[i]
@@ -114,6 +118,7 @@ fn cuts_of(scan: Scan, clear: [Section], course: Course, has_cut: Bool) -> List<
       if not found.mouths.is_empty() { return found }
     }
 
+    if not has_cut and stored.radius < ring.points.size * finely_scanned { return Cuts {} }
     is_dented = course.left.rows[i].misses.any(miss => miss <= -course.left.tolerance)
     if is_dented { cuts.find(ring, stored, stored.center) } else { Cuts {} }
   })

@@ -171,7 +171,7 @@ fn has_notch(places: [Polar], tolerance: Tolerance) -> Bool {
     for place in places {
       step = place.radius - before.radius
       is_steep = step.abs() > 2.0 * way(before, place)
-      climb = if step * climb > 0.0 and (is_steep or was_steep) { climb + step } else { step }
+      climb = if (is_steep or was_steep) and step * climb > 0.0 { climb + step } else { step }
       if climb >= sudden and foot is some(left) and way(left, before) <= widest_cut { return true }
       if climb <= -sudden { foot = place }
       (before, was_steep) = (place, is_steep)
