@@ -71,7 +71,7 @@ Pack older stock again to mend its drawings.
 ## Size and speed
 
 On four cores, 504 made-up logs of 6 m (109 million points, in 1.3 GB of text) pack into 360 KB in
-about 7 seconds, using 65 MB of memory. Drawing one takes a hundredth of a second. Keep the
+about 7 seconds, using 70 MB of memory. Drawing one takes a hundredth of a second. Keep the
 tolerance above the bark's roughness: each point that's rougher takes a patch of its own, and at
 0.5 mm those logs are over a hundred times as large. One log with 3,000 points a ring, whose bark
 varies by 2 mm, takes about 3 seconds and 2.4 MB at the default tolerance.

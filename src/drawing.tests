@@ -264,15 +264,18 @@ test "a real knot doesn't let a false one stand in the kerf" {
 }
 
 // The surface has to go through a wall's point even where that's in front of the bark. So it may be
-// off the waves at the very bearing of a scanned point, but nothing there may be shaded.
+// off the waves at the very bearing of a point in the rings beside it, but nothing there may be
+// shaded.
 fn expect_clean_bark(seasoned: Seasoned, tolerance: Tolerance) {
   scan = seasoned.scan()
   log = coder.pack(scan, tolerance)
   for distance in seasoned.distances() {
-    expect shaded_bark(seasoned, log, distance).all(beside => beside <= 10.0)
+    expect shaded_bark(seasoned, log, distance).all(aside => aside <= 10.0)
     cut = log.cut(distance)
-    scanned = scan.rings.filter(ring => ring.distance == distance).flat_map(ring => {
-      ring.points.map(point => shape.bearing_of(point, cut.section.center))
+    beside = scan.rings.filter(ring => (ring.distance - distance).abs() < 1000 * seasoned.ring_gap)
+    scanned = beside.flat_map(ring => {
+      center = shape.section_at(log.sections, ring.distance).center
+      ring.points.map(point => shape.bearing_of(point, center))
     })
 
     bearings = seasoned.sound_bark(distance)
