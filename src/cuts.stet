@@ -11,9 +11,12 @@ import ./scan { Ring }
 import ./shape { Bearing, Section, turn }
 import ./units { Point, Tolerance, millimeter }
 
-// Anything wider is a hollow. A kerf of 20 mm can measure half as much again, as it's seen from
+// This has room for rough walls.
+const widest_kerf = 21.0 * F64(millimeter)
+
+// Anything wider is a hollow. A kerf can measure half as much again, as it's seen from
 // one of its lips.
-const widest_cut = 32.0 * F64(millimeter)
+const widest_cut = 1.5 * widest_kerf
 
 // On smooth bark, a point is sunken if it's this far below the waves. On rougher bark it has to be
 // deeper, by this many times the extra roughness.
@@ -22,6 +25,9 @@ const roughnesses_deeper = 9
 
 // No measure of smooth bark's roughness comes to more than this.
 const smooth_bark = 450
+
+// A cut that's any deeper has a second point on its wall.
+const deepest_nick = 3500
 
 // A cut's lips are its points that are at most this much more than sunken.
 const lip_depth = 7 * millimeter
@@ -34,6 +40,9 @@ const margin = 5 * millimeter
 
 // With more bearings than this in its mouths, a ring is rough, or isn't the outline of a log.
 const most_in_mouths = turn / 4
+
+// With fewer points than this, the bark rises or falls between two as much as a nick does.
+const too_few_to_tell = 40
 
 const most_passes = 5
 
@@ -57,9 +66,8 @@ pub fn fit(ring: Ring, middle: Point, tolerance: Tolerance) -> Fitted {
   whole = fit_waves.fit(ring, middle, tolerance)
   var places = fit_waves.made_round(ring.points, Section { ..whole.section, center: middle })
   places.sort_by_int(place => place.bearing)
-  if has_notch(places, tolerance) and fit_bark(ring, middle, tolerance) is some(fitted) {
-    return fitted
-  }
+  is_suspect = places.size < too_few_to_tell or has_notch(places, tolerance)
+  if is_suspect and fit_bark(ring, middle, tolerance) is some(fitted) { return fitted }
 
   if has_gap(places) { fit_waves.refit(ring.points, whole.section) } else { whole }
 }
@@ -68,9 +76,7 @@ pub fn fit(ring: Ring, middle: Point, tolerance: Tolerance) -> Fitted {
 fn fit_bark(ring: Ring, middle: Point, tolerance: Tolerance) -> Fitted? {
   // A cut is found by the waves, and the waves by leaving it out. The hull makes a start, since no
   // cut pulls it in. Where a knot holds it off the bark, the later passes close in on the cut.
-  corners = Hull.around(ring.points).corners
-  if corners.size < 3 { return none }
-  var fitted = fit_waves.fit(Ring { ..ring, points: corners }, middle, tolerance)
+  var fitted = try fit_hull(ring, middle, tolerance)
   var bark = List<Point>(), found = Cuts {}
   for _ in 0..most_passes {
     center = fitted.section.center
@@ -81,13 +87,33 @@ fn fit_bark(ring: Ring, middle: Point, tolerance: Tolerance) -> Fitted? {
     bark = left
   }
 
+  if found.points.all(point => is_lone(point, ring, fitted.section)) { return none }
+
   // With no wall, it could be the bottom of a hollow or the foot of a knot that's bent the waves.
-  if found.mouths.is_empty()
-      or not (found.has_wall(middle) or fitted.roughness <= F64(smooth_bark)) {
-    return none
+  if not found.has_wall(middle) and fitted.roughness > F64(smooth_bark) { return none }
+  Fitted { ..fitted, has_cut: true }
+}
+
+// Among points that are far apart, a nick can be a corner of the hull. But then it's well below
+// another corner that's close by.
+fn fit_hull(ring: Ring, middle: Point, tolerance: Tolerance) -> Fitted? {
+  corners = Hull.around(ring.points).corners
+  if corners.size < 3 { return none }
+  tape = Ring { ..ring, points: corners }
+  section = fit_waves.fit(tape, middle, tolerance).section
+  rays = rays_of(tape, section, section.center)
+  var high = List<Point>()
+  for i, ray in rays {
+    is_nick = [-2, -1, 1, 2].any(step => {
+      other = rays[(i + step).floor_mod(rays.size)]
+      ray.depth - other.depth >= least_sunken
+        and F64(misses.radius_of(ray.point, other.point)) <= widest_cut
+    })
+
+    if not is_nick { high.push(ray.point) }
   }
 
-  Fitted { ..fitted, has_cut: true }
+  fit_waves.refit(high, section)
 }
 
 // Whether one of the points is steeply below another.
@@ -108,6 +134,10 @@ pub fn find(ring: Ring, section: Section, center: Point) -> Cuts {
   sunken = least_sunken + roughnesses_deeper * max(rough - smooth_bark, 0)
   var narrow = List<Ray>()
   for run in rays.split_where(ray => ray.depth < sunken) {
+    if run is [only] and only.depth > deepest_nick and is_lone(only.point, ring, section) {
+      continue
+    }
+
     if width_of(run) <= widest_cut { narrow.extend(run) }
   }
 
@@ -122,6 +152,15 @@ pub fn find(ring: Ring, section: Section, center: Point) -> Cuts {
   }
 
   if rays.any(ray => found.is_bark(ray.bearing)) { found } else { Cuts {} }
+}
+
+// Where points are far apart, a whole hollow may show at just one. A cut's point would be an extra
+// one, with its other wall or the bark close by.
+fn is_lone(point: Point, ring: Ring, section: Section) -> Bool {
+  spacing = arc(turn / ring.points.size, F64(section.radius))
+  near = max(widest_kerf, 0.6 * spacing)
+  spacing > widest_kerf
+    and ring.points.count(other => F64(misses.radius_of(point, other)) <= near) == 1
 }
 
 fn Cuts.is_a_hop_from(self, point: Point) -> Bool {

@@ -38,3 +38,12 @@ test "nor is a hollow, where the waves are on the bark" {
   sound = fit(tree.scan().rings[0], Point { x: 500_000, y: -200_000 }, 2000).section
   expect find(Tree { ..tree, knots: [hollow] }.scan().rings[0], sound, sound.center) == Cuts {}
 }
+
+test "nor is a hollow that a coarse scan shows at one point" {
+  tree = Tree { ring_count: 1, point_count: 24 }
+  middle = Point { x: 500_000, y: -200_000 }
+  sound = fit(tree.scan().rings[0], middle, 2000).section
+  hollow = Knot { distance: 0.0, angle: 0.07, size: 15.0, height: each(-6.0, -8.0) }
+  ring = Tree { ..tree, knots: [hollow] }.scan().rings[0]
+  expect find(ring, sound, sound.center) == Cuts {} and not fit(ring, middle, 2000).has_cut
+}

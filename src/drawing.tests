@@ -367,7 +367,18 @@ test "nor is it beside the kerfs that were once missed" {
     seed: 45,
   }
 
-  expect_clean_bark(each(sparse, partial, thin, gapped, deep), each(2000, 3000))
+  convex = Seasoned {
+    radius: 178,
+    oval_percent: 25,
+    ring_count: 2,
+    ring_gap: 5,
+    point_count: 24,
+    width: 1,
+    is_wedge: false,
+    depth_percent: 2,
+  }
+
+  expect_clean_bark(each(sparse, partial, thin, gapped, deep, convex), each(2000, 3000))
 }
 
 // The tolerance is the surface's, and an outline only samples that, so it gets as much again.
