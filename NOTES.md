@@ -7,6 +7,9 @@
   over the bark. Most cut logs got smaller, but some grew by more than a quarter and 200 bytes: about
   1 in 100 made-up logs with a crack or a wedge, and 1 in 20 with a straight-sided kerf. The worst,
   at a tolerance of 10 mm, grew from 0.5 to 2.2 KB.
+- **May a hairline cross the bark beside a straight-sided kerf?** Its deep walls are in front of that
+  bark as seen from the center, so rule 1 needs one to each of their points. I kept rule 1. Nothing
+  there is shaded, but a second scan can land on one and fail `check`, as 5 of 300 made-up ones did.
 
 ## Rules that must always hold
 
