@@ -2,14 +2,7 @@
 
 ## Open questions about the spec
 
-- **Which gives way, clean bark or the limit on growth?** I kept the bark clean, as it must hold.
-  Seen from the true center, a cut's points suit fewer patches, and its patches can no longer spread
-  over the bark. Most cut logs got smaller, but some grew by more than a quarter and 200 bytes: about
-  1 in 100 made-up logs with a crack or a wedge, and 1 in 20 with a straight-sided kerf. The worst,
-  at a tolerance of 10 mm, grew from 0.5 to 2.2 KB.
-- **May a hairline cross the bark beside a straight-sided kerf?** Its deep walls are in front of that
-  bark as seen from the center, so rule 1 needs one to each of their points. I kept rule 1. Nothing
-  there is shaded, but a second scan can land on one and fail `check`, as 5 of 300 made-up ones did.
+None.
 
 ## Rules that must always hold
 
@@ -27,6 +20,9 @@
    scanned in the rings beside it. README.md says how that's measured.
 9. A kerf or a crack puts no knot or hollow on the smooth bark beside it, within the limits that
    README.md gives.
+10. A piece that I'm offered is as long as I asked, lies within the scanned rings, and keeps every
+    limit that I gave. No ring in it measured thinner than its line says.
+11. No log is left out if a piece fits at one of the starts that are tried.
 
 ## Other rules
 
@@ -52,7 +48,9 @@
   rough. Anything wider is a hollow. A ring's center and waves are fitted without its cuts.
 - A cut's patches stay within 5 mm of its lips. A wall's point that's in front of the bark beyond
   that, as seen from the center, is reached by a hairline of one bearing. A drawing gives each of
-  those a dot, draws just the deepest as a line, and shades none.
+  those a dot, draws just the deepest as a line, and shades none. A hairline may cross the bark
+  beside a straight-sided kerf, although a second scan can then land on it and fail `check`.
+- Clean bark beside a cut comes before a log's size.
 - An overhang or a crack is packed as spikes through its points. Two points of a ring can't be in
   one direction from the center and twice the tolerance or more apart, so the center line is moved a
   little to part them: all of it by up to an eighth of the tolerance in x and in y, or else just at
@@ -83,3 +81,10 @@
 - A drawing shades a knot or a hollow only where it's more than the tolerance from the waves.
 - The tolerance is the surface's. A drawn outline needn't keep it between its corners.
 - Nothing has to read a stock file in floating point. A reader rounds as FORMAT.md says.
+- `find` tries starts at a log's first ring and every 10 mm after it, and no others. So a piece that
+  would only fit by ending at the last ring may be missed.
+- A piece's center line runs straight from one stored section to the next. Its two ends are rounded
+  to 0.001 mm as FORMAT.md says, and from there its rise, crown and wander are worked out exactly.
+- A limit isn't rounded. `--max-rise 10.9` refuses a rise of 10.5, which counts as 11.
+- A LENGTH or a DIAMETER that no log could have isn't a wrong option. Nothing fits it.
+- Searching 500 ordinary logs of 6 m takes under two seconds.
