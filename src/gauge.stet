@@ -5,7 +5,7 @@
 // smallest of their diameters.
 must not panic
 
-import ./units { Diameter, Distance }
+import ./units { Diameter, Distance, Span }
 
 // What one ring measured.
 pub data Reading { distance: Distance, diameter: Diameter }
@@ -107,6 +107,20 @@ pub fn diameter_at(stretches: [Stretch], distance: Int) -> Diameter? {
   stretch = try stretches.get(index)
   if stretch.first <= distance { return stretch.diameter }
   min((try stretches.get(index - 1)).diameter, stretch.diameter)
+}
+
+// The least diameter anywhere in a span. Returns none if it goes beyond the first or the last ring.
+pub fn least_diameter(stretches: [Stretch], span: Span) -> Diameter? {
+  var least = min(try diameter_at(stretches, span.first), try diameter_at(stretches, span.last))
+
+  // A stretch that an end is in, or next to, has been counted.
+  var at = stretches.partition_point(stretch => stretch.first <= span.first)
+  while at < stretches.size and stretches[at].first <= span.last {
+    least = min(least, stretches[at].diameter)
+    at += 1
+  }
+
+  least
 }
 
 spec fn is_rising(rings: [Reading]) -> Bool {
