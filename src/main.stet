@@ -12,6 +12,7 @@ import ./packed { Log }
 import ./record { Station }
 import ./reports
 import ./scan { Scan }
+import ./search { Beam }
 import ./stock
 import ./units { Millimeters, Tolerance }
 
@@ -28,17 +29,32 @@ type Command =
   | diameter(stock: cli.File, label: Text, distance: List<Millimeters>)  // print cautious diameters
   | draw(stock: cli.File, label: Text, distance: List<Millimeters>)  // print sections as SVG
   | check(stock: cli.File, scans: Files)  // check a stock file against its scans
+  | find(stock: cli.File, length: Length, diameter: Limit, FindOptions)  // find logs for a beam
 
 data PackOptions {
   out: cli.File,                        // the stock file to write
   tolerance: ToleranceMillimeters = 2,  // how far the surface may be from a scanned point
 }
 
+data FindOptions {
+  min_rise: Limit?,    // the least that the beam may arch
+  max_rise: Limit?,    // the most that it may arch
+  max_wander: Limit?,  // the most that it may stray from a flat arch
+}
+  where not (min_rise is some(least) and max_rise is some(most) and least > most),
+    "--min-rise is above --max-rise"
+
+type Length = Millimeters where it > 0, "must be above 0"
+type Limit = Millimeters where it >= 0, "can't be below 0"
 type Files = List<cli.File> where it.size > 0
 type ToleranceMillimeters = Millimeters where 0.001 <= it <= 100_000, "must be 0.001 to 100000"
 
 Command is cli.Cli
 PackOptions is cli.Cli { out as "-o --out STOCK", tolerance as "-t --tolerance MM" }
+
+FindOptions is cli.Cli {
+  min_rise as "--min-rise MM", max_rise as "--max-rise MM", max_wander as "--max-wander MM"
+}
 
 // What was read or asked for is wrong. Trouble with a file itself is an io.Error.
 data Refusal { message: Text }
@@ -79,6 +95,13 @@ fn run(command: Command) {
       print(drawing.sheet(log, places(log, asked)))
     }
     :check(file, scans) => check(file, scans)
+    :find(file, length, diameter, options) => find(file, Beam {
+      length: length.units,
+      diameter: diameter.units,
+      min_rise: options.min_rise?.units,
+      max_rise: options.max_rise?.units,
+      max_wander: options.max_wander?.units,
+    })
   }
 }
 
@@ -169,6 +192,12 @@ fn check(stock_file: cli.File, scans: [cli.File]) {
   if failures > 0 {
     fail Refusal { message: "{failures.with_noun("log")} failed the check" }
   }
+}
+
+fn find(file: cli.File, beam: Beam) {
+  offers = search.offers(read_stock(file).values(), beam)
+  if offers.is_empty() { fail Refusal { message: "no log has such a piece" } }
+  print(reports.offers(offers))
 }
 
 fn each_scan(file: cli.File, visit: fn(take Scan) fails Refusal | io.Error) -> Ending {

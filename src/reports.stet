@@ -2,6 +2,7 @@
 import ./audit { Breach }
 import ./packed { Log }
 import ./record { Station }
+import ./search { Offer }
 import ./units { Distance }
 
 pub fn listing(logs: [Log]) -> Text {
@@ -30,6 +31,19 @@ pub fn diameters(log: Log, places: [Station]) -> Text {
     if not place.name.is_empty() { out.add("\t{place.name}") }
     if unscanned_warning(log, place.distance) is some(warning) { out.add("\t({warning})") }
     out.add("\n")
+  }
+
+  out
+}
+
+// A line for each log that has a piece, with tabs between the fields.
+pub fn offers(found: [Offer]) -> Text {
+  var out = ""
+  for offer in found {
+    piece = offer.piece
+    out.add("{offer.label}\t{units.text(piece.span.first)} to {units.text(piece.span.last)}")
+    out.add("\tdiameter {units.text(piece.diameter)}")
+    out.add("\trise {units.text(piece.bend.rise)}\twander {units.text(piece.bend.wander)}\n")
   }
 
   out
