@@ -48,6 +48,8 @@ pub fn pack(scan: Scan, tolerance: Tolerance) -> Log fails Overhang {
         == scan.rings[scan.rings.size - 1].distance
   }
 
+  claim if succeeds { gauge.is_ordered(result.stretches) }
+
   // At a ring, the reported diameter is at most the measured one, and close to it.
   claim if succeeds {
     every ring in scan.rings {

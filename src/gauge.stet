@@ -16,6 +16,7 @@ pub data Stretch { first: Distance, last: Distance, diameter: Diameter }
 // Groups the rings so that no stretch gives away more than `slack` at any of them.
 pub fn summarize(rings: [Reading], slack: Size) -> List<Stretch> {
   claim result.is_empty() == rings.is_empty()
+  claim if is_rising(rings) { is_ordered(result) }
   claim if rings.size > 0 {
     result[0].first == rings[0].distance
       and result[result.size - 1].last == rings[rings.size - 1].distance
@@ -111,23 +112,66 @@ pub fn diameter_at(stretches: [Stretch], distance: Int) -> Diameter? {
 
 // The least diameter anywhere in a span. Returns none if it goes beyond the first or the last ring.
 pub fn least_diameter(stretches: [Stretch], span: Span) -> Diameter? {
+  claim if is_ordered(stretches) and result is some(least) { is_least(stretches, span, least) }
+
   var least = min(try diameter_at(stretches, span.first), try diameter_at(stretches, span.last))
+  spec at_ends = least
 
   // A stretch that an end is in, or next to, has been counted.
   var at = stretches.partition_point(stretch => stretch.first <= span.first)
+  spec from = at
+  spec var thinnest = if diameter_at(stretches, span.first) == least {
+    span.first
+  } else {
+    span.last
+  }
+
   while at < stretches.size and stretches[at].first <= span.last {
+    invariant from <= at <= stretches.size and least <= at_ends
+    invariant every i in from..at { least <= stretches[i].diameter }
+    invariant if is_ordered(stretches) {
+      span.first <= thinnest <= span.last and diameter_at(stretches, thinnest) == least
+    }
+
+    spec thinnest = if stretches[at].diameter < least { stretches[at].first } else { thinnest }
     least = min(least, stretches[at].diameter)
     at += 1
   }
 
+  prove every distance in span.first..=span.last {
+    if is_ordered(stretches) { is_at_least(stretches, distance, least) }
+  } by {
+    nowhere_thinner(stretches, span, least, distance)
+  }
+
   least
+}
+
+// Whether this is the least diameter that's told at any distance in a span.
+pub spec fn is_least(stretches: [Stretch], span: Span, least: Int) -> Bool {
+  (every distance in span.first..=span.last { is_at_least(stretches, distance, least) })
+    and any distance in span.first..=span.last { diameter_at(stretches, distance) == least }
+}
+
+spec fn is_at_least(stretches: [Stretch], distance: Int, least: Int) -> Bool {
+  diameter_at(stretches, distance) is some(told) and least <= told
+}
+
+proof fn nowhere_thinner(stretches: [Stretch], span: Span, least: Int, distance: Int) {
+  require is_ordered(stretches) and span.first <= distance <= span.last
+  require is_at_least(stretches, span.first, least) and is_at_least(stretches, span.last, least)
+  require every stretch in stretches {
+    if span.first < stretch.first <= span.last { least <= stretch.diameter }
+  }
+
+  claim is_at_least(stretches, distance, least)
 }
 
 spec fn is_rising(rings: [Reading]) -> Bool {
   every i in 1..rings.size { rings[i - 1].distance < rings[i].distance }
 }
 
-spec fn is_ordered(stretches: [Stretch]) -> Bool {
+pub spec fn is_ordered(stretches: [Stretch]) -> Bool {
   every i in 0..stretches.size {
     stretches[i].first <= stretches[i].last
       and every earlier in 0..i { stretches[earlier].last < stretches[i].first }

@@ -44,6 +44,9 @@ fn reads_back(bytes: [u8], logs: [Log]) -> Bool {
 
 pub fn decode(bytes: [u8]) -> List<Log> fails Problem {
   claim never panics
+  claim if succeeds {
+    every log in result { gauge.is_ordered(log.stretches) }
+  }
 
   if not bytes.starts_with(magic) { fail :not_a_stock_file }
   end = bytes.size - checksum_size
@@ -75,6 +78,8 @@ fn put_log(edit out: List<u8>, log: Log) {
 }
 
 fn read_log(edit input: cursor.Cursor, has_caps: Bool) -> Log {
+  claim if succeeds { gauge.is_ordered(result.stretches) }
+
   label = valid(Label.of(valid(input.length_prefixed().utf8())))
   length = valid(Distance.of(input.varint_size()))
   var stations = List<Station>()
@@ -102,12 +107,16 @@ fn read_log(edit input: cursor.Cursor, has_caps: Bool) -> Log {
 fn valid<T>(take value: T?) -> T { value else fail Malformed {} }
 
 fn is_in_order(sections: [Section], stretches: [Stretch], length: Distance) -> Bool {
+  claim if result { gauge.is_ordered(stretches) }
+
   for i, section in sections {
     if section.distance > length { return false }
     if i > 0 and section.distance <= sections[i - 1].distance { return false }
   }
 
   for i, stretch in stretches {
+    invariant gauge.is_ordered(stretches[..i])
+
     if not (stretch.first <= stretch.last <= length) { return false }
     if i > 0 and stretch.first <= stretches[i - 1].last { return false }
   }
