@@ -19,6 +19,10 @@ pub data Log {
 // The surface at one distance.
 pub data Cut { section: Section, patches: List<Patch>, band: Band }
 
+pub spec fn Log.is_ordered(self) -> Bool {
+  shape.is_ordered(@sections) and gauge.is_ordered(@stretches)
+}
+
 // Returns the distance itself, unless it's beyond the first or the last ring.
 pub fn Log.nearest_scanned(self, distance: Distance) -> Distance {
   distance.clamp(@stretches[0].first, @stretches[@stretches.size - 1].last)

@@ -31,6 +31,12 @@ const sines: List<Sine> = List.filled_by(table_size, i => {
   (F64(one) * (tau * F64(i) / F64(table_size)).sin()).round().to_int_clamped(-one, one)
 })
 
+pub spec fn is_ordered(sections: [Section]) -> Bool {
+  every i in 0..sections.size {
+    every earlier in 0..i { sections[earlier].distance < sections[i].distance }
+  }
+}
+
 // Interpolates between the stored sections, which are in order of distance. Beyond the first or the
 // last, the log is taken to go on unchanged.
 pub fn section_at(sections: [Section], distance: Distance) -> Section {

@@ -45,7 +45,7 @@ fn reads_back(bytes: [u8], logs: [Log]) -> Bool {
 pub fn decode(bytes: [u8]) -> List<Log> fails Problem {
   claim never panics
   claim if succeeds {
-    every log in result { gauge.is_ordered(log.stretches) }
+    every log in result { log.is_ordered() }
   }
 
   if not bytes.starts_with(magic) { fail :not_a_stock_file }
@@ -78,7 +78,7 @@ fn put_log(edit out: List<u8>, log: Log) {
 }
 
 fn read_log(edit input: cursor.Cursor, has_caps: Bool) -> Log {
-  claim if succeeds { gauge.is_ordered(result.stretches) }
+  claim if succeeds { result.is_ordered() }
 
   label = valid(Label.of(valid(input.length_prefixed().utf8())))
   length = valid(Distance.of(input.varint_size()))
@@ -107,9 +107,11 @@ fn read_log(edit input: cursor.Cursor, has_caps: Bool) -> Log {
 fn valid<T>(take value: T?) -> T { value else fail Malformed {} }
 
 fn is_in_order(sections: [Section], stretches: [Stretch], length: Distance) -> Bool {
-  claim if result { gauge.is_ordered(stretches) }
+  claim if result { shape.is_ordered(sections) and gauge.is_ordered(stretches) }
 
   for i, section in sections {
+    invariant shape.is_ordered(sections[..i])
+
     if section.distance > length { return false }
     if i > 0 and section.distance <= sections[i - 1].distance { return false }
   }
