@@ -110,17 +110,9 @@ fn of_corners(corners: [Way], string: Way) -> Bend {
   at = corners.find_max_by(corner => corner.cross(string).length_squared())
     else return Bend { rise: 0, wander: 0 }
 
-  crown = corners[at]
-  prove every corner in corners {
-    corner.cross(string).length_squared() == dot_across(corner, corner, string)
-  } by {
-    normals_agree(corner, corner, string)
-  }
-
   prove is_crown(corners, string, at)
-  bend = Bend { rise: rise_of(crown, string), wander: wander_of(corners, crown, string) }
-  prove is_rise(crown, string, bend.rise) and is_wander(corners, crown, string, bend.wander)
-  bend
+  crown = corners[at]
+  Bend { rise: rise_of(crown, string), wander: wander_of(corners, crown, string) }
 }
 
 fn rise_of(crown: Way, string: Way) -> Int {
@@ -144,7 +136,6 @@ fn wander_of(corners: [Way], crown: Way, string: Way) -> Int {
     invariant are_farthest(corners[..i], crown, string, behind, beside)
 
     proof normals_agree(corner, crown, string)
-    proof normals_agree(corner, corner, string)
     normal = corner.cross(string)
     if normal.dot(board) <= 0 {
       behind = max(behind, normal.length_squared())
@@ -156,7 +147,6 @@ fn wander_of(corners: [Way], crown: Way, string: Way) -> Int {
   from_edge = behind / string.length_squared()
   from_face = height_squared(beside, board.length_squared())
   wander = rounded_root(max(from_edge, from_face))
-  proof normals_agree(crown, crown, string)
   proof root_is_wander(corners, crown, string, behind, beside, from_edge, from_face, wander)
   wander
 }

@@ -115,11 +115,9 @@ pub fn least_diameter(stretches: [Stretch], span: Span) -> Diameter? {
   claim if is_ordered(stretches) and result is some(least) { is_least(stretches, span, least) }
 
   var least = min(try diameter_at(stretches, span.first), try diameter_at(stretches, span.last))
-  spec at_ends = least
 
   // A stretch that an end is in, or next to, has been counted.
   var at = stretches.partition_point(stretch => stretch.first <= span.first)
-  spec from = at
   spec var thinnest = if diameter_at(stretches, span.first) == least {
     span.first
   } else {
@@ -127,8 +125,6 @@ pub fn least_diameter(stretches: [Stretch], span: Span) -> Diameter? {
   }
 
   while at < stretches.size and stretches[at].first <= span.last {
-    invariant from <= at <= stretches.size and least <= at_ends
-    invariant every i in from..at { least <= stretches[i].diameter }
     invariant if is_ordered(stretches) {
       span.first <= thinnest <= span.last and diameter_at(stretches, thinnest) == least
     }

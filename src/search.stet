@@ -70,6 +70,7 @@ fn best_piece(log: Log, beam: Beam) -> Piece? {
         and keeps_limits(piece, beam)
     }
 
+    // No start so far has given a better piece.
     invariant every span: Span {
       if span.first < start
           and is_tried(log, beam, span)

@@ -110,15 +110,11 @@ fn is_in_order(sections: [Section], stretches: [Stretch], length: Distance) -> B
   claim if result { shape.is_ordered(sections) and gauge.is_ordered(stretches) }
 
   for i, section in sections {
-    invariant shape.is_ordered(sections[..i])
-
     if section.distance > length { return false }
     if i > 0 and section.distance <= sections[i - 1].distance { return false }
   }
 
   for i, stretch in stretches {
-    invariant gauge.is_ordered(stretches[..i])
-
     if not (stretch.first <= stretch.last <= length) { return false }
     if i > 0 and stretch.first <= stretches[i - 1].last { return false }
   }

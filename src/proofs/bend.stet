@@ -8,6 +8,7 @@ proof fn inside_is_a_run(sections: [Section], span: Span, from: Int, to: Int) {
 
   claim sections[from..to] == sections.filter(section => span.first < section.distance < span.last)
 
+  // The filter keeps all of the run, and nothing on either side of it.
   (before, run, after) = (sections[..from], sections[from..to], sections[to..])
   prove sections == before + run + after
   filter_none(before, section => span.first < section.distance < span.last)
