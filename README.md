@@ -2,7 +2,8 @@
 
 Packs scans of naturally curved logs so small that a whole yard fits on a tablet. Each log becomes a
 bending center line, a few sections of six waves each, and separate patches for knots and hollows.
-From the packed stock it draws sections and reports cautious diameters at any distance.
+From the packed stock it draws sections, reports cautious diameters at any distance, and finds the
+logs that will give a beam.
 
 Build it with `stet release -o out/timber`. All lengths are in millimeters.
 
@@ -15,8 +16,37 @@ Build it with `stet release -o out/timber`. All lengths are in millimeters.
 
 `pack` and `check` take any number of scan files. With no distances, `diameter` and `draw` use the
 first ring, the marked stations and the last ring. Put `--` before a label that begins with a dash.
-The exit code is 1 if a scan, a stock file, a label or a distance is refused or a check fails, and 2
-for a wrong option or a file that can't be read or written.
+The exit code is 1 if a scan, a stock file, a label or a distance is refused, a check fails or a
+search finds nothing, and 2 for a wrong option or a file that can't be read or written.
+
+## Finding a beam
+
+    timber find STOCK LENGTH DIAMETER [--min-rise MM] [--max-rise MM] [--max-wander MM]
+
+This looks for a beam 3,600 long and 280 thick, arched by 120 to 150. It then draws the second piece
+that was found, with sections at its start, its middle and its end.
+
+    $ out/timber find yard.stock 3600 280 --min-rise 120 --max-rise 150
+    keyaki 1	0 to 3600	diameter 292.4	rise 143	wander 9
+    keyaki 3	390 to 3990	diameter 299	rise 120	wander 5
+    $ out/timber draw yard.stock 'keyaki 3' 390 2190 3990 > beam.svg
+
+A piece runs LENGTH along the bed. Starts are tried at a log's first ring and every 10 mm after it,
+and no piece ends past the last ring.
+- Its **diameter** is the least that `diameter` tells from its start to its end, both included.
+- Stretch a string between the ends of its center line. Its **rise** is the farthest that the center
+  line gets from the string's line, in any direction. The crown is the first place that's that far.
+- Picture a flat board with its edge along the string, reaching out through the crown. The **wander**
+  is the farthest that the center line gets from it: to either side, or behind its edge.
+
+Rise and wander are rounded to the nearest millimeter, a half upward, before they're compared. A
+number that equals its limit fits. Each log that has a piece gets one line, with tabs between the
+fields. It gives the piece that leaves the longest single offcut, counting to the log's own ends, and
+the earliest of equals. Lines go from the thinnest piece to the thickest, and equals keep the stock's
+order. `find` needs no scans, and reads stock files of either version.
+
+**Knots and stations aren't considered,** so look at the drawing. **A kerf or a gap in a scan lowers
+the diameter,** so a usable log may be passed over.
 
 ## Scan files
 
@@ -71,15 +101,16 @@ Pack older stock again to mend its drawings.
 ## Size and speed
 
 On four cores, 504 made-up logs of 6 m (109 million points, in 1.3 GB of text) pack into 360 KB in
-about 7 seconds, using 70 MB of memory. Drawing one takes a hundredth of a second. Keep the
-tolerance above the bark's roughness: each point that's rougher takes a patch of its own, and at
-0.5 mm those logs are over a hundred times as large. One log with 3,000 points a ring, whose bark
-varies by 2 mm, takes about 3 seconds and 2.4 MB at the default tolerance.
+about 7 seconds, using 70 MB of memory. Drawing one takes a hundredth of a second, and searching
+them all about a tenth. Keep the tolerance above the bark's roughness: each point that's rougher
+takes a patch of its own, and at 0.5 mm those logs are over a hundred times as large. One log with
+3,000 points a ring, whose bark varies by 2 mm, takes about 3 seconds and 2.4 MB at the default
+tolerance.
 
 ## What's proved, checked and tested
 
-The proofs are about calls that finish. That packing, checking and drawing never crash or hang is
-only tested.
+The proofs are about calls that finish. That packing, checking, drawing and searching never crash or
+hang is only tested.
 
 **Proved**
 - Every scanned point is within the tolerance of the packed surface, along its measuring direction,
@@ -106,6 +137,13 @@ only tested.
   tested.
 - A well-formed log is only refused for one of its rings that doesn't pack alone at that tolerance,
   and the refusal names that ring. Printing the message is only tested.
+- A piece that `find` offers is as long as was asked, lies within the scanned rings and keeps every
+  limit. Its diameter is the least that's told along it, and no ring in it measured thinner. Its rise
+  and wander are the ones defined above, taken at the stored sections between its ends. The proof
+  takes those ends as the program works them out, and takes the line to run straight in between.
+- Every log with a piece that fits, at a start that's tried, is offered once. Its piece is the first
+  with the longest offcut, and thinner pieces come first. The order of equals, passing the command
+  line's numbers to the search, and printing the lines are only tested.
 - Only `pack` saves a file. It saves at most once, and never if it refuses a scan or a log.
 - No bytes can crash the decoding of a stock file.
 
@@ -117,6 +155,8 @@ only tested.
 - That the decoded surface is the one that FORMAT.md describes. A second reader in Python finds the
   points within the tolerance, with nothing to spare for rounding, on smooth, rough, kerfed and
   cracked logs. A reader has to round as FORMAT.md says, since floating point can miss a crack.
+- What `find` prints, against a plain search in Python with exact fractions, on both versions of the
+  file, and that it takes under two seconds for 500 logs.
 - A ring's middle, against a plain version that shares no code with the real one.
 - That packing succeeds, even with rough bark, a crack or a kerf, keeps few sections, and puts knots
   in patches. All test logs are made up. A kerf that's scanned very finely, or packed at a tolerance
