@@ -2,7 +2,8 @@
 
 ## Open questions about the spec
 
-None.
+- May a drawing replace a scan? The ticket says that any file with FILE's name is replaced, but rule
+  6 says that no command writes over a scan. Rule 6 is kept, so `draw -o` refuses a scan.
 
 ## Rules that must always hold
 
@@ -23,6 +24,9 @@ None.
 10. A piece that I'm offered is as long as I asked, lies within the scanned rings, and keeps every
     limit that I gave. No ring in it measured thinner than its line says.
 11. No log is left out if a piece fits at one of the starts that are tried.
+12. A saved drawing is whole, and is the same as the printed one.
+13. A `draw` that fails leaves the file under that name as it was, and makes none if there was none.
+14. A drawing never replaces the stock file that it's drawn from, by any of that file's names.
 
 ## Other rules
 
@@ -66,6 +70,10 @@ None.
   stock, and `check` once it has read the file without refusing it, once for each file.
 - `pack` won't replace one of its inputs, or any file that begins with a `log` line after its blank
   lines and comments. It replaces any other file that it can read.
+- `draw -o` tells a scan in the same way, and refuses it with "FILE: the drawing would replace a
+  scan" and exit code 1. It replaces any other file that it can read, even another stock file.
+- `draw` looks at the stock file, the label and the distances before it looks at FILE, so if both
+  are wrong, theirs is the message.
 - Labels have to differ within a stock, and are matched byte for byte. Labels and station names
   can't hold control characters, such as tabs. A drawing shows U+FFFE and U+FFFF as U+FFFD.
 - Stations keep their order and may share a distance. A number keeps its value but not its spelling,
