@@ -27,13 +27,18 @@ type Command =
   | pack(scans: Files, PackOptions)  // pack the logs of some scan files into one stock file
   | list(stock: cli.File)  // list each log with its length and stations
   | diameter(stock: cli.File, label: Text, distance: List<Millimeters>)  // print cautious diameters
-  | draw(stock: cli.File, label: Text, distance: List<Millimeters>)  // print sections as SVG
+  // print sections as SVG, or save them
+  | draw(stock: cli.File, label: Text, distance: List<Millimeters>, DrawOptions)
   | check(stock: cli.File, scans: Files)  // check a stock file against its scans
   | find(stock: cli.File, length: Length, diameter: Limit, FindOptions)  // find logs for a beam
 
 data PackOptions {
   out: cli.File,                        // the stock file to write
   tolerance: ToleranceMillimeters = 2,  // how far the surface may be from a scanned point
+}
+
+data DrawOptions {
+  out: cli.File?,  // save the drawing under this name, and print nothing
 }
 
 data FindOptions {
@@ -51,6 +56,7 @@ type ToleranceMillimeters = Millimeters where 0.001 <= it <= 100_000, "must be 0
 
 Command is cli.Cli
 PackOptions is cli.Cli { out as "-o --out STOCK", tolerance as "-t --tolerance MM" }
+DrawOptions is cli.Cli { out as "-o --out FILE" }
 
 FindOptions is cli.Cli {
   min_rise as "--min-rise MM", max_rise as "--max-rise MM", max_wander as "--max-wander MM"
@@ -78,7 +84,9 @@ fn main() -> u8 {
 }
 
 fn run(command: Command) {
-  claim if command is not :pack(..) { io.save_or_print never called }
+  claim if command is not (:pack(..) | :draw(_, _, _, DrawOptions { out: some(_) })) {
+    io.save_or_print never called
+  }
 
   // Output only goes by calls that fail when it is lost.
   claim never uses Console except [io.save_or_print, io.with_stdout]
@@ -90,10 +98,7 @@ fn run(command: Command) {
       log = read_log(file, label)
       print(reports.diameters(log, places(log, asked)))
     }
-    :draw(file, label, asked) => {
-      log = read_log(file, label)
-      print(drawing.sheet(log, places(log, asked)))
-    }
+    :draw(file, label, asked, options) => draw(file, label, asked, options.out)
     :check(file, scans) => check(file, scans)
     :find(file, length, diameter, options) => find(file, Beam {
       length: length.units,
@@ -164,6 +169,23 @@ fn pack_batch(batch: [Scan], tolerance: Tolerance) -> List<Log> {
     if audit.stray_point(log, scanned) is not none { panic("a point is out of tolerance") }
     log
   })
+}
+
+fn draw(stock_file: cli.File, label: Str, asked: [Millimeters], out: cli.File?) {
+  claim if out is none { io.save_or_print never called }
+
+  log = read_log(stock_file, label)
+  sheet = drawing.sheet(log, places(log, asked))
+  file = out else return print(sheet)
+  if io.is_same_file(stock_file.path(), file.path()) {
+    fail Refusal { message: "{file.text()}: the drawing would replace the stock file" }
+  }
+
+  if holds_scan(file) {
+    fail Refusal { message: "{file.text()}: the drawing would replace a scan" }
+  }
+
+  io.save_or_print(file.path(), add => add(sheet))
 }
 
 fn check(stock_file: cli.File, scans: [cli.File]) {

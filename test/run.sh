@@ -57,3 +57,46 @@ code=0
 "$PROGRAM" check stock scan > /dev/full 2> message || code=$?
 test "$code" = 2
 grep -q 'the disk is full$' message
+
+# A saved drawing is the printed one, and a link to it stays a link.
+"$PROGRAM" draw stock a > printed
+ln -s beam latest
+for name in beam latest; do
+  echo old > beam
+  "$PROGRAM" draw stock a -o $name > message 2>&1
+  test ! -s message
+  cmp beam printed
+done
+test -L latest
+"$PROGRAM" draw stock a -o /dev/stdout | cmp - printed
+
+# It doesn't replace its stock file or a scan by another of their names.
+cp stock stock_before
+ln stock stock_hard
+ln -s stock stock_soft
+for pair in 'stock -o stock_hard' 'stock -o stock_soft' 'stock_soft -o stock' '/dev/stdin -o stock'; do
+  code=0
+  "$PROGRAM" draw $pair a < stock 2> message || code=$?
+  test "$code" = 1
+  grep -qx "timber: ${pair##* }: the drawing would replace the stock file" message
+  cmp stock stock_before
+done
+
+for name in hard soft; do
+  code=0
+  "$PROGRAM" draw stock a -o $name 2> message || code=$?
+  test "$code" = 1
+  grep -qx "timber: $name: the drawing would replace a scan" message
+  cmp scan before
+done
+
+# No folder is made or replaced.
+mkdir folder
+for name in folder shed/ shed/beam; do
+  code=0
+  "$PROGRAM" draw stock a -o $name 2> message || code=$?
+  test "$code" = 2
+  grep -q "^timber: \"$name\": " message
+  test -d folder
+  test ! -e shed
+done

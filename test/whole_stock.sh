@@ -13,3 +13,5 @@ yard | "$PROGRAM" check stock /dev/stdin > verdicts
 test "$(grep -c 'ok$' verdicts)" = 40
 "$PROGRAM" draw stock 'shed 20 keyaki 2' > sheet.svg
 python3 -c 'import xml.etree.ElementTree as xml; xml.parse("sheet.svg")'
+"$PROGRAM" draw stock 'shed 20 keyaki 2' -o saved.svg
+cmp saved.svg sheet.svg
