@@ -185,7 +185,23 @@ fn draw(stock_file: cli.File, label: Str, asked: [Millimeters], out: cli.File?) 
     fail Refusal { message: "{file.text()}: the drawing would replace a scan" }
   }
 
-  io.save_or_print(file.path(), add => add(sheet))
+  save_drawing(file, sheet)
+}
+
+// A save ends by syncing the folder, so a disk can fail it when the old file is already gone. It's
+// too late for `draw` to fail then, so it saves again, and warns if that doesn't work either.
+fn save_drawing(file: cli.File, sheet: Str) {
+  io.save_or_print(file.path(), add => add(sheet)) catch e {
+    if e.reason is not :other or not holds(file, sheet) { fail e }
+    io.save_or_print(file.path(), add => add(sheet)) catch again {
+      io.print_error("timber: {again}; the drawing is saved, but may not outlast a power cut")
+    }
+  }
+}
+
+fn holds(file: cli.File, text: Str) -> Bool {
+  stat = io.stat(file.path()) else return false
+  stat.kind is :file and stat.size == text.size and io.read(file.path()) == text.bytes
 }
 
 fn check(stock_file: cli.File, scans: [cli.File]) {

@@ -1,7 +1,7 @@
 // These tests run the real main on a simulated machine.
 import shlex
-import server/scenarios { CommandResult, check_all_or_nothing, main_host, run_command }
-import server/scenarios { read_file, read_file_bytes, write_file }
+import server/scenarios { CommandResult, check_all_or_nothing, check_concurrent, power_loss }
+import server/scenarios { main_host, read_file, read_file_bytes, run_command, write_file }
 import ./plain_measure
 import ./record { Label, StationName }
 import ./sample_logs { Knot, Tree }
@@ -479,11 +479,63 @@ test "a drawing that can't be written says why, and changes no file" with scenar
   })
 }
 
-test "whatever fails, a saved drawing is the old one or the new one" with scenarios {
+// This takes any exit code of 0 to outlast a power cut, even with a warning that it may not. So the
+// disk's errors are left to the next test.
+test "after a kill or a power cut, a drawing is the old one or the new one" with scenarios {
   with_stock(() => {
     if each(true, false) { write_file("beam", "the old drawing") }
-    check_all_or_nothing("draw stock pine 0 -o beam")
+    check_all_or_nothing("draw stock pine 0 -o beam", except: [:error])
   })
+}
+
+test "whatever fails, a drawing is whole, and lasts if it was saved with no warning"
+    with scenarios {
+  with_stock(() => {
+    if each(true, false) { write_file("beam", "the old drawing") }
+    (before, sheet) = (read_file("beam"), printed_drawing("stock pine 0"))
+    saving = simulate(() => run_command("draw stock pine 0 -o beam"))
+    power_loss()
+    is_promised = saving.exit_code == 0 and not saving.stderr.contains("may not outlast")
+    expect read_file("beam") == sheet or (read_file("beam") == before and not is_promised)
+  })
+}
+
+test "wherever the disk fails, a draw saves all of its drawing or fails and changes nothing"
+    with scenarios {
+  with_stock(() => {
+    if each(true, false) { write_file("beam", "the old drawing") }
+    (before, sheet) = (read_file("beam"), printed_drawing("stock pine 0"))
+    failing: List<Int> = [each(0..10), each(0..10)]
+    main_host().edit_disk(disk => { disk.failing_changes = failing })
+    saving = run_command("draw stock pine 0 -o beam")
+    if saving.exit_code == 0 {
+      expect read_file("beam") == sheet
+    } else {
+      expect saving.exit_code == 2 and read_file("beam") == before
+    }
+  })
+}
+
+// The first sync is the drawing's, and the second its folder's.
+test "a disk that stops syncing fails the draw, or is warned of if the drawing is in place"
+    with scenarios {
+  with_stock(() => {
+    trouble = "timber: \"beam\": the system reported an error"
+    warning = "{trouble}; the drawing is saved, but may not outlast a power cut\n"
+    (syncs, expected) = each(
+      (0, CommandResult { exit_code: 2, stderr: "{trouble}\n" }),
+      (1, CommandResult { stderr: warning }),
+      (2, CommandResult {}),
+    )
+
+    main_host().edit_disk(disk => { disk.syncs_before_failure = syncs })
+    expect run_command("draw stock pine 0 -o beam") == expected
+    expect read_file("beam") == if syncs == 0 { none } else { printed_drawing("stock pine 0") }
+  })
+}
+
+test "of two drawings that are saved under one name at once, one is kept whole" with scenarios {
+  with_stock(() => check_concurrent("draw stock pine 0 -o beam", "draw stock '欅 12' -o beam"))
 }
 
 // A log that's sawn on two sides. Each ring has a crack in its top, a little to one side.
