@@ -173,6 +173,19 @@ fn pack_batch(batch: [Scan], tolerance: Tolerance) -> List<Log> {
 
 fn draw(stock_file: cli.File, label: Str, asked: [Millimeters], out: cli.File?) {
   claim if out is none { io.save_or_print never called }
+  claim if fails Refusal(_) { io.save_or_print never called }
+  claim if succeeds and out is not none { save_drawing returned _ and print never called }
+
+  // What's printed or saved is the sheet, and it's only saved once the name has been found safe.
+  claim before print(text) { drawing.sheet returned text }
+  claim before save_drawing(file, text) {
+    out == file
+      and drawing.sheet returned text
+      and io.is_same_file(stock_file.path(), file.path()) returned false
+      and holds_scan(file) returned false
+  }
+
+  claim never uses files except [files.read, save_drawing]
 
   log = read_log(stock_file, label)
   sheet = drawing.sheet(log, places(log, asked))
@@ -191,6 +204,8 @@ fn draw(stock_file: cli.File, label: Str, asked: [Millimeters], out: cli.File?) 
 // A save ends by syncing the folder, so a disk can fail it when the old file is already gone. It's
 // too late for `draw` to fail then, so it saves again, and warns if that doesn't work either.
 fn save_drawing(file: cli.File, sheet: Str) {
+  claim before io.save_or_print(path, _) { path == file.path() }
+
   io.save_or_print(file.path(), add => add(sheet)) catch e {
     if e.reason is not :other or not holds(file, sheet) { fail e }
     io.save_or_print(file.path(), add => add(sheet)) catch again {
