@@ -11,13 +11,26 @@ Build it with `stet release -o out/timber`. All lengths are in millimeters.
     out/timber pack yard.scan -o yard.stock -t 2         # the tolerance is 2 unless you say
     out/timber list yard.stock
     out/timber diameter yard.stock 'keyaki 1' 1200 2400.5
-    out/timber draw yard.stock 'keyaki 1' > keyaki.svg
+    out/timber draw yard.stock 'keyaki 1' -o keyaki.svg
     out/timber check yard.stock yard.scan                # compares the stock with its scans
 
 `pack` and `check` take any number of scan files. With no distances, `diameter` and `draw` use the
 first ring, the marked stations and the last ring. Put `--` before a label that begins with a dash.
 The exit code is 1 if a scan, a stock file, a label or a distance is refused, a check fails or a
 search finds nothing, and 2 for a wrong option or a file that can't be read or written.
+
+## Saving a drawing
+
+    timber draw STOCK LABEL [DISTANCE...] [-o FILE]
+
+With `-o FILE` or `--out FILE`, `draw` prints nothing, and FILE gets just what it would have printed.
+The name is used as you give it, and no folder is made. For a name that begins with a dash, write
+`./-name`. A file that has that name is replaced with no question asked, **unless it's the stock file
+that's being read, or a scan.** Those are refused, with exit code 1.
+
+A `draw` that fails leaves the old file as it was, and makes none if there was none. If a disk keeps
+failing once the new drawing is in place, `draw` warns that it may not outlast a power cut, and exits
+with 0. If it can't even read the drawing back, it exits with 2, and FILE may be the whole new one.
 
 ## Finding a beam
 
@@ -29,7 +42,7 @@ that was found, with sections at its start, its middle and its end.
     $ out/timber find yard.stock 3600 280 --min-rise 120 --max-rise 150
     keyaki 1	0 to 3600	diameter 292.4	rise 143	wander 9
     keyaki 3	390 to 3990	diameter 299	rise 120	wander 5
-    $ out/timber draw yard.stock 'keyaki 3' 390 2190 3990 > beam.svg
+    $ out/timber draw yard.stock 'keyaki 3' 390 2190 3990 -o beam.svg
 
 A piece runs LENGTH along the bed. Starts are tried at a log's first ring and every 10 mm after it,
 and no piece ends past the last ring.
@@ -144,7 +157,11 @@ hang is only tested.
 - Every log with a piece that fits, at a start that's tried, is offered once. Its piece is the first
   with the longest offcut, and thinner pieces come first. The order of equals, passing the command
   line's numbers to the search, and printing the lines are only tested.
-- Only `pack` saves a file. It saves at most once, and never if it refuses a scan or a log.
+- Only `pack` and `draw -o` save a file. `pack` saves at most once, and never if it refuses a scan or
+  a log.
+- `draw -o` saves nothing if it refuses the stock file, the label, a distance or the name. It saves
+  only to FILE, and only after finding that FILE is neither the stock file nor a scan. Telling those
+  files, and that the bytes which reach the disk are the printed ones, are only tested.
 - No bytes can crash the decoding of a stock file.
 
 **Checked on every pack, before anything is saved**
@@ -167,6 +184,7 @@ hang is only tested.
 - That keeping to the limit between points adds no more than a quarter to a log, or 200 bytes.
 - That damaged stock files are refused, that a scan is never written over, and that a crash or a
   failing disk leaves the old file or the new one.
+- That a saved drawing is whole, and that a `draw` that can't write leaves the old file as it was.
 - Reading the command line's numbers, and the warning of a scan that's cut short.
 - The drawings, that the side views follow the rings, and that they show real knots and hollows.
   On rough bark, a section's outline can pass about 2 pixels from a scanned point.
