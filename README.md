@@ -122,47 +122,58 @@ tolerance.
 
 ## What's proved, checked and tested
 
-The proofs are about calls that finish. That packing, checking, drawing and searching never crash or
-hang is only tested.
-
 **Proved**
-- Every scanned point is within the tolerance of the packed surface, along its measuring direction,
-  whatever patches and caps the log is given. The proof takes the waves, a patch's shape and a
-  point's direction as the program works them out.
-- `check` passes a log just when its label, length and stations match the scan, each point is within
-  the tolerance, and no ring is told thicker than it measures. Finding the log and printing the
-  verdict are only tested.
-- At a scanned ring, a packed log's diameter is never more than the ring measured, and at most twice
-  the tolerance less. Between two rings it's never more than the thinner one measured.
-- What a ring measures is true of its points. Calipers at any angle open at least that far, and no
-  way from a point through the middle is shorter. One of those is less than 0.1 mm more, unless the
-  outline doesn't go round the middle. Finding the middle is only tested. A neck that's off the
-  middle, as in a fork, isn't measured.
-- A packed log's surface keeps to the limit above, in every direction and at every distance from its
-  first ring to its last. This takes the waves and a point's direction as the program works them out.
-  Each corner of a section's outline, and of every cut that the side views are made from, is on that
-  surface. Choosing the cuts and the corners, placing them and making the SVG are only tested.
-- A scan's numbers are read exactly, or refused if they're too fine or too large. A length that's
-  written out as millimeters has exactly its value.
-- Each line of a scan that's accepted adds just what it says to its log: the label, the length, a
-  station, a ring or a point. Packing doesn't change the label, length or stations. Splitting a file
-  into lines, accepting every good scan, gathering the logs and laying out what's printed are only
-  tested.
-- A well-formed log is only refused for one of its rings that doesn't pack alone at that tolerance,
-  and the refusal names that ring. Printing the message is only tested.
-- A piece that `find` offers is as long as was asked, lies within the scanned rings and keeps every
-  limit. Its diameter is the least that's told along it, and no ring in it measured thinner. Its rise
-  and wander are the ones defined above, taken at the stored sections between its ends. The proof
-  takes those ends as the program works them out, and takes the line to run straight in between.
+
+*The surface*
+- Every scanned point is within the tolerance of the packed surface, along its measuring direction.
+- From the first ring to the last, no knot or hollow goes beyond the limit in "Between the scanned
+  points". Every corner of the outlines that a drawing is made from lies on that surface.
+
+*Diameters*
+- At a scanned ring, you're never told more than the ring measured, and at most twice the tolerance
+  less. Between two rings, you're never told more than the thinner one measured.
+- What a ring measures is never more than calipers would give at any angle, or than the way from any
+  scanned point through its middle to the far side. It's within 0.1 mm of the smallest of those,
+  unless the ring's outline doesn't go round its middle. A neck that's off the middle, as in a fork,
+  isn't measured.
+
+*Reading, packing and checking*
+- Each line of a scan that's accepted adds just what it says to its log. Its numbers are read exactly,
+  or refused if they're too fine or too large.
+- Packing doesn't change a label, a length or a station, and no length is rounded when it's printed.
+- If each ring of a log packs alone, the log isn't refused at that tolerance. A refusal names a ring
+  that doesn't pack alone.
+- `check` passes a log if, and only if, its label, length and stations match the scan, each point is
+  within the tolerance, and no ring is told thicker than it measures.
+
+*Finding a beam*
+- A piece that's offered is as long as you asked, lies within the scanned rings and keeps your limits.
+  Its diameter is the least that's told along it, and no ring in it measured thinner.
+- Its rise and wander are those of the packed center line, as "Finding a beam" defines them.
 - Every log with a piece that fits, at a start that's tried, is offered once. Its piece is the first
-  with the longest offcut, and thinner pieces come first. The order of equals, passing the command
-  line's numbers to the search, and printing the lines are only tested.
-- Only `pack` and `draw -o` save a file. `pack` saves at most once, and never if it refuses a scan or
-  a log.
-- `draw -o` saves nothing if it refuses the stock file, the label, a distance or the name. It saves
-  only to FILE, and only after finding that FILE is neither the stock file nor a scan. Telling those
-  files, and that the bytes which reach the disk are the printed ones, are only tested.
-- No bytes can crash the decoding of a stock file.
+  with the longest offcut, and thinner pieces come first.
+
+*Files*
+- Only `pack` and `draw -o` save a file, and neither saves anything if it refuses what it was given.
+  `pack` saves at most once.
+- `draw -o` saves only to FILE, and only after checking that FILE isn't the stock file or a scan.
+- A damaged stock file can't crash the decoding.
+
+**Where the proofs stop**
+- **No proof says that the center line or the waves follow the wood.** So a rise or a wander can be
+  wrong, and sound wood can be drawn as knots, with every rule above kept. That's known to happen to
+  wood that's about three times as deep as it's wide, or flatter: a straight log hewn to 400 by 120
+  is given a rise of 64. A large knot can also count as a bend, if it's in the first or the last
+  ring, or the rings are over 150 mm apart.
+- The proofs trust the program's own arithmetic for the waves, a patch's shape, a point's direction,
+  a ring's middle, and the center line between two stored sections.
+- They don't cover how input reaches those rules or how answers are shown: reading the command line,
+  splitting a scan into lines, accepting every good scan, gathering the logs and finding one by its
+  label, laying out what's printed, and choosing and drawing the outlines. Those are only tested.
+- They don't cover the disk. Recognizing a scan or the stock file, and which bytes are saved, are only
+  tested. If a disk fails at the last moment, `pack` can exit with 2 although the new stock file has
+  replaced the old one.
+- They're about runs that finish. That no command crashes or hangs is only tested.
 
 **Checked on every pack, before anything is saved**
 - The stock file's bytes read back as exactly the logs that were packed.
@@ -172,19 +183,19 @@ hang is only tested.
 - That the decoded surface is the one that FORMAT.md describes. A second reader in Python finds the
   points within the tolerance, with nothing to spare for rounding, on smooth, rough, kerfed and
   cracked logs. A reader has to round as FORMAT.md says, since floating point can miss a crack.
-- What `find` prints, against a plain search in Python with exact fractions, on both versions of the
-  file, and that it takes under two seconds for 500 logs.
+- What `find` prints, including the order of equally thick pieces, against a plain search in Python
+  with exact fractions, on both versions of the file. Also that 500 logs take under two seconds.
 - A ring's middle, against a plain version that shares no code with the real one.
 - That packing succeeds, even with rough bark, a crack or a kerf, keeps few sections, and puts knots
   in patches. All test logs are made up. A kerf that's scanned very finely, or packed at a tolerance
   of 1 mm or less, may be refused.
 - That the waves follow the bark, that none of it is shaded beside a kerf or a crack, and that the
   cut is drawn to within twice the tolerance of its depth. The logs for that are 120 to 500 mm thick,
-  with 24 to 360 points of bark in a ring. No proof says that the waves are near the wood.
+  with 24 to 360 points of bark in a ring.
 - That keeping to the limit between points adds no more than a quarter to a log, or 200 bytes.
 - That damaged stock files are refused, that a scan is never written over, and that a crash or a
   failing disk leaves the old file or the new one.
 - That a saved drawing is whole, and that a `draw` that can't write leaves the old file as it was.
-- Reading the command line's numbers, and the warning of a scan that's cut short.
+- The warning of a scan that's cut short.
 - The drawings, that the side views follow the rings, and that they show real knots and hollows.
   On rough bark, a section's outline can pass about 2 pixels from a scanned point.
