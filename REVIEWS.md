@@ -93,3 +93,95 @@ Each of these was tried. README.md or NOTES.md allows it or names it as a gap, b
 - Bent, rough, square, half-scanned and hollow logs, and stray points, against their known centers.
 - Logs of up to 3 million points. The slowest took 42 seconds, with a kerf, a ridge and an identical
   ring every 1 mm. With a scanner's noise, logs like it took under 6.
+
+## 2027-01-09, of b84637c
+
+This looked where the review above didn't. The code hasn't changed since, so its two bugs still stand.
+
+### Bugs
+
+Both use this split.py. It prints a straight, round log, 500 thick and 6 m long, with a V-shaped
+split along it, like a relief kerf that has opened as it dried. Every ring is the same shape, give or
+take the noise.
+
+    import random, sys
+    from math import cos, sin, tau
+    width, depth, step, noise = map(float, sys.argv[1:])
+    random.seed(1)
+    ring = [(250 * cos(tau * i / 360), 250 * sin(tau * i / 360)) for i in range(360)]
+    ring = [(x, y) for x, y in ring if x < 0 or abs(y) > width / 2]
+    for i in range(int(depth / step)):
+        ring += [(249 - i * step, side * width / 2 * (1 - i * step / depth)) for side in (-1, 1)]
+    print("log split\nlength 6000")
+    for d in range(0, 6001, 10):
+        print("ring", d)
+        for x, y in ring:
+            print(f"{x + random.uniform(-noise, noise):.1f} {y + random.uniform(-noise, noise):.1f}")
+
+**1. A straight, round log with a wide, deep split is given a false bend.**
+
+    $ python3 split.py 50 230 3 0.3 > split.scan
+    $ timber pack split.scan -o split.stock
+    $ timber find split.stock 6000 200
+    split	0 to 6000	diameter 273.4	rise 13	wander 4
+    $ timber find split.stock 3600 200 --max-rise 5
+    timber: no log has such a piece
+
+The right answer is a rise and a wander of about 0, since the log is straight and SPEC.md says that
+the command "follows each log's center". So a straight beam isn't found, with no warning, and `check`
+says ok. The stored center's x is -11.75 at the ring at 170, and -0.25 at 350. A split 35 wide also
+gets a rise of 13, where those 20 to 30 wide get 1. Of 1,200 straight logs with random splits, 65 got
+a rise of 6 to 21, and none of those had a split of 20 or less. Unlike the hewn log above, this wood
+is round, so README.md's warning doesn't cover it.
+
+**2. One log with a split about 40 wide takes minutes to pack.**
+
+    $ python3 split.py 40 80 1 0.3 > split.scan
+    $ time timber pack split.scan -o split.stock
+
+NOTES.md says that a log of 6 m with a ring every 10 mm packs within ten seconds, even with a kerf and
+3,000 points a ring. This one has 511 points a ring. The release build took **102 seconds** on an idle
+machine, and 162 with `-t 5`, printing nothing meanwhile. With a split 30 or 50 wide, it takes about a
+second or less. The stock file passes `check`.
+
+It doesn't need so fine a scan. With four packs running at once, `40 120 3 0.3` took 23 seconds,
+`40 230 3 0.3` took 30, and `25 230 3 0.3` took 27. That last is narrow enough for NOTES.md to call it
+a cut. A bent, tapered log with a split 40 wide took 32.
+
+### For the owner to decide
+
+Each was tried. No rule forbids it, but it could hurt.
+
+- **A log that's hollow inside is told as thick as its cavity, and drawn with a solid heart.** If the
+  rings hold the inner wall too, a 400 log with a 360 cavity is told as 359.2, and `find` offers its
+  20 mm shell for a beam of 350. With a cavity of only 60, it's told as 59.3.
+- **A wide split draws wood that isn't there.** In bug 1's log, the top view reaches 303 from the axis
+  near 6000, where no point is beyond about 250. README.md's limit is taken from the waves, and it
+  only promises clean bark beside a kerf up to 20 wide.
+- **A kerf needn't be very finely scanned to refuse the whole pack.** `20 230 2 0.2`, with a point
+  every 2 mm, is refused at tolerances of 2 and 3. It packs at 5.
+- **A yard of rough logs may not fit a tablet's memory.** I repeated one log of
+  `make_scan.py 1 10 360 1.5` 500 times, in a stock file of 68 MB. `find` took 2.6 seconds and 1.7 GB.
+  With 3,000 points a ring and 2 mm of noise, the file was 289 MB, one `diameter` took 3.3 GB, and
+  `find` took 7 seconds and 6 GB.
+- **A drawing's scale bar is only right for its sections, and doesn't say so.** For README.md's
+  keyaki 1, 100 mm is 63 pixels on the bar and 15 in the side views. A bow that's measured against the
+  bar reads about a quarter of its size.
+- **A slanted end counts as a bend.** A straight 300 log whose first 290 mm are sawn off at 45° has a
+  rise of 66 over its whole length. Its diameter of 9.5 does give it away.
+- **A scan that `pack` can't read may be written over.** `pack -o` replaced one in UTF-16, and those
+  with a tab or a full-width space after `log`.
+
+### Tried, with nothing found
+
+- Thirty labels and station names, with markup, dashes, keywords, spaces at the ends, joiners and
+  variation selectors, through `pack`, `list` and `draw`. Two were refused for control characters.
+- Scans with CR LF, bare CRs, a byte-order mark in the middle, trailing zero bytes and a length of 0.
+- Writing onto the stock file or a scan through /dev/stdin, /dev/stdout, a trailing slash or `..`,
+  closed and full output streams, and the largest and smallest numbers on the command line.
+- Sixty packs to one name while `list` read it, a pack killed as it saved, and a pack on one core.
+- The rise of tapered, twisted, elbowed, fluted, square, halved and quartered logs, one 90 m off the
+  axis, rings of 3 to 24 points, rings with up to half their points missing, and tolerances from 0.1
+  to 50.
+- The time to pack 600 logs that were grooved, split, hewn or many-sided. Only those with a split 40
+  wide took over ten seconds.
