@@ -244,6 +244,26 @@ test "whatever fails, the stock file is the old one or the new one" with scenari
   with_stock(() => check_all_or_nothing("pack pine -o stock", reads: ["list stock"]))
 }
 
+// The first sync is the stock file's, and the second its folder's.
+test "a disk that stops syncing fails the pack, or is warned of if the stock is in place"
+    with scenarios {
+  with_stock(() => {
+    summary = run_command("pack pine -o new").stderr
+    trouble = "timber: \"stock\": the system reported an error"
+    warning = "{trouble}; the stock is saved, but may not outlast a power cut\n"
+    (syncs, expected) = each(
+      (0, CommandResult { exit_code: 2, stderr: "{trouble}\n" }),
+      (1, CommandResult { stderr: warning + summary }),
+      (2, CommandResult { stderr: summary }),
+    )
+
+    kept = read_file_bytes(if syncs == 0 { "stock" } else { "new" })
+    main_host().edit_disk(disk => { disk.syncs_before_failure = syncs })
+    expect run_command("pack pine -o stock") == expected
+    expect read_file_bytes("stock") == kept
+  })
+}
+
 test "a file that isn't sound stock is refused" with scenarios {
   with_stock(() => {
     expect run_command("list pine") == refused("pine: it isn't a stock file")
