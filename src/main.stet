@@ -71,6 +71,9 @@ type Ending = line_break | mid_line
 // The one way that a file is changed is by a save, which writes all or nothing.
 claim never uses files except [files.read, io.save_or_print]
 
+// And every save is one that copes with a disk that fails once the old file is gone.
+claim never uses files except [files.read, save_drawing]
+
 fn main() -> u8 {
   command = cli.read<Command>("timber") catch e { return cli.report(e) }
   run(command) catch e {

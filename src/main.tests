@@ -244,6 +244,23 @@ test "whatever fails, the stock file is the old one or the new one" with scenari
   with_stock(() => check_all_or_nothing("pack pine -o stock", reads: ["list stock"]))
 }
 
+test "wherever the disk fails, a pack saves all of its stock or fails and changes nothing"
+    with scenarios {
+  with_stock(() => {
+    expect run_command("pack pine -o new").exit_code == 0
+    name = each("stock", "unused")
+    before = read_file_bytes(name)
+    failing: List<Int> = [each(0..10), each(0..10)]
+    main_host().edit_disk(disk => { disk.failing_changes = failing })
+    packing = run_command("pack pine -o {name}")
+    if packing.exit_code == 0 {
+      expect read_file_bytes(name) == read_file_bytes("new")
+    } else {
+      expect packing.exit_code == 2 and read_file_bytes(name) == before
+    }
+  })
+}
+
 // The first sync is the stock file's, and the second its folder's.
 test "a disk that stops syncing fails the pack, or is warned of if the stock is in place"
     with scenarios {
