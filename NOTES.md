@@ -74,8 +74,9 @@
   scan" and exit code 1. It replaces any other file that it can read, even another stock file.
 - `draw` looks at the stock file, the label and the distances before it looks at FILE, so if both
   are wrong, theirs is the message.
-- If the disk fails once a drawing has taken the old file's place, it's saved again. If that fails
-  too, `draw` warns that it may not outlast a power cut, and exits with 0, so as to keep rule 13.
+- If the disk fails once a stock file or a drawing has taken the old file's place, it's saved again.
+  If that fails too, the command warns that it may not outlast a power cut, and exits with 0, so as
+  to keep rules 6 and 13. Their one exception is a disk that can't even read the file back.
 - Labels have to differ within a stock, and are matched byte for byte. Labels and station names
   can't hold control characters, such as tabs. A drawing shows U+FFFE and U+FFFF as U+FFFD.
 - Stations keep their order and may share a distance. A number keeps its value but not its spelling,

@@ -28,9 +28,12 @@ The name is used as you give it, and no folder is made. For a name that begins w
 `./-name`. A file that has that name is replaced with no question asked, **unless it's the stock file
 that's being read, or a scan.** Those are refused, with exit code 1.
 
-A `draw` that fails leaves the old file as it was, and makes none if there was none. If a disk keeps
-failing once the new drawing is in place, `draw` warns that it may not outlast a power cut, and exits
-with 0. If it can't even read the drawing back, it exits with 2, and FILE may be the whole new one.
+## What's never lost
+
+A `pack` or a `draw` that fails leaves the old file as it was, and makes none if there was none. If a
+disk keeps failing once the new file is in place, the command warns that the stock or the drawing is
+saved but may not outlast a power cut, and exits with 0. **If it can't even read the file back, it
+exits with 2, and the file may be the whole new one.**
 
 ## Finding a beam
 
@@ -155,8 +158,9 @@ tolerance.
 
 *Files*
 - Only `pack` and `draw -o` save a file, and neither saves anything if it refuses what it was given.
-  `pack` saves at most once.
-- `draw -o` saves only to FILE, and only after checking that FILE isn't the stock file or a scan.
+  `pack` saves one stock, and once that's saved, nothing makes it fail.
+- Each saves only to the file that `-o` names, and only after checking that it isn't a scan. `draw`
+  also checks that it isn't the stock file.
 - A damaged stock file can't crash the decoding.
 
 **Where the proofs stop**
@@ -171,8 +175,7 @@ tolerance.
   splitting a scan into lines, accepting every good scan, gathering the logs and finding one by its
   label, laying out what's printed, and choosing and drawing the outlines. Those are only tested.
 - They don't cover the disk. Recognizing a scan or the stock file, and which bytes are saved, are only
-  tested. If a disk fails at the last moment, `pack` can exit with 2 although the new stock file has
-  replaced the old one.
+  tested. So is what a save does when the disk fails.
 - They're about runs that finish. That no command crashes or hangs is only tested.
 
 **Checked on every pack, before anything is saved**
@@ -195,7 +198,8 @@ tolerance.
 - That keeping to the limit between points adds no more than a quarter to a log, or 200 bytes.
 - That damaged stock files are refused, that a scan is never written over, and that a crash or a
   failing disk leaves the old file or the new one.
-- That a saved drawing is whole, and that a `draw` that can't write leaves the old file as it was.
+- That a saved drawing is whole, and that a `pack` or a `draw` that can't write leaves the old file as
+  it was.
 - The warning of a scan that's cut short.
 - The drawings, that the side views follow the rings, and that they show real knots and hollows.
   On rough bark, a section's outline can pass about 2 pixels from a scanned point.

@@ -72,7 +72,7 @@ type Ending = line_break | mid_line
 claim never uses files except [files.read, io.save_or_print]
 
 // And every save is one that copes with a disk that fails once the old file is gone.
-claim never uses files except [files.read, save_drawing]
+claim never uses files except [files.read, save]
 
 fn main() -> u8 {
   command = cli.read<Command>("timber") catch e { return cli.report(e) }
@@ -115,9 +115,13 @@ fn run(command: Command) {
 
 fn pack(scans: [cli.File], out: cli.File, tolerance: Tolerance) {
   // The old stock is only replaced once, after every step that could refuse the pack has passed.
-  claim io.save_or_print.calls.size <= 1
+  claim save.calls.size <= 1
   claim if fails Refusal(_) { io.save_or_print never called }
   claim before io.save_or_print(_, _) { each_scan never failed and stock.encode returned _ }
+  claim before save(file, _, _) { file == out and holds_scan(out) returned false }
+
+  // Nothing fails the pack once the stock is saved.
+  claim if save returned _ { succeeds }
 
   if scans.any(file => io.is_same_file(file.path(), out.path())) or holds_scan(out) {
     fail Refusal { message: "{out.text()}: the stock file would replace a scan" }
@@ -144,7 +148,7 @@ fn pack(scans: [cli.File], out: cli.File, tolerance: Tolerance) {
 
   logs.append(pack_batch(batch, tolerance))
   bytes = stock.encode(logs)
-  io.save_or_print(out.path(), add => add(bytes))
+  save(out, bytes, "stock")
   for file in cut_short { warn_cut_short(file) }
   io.print_error(reports.pack_summary(logs.size, points_read, bytes.size))
 }
@@ -177,18 +181,19 @@ fn pack_batch(batch: [Scan], tolerance: Tolerance) -> List<Log> {
 fn draw(stock_file: cli.File, label: Str, asked: [Millimeters], out: cli.File?) {
   claim if out is none { io.save_or_print never called }
   claim if fails Refusal(_) { io.save_or_print never called }
-  claim if succeeds and out is not none { save_drawing returned _ and print never called }
+  claim if succeeds and out is not none { save returned _ and print never called }
 
   // What's printed or saved is the sheet, and it's only saved once the name has been found safe.
   claim before print(text) { drawing.sheet returned text }
-  claim before save_drawing(file, text) {
+  claim before save(file, bytes, _) {
     out == file
-      and drawing.sheet returned text
+      and last drawing.sheet returned text
+      and bytes == text.bytes
       and io.is_same_file(stock_file.path(), file.path()) returned false
       and holds_scan(file) returned false
   }
 
-  claim never uses files except [files.read, save_drawing]
+  claim never uses files except [files.read, save]
 
   log = read_log(stock_file, label)
   sheet = drawing.sheet(log, places(log, asked))
@@ -201,25 +206,25 @@ fn draw(stock_file: cli.File, label: Str, asked: [Millimeters], out: cli.File?) 
     fail Refusal { message: "{file.text()}: the drawing would replace a scan" }
   }
 
-  save_drawing(file, sheet)
+  save(file, sheet, "drawing")
 }
 
 // A save ends by syncing the folder, so a disk can fail it when the old file is already gone. It's
-// too late for `draw` to fail then, so it saves again, and warns if that doesn't work either.
-fn save_drawing(file: cli.File, sheet: Str) {
+// too late for the command to fail then, so it saves again, and warns if that doesn't work either.
+fn save(file: cli.File, bytes: [u8], what: Str) {
   claim before io.save_or_print(path, _) { path == file.path() }
 
-  io.save_or_print(file.path(), add => add(sheet)) catch e {
-    if e.reason is not :other or not holds(file, sheet) { fail e }
-    io.save_or_print(file.path(), add => add(sheet)) catch again {
-      io.print_error("timber: {again}; the drawing is saved, but may not outlast a power cut")
+  io.save_or_print(file.path(), add => add(bytes)) catch e {
+    if e.reason is not :other or not holds(file, bytes) { fail e }
+    io.save_or_print(file.path(), add => add(bytes)) catch again {
+      io.print_error("timber: {again}; the {what} is saved, but may not outlast a power cut")
     }
   }
 }
 
-fn holds(file: cli.File, text: Str) -> Bool {
+fn holds(file: cli.File, bytes: [u8]) -> Bool {
   stat = io.stat(file.path()) else return false
-  stat.kind is :file and stat.size == text.size and io.read(file.path()) == text.bytes
+  stat.kind is :file and stat.size == bytes.size and io.read(file.path()) == bytes
 }
 
 fn check(stock_file: cli.File, scans: [cli.File]) {

@@ -240,8 +240,25 @@ test "a stock file is replaced, even if it's damaged or empty" with scenarios {
   })
 }
 
-test "whatever fails, the stock file is the old one or the new one" with scenarios {
-  with_stock(() => check_all_or_nothing("pack pine -o stock", reads: ["list stock"]))
+// This takes any exit code of 0 to outlast a power cut, even with a warning that it may not. So the
+// disk's errors are left to the next test.
+test "after a kill or a power cut, the stock file is the old one or the new one" with scenarios {
+  with_stock(() => {
+    check_all_or_nothing("pack pine -o stock", reads: ["list stock"], except: [:error])
+  })
+}
+
+test "whatever fails, the stock file is whole, and lasts if it was saved with no warning"
+    with scenarios {
+  with_stock(() => {
+    expect run_command("pack pine -o new").exit_code == 0
+    (before, packed) = (read_file_bytes("stock"), read_file_bytes("new"))
+    packing = simulate(() => run_command("pack pine -o stock"))
+    power_loss()
+    is_promised = packing.exit_code == 0 and not packing.stderr.contains("may not outlast")
+    after = read_file_bytes("stock")
+    expect after == packed or (after == before and not is_promised)
+  })
 }
 
 test "wherever the disk fails, a pack saves all of its stock or fails and changes nothing"
@@ -516,8 +533,7 @@ test "a drawing that can't be written says why, and changes no file" with scenar
   })
 }
 
-// This takes any exit code of 0 to outlast a power cut, even with a warning that it may not. So the
-// disk's errors are left to the next test.
+// As for a pack, the disk's errors are left to the next test.
 test "after a kill or a power cut, a drawing is the old one or the new one" with scenarios {
   with_stock(() => {
     if each(true, false) { write_file("beam", "the old drawing") }
