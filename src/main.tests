@@ -231,6 +231,41 @@ test "no pack or drawing changes a scan, however that begins and whatever is pac
   })
 }
 
+// With a byte-order mark.
+fn utf16(text: Str, is_big_endian: Bool) -> List<u8> {
+  var code_units = List<u16>(), bytes = List<u8>()
+  code_units.extend_utf16("\u{feff}{text}")
+  for unit in code_units {
+    if is_big_endian { bytes.put_be16(unit) } else { bytes.put_le16(unit) }
+  }
+
+  bytes
+}
+
+fn expect_kept_as_scan(bytes: [u8]) {
+  write_file("scan", bytes)
+  expect run_command("pack keyaki -o scan") == refused("scan: the stock file would replace a scan")
+  expect run_command("draw stock pine -o scan") == refused("scan: the drawing would replace a scan")
+  expect read_file_bytes("scan") == bytes
+}
+
+test "a scan that needs mending isn't written over, and still isn't packed" with scenarios {
+  pole = "pole\nlength 100\nring 0\n50 50\n-50 50\n-50 -50\n50 -50\n"
+  scan = each(
+    concat(["scanner v2\nlog {pole}"]),
+    concat(["log\t{pole}"]),
+    concat(["log\u{3000}{pole}"]),
+    utf16("log {pole}", false),
+    utf16("log {pole}", true),
+  )
+
+  with_stock(() => {
+    expect_kept_as_scan(scan)
+    expect run_command("pack scan -o stock")
+      == refused("scan:1: expected a line such as `log LABEL` first")
+  })
+}
+
 test "a stock file is replaced, even if it's damaged or empty" with scenarios {
   with_stock(() => {
     sound = read_file_bytes("stock") else panic("it was saved")
