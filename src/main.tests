@@ -266,6 +266,82 @@ test "a scan that needs mending isn't written over, and still isn't packed" with
   })
 }
 
+// In UTF-16, one byte of 上 is a line feed's, and so are two bytes across ਊ一ਊ.
+table Line   | text: Str        | names_log: Bool {
+  spaced     | "log pine"       | true
+  tabbed     | "log\tpine"      | true
+  full_width | "log\u{3000}松"  | true
+  unlabeled  | "log "           | true
+  bare       | "log"            | false
+  plural     | "logs to saw"    | false
+  comma      | "log、松"        | false
+  capital    | "Log pine"       | false
+  indented   | " log pine"      | false
+  inside     | "上log ਊ一ਊlog " | false
+  empty      | ""               | false
+}
+
+type Strays = Int where 0 <= it <= 22
+type Encoded = utf8 | marked_utf8 | little_endian | big_endian
+
+fn Encoded.bytes(self, text: Str) -> List<u8> {
+  match self {
+    :utf8 => concat([text])
+    :marked_utf8 => concat(["\u{feff}", text])
+    :little_endian => utf16(text, false)
+    :big_endian => utf16(text, true)
+  }
+}
+
+test "a file is kept just when one of its first 20 lines names a log, in any encoding" (
+  strays: Strays,
+  rest: List<Line>,
+  encoded: Encoded,
+  is_crlf: Bool,
+) with scenarios {
+  // A file that opens with a bare or an indented `log` is a scan by the rule of the test above.
+  if strays == 0 and not (rest.first() is some(first) and first.names_log) { return }
+  lines = List.filled(strays, Text("TMBR 上")) + rest.map(line => Text(line.text))
+  bytes = encoded.bytes(lines.join(if is_crlf { "\r\n" } else { "\n" }))
+  with_stock(() => {
+    if rest.first_items(max(20 - strays, 0)).any(line => line.names_log) {
+      return expect_kept_as_scan(bytes)
+    }
+
+    for command in ["pack keyaki", "draw stock pine"] {
+      write_file("notes", bytes)
+      expect run_command("{command} -o notes").exit_code == 0
+    }
+  })
+}
+
+test "the 20th line counts and the 21st doesn't, however long the others are" with scenarios {
+  strays = each(19, 20)
+  bytes = each(Encoded.all).bytes(("上".repeat(each(1, 3000)) + "\n").repeat(strays) + pine)
+  with_stock(() => {
+    write_file("scan", bytes)
+    expect run_command("pack keyaki -o scan").exit_code == Int(strays == 19)
+  })
+}
+
+// A stock file has a text's size before it, and the sizes 10 and 1,280 end in a line feed's byte.
+test "a stock file or a drawing is never taken for a scan, whatever its names" (rest: StationName)
+    with scenarios {
+  size = each(0, 10, 1280)
+  name = "log {rest}".first_bytes(if size > 0 { size } else { 5000 })
+  label = name + "x".repeat(max(size - name.size, 0))
+  with_tool(() => {
+    write_file("scan", pine.replace("pine\nlength 500", "{label}\nlength 500\nstation 9 {label}"))
+    for _ in 0..2 {
+      expect run_command("pack scan -o stock").exit_code == 0
+      expect run_command(shlex.join(["draw", "stock", label, "-o", "beam"])).exit_code == 0
+    }
+
+    expect run_command("pack scan -o beam").exit_code == 0
+    expect run_command(shlex.join(["draw", "stock", label, "-o", "beam"])).exit_code == 0
+  })
+}
+
 test "a stock file is replaced, even if it's damaged or empty" with scenarios {
   with_stock(() => {
     sound = read_file_bytes("stock") else panic("it was saved")
