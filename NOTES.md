@@ -2,8 +2,7 @@
 
 ## Open questions about the spec
 
-- May a drawing replace a scan? The ticket says that any file with FILE's name is replaced, but rule
-  6 says that no command writes over a scan. Rule 6 is kept, so `draw -o` refuses a scan.
+None.
 
 ## Rules that must always hold
 
@@ -68,10 +67,12 @@
 - One bad log refuses the whole pack. `pack` replaces the stock file, and doesn't add to it.
 - A scan whose last byte isn't a line feed may be cut short. `pack` says so once it has saved the
   stock, and `check` once it has read the file without refusing it, once for each file.
-- `pack` won't replace one of its inputs, or any file that begins with a `log` line after its blank
-  lines and comments. It replaces any other file that it can read.
-- `draw -o` tells a scan in the same way, and refuses it with "FILE: the drawing would replace a
-  scan" and exit code 1. It replaces any other file that it can read, even another stock file.
+- `pack` won't replace one of its inputs, or a file that README.md counts as a scan. It replaces any
+  other file that it can read.
+- `draw -o` refuses a scan with "FILE: the drawing would replace a scan" and exit code 1. It replaces
+  any other file that it can read, even another stock file.
+- In telling a scan, only a line feed ends a line, and a byte-order mark isn't part of the first. A
+  stock file is one that begins with `TMBR` and the byte of version 1 or 2, even if it's damaged.
 - `draw` looks at the stock file, the label and the distances before it looks at FILE, so if both
   are wrong, theirs is the message.
 - If the disk fails once a stock file or a drawing has taken the old file's place, it's saved again.

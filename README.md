@@ -35,6 +35,14 @@ disk keeps failing once the new file is in place, the command warns that the sto
 saved but may not outlast a power cut, and exits with 0. **If it can't even read the file back, it
 exits with 2, and the file may be the whole new one.**
 
+Neither command writes over a scan. It refuses, with exit code 1. A file counts as a scan if:
+- its first line, apart from blank lines and comments, is a `log` line, or
+- any of its first 20 lines begins with `log` and then a space, a tab or a full-width space. That may
+  be in UTF-8, or in UTF-16 of either byte order with a byte-order mark.
+
+A stock file or a drawing never counts, whatever its labels. **A scan that fits neither case can be
+written over.** And one that counts may still need mending before `pack` will read it.
+
 ## Finding a beam
 
     timber find STOCK LENGTH DIAMETER [--min-rise MM] [--max-rise MM] [--max-wander MM]

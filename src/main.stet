@@ -7,6 +7,7 @@ import system
 import ./audit
 import ./coder
 import ./drawing
+import ./encoding { Encoding }
 import ./overhangs { Overhang }
 import ./packed { Log }
 import ./record { Station }
@@ -21,6 +22,10 @@ import ./units { Millimeters, Tolerance }
 const batch_points = 1_500_000
 
 const byte_order_mark = "\u{feff}"
+
+// A file counts as a scan if one of this many lines at its top begins in one of these ways.
+const top_lines = 20
+const log_openings: List<Text> = ["log ", "log\t", "log\u{3000}"]
 
 // Packs scans of curved logs, and reads sections and diameters back. Lengths are in millimeters.
 type Command =
@@ -157,12 +162,52 @@ fn pack(scans: [cli.File], out: cli.File, tolerance: Tolerance) {
 fn holds_scan(file: cli.File) -> Bool {
   stat = io.stat(file.path()) else return false
   if stat.kind is not :file or stat.size == 0 { return false }
+
+  // A stock file's bytes can spell any line. A drawing's can't, since its names follow a tag.
+  if holds_stock(file) { return false }
+  opens_with_log(file) or Encoding.all.any(encoded => has_log_line_at_top(file, encoded))
+}
+
+fn holds_stock(file: cli.File) -> Bool {
+  var reader = io.reader(file.path())
+  stock.headers.any(header => is_next(edit reader, header))
+}
+
+fn opens_with_log(file: cli.File) -> Bool {
   var reader = io.reader(file.path())
   while reader.read_line() is some(line) {
     if scan.opens_scan(line) is some(is_scan) { return is_scan }
   }
 
   false
+}
+
+fn has_log_line_at_top(file: cli.File, encoded: Encoding) -> Bool {
+  (mark, line_feed) = (encoded.bytes(byte_order_mark), encoded.bytes("\n"))
+  var reader = io.reader(file.path())
+  if is_next(edit reader, mark) {
+    reader.skip(mark.size)
+  } else if encoded is not :utf8 {
+    return false
+  }
+
+  for _ in 0..top_lines {
+    if log_openings.any(opening => is_next(edit reader, encoded.bytes(opening))) { return true }
+
+    // This goes a whole code unit at a time, since half of one can look like a line feed.
+    while not is_next(edit reader, line_feed) {
+      if reader.buffered().size < line_feed.size { return false }
+      reader.skip(line_feed.size)
+    }
+
+    reader.skip(line_feed.size)
+  }
+
+  false
+}
+
+fn is_next(edit reader: io.Reader, bytes: [u8]) -> Bool {
+  reader.fill(bytes.size) >= bytes.size and reader.buffered().starts_with(bytes)
 }
 
 fn pack_batch(batch: [Scan], tolerance: Tolerance) -> List<Log> {

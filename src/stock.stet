@@ -17,6 +17,10 @@ const version_without_caps = 1
 const checksum_size = 4
 const section_columns = 4 + 2 * wave_count
 
+// Every stock file begins with one of these.
+pub const headers: List<List<u8>> =
+  [version_without_caps, version].map(n => concat([magic, [u8(n)]]))
+
 pub table Problem  | message: Str {
   not_a_stock_file | "it isn't a stock file"
   other_version    | "it's in a version of the format that this program can't read"
