@@ -1,0 +1,29 @@
+#!/usr/bin/env python3
+"""Packs round logs of 6 m with a V-shaped split, in ten seconds each."""
+import os
+import random
+import subprocess
+from math import cos, sin, tau
+from pathlib import Path
+
+program = os.environ["PROGRAM"]
+rng = random.Random(1)
+
+
+def split_scan(width, depth, step):
+    """The log is straight and 500 thick. Each wall has a point every `step`."""
+    ring = [(250 * cos(tau * i / 360), 250 * sin(tau * i / 360)) for i in range(360)]
+    ring = [(x, y) for x, y in ring if x < 0 or abs(y) > width / 2]
+    ring += [(249 - i, side * width / 2 * (1 - i / depth)) for i in range(0, depth, step) for side in (-1, 1)]
+    lines = ["log split", "length 6000"]
+    for distance in range(0, 6001, 10):
+        lines.append(f"ring {distance}")
+        lines += [f"{x + rng.uniform(-0.3, 0.3):.1f} {y + rng.uniform(-0.3, 0.3):.1f}" for x, y in ring]
+    return "\n".join(lines) + "\n"
+
+
+for case in [(40, 80, 1), (25, 230, 3)]:
+    print("width, depth and step:", case, flush=True)
+    Path("scan").write_text(split_scan(*case))
+    subprocess.run([program, "pack", "scan", "-o", "stock"], check=True, timeout=10)
+    assert subprocess.check_output([program, "check", "stock", "scan"]) == b"split\tok\n"
