@@ -1,5 +1,5 @@
 #!/usr/bin/env python3
-"""Packs round logs of 6 m with a V-shaped split, in ten seconds each."""
+"""Packs round logs of 6 m with a V-shaped split of any width up to 60, in ten seconds each."""
 import os
 import random
 import subprocess
@@ -22,7 +22,13 @@ def split_scan(width, depth, step):
     return "\n".join(lines) + "\n"
 
 
-for case in [(40, 80, 1), (25, 230, 3)]:
+def drawn_case(width):
+    """A narrow split that's both deep and finely scanned may be refused."""
+    step = rng.choice([1, 2, 3])
+    return width, rng.randrange(20, 240 if width > 30 or step == 3 else 120), step
+
+
+for case in [drawn_case(width) for width in range(60, 0, -5)] + [(40, 80, 1), (25, 230, 3)]:
     print("width, depth and step:", case, flush=True)
     Path("scan").write_text(split_scan(*case))
     subprocess.run([program, "pack", "scan", "-o", "stock"], check=True, timeout=10)
