@@ -63,7 +63,7 @@ None.
   dropped or moved, and the tolerance isn't widened.
 - Solid discs are refused, and a very finely scanned kerf may be.
 - A log of 6 m with a ring every 10 mm packs within ten seconds, straight or bent, even with a kerf
-  and 3,000 points a ring that vary by 2 mm.
+  and 3,000 points a ring that vary by 2 mm, or with a split of any width up to 60.
 - One bad log refuses the whole pack. `pack` replaces the stock file, and doesn't add to it.
 - A scan whose last byte isn't a line feed may be cut short. `pack` says so once it has saved the
   stock, and `check` once it has read the file without refusing it, once for each file.

@@ -129,7 +129,8 @@ about 7 seconds, using 70 MB of memory. Drawing one takes a hundredth of a secon
 them all about a tenth. Keep the tolerance above the bark's roughness: each point that's rougher
 takes a patch of its own, and at 0.5 mm those logs are over a hundred times as large. One log with
 3,000 points a ring, whose bark varies by 2 mm, takes about 3 seconds and 2.4 MB at the default
-tolerance.
+tolerance. One with a deep split, and a point every 1 mm on its walls, takes up to about 5 seconds
+and 1 MB.
 
 ## What's proved, checked and tested
 

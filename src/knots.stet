@@ -18,6 +18,11 @@ const most_bearings_each_way = turn / 8
 const most_samples_each_way = 20
 const most_passes = 12
 
+// Each point of a wide split can lead to much the same long guess, which fails again and again. So
+// once failed guesses have covered a log's points this many times over, one in a cut's mouth rules
+// out all of the points that were sampled for it.
+const wasted_coverings = 12
+
 // A fuller patch has to be this many codes smaller to be as wide at half its height.
 const size_by_fullness = [3, 0, -4, -5, -6]
 
@@ -75,6 +80,7 @@ fn cover_part(edit left: Misses, part: Part) -> List<Patch> {
 
   var patches = List<Patch>()
   var given_up = left.rows.map(row => List.filled(row.misses.size, false))
+  var to_waste = wasted_coverings * left.rows.sum(row => row.misses.size)
   for _ in 0..rounds {
     invariant if (old left).is_sound() { left.is_left_by(old left, patches) }
 
@@ -87,7 +93,8 @@ fn cover_part(edit left: Misses, part: Part) -> List<Patch> {
         left.apply(refined)
         patches.push(refined)
       } else {
-        give_up(edit given_up, left, guess)
+        growth = if to_waste < 0 and part is :mouths { doubling } else { -doubling }
+        to_waste -= give_up(edit given_up, left, resized(guess, growth, growth))
       }
     }
   }
@@ -331,15 +338,22 @@ simd fn least_squares(candidate: Patch, samples: Samples) -> Fit {
 // A patch costs about as much as a pin, so it has to save two. A large one has to save more, or a
 // rough log could be gone over again and again for a few points each time.
 fn pays(candidate: Patch, left: Misses, part: Part) -> Bool {
-  Effect { saved, touched, is_risky } = left.effect_of(candidate)
-  saved >= 2 + touched / 200 and not (part is :mouths and is_risky)
+  Effect { saved, touched } =
+    left.effect_of(candidate, is_in_cut: part is :mouths) else return false
+  saved >= 2 + touched / 200
 }
 
-// The points near a failed guess would lead to much the same one, so they aren't tried.
-fn give_up(edit given_up: List<List<Bool>>, left: Misses, guess: Patch) {
-  core = resized(guess, -doubling, -doubling)
-  (start, end) = core.distance_range(left.distances)
+// The points near a failed guess would lead to much the same one, so they aren't tried. Returns how
+// many are in the area.
+fn give_up(edit given_up: List<List<Bool>>, left: Misses, area: Patch) -> Int {
+  var count = 0
+  (start, end) = area.distance_range(left.distances)
   for ring in start..end {
-    core.each_bearing(left.rows[ring].bearings, i => { given_up[ring][i] = true })
+    area.each_bearing(left.rows[ring].bearings, i => {
+      given_up[ring][i] = true
+      count += 1
+    })
   }
+
+  count
 }

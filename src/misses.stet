@@ -168,13 +168,12 @@ fn Misses.has_overhang(self, row: Row) -> Bool {
 pub fn Misses.height_step(self) -> Tolerance { max(@tolerance / 4, 1) }
 
 // How many more points a patch brings within the tolerance, and how many it touches.
-//
-// Between the points, a patch that raises a cut could stand out of it, and so could the pin for a
-// point that's been sunk too far. Caps cut those off, but not beside a real knot, where they're
-// risky.
-pub data Effect { saved: Int, touched: Int, is_risky: Bool }
+pub data Effect { saved: Int, touched: Int }
 
-pub fn Misses.effect_of(self, oval: Patch) -> Effect {
+// Between the points, a patch that raises a cut could stand out of it, and so could the pin for a
+// point that's been sunk too far. Caps cut those off, but not beside a real knot, where this
+// returns none.
+pub fn Misses.effect_of(self, oval: Patch, is_in_cut: Bool) -> Effect? {
   (start, end) = oval.distance_range(@distances)
   var saved = 0, touched = 0, is_risky = false
   for ring in start..end {
@@ -188,9 +187,11 @@ pub fn Misses.effect_of(self, oval: Patch) -> Effect {
         is_risky = true
       }
     })
+
+    if is_in_cut and is_risky { return none }
   }
 
-  Effect { saved, touched, is_risky }
+  Effect { saved, touched }
 }
 
 pub fn Misses.apply(edit self, oval: Patch) {

@@ -33,6 +33,9 @@ const widest_shuffle = 4 * shuffles_per_step
 const shuffles = places_within(widest_shuffle)
   .filter(((right, up)) => right * right + up * up <= widest_shuffle.pow(2))
 
+// How crowded a point is goes by this many others on each side.
+const crowd = 8
+
 // `line` is the sections that would do if there were no overhangs. If moving all of them doesn't
 // clear every ring, each ring that's blocked gets a section of its own.
 pub fn steer(rings: [Ring], line: [Section], tolerance: Tolerance) -> Course fails Overhang {
@@ -186,37 +189,56 @@ fn detour_by(line: [Section], ring: Ring, tolerance: Tolerance) -> Section? {
 // Returns a section for this ring that leaves it no overhang, as near to the line as it can be.
 fn sidestep(ring: Ring, line: [Section], tolerance: Tolerance) -> Section? {
   planned = planned_at(ring.distance, line, tolerance)
-  rings = [ring]
-  for place in sidesteps {
-    section = moved(planned, place, section_step(tolerance)) else continue
-    if not is_blocked(rings, [section], tolerance) { return section }
-  }
-
-  none
+  first_clear(ring, planned, sidesteps, section_step(tolerance), tolerance)
 }
 
 // The same in finer steps, which are only for a ring with a cut.
 fn shuffle(ring: Ring, line: [Section], tolerance: Tolerance) -> Section? {
   planned = planned_at(ring.distance, line, tolerance)
-  inside = cuts.find(ring, planned, planned.center).points
-  if inside.is_empty() { return none }
-  rings = [ring]
-  for place in shuffles {
-    section =
-      moved(planned, place, max(section_step(tolerance) / shuffles_per_step, 1)) else continue
-    if lines_up(inside, section.center, tolerance) { continue }
+  if cuts.find(ring, planned, planned.center).points.is_empty() { return none }
+  step = max(section_step(tolerance) / shuffles_per_step, 1)
+  first_clear(ring, planned, shuffles, step, tolerance)
+}
+
+fn first_clear(
+  ring: Ring,
+  planned: Section,
+  places: [(Int, Int)],
+  step: Tolerance,
+  tolerance: Tolerance,
+) -> Section? {
+  (rings, suspects) = ([ring], most_crowded_first(ring.points, planned.center))
+  for place in places {
+    section = moved(planned, place, step) else continue
+    if lines_up(suspects, section.center, tolerance) { continue }
     if not is_blocked(rings, [section], tolerance) { return section }
   }
 
   none
 }
 
-// Rules out most centers quickly, by stopping at the first overhang among a cut's points.
+// Those that have the most others in nearly their direction are the likeliest to line up.
+fn most_crowded_first(points: [Point], center: Point) -> List<Point> {
+  var rays = points.map(point => (shape.bearing_of(point, center), point))
+  rays.sort_by_int(ray => ray.0)
+  var spreads = List.filled_by(rays.size, i => {
+    (before, after) = (rays[(i - crowd).floor_mod(rays.size)], rays[(i + crowd) % rays.size])
+    ((after.0 - before.0).floor_mod(shape.turn), rays[i].1)
+  })
+
+  spreads.sort_by_int(spread => spread.0)
+  spreads.map(spread => spread.1)
+}
+
+// Rules out most centers quickly, by stopping at the first overhang.
 fn lines_up(points: [Point], center: Point, tolerance: Tolerance) -> Bool {
   var seen = Map<Bearing, Point>()
   for point in points {
     other = seen.get_or_insert(shape.bearing_of(point, center), point)
-    if other != point and misses.radius_of(point, other) > 2 * tolerance { return true }
+    if other == point { continue }
+    if (misses.radius_of(point, center) - misses.radius_of(other, center)).abs() > 2 * tolerance {
+      return true
+    }
   }
 
   false

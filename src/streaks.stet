@@ -35,8 +35,8 @@ fn best_from(left: Misses, ring: Int, index: Int, fewest: Int) -> Patch? {
   var best: Patch? = none, needed = fewest
   for width in 0..=patch.code_within(room_at(left, ring, bearing), patch.widest) by doubling {
     streak = streak_from(left, ring, bearing, width) else continue
-    Effect { saved, is_risky, .. } = left.effect_of(streak)
-    if saved >= needed and not is_risky { (best, needed) = (streak, saved + 1) }
+    Effect { saved, .. } = left.effect_of(streak, is_in_cut: true) else continue
+    if saved >= needed { (best, needed) = (streak, saved + 1) }
   }
 
   best
