@@ -19,9 +19,16 @@ const most_samples_each_way = 20
 const most_passes = 12
 
 // Each point of a wide split can lead to much the same long guess, which fails again and again. So
-// once failed guesses have covered a log's points this many times over, one in a cut's mouth rules
-// out all of the points that were sampled for it.
-const wasted_coverings = 12
+// failed guesses may only take so much work, and a little more for each seed. Seeds are passed over
+// while that's spent, which still leaves a try for some of every depth.
+const spare_work = 1_500_000
+const spare_work_per_seed = 10
+
+// Rough bark has a great many small guesses that fail, so there only the large ones count.
+const large_work = 2000
+
+// Work counts a guess's samples. Trying a patch on this many points takes about as long as one.
+const points_per_sample = 5
 
 // A fuller patch has to be this many codes smaller to be as wide at half its height.
 const size_by_fullness = [3, 0, -4, -5, -6]
@@ -80,7 +87,7 @@ fn cover_part(edit left: Misses, part: Part) -> List<Patch> {
 
   var patches = List<Patch>()
   var given_up = left.rows.map(row => List.filled(row.misses.size, false))
-  var to_waste = wasted_coverings * left.rows.sum(row => row.misses.size)
+  var to_spare = spare_work
   for _ in 0..rounds {
     invariant if (old left).is_sound() { left.is_left_by(old left, patches) }
 
@@ -88,13 +95,17 @@ fn cover_part(edit left: Misses, part: Part) -> List<Patch> {
       invariant if (old left).is_sound() { left.is_left_by(old left, patches) }
 
       if given_up[seed.ring][seed.index] or left.is_allowed(seed.miss(left)) { continue }
+      to_spare += spare_work_per_seed
+      if to_spare < 0 { continue }
       guess = part.guess_at(seed, left) else continue
-      if refine(guess, left, part) is some(refined) and pays(refined, left, part) {
+      var work = 0
+      if refine(guess, left, part, edit work) is some(refined)
+          and pays(refined, left, part, edit work) {
         left.apply(refined)
         patches.push(refined)
       } else {
-        growth = if to_waste < 0 and part is :mouths { doubling } else { -doubling }
-        to_waste -= give_up(edit given_up, left, resized(guess, growth, growth))
+        if part is :mouths or work > large_work { to_spare -= work }
+        give_up(edit given_up, left, guess)
       }
     }
   }
@@ -223,8 +234,9 @@ fn slope_along(left: Misses, seed: Seed, direction: Int) -> Slope {
 fn is_above_half(miss: Int, peak: Int) -> Bool { 2 * miss * peak.sign() > peak.abs() }
 
 // Moves and reshapes the guess a step at a time, for as long as that fits the misses better.
-fn refine(guess: Patch, left: Misses, part: Part) -> Patch? {
+fn refine(guess: Patch, left: Misses, part: Part, edit work: Int) -> Patch? {
   samples = samples_near(guess, left)
+  work += lanes * samples.blocks.size
   var best = guess, best_fit = least_squares(guess, samples), fineness = 8
   for _ in 0..most_passes {
     before = best
@@ -337,23 +349,17 @@ simd fn least_squares(candidate: Patch, samples: Samples) -> Fit {
 
 // A patch costs about as much as a pin, so it has to save two. A large one has to save more, or a
 // rough log could be gone over again and again for a few points each time.
-fn pays(candidate: Patch, left: Misses, part: Part) -> Bool {
-  Effect { saved, touched } =
-    left.effect_of(candidate, is_in_cut: part is :mouths) else return false
-  saved >= 2 + touched / 200
+fn pays(candidate: Patch, left: Misses, part: Part, edit work: Int) -> Bool {
+  Effect { saved, touched, is_risky } = left.effect_of(candidate, is_in_cut: part is :mouths)
+  work += touched / points_per_sample
+  saved >= 2 + touched / 200 and not is_risky
 }
 
-// The points near a failed guess would lead to much the same one, so they aren't tried. Returns how
-// many are in the area.
-fn give_up(edit given_up: List<List<Bool>>, left: Misses, area: Patch) -> Int {
-  var count = 0
-  (start, end) = area.distance_range(left.distances)
+// The points near a failed guess would lead to much the same one, so they aren't tried.
+fn give_up(edit given_up: List<List<Bool>>, left: Misses, guess: Patch) {
+  core = resized(guess, -doubling, -doubling)
+  (start, end) = core.distance_range(left.distances)
   for ring in start..end {
-    area.each_bearing(left.rows[ring].bearings, i => {
-      given_up[ring][i] = true
-      count += 1
-    })
+    core.each_bearing(left.rows[ring].bearings, i => { given_up[ring][i] = true })
   }
-
-  count
 }

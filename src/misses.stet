@@ -168,17 +168,19 @@ fn Misses.has_overhang(self, row: Row) -> Bool {
 pub fn Misses.height_step(self) -> Tolerance { max(@tolerance / 4, 1) }
 
 // How many more points a patch brings within the tolerance, and how many it touches.
-pub data Effect { saved: Int, touched: Int }
-
+//
 // Between the points, a patch that raises a cut could stand out of it, and so could the pin for a
-// point that's been sunk too far. Caps cut those off, but not beside a real knot, where this
-// returns none.
-pub fn Misses.effect_of(self, oval: Patch, is_in_cut: Bool) -> Effect? {
+// point that's been sunk too far. Caps cut those off, but not beside a real knot, where they're
+// risky. The counts stop at the first ring with a risk.
+pub data Effect { saved: Int, touched: Int, is_risky: Bool }
+
+pub fn Misses.effect_of(self, oval: Patch, is_in_cut: Bool) -> Effect {
   (start, end) = oval.distance_range(@distances)
   var saved = 0, touched = 0, is_risky = false
   for ring in start..end {
     row = @rows[ring]
-    is_by_knot = @cuts[max(ring - 1, 0)..min(ring + 2, @cuts.size)].any(found => found.has_knot)
+    is_by_knot =
+      is_in_cut and @cuts[max(ring - 1, 0)..min(ring + 2, @cuts.size)].any(found => found.has_knot)
     oval.each_bearing(row.bearings, i => {
       after = row.misses[i] - oval.lift(@distances[ring], row.bearings[i])
       saved += Int(@is_allowed(after)) - Int(@is_allowed(row.misses[i]))
@@ -188,10 +190,10 @@ pub fn Misses.effect_of(self, oval: Patch, is_in_cut: Bool) -> Effect? {
       }
     })
 
-    if is_in_cut and is_risky { return none }
+    if is_risky { break }
   }
 
-  Effect { saved, touched }
+  Effect { saved, touched, is_risky }
 }
 
 pub fn Misses.apply(edit self, oval: Patch) {

@@ -6,18 +6,22 @@ import ./misses { Effect, Misses }
 import ./patch { Patch, WidthCode, distance_step, doubling }
 import ./shape { Bearing }
 
+// A long streak that's no good would be much the same from the next ring, so its bearing is only
+// tried about this many times along it.
+const retries = 16
+
 // A streak is kept if it brings at least `fewest` points within the tolerance.
 pub fn cover(edit left: Misses, fewest: Int) -> List<Patch> {
   claim if (old left).is_sound() { left.is_left_by(old left, result) }
 
-  var streaks = List<Patch>()
+  var streaks = List<Patch>(), retry_at = Map<Bearing, Int>()
   for ring in 0..left.rows.size {
     invariant if (old left).is_sound() { left.is_left_by(old left, streaks) }
 
     for i in 0..left.rows[ring].bearings.size {
       invariant if (old left).is_sound() { left.is_left_by(old left, streaks) }
 
-      streak = best_from(left, ring, i, fewest) else continue
+      streak = best_from(left, ring, i, fewest, edit retry_at) else continue
       left.apply(streak)
       streaks.push(streak)
     }
@@ -26,19 +30,30 @@ pub fn cover(edit left: Misses, fewest: Int) -> List<Patch> {
   streaks
 }
 
-fn best_from(left: Misses, ring: Int, index: Int, fewest: Int) -> Patch? {
+// `retry_at` has the ring that each bearing is left alone until.
+fn best_from(
+  left: Misses,
+  ring: Int,
+  index: Int,
+  fewest: Int,
+  edit retry_at: Map<Bearing, Int>,
+) -> Patch? {
   bearing = left.rows[ring].bearings[index]
   if left.is_allowed(left.rows[ring].misses[index]) or left.cuts[ring].is_bark(bearing) {
     return none
   }
 
-  var best: Patch? = none, needed = fewest
+  if retry_at.get(bearing) is some(later) and ring < later { return none }
+  var best: Patch? = none, needed = fewest, longest = 0
   for width in 0..=patch.code_within(room_at(left, ring, bearing), patch.widest) by doubling {
     streak = streak_from(left, ring, bearing, width) else continue
-    Effect { saved, .. } = left.effect_of(streak, is_in_cut: true) else continue
-    if saved >= needed { (best, needed) = (streak, saved + 1) }
+    (start, end) = streak.distance_range(left.distances)
+    longest = max(longest, end - start)
+    Effect { saved, is_risky, .. } = left.effect_of(streak, is_in_cut: true)
+    if saved >= needed and not is_risky { (best, needed) = (streak, saved + 1) }
   }
 
+  if best is none and longest / retries > 1 { retry_at[bearing] = ring + longest / retries }
   best
 }
 

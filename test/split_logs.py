@@ -10,7 +10,7 @@ program = os.environ["PROGRAM"]
 rng = random.Random(1)
 
 
-def split_scan(width, depth, step):
+def split_scan(width, depth, step, noise=0.3):
     """The log is straight and 500 thick. Each wall has a point every `step`."""
     ring = [(250 * cos(tau * i / 360), 250 * sin(tau * i / 360)) for i in range(360)]
     ring = [(x, y) for x, y in ring if x < 0 or abs(y) > width / 2]
@@ -18,7 +18,7 @@ def split_scan(width, depth, step):
     lines = ["log split", "length 6000"]
     for distance in range(0, 6001, 10):
         lines.append(f"ring {distance}")
-        lines += [f"{x + rng.uniform(-0.3, 0.3):.1f} {y + rng.uniform(-0.3, 0.3):.1f}" for x, y in ring]
+        lines += [f"{x + rng.uniform(-noise, noise):.1f} {y + rng.uniform(-noise, noise):.1f}" for x, y in ring]
     return "\n".join(lines) + "\n"
 
 
@@ -28,8 +28,9 @@ def drawn_case(width):
     return width, rng.randrange(20, 240 if width > 30 or step == 3 else 120), step
 
 
-for case in [drawn_case(width) for width in range(60, 0, -5)] + [(40, 80, 1), (25, 230, 3)]:
-    print("width, depth and step:", case, flush=True)
+once_slow = [(40, 80, 1), (25, 230, 3), (17, 224, 5, 0.45), (42, 233, 3, 0)]
+for case in [drawn_case(width) for width in range(60, 0, -5)] + once_slow:
+    print("width, depth, step and noise:", case, flush=True)
     Path("scan").write_text(split_scan(*case))
     subprocess.run([program, "pack", "scan", "-o", "stock"], check=True, timeout=10)
     assert subprocess.check_output([program, "check", "stock", "scan"]) == b"split\tok\n"
