@@ -2,6 +2,7 @@
 import shlex
 import server/scenarios { CommandResult, check_all_or_nothing, check_concurrent, power_loss }
 import server/scenarios { main_host, read_file, read_file_bytes, run_command, write_file }
+import ./even_logs { Even }
 import ./plain_measure
 import ./record { Label, StationName }
 import ./sample_logs { Knot, Tree }
@@ -922,6 +923,37 @@ test "a search keeps to its limits on rise and wander" with scenarios {
 
     expect run_command("find stock 2500 300 --min-rise 100")
       == found(["kuri 5\t850 to 3350\tdiameter 300\trise 100\twander 9"])
+  })
+}
+
+fn even_log(label: Str, log: Even) -> Text {
+  scanned = log.scan()
+  var text = "log {label}\nlength {spelled(scanned.record.length)}\n"
+  for each_ring in scanned.rings {
+    text.add("ring {spelled(each_ring.distance)}\n")
+    for point in each_ring.points { text.add("{spelled(point.x)} {spelled(point.y)}\n") }
+  }
+
+  text
+}
+
+test "a straight log isn't offered as an arch, and an arch is offered with its own rise"
+    with scenarios {
+  yard = even_log("log hewn 1", Even { outline: :hewn(30) })
+    + even_log("taiko 2", Even { outline: :hewn(20), rise: 60, rise_degrees: 90, ring_gap: 500 })
+  with_tool(() => {
+    write_file("yard.scan", yard)
+    for _ in 0..2 {
+      expect run_command("pack yard.scan -o yard.stock").exit_code == 0
+    }
+
+    for asked in ["1000 100 --min-rise 5", "2000 50 --min-rise 65", "2000 50 --max-rise 55"] {
+      expect run_command("find yard.stock {asked}") == refused("no log has such a piece")
+    }
+
+    expect run_command("find yard.stock 2000 50").stdout.starts_with("taiko 2\t")
+    expect run_command("check yard.stock yard.scan")
+      == CommandResult { stdout: "log hewn 1\tok\ntaiko 2\tok\n" }
   })
 }
 
