@@ -1,10 +1,13 @@
 import math { tau }
 import random
+import ./bend
+import ./even_logs { Even }
 import ./record { Record }
 import ./sample_logs { Knot, Tree }
 import ./seasoned_logs { Seasoned }
 import ./shape
 import ./stock
+import ./units { Span }
 
 // The surface in floating point, from its description and with none of the decoder's code. Returns
 // how far outside it a point is.
@@ -249,4 +252,19 @@ test "the waves follow the bark beside any cut, at the rings and between them" (
   for row in Misses.new(bark, sections, tolerance).rows {
     expect row.misses.all(miss => miss.abs() <= tolerance)
   }
+}
+
+fn expect_true_bends(log: Even, scan: Scan, tolerance: Tolerance) {
+  sections = pack(scan, tolerance).sections
+  for last, ring in scan.rings {
+    for first in 0..last {
+      told = bend.along(sections, Span { first: scan.rings[first].distance, last: ring.distance })
+      expect (F64(told.rise) - 1000.0 * log.rise_between(first, last)).abs() <= F64(2 * tolerance)
+      expect told.wander <= 2 * tolerance
+    }
+  }
+}
+
+test "every piece's rise and wander are the wood's own, whatever shape its rings have" (log: Even) {
+  expect_true_bends(log, log.scan(), each(2000, 3000, 8000))
 }
