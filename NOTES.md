@@ -2,7 +2,12 @@
 
 ## Open questions about the spec
 
-None.
+- Can a wander be kept within twice the tolerance if a log bends in two planes? Where two places are
+  almost equally far from the string, the least error moves the crown, and turns the board with it.
+  Of 24 made-up logs with a bow and a sideways S, two had a piece whose wander was out by 5 and 11 mm.
+  Their rises were right. Mending that takes another definition of wander, so README.md names the gap.
+- Which comes first, a true rise or a log's size? Rule 15 is kept. Of some 900 made-up logs whose line
+  had to be laid again, most shrank, but about one in a hundred grew by more than a quarter.
 
 ## Rules that must always hold
 
@@ -26,6 +31,7 @@ None.
 12. A saved drawing is whole, and is the same as the printed one.
 13. A `draw` that fails leaves the file under that name as it was, and makes none if there was none.
 14. A drawing never replaces the stock file that it's drawn from, by any of that file's names.
+15. A piece's rise and wander are the wood's own, within the limits that README.md gives.
 
 ## Other rules
 
@@ -95,6 +101,9 @@ None.
 - Nothing has to read a stock file in floating point. A reader rounds as FORMAT.md says.
 - `find` tries starts at a log's first ring and every 10 mm after it, and no others. So a piece that
   would only fit by ending at the last ring may be missed.
+- A flat ring's heart is its middle. If most of a log is at least 1.5 times as deep as it's wide, and
+  its center line's offset from the hearts changes by over 1.25 times the tolerance, or 2.5 mm if
+  that's more, the line is laid again along them. Any other log keeps the centers of its waves.
 - A piece's center line runs straight from one stored section to the next. Its two ends are rounded
   to 0.001 mm as FORMAT.md says, and from there its rise, crown and wander are worked out exactly.
 - A limit isn't rounded. `--max-rise 10.9` refuses a rise of 10.5, which counts as 11.

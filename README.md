@@ -72,6 +72,21 @@ order. `find` needs no scans, and reads stock files of either version.
 **Knots and stations aren't considered,** so look at the drawing. **A kerf or a gap in a scan lowers
 the diameter,** so a usable log may be passed over.
 
+### How true a rise is
+
+At a tolerance of 2 mm or more, a piece's rise and wander are within twice the tolerance of the
+wood's own. That's for a straight or bent log whose rings all have the same shape, give or take
+0.5 mm, facing any way. It may be round, oval or hewn, and up to six times as deep as it's wide.
+
+- The points have to show that shape. A few dozen that miss a flat log's corners, and differently in
+  each ring, don't.
+- If a log bends in two planes, a piece may have two places that are almost equally far from the
+  string. A fraction of a millimeter then picks the crown, and **the wander can be further out.**
+- A large knot can count as a bend, if it's in the first or the last ring, or the rings are over
+  150 mm apart.
+
+Pack older stock again to mend its rises.
+
 ## Scan files
 
     # A comment. A file may hold many logs.
@@ -174,10 +189,8 @@ and 1 MB.
 
 **Where the proofs stop**
 - **No proof says that the center line or the waves follow the wood.** So a rise or a wander can be
-  wrong, and sound wood can be drawn as knots, with every rule above kept. That's known to happen to
-  wood that's about three times as deep as it's wide, or flatter: a straight log hewn to 400 by 120
-  is given a rise of 64. A large knot can also count as a bend, if it's in the first or the last
-  ring, or the rings are over 150 mm apart.
+  wrong, and sound wood can be drawn as knots, with every rule above kept. "How true a rise is" says
+  how far that's tested.
 - The proofs trust the program's own arithmetic for the waves, a patch's shape, a point's direction,
   a ring's middle, and the center line between two stored sections.
 - They don't cover how input reaches those rules or how answers are shown: reading the command line,
@@ -197,6 +210,8 @@ and 1 MB.
   cracked logs. A reader has to round as FORMAT.md says, since floating point can miss a crack.
 - What `find` prints, including the order of equally thick pieces, against a plain search in Python
   with exact fractions, on both versions of the file. Also that 500 logs take under two seconds.
+- That rise and wander are the wood's own, within the limits in "How true a rise is". The logs for
+  that are straight or arched in one plane, 120 to 500 mm thick, with 90 to 360 points a ring.
 - A ring's middle, against a plain version that shares no code with the real one.
 - That packing succeeds, even with rough bark, a crack or a kerf, keeps few sections, and puts knots
   in patches. All test logs are made up. A kerf that's scanned very finely, or packed at a tolerance

@@ -7,6 +7,7 @@ import ./cap
 import ./capping
 import ./cuts { Cuts }
 import ./gauge { Reading }
+import ./hearts
 import ./knots
 import ./measure
 import ./misses { Misses }
@@ -18,9 +19,6 @@ import ./scan { Ring, Scan }
 import ./shape { Bearing, Section }
 import ./thinning
 import ./units { Distance, Point, Tolerance }
-
-// The share of the tolerance that interpolation may use. The rest is left for the bark's roughness.
-const interpolation_share = 0.35
 
 // With less radius than this for each of its points, a ring has one every 5 mm or so.
 const finely_scanned = 800
@@ -78,9 +76,13 @@ pub fn pack(scan: Scan, tolerance: Tolerance) -> Log fails Overhang {
     cuts.fit(scan.rings[i], measured[i].middle, tolerance)
   })
 
-  clear = thinning.clear_of_knots(fitted, tolerance)
-  line = thinning.thin(clear, interpolation_share * F64(tolerance))
+  var clear = thinning.clear_of_knots(fitted, tolerance)
+  line = thinning.thin(clear, thinning.interpolation_share * F64(tolerance))
   var course = overhangs.steer(scan.rings, line, tolerance)
+  if hearts.steadied(scan.rings, measured, course.sections, tolerance) is some(steady) {
+    (clear, course) = (steady.clear, steady.course)
+  }
+
   course.left.cuts = cuts_of(scan, clear, course, fitted.any(ring => ring.has_cut))
   spec bare = course.left
   prove bare.is_sound()

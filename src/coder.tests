@@ -268,3 +268,19 @@ fn expect_true_bends(log: Even, scan: Scan, tolerance: Tolerance) {
 test "every piece's rise and wander are the wood's own, whatever shape its rings have" (log: Even) {
   expect_true_bends(log, log.scan(), each(2000, 3000, 8000))
 }
+
+test "a knot doesn't count as a bend in flat wood" {
+  log = Even { outline: each(:hewn(30), :oval(50)), ring_count: 15, ring_gap: 30, point_count: 360 }
+  var scan = log.scan()
+  for edit point in scan.rings[7].points {
+    if point.y > 0 { point.y += max(30_000 - point.x.abs(), 0) }
+  }
+
+  expect_true_bends(log, scan, 2000)
+}
+
+test "round wood that's scanned from one side isn't taken for flat" {
+  var scan = Tree { ring_count: 10, ring_gap: 200, point_count: 180 }.scan()
+  for i, edit ring in scan.rings { ring.points.truncate(95 + 2 * i * (i % 2)) }
+  expect bend.along(pack(scan, 2000).sections, Span { first: 0, last: 1_800_000 }).rise <= 4000
+}

@@ -43,6 +43,12 @@ pub fn fit(ring: Ring, middle: Point, tolerance: Tolerance) -> Fitted {
   fitted(ring.distance, center, samples, series)
 }
 
+// Fits just the waves, about a center that's known.
+pub fn about(ring: Ring, center: Point) -> Section {
+  samples = sample(polar(ring.points, center))
+  Section { ..fitted(ring.distance, center, samples, Series.of(samples)).section, center }
+}
+
 // Fits some of a ring's points again, given a section that's near them. A straight line across a
 // gap would flatten an oval, so gaps are bridged along that section's oval.
 pub fn refit(points: [Point], near: Section) -> Fitted {

@@ -4,6 +4,9 @@ import ./misses
 import ./shape { Section }
 import ./units { Tolerance }
 
+// The share of the tolerance that interpolation may use. The rest is left for the bark's roughness.
+pub const interpolation_share = 0.35
+
 // Even a large knot has clear wood within this distance of its middle.
 const knot_reach = 150 * units.millimeter
 

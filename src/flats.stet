@@ -1,0 +1,57 @@
+// Fits a ring that's hewn flat, or a flat oval. Its heart is its middle.
+import ./arrow { Arrow }
+import ./fit_waves { Fitted }
+import ./hull { Hull }
+import ./misses
+import ./scan { Ring }
+import ./shape { turn }
+import ./units { Point }
+
+// A ring is flat if it's at least this many times as deep as it's wide.
+const flatness = 1.5
+
+// The scanner's noise can leave a point this far inside the hull.
+const smooth_dent = 1500.0
+
+// Dents are looked for at the outermost point of each of this many sectors, so as to pass over a
+// kerf.
+const sectors = 32
+
+pub fn is_flat(ring: Ring, middle: Point) -> Bool {
+  reach = ring.points.map(point => misses.radius_of(point, middle)).max() else return false
+  if F64(2 * reach) < flatness * F64(Hull.around(ring.points).width) { return false }
+
+  // Round wood that's scanned from one side has a flat hull too, with one long gap in its points.
+  points = ring.points.sorted_by(point => shape.bearing_of(point, middle))
+  steps =
+    List.filled_by(points.size, i => misses.radius_of(points[i], points[(i + 1) % points.size]))
+  steps.count(step => step >= reach) != 1
+}
+
+// The waves miss flat wood by too much to show a knot. But one holds the hull off the wood beside
+// it, so that's what counts as roughness.
+pub fn fit(ring: Ring, middle: Point) -> Fitted {
+  Fitted {
+    section: fit_waves.about(ring, middle),
+    roughness: max(deepest_dent(ring, middle) - smooth_dent, 0.0),
+  }
+}
+
+fn deepest_dent(ring: Ring, middle: Point) -> F64 {
+  corners = Hull.around(ring.points).corners
+  if corners.size < 3 { return 0.0 }
+  var deepest = 0.0
+  for _, points in ring.points.group_by(point => shape.bearing_of(point, middle) * sectors / turn) {
+    outermost = points.max_by(point => misses.radius_of(point, middle)) else continue
+    var depth = F64.infinity()
+    for i, corner in corners {
+      side = Arrow(corner, corners[(i + 1) % corners.size])
+      inside = F64(side.cross(Arrow(corner, outermost))) / F64(side.length_squared()).sqrt()
+      depth = min(depth, inside)
+    }
+
+    deepest = max(deepest, depth)
+  }
+
+  deepest
+}
