@@ -14,6 +14,14 @@ pub type Outline =
   | hewn(WidthPercent)
   | hewn_on_one_side(WidthPercent)
   | squared(WidthPercent)
+  | split(Split)
+
+// Each wall has a point every 3 mm.
+pub data Split {
+  width: Int where 0 <= it <= 60,
+  depth_percent: Int where 1 <= it <= 99,  // Of the way from its lips to the heart.
+  is_wedge: Bool = true,
+}
 
 pub data Even {
   outline: Outline,
@@ -97,7 +105,23 @@ fn Even.places(self, stagger: F64) -> List<(F64, F64)> {
       stretch = radius / max(x.abs(), y.abs())
       (x * stretch * F64(percent) / 100.0, y * stretch)
     })
+    :split(split) =>
+      circle.filter(((x, y)) => x < 0.0 or y.abs() > F64(split.width) / 2.0) + split.walls(radius)
   }
+}
+
+fn Split.walls(self, radius: F64) -> List<(F64, F64)> {
+  half = F64(@width) / 2.0
+  lip = (radius * radius - half * half).sqrt()
+  depth = lip * F64(@depth_percent) / 100.0
+  var places = List<(F64, F64)>(), down = 0.0
+  while down < depth {
+    aside = if @is_wedge { half * (1.0 - down / depth) } else { half }
+    places.append([(lip - down, -aside), (lip - down, aside)])
+    down += 3.0
+  }
+
+  places
 }
 
 // The scanner gives tenths of a millimeter.

@@ -2,7 +2,7 @@
 import shlex
 import server/scenarios { CommandResult, check_all_or_nothing, check_concurrent, power_loss }
 import server/scenarios { main_host, read_file, read_file_bytes, run_command, write_file }
-import ./even_logs { Even }
+import ./even_logs { Even, Split }
 import ./plain_measure
 import ./record { Label, StationName }
 import ./sample_logs { Knot, Tree }
@@ -939,7 +939,14 @@ fn even_log(label: Str, log: Even) -> Text {
 
 test "a straight log isn't offered as an arch, and an arch is offered with its own rise"
     with scenarios {
+  split = Split { width: 50, depth_percent: 92 }
   yard = even_log("log hewn 1", Even { outline: :hewn(30) })
+    + even_log("背割り 7", Even {
+      outline: :split(split),
+      thickness: 500,
+      point_count: 360,
+      seed: 4,
+    })
     + even_log("taiko 2", Even { outline: :hewn(20), rise: 60, rise_degrees: 90, ring_gap: 500 })
   with_tool(() => {
     write_file("yard.scan", yard)
@@ -953,7 +960,7 @@ test "a straight log isn't offered as an arch, and an arch is offered with its o
 
     expect run_command("find yard.stock 2000 50").stdout.starts_with("taiko 2\t")
     expect run_command("check yard.stock yard.scan")
-      == CommandResult { stdout: "log hewn 1\tok\ntaiko 2\tok\n" }
+      == CommandResult { stdout: "log hewn 1\tok\n背割り 7\tok\ntaiko 2\tok\n" }
   })
 }
 
