@@ -1,7 +1,8 @@
 import math { tau }
 import random
 import ./bend
-import ./even_logs { Even }
+import ./even_logs { Even, Split }
+import ./fit_waves
 import ./record { Record }
 import ./sample_logs { Knot, Tree }
 import ./seasoned_logs { Seasoned }
@@ -265,8 +266,31 @@ fn expect_true_bends(log: Even, scan: Scan, tolerance: Tolerance) {
   }
 }
 
+fn is_blocked_around(ring: Ring, heart: Point, tolerance: Tolerance) -> Bool {
+  List.filled_by(25, i => (i % 5 - 2, i / 5 - 2)).all(((right, up)) => {
+    center = Point { x: heart.x + 250 * right, y: heart.y + 250 * up }
+    left = Misses.new([ring], [fit_waves.about(ring, center)], tolerance)
+    not left.rings_with_overhangs().is_empty()
+  })
+}
+
+// Packing comes first, so a split ring that needs its center moved may bend the line or be refused.
+fn expect_true_unless_blocked(log: Even, tolerance: Tolerance) {
+  scan = log.scan()
+  for i, ring in scan.rings {
+    if log.outline is :split(_) and is_blocked_around(ring, log.heart(i), tolerance) { return }
+  }
+
+  expect_true_bends(log, scan, tolerance)
+}
+
 test "every piece's rise and wander are the wood's own, whatever shape its rings have" (log: Even) {
-  expect_true_bends(log, log.scan(), each(2000, 3000, 8000))
+  expect_true_unless_blocked(log, each(2000, 3000, 8000))
+}
+
+test "and so they are beside the widest and deepest splits" (log: Even, is_wedge: Bool) {
+  split = Split { width: each(35, 50, 60), depth_percent: each(60, 95), is_wedge }
+  expect_true_unless_blocked(Even { ..log, outline: :split(split) }, 2000)
 }
 
 test "a knot doesn't count as a bend in flat wood" {

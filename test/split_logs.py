@@ -1,5 +1,6 @@
 #!/usr/bin/env python3
-"""Packs round logs of 6 m with a V-shaped split of any width up to 60, in ten seconds each."""
+"""Packs round logs of 6 m with a V-shaped split of any width up to 60, in ten seconds each,
+and finds that they're straight."""
 import os
 import random
 import subprocess
@@ -28,9 +29,10 @@ def drawn_case(width):
     return width, rng.randrange(20, 240 if width > 30 or step == 3 else 120), step
 
 
-once_slow = [(40, 80, 1), (25, 230, 3), (17, 224, 5, 0.45), (42, 233, 3, 0)]
-for case in [drawn_case(width) for width in range(60, 0, -5)] + once_slow:
+once_wrong = [(50, 230, 3), (40, 80, 1), (25, 230, 3), (17, 224, 5, 0.45), (42, 233, 3, 0)]
+for case in [drawn_case(width) for width in range(60, 0, -5)] + once_wrong:
     print("width, depth, step and noise:", case, flush=True)
     Path("scan").write_text(split_scan(*case))
     subprocess.run([program, "pack", "scan", "-o", "stock"], check=True, timeout=10)
     assert subprocess.check_output([program, "check", "stock", "scan"]) == b"split\tok\n"
+    subprocess.run([program, "find", "stock", "6000", "0", "--max-rise", "4", "--max-wander", "4"], check=True)
