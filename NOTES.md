@@ -63,10 +63,10 @@
 - An overhang or a crack is packed as spikes through its points. Two points of a ring can't be in
   one direction from the center and twice the tolerance or more apart, so the center line is moved a
   little to part them: all of it by up to an eighth of the tolerance in x and in y, or else just at
-  those rings, which takes more sections. A ring with a cut first tries some 1,250 centers within
-  half the tolerance, and last those that the cut would pull it to. If none of the centers that a
-  ring is given alone will do, and none near the log's line, the pack is refused. No point is
-  dropped or moved, and the tolerance isn't widened.
+  those rings, which takes more sections. A ring with a cut or a split first tries some 1,250
+  centers within half the tolerance, and last those that the cut would pull it to. If none of the
+  centers that a ring is given alone will do, and none near the log's line, the pack is refused. No
+  point is dropped or moved, and the tolerance isn't widened.
 - Solid discs are refused, and a very finely scanned kerf may be.
 - A log of 6 m with a ring every 10 mm packs within ten seconds, straight or bent, even with a kerf
   and 3,000 points a ring that vary by 2 mm, or with a split of any width up to 60.
@@ -101,9 +101,11 @@
 - Nothing has to read a stock file in floating point. A reader rounds as FORMAT.md says.
 - `find` tries starts at a log's first ring and every 10 mm after it, and no others. So a piece that
   would only fit by ending at the last ring may be missed.
-- A flat ring's heart is its middle. If most of a log is at least 1.5 times as deep as it's wide, and
-  its center line's offset from the hearts changes by over 1.25 times the tolerance, or 2.5 mm if
-  that's more, the line is laid again along them. Any other log keeps the centers of its waves.
+- A ring is flat if it's at least 1.5 times as deep as it's wide, and then its heart is its middle. A
+  ring is split if it's within 1.5 mm of a circle, but for one split, and its heart is the circle's.
+- If most of a log is flat or split, and its center line's offset from the hearts changes by over 1.25
+  times the tolerance, or 2.5 mm if that's more, the line is laid again along them. Where a split has
+  pulled most rings off their hearts, the new line keeps that offset all along, so it has their bend.
 - A piece's center line runs straight from one stored section to the next. Its two ends are rounded
   to 0.001 mm as FORMAT.md says, and from there its rise, crown and wander are worked out exactly.
 - A limit isn't rounded. `--max-rise 10.9` refuses a rise of 10.5, which counts as 11.

@@ -76,8 +76,11 @@ the diameter,** so a usable log may be passed over.
 
 At a tolerance of 2 mm or more, a piece's rise and wander are within twice the tolerance of the
 wood's own. That's for a straight or bent log whose rings all have the same shape, give or take
-0.5 mm, facing any way. It may be round, oval or hewn, and up to six times as deep as it's wide.
+0.5 mm, facing any way. It may be round, oval or hewn, and up to six times as deep as it's wide. A
+round one may have a split up to 60 mm wide, short of the heart.
 
+- **Packing comes first.** A ring that only packs with its center moved may still bend the line. That
+  can happen if a split is finely scanned, or goes almost to the heart of a log over 500 mm thick.
 - The points have to show that shape. A few dozen that miss a flat log's corners, and differently in
   each ring, don't.
 - If a log bends in two planes, a piece may have two places that are almost equally far from the
@@ -133,6 +136,7 @@ may be a crack, or a kerf up to 20 mm wide, with a point every 3 mm on each wall
 - Seen from the center, the deep walls of a straight-sided kerf are in front of the bark beside it.
   Their points are drawn as dots. The surface reaches each by a hairline about 0.001 mm wide, so a
   point of a second scan that falls on just that line fails `check`.
+- A wider split can pull the center and the waves in, so that sound wood is shaded.
 - A knot in the first or the last ring bends the waves there, with or without a cut.
 
 Pack older stock again to mend its drawings.
@@ -211,7 +215,8 @@ and 1 MB.
 - What `find` prints, including the order of equally thick pieces, against a plain search in Python
   with exact fractions, on both versions of the file. Also that 500 logs take under two seconds.
 - That rise and wander are the wood's own, within the limits in "How true a rise is". The logs for
-  that are straight or arched in one plane, 120 to 500 mm thick, with 90 to 360 points a ring.
+  that are straight or arched in one plane, 120 to 500 mm thick, with 90 to 360 points of bark in
+  a ring, and one every 3 mm on a split's walls.
 - A ring's middle, against a plain version that shares no code with the real one.
 - That packing succeeds, even with rough bark, a crack or a kerf, keeps few sections, and puts knots
   in patches. All test logs are made up. A kerf that's scanned very finely, or packed at a tolerance

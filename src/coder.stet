@@ -79,7 +79,7 @@ pub fn pack(scan: Scan, tolerance: Tolerance) -> Log fails Overhang {
   var clear = thinning.clear_of_knots(fitted, tolerance)
   line = thinning.thin(clear, thinning.interpolation_share * F64(tolerance))
   var course = overhangs.steer(scan.rings, line, tolerance)
-  if hearts.steadied(scan.rings, measured, course.sections, tolerance) is some(steady) {
+  if hearts.steadied(scan.rings, measured, clear, course.sections, tolerance) is some(steady) {
     (clear, course) = (steady.clear, steady.course)
   }
 

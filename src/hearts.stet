@@ -1,18 +1,22 @@
-// Checks the center line of a flat log against the hearts of its rings, and lays it again if it
-// drifts.
+// Checks the center line of a flat or a split log against the hearts of its rings, and lays it
+// again if it drifts.
 //
-// A ring's own center comes from its waves. Those don't suit flat wood, so rings of one shape can
-// get centers that are far apart.
+// A ring's own center comes from its waves. Those don't suit flat wood, and a split that's too wide
+// for a cut pulls them in, so rings of one shape can get centers that are far apart.
 import math { tau }
 import parallel
 import ./arrow { Arrow }
+import ./fit_waves { Fitted }
 import ./flats
 import ./measure { Measurement }
 import ./overhangs { Course, Overhang }
 import ./scan { Ring }
 import ./shape { Section }
+import ./splits
 import ./thinning
-import ./units { Tolerance, millimeter }
+import ./units { Coordinate, Point, Tolerance, millimeter }
+
+type Wood = flat | split
 
 // What kind of wood a log is goes by most of this many rings, spread along it.
 const sampled_rings = 5
@@ -29,11 +33,12 @@ const worthwhile_share = 0.8
 // The course was thinned from the `clear` sections.
 pub data Steadied { clear: List<Section>, course: Course }
 
-// `stored` is the line that was made of the rings' own sections. Returns none if that will do. So a
-// log that's right is packed no differently, and none is refused here.
+// `own` is the rings' own sections, and `stored` is the line that was made of them. Returns none if
+// that will do. So a log that's right is packed no differently, and none is refused here.
 pub fn steadied(
   rings: [Ring],
   measured: [Measurement],
+  own: [Section],
   stored: [Section],
   tolerance: Tolerance,
 ) -> Steadied? {
@@ -42,21 +47,37 @@ pub fn steadied(
       and found.course.left.is_clear()
   }
 
-  if not is_mostly_flat(rings, measured) { return none }
-  fitted = parallel.filled_by(rings.size, i => flats.fit(rings[i], measured[i].middle))
+  wood = try Wood.all.first_where(wood => wood.is_most_of(rings, measured))
+  fitted = parallel.filled_by(rings.size, i => wood.fit(rings[i], measured[i].middle))
   hearts = thinning.clear_of_knots(fitted, tolerance)
   before = drift(stored, hearts)
   if before <= most_drift * F64(max(tolerance, finest_tolerance)) { return none }
-  line = thinning.thin(hearts, thinning.interpolation_share * F64(tolerance))
+  clear = if wood is :split { try pulled_alike(hearts, rings, own, tolerance) } else { hearts }
+  line = thinning.thin(clear, thinning.interpolation_share * F64(tolerance))
   course = overhangs.steer(rings, line, tolerance) catch Overhang { .. } { return none }
   if drift(course.sections, hearts) > worthwhile_share * before { return none }
-  Steadied { clear: hearts, course }
+  Steadied { clear, course }
 }
 
-fn is_mostly_flat(rings: [Ring], measured: [Measurement]) -> Bool {
+fn Wood.is_most_of(self, rings: [Ring], measured: [Measurement]) -> Bool {
   var places = List.filled_by(sampled_rings, i => (2 * i + 1) * rings.size / (2 * sampled_rings))
   places.dedup()
-  2 * places.count(i => flats.is_flat(rings[i], measured[i].middle)) > places.size
+  2 * places.count(i => @is_in(rings[i], measured[i].middle)) > places.size
+}
+
+fn Wood.is_in(self, ring: Ring, middle: Point) -> Bool {
+  match self {
+    :flat => flats.is_flat(ring, middle)
+    :split => splits.is_split(ring, middle)
+  }
+}
+
+// The section's center is the ring's heart.
+fn Wood.fit(self, ring: Ring, middle: Point) -> Fitted {
+  match self {
+    :flat => flats.fit(ring, middle)
+    :split => splits.fit(ring, middle)
+  }
 }
 
 // How much a line's offset from the hearts changes along the log, in the worst direction. An offset
@@ -75,4 +96,31 @@ fn drift(line: [Section], hearts: [Section]) -> F64 {
 
 fn offsets_of(line: [Section], hearts: [Section]) -> List<Arrow> {
   hearts.map(heart => Arrow(heart.center, shape.section_at(line, heart.distance).center))
+}
+
+// From the heart, a split's walls are seen end on, which takes more bytes and may block the ring.
+// So if it has pulled most rings off their hearts, this pulls them all by the same amount. Returns
+// none if that would put a center out of range.
+fn pulled_alike(
+  hearts: [Section],
+  rings: [Ring],
+  own: [Section],
+  tolerance: Tolerance,
+) -> List<Section>? {
+  offsets = offsets_of(own, hearts)
+  pull = Arrow {
+    x: offsets.map(offset => offset.x).sorted()[offsets.size / 2],
+    y: offsets.map(offset => offset.y).sorted()[offsets.size / 2],
+  }
+
+  if pull.length_squared() <= tolerance * tolerance { return copy hearts }
+  var pulled = List<Section>()
+  for heart in hearts {
+    x = try Coordinate.of(heart.center.x + pull.x)
+    y = try Coordinate.of(heart.center.y + pull.y)
+    ring = rings[rings.partition_point(ring => ring.distance < heart.distance)]
+    pulled.push(fit_waves.about(ring, Point { x, y }))
+  }
+
+  pulled
 }

@@ -8,6 +8,7 @@ import ./measure
 import ./misses { Misses }
 import ./scan { Ring }
 import ./shape { Bearing, Section }
+import ./splits
 import ./units { Coordinate, Distance, Point, Tolerance }
 
 // This ring has an overhang from every center that it would be given alone.
@@ -192,10 +193,14 @@ fn sidestep(ring: Ring, line: [Section], tolerance: Tolerance) -> Section? {
   first_clear(ring, planned, sidesteps, section_step(tolerance), tolerance)
 }
 
-// The same in finer steps, which are only for a ring with a cut.
+// The same in finer steps, which are only for a ring with a cut or a split.
 fn shuffle(ring: Ring, line: [Section], tolerance: Tolerance) -> Section? {
   planned = planned_at(ring.distance, line, tolerance)
-  if cuts.find(ring, planned, planned.center).points.is_empty() { return none }
+  if cuts.find(ring, planned, planned.center).points.is_empty()
+      and not splits.is_split(ring, planned.center) {
+    return none
+  }
+
   step = max(section_step(tolerance) / shuffles_per_step, 1)
   first_clear(ring, planned, shuffles, step, tolerance)
 }
