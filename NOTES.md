@@ -106,6 +106,7 @@
 - If most of a log is flat or split, and its center line's offset from the hearts changes by over 1.25
   times the tolerance, or 2.5 mm if that's more, the line is laid again along them. Where a split has
   pulled most rings off their hearts, the new line keeps that offset all along, so it has their bend.
+  A ring with a knot isn't counted in that change.
 - A piece's center line runs straight from one stored section to the next. Its two ends are rounded
   to 0.001 mm as FORMAT.md says, and from there its rise, crown and wander are worked out exactly.
 - A limit isn't rounded. `--max-rise 10.9` refuses a rise of 10.5, which counts as 11.

@@ -303,6 +303,18 @@ test "a knot doesn't count as a bend in flat wood" {
   expect_true_bends(log, scan, 2000)
 }
 
+test "nor does one in the first ring get a sound line laid again" {
+  log = Even { outline: :hewn(60), ring_count: 15, ring_gap: 30, point_count: 360 }
+  var scan = log.scan()
+  for edit point in scan.rings[0].points {
+    if point.y > 0 { point.y += max(30_000 - point.x.abs(), 0) }
+  }
+
+  measured = scan.rings.map(ring => measure.measure(ring))
+  line = scan.rings.map(ring => fit_waves.about(ring, log.heart(0)))
+  expect hearts.steadied(scan.rings, measured, line, line, 2000) is none
+}
+
 test "round wood that's scanned from one side isn't taken for flat" {
   var scan = Tree { ring_count: 10, ring_gap: 200, point_count: 180 }.scan()
   for i, edit ring in scan.rings { ring.points.truncate(95 + 2 * i * (i % 2)) }

@@ -49,13 +49,14 @@ pub fn steadied(
 
   wood = try Wood.all.first_where(wood => wood.is_most_of(rings, measured))
   fitted = parallel.filled_by(rings.size, i => wood.fit(rings[i], measured[i].middle))
-  hearts = thinning.clear_of_knots(fitted, tolerance)
-  before = drift(stored, hearts)
+  sure = sure_hearts(fitted)
+  before = drift(stored, sure)
   if before <= most_drift * F64(max(tolerance, finest_tolerance)) { return none }
+  hearts = thinning.clear_of_knots(fitted, tolerance)
   clear = if wood is :split { try pulled_alike(hearts, rings, own, tolerance) } else { hearts }
   line = thinning.thin(clear, thinning.interpolation_share * F64(tolerance))
   course = overhangs.steer(rings, line, tolerance) catch Overhang { .. } { return none }
-  if drift(course.sections, hearts) > worthwhile_share * before { return none }
+  if drift(course.sections, sure) > worthwhile_share * before { return none }
   Steadied { clear, course }
 }
 
@@ -78,6 +79,12 @@ fn Wood.fit(self, ring: Ring, middle: Point) -> Fitted {
     :flat => flats.fit(ring, middle)
     :split => splits.fit(ring, middle)
   }
+}
+
+// A knot moves a ring's heart, even at an end of the log, so no line is judged by such a ring.
+fn sure_hearts(fitted: [Fitted]) -> List<Section> {
+  usual = fitted.map(ring => ring.roughness).sorted_by(roughness => roughness)[fitted.size / 2]
+  fitted.filter(ring => ring.roughness <= usual).map(ring => ring.section)
 }
 
 // How much a line's offset from the hearts changes along the log, in the worst direction. An offset
