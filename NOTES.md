@@ -101,7 +101,7 @@
 - Nothing has to read a stock file in floating point. A reader rounds as FORMAT.md says.
 - `find` tries starts at a log's first ring and every 10 mm after it, and no others. So a piece that
   would only fit by ending at the last ring may be missed.
-- A ring is flat if it's at least 1.5 times as deep as it's wide, and then its heart is its middle. A
+- A ring is flat if it's 1.5 to 30 times as deep as it's wide, and then its heart is its middle. A
   ring is split if it's within 1.5 mm of a circle, but for one split, and its heart is the circle's.
 - If most of a log is flat or split, and its center line's offset from the hearts changes by over 1.25
   times the tolerance, or 2.5 mm if that's more, the line is laid again along them. Where a split has

@@ -7,8 +7,10 @@ import ./scan { Ring }
 import ./shape { turn }
 import ./units { Point }
 
-// A ring is flat if it's at least this many times as deep as it's wide.
-const flatness = 1.5
+// How many times as deep as it's wide a flat ring is. Anything thinner is a sliver, which would
+// only take more bytes from its middle.
+const least_flatness = 1.5
+const most_flatness = 30.0
 
 // The scanner's noise can leave a point this far inside the hull.
 const smooth_dent = 1500.0
@@ -19,7 +21,8 @@ const sectors = 32
 
 pub fn is_flat(ring: Ring, middle: Point) -> Bool {
   reach = ring.points.map(point => misses.radius_of(point, middle)).max() else return false
-  if F64(2 * reach) < flatness * F64(Hull.around(ring.points).width) { return false }
+  width = F64(Hull.around(ring.points).width)
+  if not (least_flatness * width <= F64(2 * reach) <= most_flatness * width) { return false }
 
   // Round wood that's scanned from one side has a flat hull too, with one long gap in its points.
   points = ring.points.sorted_by(point => shape.bearing_of(point, middle))

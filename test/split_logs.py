@@ -3,12 +3,22 @@
 and finds that they're straight."""
 import os
 import random
+import resource
 import subprocess
 from math import cos, sin, tau
 from pathlib import Path
 
 program = os.environ["PROGRAM"]
 rng = random.Random(1)
+
+# This gives way to rough_logs.py, which is run beside it and timed by the clock. So its own packs are
+# timed by the processor, with all of their cores added up.
+os.nice(19)
+
+
+def seconds_used():
+    usage = resource.getrusage(resource.RUSAGE_CHILDREN)
+    return usage.ru_utime + usage.ru_stime
 
 
 def split_scan(width, depth, step, noise=0.3):
@@ -33,6 +43,8 @@ once_wrong = [(50, 230, 3), (40, 80, 1), (25, 230, 3), (17, 224, 5, 0.45), (42, 
 for case in [drawn_case(width) for width in range(60, 0, -5)] + once_wrong:
     print("width, depth, step and noise:", case, flush=True)
     Path("scan").write_text(split_scan(*case))
-    subprocess.run([program, "pack", "scan", "-o", "stock"], check=True, timeout=10)
+    before = seconds_used()
+    subprocess.run([program, "pack", "scan", "-o", "stock"], check=True)
+    assert seconds_used() - before <= 10
     assert subprocess.check_output([program, "check", "stock", "scan"]) == b"split\tok\n"
     subprocess.run([program, "find", "stock", "6000", "0", "--max-rise", "4", "--max-wander", "4"], check=True)
