@@ -220,7 +220,7 @@ fn slope_along(left: Misses, seed: Seed, direction: Int) -> Slope {
     ring = seed.ring + direction * (points + 1)
     row = left.rows.get(ring) else break
     offset = (left.distances[ring] - left.distances[seed.ring]).abs()
-    index = row.bearings.partition_point(other => other < bearing) % row.bearings.size
+    index = count_below(row.bearings, bearing, seed.index) % row.bearings.size
     if not is_above_half(row.misses[index], seed.miss(left)) {
       return Slope { points, extent: (extent + offset) / 2 }
     }
@@ -229,6 +229,21 @@ fn slope_along(left: Misses, seed: Seed, direction: Int) -> Slope {
   }
 
   Slope { points, extent }
+}
+
+// Rings side by side have much the same bearings, so this looks outward from a likely answer. A
+// search of the whole row would mostly wait for memory.
+fn count_below(bearings: [Bearing], bearing: Bearing, likely: Int) -> Int {
+  var reach = 4
+  loop {
+    (start, end) = ((likely - reach).clamp(0, bearings.size), min(likely + reach, bearings.size))
+    if (start == 0 or bearings[start - 1] < bearing)
+        and (end == bearings.size or bearings[end] >= bearing) {
+      return start + bearings[start..end].partition_point(other => other < bearing)
+    }
+
+    reach *= 8
+  }
 }
 
 fn is_above_half(miss: Int, peak: Int) -> Bool { 2 * miss * peak.sign() > peak.abs() }
