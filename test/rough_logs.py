@@ -60,12 +60,10 @@ program = os.environ["PROGRAM"]
 kinds = [(bark, 3000, 2), (kerf, 3000, 2), (bark, 720, 1.5), (kerf, 360, 0.3)]
 cases = [(*kind, bow) for kind in kinds for bow in [0, 300]]
 
-# Most of the time goes on Python, so that's done side by side. A core is left for the timed packs.
+# Most of the time goes on Python, so that's done side by side. It waits while the packs are timed.
 if __name__ == "__main__":
-    with ProcessPoolExecutor(min(max(os.cpu_count() - 1, 1), 4)) as pool:
-        readings = []
-        for name in pool.map(write_scan, range(len(cases)), cases):
+    with ProcessPoolExecutor(min(os.cpu_count(), 4)) as pool:
+        names = list(pool.map(write_scan, range(len(cases)), cases))
+        for name in names:
             subprocess.run([program, "pack", f"{name}.scan", "-o", f"{name}.stock"], check=True, timeout=10)
-            readings.append(pool.submit(read_back, name))
-        for reading in readings:
-            reading.result()
+        list(pool.map(read_back, names))
