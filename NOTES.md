@@ -6,8 +6,9 @@
   almost equally far from the string, the least error moves the crown, and turns the board with it.
   Of 24 made-up logs with a bow and a sideways S, two had a piece whose wander was out by 5 and 11 mm.
   Their rises were right. Mending that takes another definition of wander, so README.md names the gap.
-- Which comes first, a true rise or a log's size? Rule 15 is kept. Of some 900 made-up logs whose line
-  had to be laid again, most shrank, but about one in a hundred grew by more than a quarter.
+- Which comes first, a true rise or a log's size? Rule 15 is kept. Of some 1,200 made-up logs whose
+  line was laid again, 7 grew by more than the quarter that's allowed, the worst by two thirds. One
+  split log with knots also grew by 28% so as to pack quickly.
 
 ## Rules that must always hold
 

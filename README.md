@@ -186,7 +186,7 @@ and 1 MB.
 
 *Files*
 - Only `pack` and `draw -o` save a file, and neither saves anything if it refuses what it was given.
-  `pack` saves one stock, and once that's saved, nothing makes it fail.
+  `pack` saves one stock, and once that save has succeeded, nothing makes it fail.
 - Each saves only to the file that `-o` names, and only after checking that it isn't a scan. `draw`
   also checks that it isn't the stock file.
 - A damaged stock file can't crash the decoding.
@@ -229,6 +229,7 @@ and 1 MB.
   failing disk leaves the old file or the new one.
 - That a saved drawing is whole, and that a `pack` or a `draw` that can't write leaves the old file as
   it was.
+- That a log of 6 m packs within ten seconds, with rough bark, a kerf or a split.
 - The warning of a scan that's cut short.
 - The drawings, that the side views follow the rings, and that they show real knots and hollows.
   On rough bark, a section's outline can pass about 2 pixels from a scanned point.
