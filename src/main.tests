@@ -1009,3 +1009,79 @@ test "a search treats a missing or damaged stock file as a listing does" with sc
     }
   })
 }
+
+const sugi_7 = "log -7 sugi\nlength 3000.50\nstation 2450.500 ほぞ  A\nstation 450\n"
+  + ring(100, 150)
+  + ring(2900, 140)
+
+// Its middle ring is 10.5 mm above the others.
+const bow_8 = "log bow 8\nlength 2000\n"
+  + ring(0, 150)
+  + "ring 1000\n150 70.5\n-150 -49.5\n60 160.5\n-60 -139.5\n"
+  + "-60 160.5\n60 -139.5\n-150 70.5\n150 -49.5\n"
+  + ring(2000, 150)
+
+// The scan has a byte-order mark, a comment and a blank line, and its lines end in CR LF.
+fn with_shed_stock(scene: fn()) {
+  with_tool(() => {
+    text = "\u{feff}# From the north shed.\n\n{sugi_7}{bow_8}"
+    write_file("yard.scan", text.replace("\n", "\r\n"))
+    packing = run_command("pack yard.scan -o yard.stock --tolerance 4")
+    expect packing.exit_code == 0 and packing.stdout == ""
+    scene()
+  })
+}
+
+test "a repeated label or too fine a number refuses a pack, and the old stock is still listed"
+    with scenarios {
+  with_shed_stock(() => {
+    write_file("again.scan", bow_8)
+    write_file("fine.scan", "log oak 9\nlength 500\nring 0\n100 0\n-50 86.6025\n-50 -87\n")
+    expect run_command("pack yard.scan again.scan -o yard.stock")
+      == refused("again.scan: a second log is labeled bow 8")
+    expect run_command("pack fine.scan -o yard.stock")
+      == refused("fine.scan:5: expected millimeters with at most 3 decimals, within 100 m of zero")
+    expect run_command("list yard.stock") == CommandResult {
+      stdout: """
+        log -7 sugi
+          length 3000.5
+          station 2450.5 ほぞ  A
+          station 450
+          # 2 sections and 0 patches, within 4 mm
+        log bow 8
+          length 2000
+          # 3 sections and 0 patches, within 4 mm
+
+        """,
+    }
+  })
+}
+
+test "diameters are told for a label with a dash, and none if one distance is off the log"
+    with scenarios {
+  with_shed_stock(() => {
+    expect run_command("diameter yard.stock -- '-7 sugi'")
+      == CommandResult { stdout: "100\t296.9\n450\t277.1\n2450.5\t277.1\tほぞ  A\n2900\t277.1\n" }
+    expect run_command("diameter yard.stock 'bow 8' 0 2000.001")
+      == refused("2000.001 isn't on log bow 8, which runs from 0 to 2000")
+  })
+}
+
+test "the check minds a label's capitals, and a micrometer of length" with scenarios {
+  with_shed_stock(() => {
+    longer = bow_8.replace("length 2000", "length 2000.001")
+    write_file("others.scan", bow_8.replace("bow", "Bow") + longer + sugi_7)
+    expect run_command("check yard.stock others.scan") == CommandResult {
+      exit_code: 1,
+      stdout: "Bow 8\tit isn't in the stock file\nbow 8\tits length or stations differ\n-7 sugi\tok\n",
+      stderr: "timber: 2 logs failed the check\n",
+    }
+  })
+}
+
+test "a rise of 10.5 counts as 11, so a limit of 10.9 refuses it" with scenarios {
+  with_shed_stock(() => {
+    expect run_command("find yard.stock 2000 250 --max-rise 10.9")
+      == found(["-7 sugi\t100 to 2100\tdiameter 277.1\trise 0\twander 0"])
+  })
+}
