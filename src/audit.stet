@@ -1,7 +1,7 @@
 // Compares a packed log with its scan. It uses nothing that the fitting worked out.
 import parallel
 import ./measure
-import ./packed { Cut, Log }
+import ./packed { Slice, Log }
 import ./patch
 import ./scan { Ring, Scan }
 import ./shape
@@ -49,22 +49,23 @@ pub fn first_breach(log: Log, scan: Scan) -> Breach? {
 pub fn stray_point(log: Log, scan: Scan) -> Stray? {
   claim (result is none) == keeps_every_point(log, scan)
 
-  cuts = log.cuts(scan.rings.map(ring => ring.distance))
-  strays = parallel.filled_by(cuts.size, i => stray_in_ring(cuts[i], scan.rings[i], log.tolerance))
-  prove every i in 0..cuts.size {
+  slices = log.slices(scan.rings.map(ring => ring.distance))
+  strays =
+    parallel.filled_by(slices.size, i => stray_in_ring(slices[i], scan.rings[i], log.tolerance))
+  prove every i in 0..slices.size {
     every point in scan.rings[i].points {
-      is_near_cut(cuts[i], point, log.tolerance) == is_near(log, scan.rings[i].distance, point)
+      is_near_slice(slices[i], point, log.tolerance) == is_near(log, scan.rings[i].distance, point)
     }
   } by {
-    packed.cut_shows_surface(
+    packed.slice_shows_surface(
       log,
       scan.rings[i].distance,
-      cuts[i],
-      shape.bearing_of(point, cuts[i].section.center),
+      slices[i],
+      shape.bearing_of(point, slices[i].section.center),
     )
   }
 
-  prove every i in 0..cuts.size {
+  prove every i in 0..slices.size {
     (strays[i] is none)
       == every point in scan.rings[i].points { is_near(log, scan.rings[i].distance, point) }
   }
@@ -72,24 +73,24 @@ pub fn stray_point(log: Log, scan: Scan) -> Stray? {
   strays.filter_map(stray => stray).first()
 }
 
-spec fn is_near_cut(cut: Cut, point: Point, tolerance: Tolerance) -> Bool {
-  bearing = shape.bearing_of(point, cut.section.center)
-  lift = patch.total_lift(cut.patches, cut.section.distance, bearing)
+spec fn is_near_slice(slice: Slice, point: Point, tolerance: Tolerance) -> Bool {
+  bearing = shape.bearing_of(point, slice.section.center)
+  lift = patch.total_lift(slice.patches, slice.section.distance, bearing)
   is_about(
     point,
-    cut.section.center,
-    packed.capped_radius(cut.section.radius_at(bearing), lift, cut.band),
+    slice.section.center,
+    packed.capped_radius(slice.section.radius_at(bearing), lift, slice.band),
     tolerance,
   )
 }
 
-fn stray_in_ring(cut: Cut, ring: Ring, tolerance: Tolerance) -> Stray? {
-  claim (result is none) == every point in ring.points { is_near_cut(cut, point, tolerance) }
+fn stray_in_ring(slice: Slice, ring: Ring, tolerance: Tolerance) -> Stray? {
+  claim (result is none) == every point in ring.points { is_near_slice(slice, point, tolerance) }
 
-  center = cut.section.center
+  center = slice.section.center
   var rays = ring.points.map(point => (shape.bearing_of(point, center), point))
   rays.sort_by_int(ray => ray.0)
-  for i, radius in cut.radii(rays.map(ray => ray.0)) {
+  for i, radius in slice.radii(rays.map(ray => ray.0)) {
     point = rays[i].1
     if not is_within(point, center, radius, tolerance) {
       return Stray { distance: ring.distance, point }

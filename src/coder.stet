@@ -1,4 +1,23 @@
 // Packs one scanned log.
+//
+// Three words name a place inside a ring:
+// - Its *middle* is the centroid of its convex hull (measure.stet). That's exact, and owes nothing
+//   to any fitting. Diameters are measured through it, and each fit starts from it.
+// - Its *center* is the place that a section's waves, and all bearings, are taken about. A ring's
+//   own center comes from its waves (fit_waves.stet). The stored ones make the center line, which
+//   only passes near the rings' own.
+// - Its *heart* is where a flat or a split ring's center ought to be, found without the waves
+//   (hearts.stet). For flat wood that's the middle, and for split wood the center of its circle.
+//
+// And three name a gap in the wood:
+// - A *cut* is a kerf or a crack: a sudden dent that's at most about 30 mm across (cuts.stet). The
+//   waves are fitted without it, and its patches are kept off the bark.
+// - A *split* is the one gap, up to 60 mm wide, in a ring that's otherwise a circle (splits.stet).
+//   It's only looked for so as to place the center. A narrow split is a cut too.
+// - A *hollow* is any dent that isn't a cut. It's covered as a knot is (knots.stet).
+//
+// A *slice* is no gap, but the packed surface at one distance (packed.stet). It's made of a
+// *section*, which is a center and its waves (shape.stet), and the patches that cross it.
 part proofs/coder
 
 import parallel
@@ -174,10 +193,10 @@ pub proof fn no_knot_is_made_up(
   require bearings.is_sorted()
 
   claim if pack(scan, tolerance) returns log
-      and log.cut(distance) returns cut
-      and cut.radii(bearings) returns radii {
+      and log.slice(distance) returns slice
+      and slice.radii(bearings) returns radii {
     every i in 0..bearings.size {
-      height = radii[i] - max(cut.section.radius_at(bearings[i]), 0)
+      height = radii[i] - max(slice.section.radius_at(bearings[i]), 0)
       capping.allows(scan.rings[before], log.sections, tolerance, height)
         or capping.allows(scan.rings[after], log.sections, tolerance, height)
     }
@@ -185,6 +204,6 @@ pub proof fn no_knot_is_made_up(
 
   if pack(scan, tolerance) returns log {
     prove (before + after) / 2 == before and (before + after + 1) / 2 == after
-    capping.cut_is_allowed(log, scan.rings[before], scan.rings[after], distance, bearings)
+    capping.slice_is_allowed(log, scan.rings[before], scan.rings[after], distance, bearings)
   }
 }

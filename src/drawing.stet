@@ -5,7 +5,7 @@ import markup
 import math { tau }
 import ./capping
 import ./coder
-import ./packed { Cut, Log }
+import ./packed { Slice, Log }
 import ./patch { Patch }
 import ./record { Station }
 import ./reports
@@ -22,14 +22,14 @@ const cells_across = 3
 const tallest_view = 130.0
 
 const outline_points = 720
-const view_cuts = 300
+const view_steps = 300
 const probes_each_way = 16
 
 // This many bearings are far less than a pixel.
 const widest_hairline = 16
 
-// Each cut has its own copy of the patches that it crosses, so they aren't all taken at once.
-const cuts_at_once = 32
+// Each slice has its own copy of the patches that it crosses, so they aren't all taken at once.
+const slices_at_once = 32
 
 const style: Html = """
   <style>
@@ -48,7 +48,7 @@ const style: Html = """
 // A place in micrometers or in pixels.
 data Spot { x: F64, y: F64 }
 
-// A cut's outline about its center, with and without its patches.
+// A slice's outline about its center, with and without its patches.
 data Outline {
   bearings: List<Bearing>,
   surface: List<Spot>,
@@ -83,8 +83,8 @@ spec fn is_within_limit(corners: [Spot], log: Log, scan: Scan, distance: Distanc
   }
 }
 
-// Rule 8 holds of every cut that the side views are made from, and of the section at any distance.
-// Turning those outlines into SVG is only tested.
+// Rule 8 holds of every slice that the side views are made from, and of the section at any
+// distance. Turning those outlines into SVG is only tested.
 pub proof fn no_false_knot_is_traced(scan: Scan, tolerance: Tolerance, distance: Distance) {
   claim if coder.pack(scan, tolerance) returns log and view_slices(log) returns slices {
     every slice in slices {
@@ -259,7 +259,7 @@ spec fn ViewSlice.shows(self, log: Log) -> Bool {
 }
 
 fn view_slices(log: Log) -> List<ViewSlice> {
-  claim result.size > view_cuts
+  claim result.size > view_steps
   claim every slice in result { slice.shows(log) }
 
   peaks = peaks_of(log)
@@ -268,8 +268,8 @@ fn view_slices(log: Log) -> List<ViewSlice> {
   while slices.size < distances.size {
     invariant every slice in slices { slice.shows(log) }
 
-    batch = distances[slices.size..min(slices.size + cuts_at_once, distances.size)]
-    for cut in log.cuts(batch) { slices.push(slice_of(cut, peaks, proof_only(log))) }
+    batch = distances[slices.size..min(slices.size + slices_at_once, distances.size)]
+    for slice in log.slices(batch) { slices.push(view_slice_of(slice, peaks, proof_only(log))) }
   }
 
   slices
@@ -277,32 +277,33 @@ fn view_slices(log: Log) -> List<ViewSlice> {
 
 // Evenly spaced distances, and those of the peaks, which could otherwise fall between them.
 fn view_distances(log: Log, peaks: [Patch]) -> List<Distance> {
-  claim result.size > view_cuts and result.is_sorted()
+  claim result.size > view_steps and result.is_sorted()
   claim every distance in result { is_scanned(log, distance) }
 
   (first, last) = (log.nearest_scanned(0), log.nearest_scanned(log.record.length))
-  even = List.filled_by<Distance>(view_cuts + 1, i => first + (last - first) * i / view_cuts)
+  even = List.filled_by<Distance>(view_steps + 1, i => first + (last - first) * i / view_steps)
   more = Set.of(peaks.map(peak => peak.distance)).keys()
   (even + more).map(distance => log.nearest_scanned(distance)).sorted()
 }
 
-fn slice_of(cut: Cut, peaks: [Patch], log: ProofOnly<Log>) -> ViewSlice {
-  proved require log.has_cut(cut.section.distance, cut) and is_scanned(log, cut.section.distance)
+fn view_slice_of(slice: Slice, peaks: [Patch], log: ProofOnly<Log>) -> ViewSlice {
+  proved require log.has_slice(slice.section.distance, slice)
+    and is_scanned(log, slice.section.distance)
 
   claim result.shows(log)
 
   crossed =
-    peaks.filter(peak => (peak.distance - cut.section.distance).abs() < patch.reach(peak.length))
+    peaks.filter(peak => (peak.distance - slice.section.distance).abs() < patch.reach(peak.length))
   bearings = evenly_spaced(outline_points / 8) + crossed.map(peak => peak.bearing)
-  ViewSlice { section: cut.section, surface: outline(cut, bearings.sorted(), log).surface }
+  ViewSlice { section: slice.section, surface: outline(slice, bearings.sorted(), log).surface }
 }
 
 // The tallest knot and the deepest hollow on each of the log's four sides, in each of `view_cuts`
-// parts of its length. Rough bark has far too many patches to cut through them all.
+// parts of its length. Rough bark has far too many patches to slice through them all.
 fn peaks_of(log: Log) -> List<Patch> {
   var peaks = Map<(Int, Int, Int), Patch>()
   for oval in log.patches {
-    part = oval.distance * view_cuts / max(log.record.length, 1)
+    part = oval.distance * view_steps / max(log.record.length, 1)
     side = (oval.bearing + turn / 8) % turn / (turn / 4)
     edit peak = peaks.get_or_insert((part, side, oval.height.sign()), oval)
     if oval.height.abs() > peak.height.abs() { peak = oval }
@@ -317,12 +318,12 @@ fn peaks_of(log: Log) -> List<Patch> {
 fn detailed_outline(log: Log, distance: Distance) -> Outline {
   claim is_on_surface(result.surface, log, log.nearest_scanned(distance))
 
-  cut = log.cut(log.nearest_scanned(distance))
-  hairlines = cut.patches.filter(oval => is_hairline(oval)).map(oval => oval.bearing).sorted()
-  tips = outline(cut, hairlines, proof_only(log))
-  middles = cut.patches.filter(oval => not is_hairline(oval)).map(oval => oval.bearing)
+  slice = log.slice(log.nearest_scanned(distance))
+  hairlines = slice.patches.filter(oval => is_hairline(oval)).map(oval => oval.bearing).sorted()
+  tips = outline(slice, hairlines, proof_only(log))
+  middles = slice.patches.filter(oval => not is_hairline(oval)).map(oval => oval.bearing)
   var bearings = evenly_spaced(outline_points) + middles
-  if deepest_bearing(cut) is some(deepest) { bearings.push(deepest) }
+  if deepest_bearing(slice) is some(deepest) { bearings.push(deepest) }
 
   // A corner on a hairline would be drawn as a notch, without the bearings beside it.
   crossed = Set.of(hairlines)
@@ -330,12 +331,12 @@ fn detailed_outline(log: Log, distance: Distance) -> Outline {
     [next_clear(bearing, -1, crossed), next_clear(bearing, 1, crossed)]
   })
 
-  Outline { ..outline(cut, (bearings + beside).sorted(), proof_only(log)), dots: tips.surface }
+  Outline { ..outline(slice, (bearings + beside).sorted(), proof_only(log)), dots: tips.surface }
 }
 
 // Where the patches in a cut overlap, it's deepest between their middles.
-fn deepest_bearing(cut: Cut) -> Bearing? {
-  bearings = cut.patches
+fn deepest_bearing(slice: Slice) -> Bearing? {
+  bearings = slice.patches
     .filter(oval => oval.height < 0)
     .flat_map(oval => {
       List.filled_by<Bearing>(2 * probes_each_way - 1, i => {
@@ -345,9 +346,9 @@ fn deepest_bearing(cut: Cut) -> Bearing? {
       })
     })
     .sorted()
-  radii = cut.radii(bearings)
+  radii = slice.radii(bearings)
   indexes = List.filled_by(bearings.size, i => i)
-  bearings[try indexes.find_min_by(i => radii[i] - cut.section.radius_at(bearings[i]))]
+  bearings[try indexes.find_min_by(i => radii[i] - slice.section.radius_at(bearings[i]))]
 }
 
 fn is_hairline(oval: Patch) -> Bool { patch.reach(oval.width) == 1 and oval.height < 0 }
@@ -370,19 +371,19 @@ fn evenly_spaced(count: Int) -> List<Bearing> {
   List.filled_by<Bearing>(count + 1, i => min(i * turn / count, turn - 1))
 }
 
-fn outline(cut: Cut, bearings: [Bearing], log: ProofOnly<Log>) -> Outline {
-  spec distance = cut.section.distance
-  proved require bearings.is_sorted() and log.has_cut(distance, cut)
+fn outline(slice: Slice, bearings: [Bearing], log: ProofOnly<Log>) -> Outline {
+  spec distance = slice.section.distance
+  proved require bearings.is_sorted() and log.has_slice(distance, slice)
 
   claim result.surface.size == bearings.size
   claim every i, bearing in bearings { result.surface[i].is_at(log, distance, bearing) }
 
   var traced = Outline { bearings: copy bearings, surface: [], waves: [], lifts: [] }
-  for i, radius in cut.radii(bearings) {
+  for i, radius in slice.radii(bearings) {
     invariant traced.surface.size == i
 
-    proof packed.cut_shows_surface(log, distance, cut, bearings[i])
-    smooth = max(cut.section.radius_at(bearings[i]), 0)
+    proof packed.slice_shows_surface(log, distance, slice, bearings[i])
+    smooth = max(slice.section.radius_at(bearings[i]), 0)
     traced.surface.push(spot_at(bearings[i], radius))
     traced.waves.push(spot_at(bearings[i], smooth))
     traced.lifts.push(radius - smooth)

@@ -54,7 +54,7 @@ fn drawn_edges(svg: Str, view: Int, length: Int) -> (List<Spot>, List<Spot>) {
   (spots[..spots.size / 2], spots[spots.size / 2..].reversed())
 }
 
-// Both knots stand 30 mm out of one view's edge. There's a cut at each ring.
+// Both knots stand 30 mm out of one view's edge. There's a slice at each ring.
 test "the side views follow the scanned rings, with their bend and their knots" {
   knots = [
     Knot { distance: 100.0, angle: tau / 4.0, size: 40.0, height: 30.0 },
@@ -66,7 +66,7 @@ test "the side views follow the scanned rings, with their bend and their knots" 
   (upper, lower) = drawn_edges(sheet(coder.pack(scan, 2000), []), view, 600_000)
   for ring in scan.rings {
     across = ring.points.map(point => F64(if view == 0 { point.y } else { point.x })).sorted()
-    at = upper.find_min_by(spot => (spot.x - F64(ring.distance)).abs()) else panic("it has cuts")
+    at = upper.find_min_by(spot => (spot.x - F64(ring.distance)).abs()) else panic("it has slices")
     (high, low) = (upper[at], lower[at])
 
     // Beside the tolerance, a millimeter is for the rounding of pixels and the gaps between points.
@@ -179,7 +179,7 @@ test "a crack doesn't put knots and hollows on the round wood far from it" {
 
 // How far to the side of the cut each shaded corner of the bark is, in millimeters.
 fn shaded_bark(seasoned: Seasoned, log: Log, distance: Distance) -> List<F64> {
-  (center, heart) = (log.cut(distance).section.center, seasoned.heart(distance))
+  (center, heart) = (log.slice(distance).section.center, seasoned.heart(distance))
   shading(detailed_outline(log, distance), log.tolerance, 0.01).flat_map(polygon => {
     corners = (polygon.text().split('"').get(3) else panic("it has points")).words().map(pair => {
       [some(x), some(y)] =
@@ -271,7 +271,7 @@ fn expect_clean_bark(seasoned: Seasoned, tolerance: Tolerance) {
   log = coder.pack(scan, tolerance)
   for distance in seasoned.distances() {
     expect shaded_bark(seasoned, log, distance).all(aside => aside <= 10.0)
-    cut = log.cut(distance)
+    slice = log.slice(distance)
     beside = scan.rings.filter(ring => (ring.distance - distance).abs() < 1000 * seasoned.ring_gap)
     scanned = beside.flat_map(ring => {
       center = shape.section_at(log.sections, ring.distance).center
@@ -279,11 +279,11 @@ fn expect_clean_bark(seasoned: Seasoned, tolerance: Tolerance) {
     })
 
     bearings = seasoned.sound_bark(distance)
-      .map(point => shape.bearing_of(point, cut.section.center))
+      .map(point => shape.bearing_of(point, slice.section.center))
       .filter(bearing => not scanned.has(bearing))
       .sorted()
-    for i, radius in cut.radii(bearings) {
-      expect (radius - cut.section.radius_at(bearings[i])).abs() <= tolerance
+    for i, radius in slice.radii(bearings) {
+      expect (radius - slice.section.radius_at(bearings[i])).abs() <= tolerance
     }
   }
 }
@@ -418,8 +418,8 @@ fn expect_no_false_knots(scan: Scan, tolerance: Tolerance) {
   }
 
   sections = Set.of(distances).keys().map(distance => {
-    cut = log.cut(log.nearest_scanned(distance))
-    ViewSlice { section: cut.section, surface: detailed_outline(log, distance).surface }
+    slice = log.slice(log.nearest_scanned(distance))
+    ViewSlice { section: slice.section, surface: detailed_outline(log, distance).surface }
   })
 
   scanned = scan.rings.map(ring => scanned_heights(log, ring))

@@ -1,4 +1,4 @@
-// A packed log, and the cuts through it.
+// A packed log, and the slices through it.
 import ./cap { Band, Cap }
 import ./gauge { Stretch }
 import ./patch { Patch }
@@ -17,7 +17,7 @@ pub data Log {
 } where sections.size > 0, stretches.size > 0
 
 // The surface at one distance.
-pub data Cut { section: Section, patches: List<Patch>, band: Band }
+pub data Slice { section: Section, patches: List<Patch>, band: Band }
 
 pub spec fn Log.is_ordered(self) -> Bool {
   shape.is_ordered(@sections) and gauge.is_ordered(@stretches)
@@ -47,39 +47,43 @@ pub fn Log.diameter(self, distance: Distance) -> Diameter {
     else panic("the stretches are in order")
 }
 
-// Whether this is the log's cut at a distance.
-pub spec fn Log.has_cut(self, distance: Distance, cut: Cut) -> Bool {
-  cut.section == shape.section_at(@sections, distance)
-    and cut.section.distance == distance
-    and cut.patches == @patches.filter(oval => oval.touches(Span.at(distance)))
-    and cut.band == cap.band_at(@caps, distance)
+// Whether this is the log's slice at a distance.
+pub spec fn Log.has_slice(self, distance: Distance, slice: Slice) -> Bool {
+  slice.section == shape.section_at(@sections, distance)
+    and slice.section.distance == distance
+    and slice.patches == @patches.filter(oval => oval.touches(Span.at(distance)))
+    and slice.band == cap.band_at(@caps, distance)
 }
 
-pub fn Log.cut(self, distance: Distance) -> Cut {
-  claim @has_cut(distance, result)
+pub fn Log.slice(self, distance: Distance) -> Slice {
+  claim @has_slice(distance, result)
 
-  @cuts([distance])[0]
+  @slices([distance])[0]
 }
 
 // The distances have to be sorted.
-pub fn Log.cuts(self, distances: [Distance]) -> List<Cut> {
+pub fn Log.slices(self, distances: [Distance]) -> List<Slice> {
   claim result.size == distances.size
   claim if distances.is_sorted() {
-    every i in 0..distances.size { @has_cut(distances[i], result[i]) }
+    every i in 0..distances.size { @has_slice(distances[i], result[i]) }
   }
 
   bands = cap.bands(@caps, distances)
-  var cuts = List<Cut>()
+  var slices = List<Slice>()
   for i, patches in take patch.by_span(@patches, distances.map(distance => Span.at(distance))) {
-    invariant cuts.size == i
+    invariant slices.size == i
     invariant if distances.is_sorted() {
-      every k in 0..i { @has_cut(distances[k], cuts[k]) }
+      every k in 0..i { @has_slice(distances[k], slices[k]) }
     }
 
-    cuts.push(Cut { section: shape.section_at(@sections, distances[i]), patches, band: bands[i] })
+    slices.push(Slice {
+      section: shape.section_at(@sections, distances[i]),
+      patches,
+      band: bands[i],
+    })
   }
 
-  cuts
+  slices
 }
 
 // How far the surface is from the center, as FORMAT.md defines it.
@@ -93,7 +97,7 @@ pub spec fn capped_radius(waves: Int, lift: Int, band: Band) -> Int {
 }
 
 // Returns how far the surface is from the center at each bearing. They have to be sorted.
-pub fn Cut.radii(self, bearings: [Bearing]) -> List<Int> {
+pub fn Slice.radii(self, bearings: [Bearing]) -> List<Int> {
   claim result.size == bearings.size
 
   claim if bearings.is_sorted() {
@@ -122,12 +126,12 @@ pub fn Cut.radii(self, bearings: [Bearing]) -> List<Int> {
   radii
 }
 
-// A cut shows the log's own surface, whether it was taken alone or with others.
-pub proof fn cut_shows_surface(log: Log, distance: Distance, cut: Cut, bearing: Bearing) {
-  require log.has_cut(distance, cut)
+// A slice shows the log's own surface, whether it was taken alone or with others.
+pub proof fn slice_shows_surface(log: Log, distance: Distance, slice: Slice, bearing: Bearing) {
+  require log.has_slice(distance, slice)
 
-  spec lift = patch.total_lift(cut.patches, distance, bearing)
-  claim capped_radius(cut.section.radius_at(bearing), lift, cut.band)
+  spec lift = patch.total_lift(slice.patches, distance, bearing)
+  claim capped_radius(slice.section.radius_at(bearing), lift, slice.band)
     == log.radius(distance, bearing)
 
   patch.others_lift_nothing(log.patches, Span.at(distance), distance, bearing)

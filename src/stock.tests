@@ -89,13 +89,13 @@ fn forged(position: Int, byte: u8) -> List<u8> {
 
 test "a later version is told from damage" { expect decode(forged(4, 3)) fails :other_version }
 
-test "a forged file is refused, or can be cut anywhere" (
+test "a forged file is refused, or can be sliced anywhere" (
   position: u8,
   byte: u8,
   distance: Distance,
 ) {
   for log in (decode(forged(position, byte)) catch _ { return }) {
-    expect log.cut(distance).radii([0, 777]).all(radius => radius >= 0)
+    expect log.slice(distance).radii([0, 777]).all(radius => radius >= 0)
   }
 }
 

@@ -35,7 +35,7 @@ proof fn part_is_capped(log: Log, before: Ring, after: Ring, part: Part, touchin
   }
 }
 
-pub proof fn cut_is_allowed(
+pub proof fn slice_is_allowed(
   log: Log,
   before: Ring,
   after: Ring,
@@ -45,18 +45,18 @@ pub proof fn cut_is_allowed(
   require is_capped(log, before, after)
   require before.distance <= distance <= after.distance and bearings.is_sorted()
 
-  claim if log.cut(distance) returns cut and cut.radii(bearings) returns radii {
+  claim if log.slice(distance) returns slice and slice.radii(bearings) returns radii {
     every i in 0..bearings.size {
-      either_allows(log, before, after, radii[i] - max(cut.section.radius_at(bearings[i]), 0))
+      either_allows(log, before, after, radii[i] - max(slice.section.radius_at(bearings[i]), 0))
     }
   }
 
-  if log.cut(distance) returns cut and cut.radii(bearings) returns radii {
+  if log.slice(distance) returns slice and slice.radii(bearings) returns radii {
     prove every i in 0..bearings.size {
-      either_allows(log, before, after, radii[i] - max(cut.section.radius_at(bearings[i]), 0))
+      either_allows(log, before, after, radii[i] - max(slice.section.radius_at(bearings[i]), 0))
     } by {
       patch.others_lift_nothing(log.patches, Span.at(distance), distance, bearings[i])
-      height = radii[i] - max(cut.section.radius_at(bearings[i]), 0)
+      height = radii[i] - max(slice.section.radius_at(bearings[i]), 0)
       height_is_allowed(log, before, after, distance, bearings[i], height)
     }
   }
