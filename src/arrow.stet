@@ -12,6 +12,9 @@ pub fn Arrow.cross(self, other: Arrow) -> Int { @x * other.y - @y * other.x }
 
 pub fn Arrow.length_squared(self) -> Int { @x * @x + @y * @y }
 
+// This is rounded down.
+pub inline fn Arrow.length(self) -> Int { @length_squared().isqrt() }
+
 // This is positive for the arrows that point to the right or straight up, which span less than half
 // a turn.
 pub fn Arrow.lead(self) -> Int { @x * 4 * units.limit + @y }

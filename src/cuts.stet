@@ -3,9 +3,9 @@
 // Like the fitting, this only proposes. A point that's taken for the wrong kind is still kept
 // within the tolerance.
 import math { tau }
+import ./arrow { Arrow }
 import ./fit_waves { Fitted, Polar }
 import ./hull { Hull }
-import ./misses
 import ./patch
 import ./scan { Ring }
 import ./shape { Bearing, Section, turn }
@@ -107,7 +107,7 @@ fn fit_hull(ring: Ring, middle: Point, tolerance: Tolerance) -> Fitted? {
     is_nick = [-2, -1, 1, 2].any(step => {
       other = rays[(i + step).floor_mod(rays.size)]
       ray.depth - other.depth >= least_sunken
-        and F64(misses.radius_of(ray.point, other.point)) <= widest_cut
+        and F64(Arrow(ray.point, other.point).length()) <= widest_cut
     })
 
     if not is_nick { high.push(ray.point) }
@@ -119,8 +119,8 @@ fn fit_hull(ring: Ring, middle: Point, tolerance: Tolerance) -> Fitted? {
 // Whether one of the points is steeply below another.
 fn Cuts.has_wall(self, center: Point) -> Bool {
   @points.any(upper => @points.any(lower => {
-    drop = misses.radius_of(upper, center) - misses.radius_of(lower, center)
-    drop >= least_sunken and 10 * drop >= 9 * misses.radius_of(upper, lower)
+    drop = shape.radius_of(upper, center) - shape.radius_of(lower, center)
+    drop >= least_sunken and 10 * drop >= 9 * Arrow(upper, lower).length()
   }))
 }
 
@@ -160,11 +160,11 @@ fn is_lone(point: Point, ring: Ring, section: Section) -> Bool {
   spacing = arc(turn / ring.points.size, F64(section.radius))
   near = max(widest_kerf, 0.6 * spacing)
   spacing > widest_kerf
-    and ring.points.count(other => F64(misses.radius_of(point, other)) <= near) == 1
+    and ring.points.count(other => F64(Arrow(point, other).length()) <= near) == 1
 }
 
 fn Cuts.is_a_hop_from(self, point: Point) -> Bool {
-  @points.find_last_where(other => misses.radius_of(point, other) <= longest_hop) is not none
+  @points.find_last_where(other => Arrow(point, other).length() <= longest_hop) is not none
 }
 
 // How far a bearing is inside a mouth, which is 0 if it isn't in one.
@@ -184,7 +184,7 @@ pub fn Cuts.is_bark(self, bearing: Bearing) -> Bool {
 
 fn rays_of(ring: Ring, section: Section, center: Point) -> List<Ray> {
   var rays = ring.points.map(point => {
-    radius = misses.radius_of(point, section.center)
+    radius = shape.radius_of(point, section.center)
     depth = section.radius_at(shape.bearing_of(point, section.center)) - radius
     Ray { point, bearing: shape.bearing_of(point, center), radius, depth }
   })

@@ -2,7 +2,6 @@
 import ./arrow { Arrow }
 import ./fit_waves { Fitted }
 import ./hull { Hull }
-import ./misses
 import ./scan { Ring }
 import ./shape { turn }
 import ./units { Point }
@@ -20,14 +19,13 @@ const smooth_dent = 1500.0
 const sectors = 32
 
 pub fn is_flat(ring: Ring, middle: Point) -> Bool {
-  reach = ring.points.map(point => misses.radius_of(point, middle)).max() else return false
+  reach = ring.points.map(point => shape.radius_of(point, middle)).max() else return false
   width = F64(Hull.around(ring.points).width)
   if not (least_flatness * width <= F64(2 * reach) <= most_flatness * width) { return false }
 
   // Round wood that's scanned from one side has a flat hull too, with one long gap in its points.
   points = ring.points.sorted_by(point => shape.bearing_of(point, middle))
-  steps =
-    List.filled_by(points.size, i => misses.radius_of(points[i], points[(i + 1) % points.size]))
+  steps = List.filled_by(points.size, i => Arrow(points[i], points[(i + 1) % points.size]).length())
   steps.count(step => step >= reach) != 1
 }
 
@@ -45,7 +43,7 @@ fn deepest_dent(ring: Ring, middle: Point) -> F64 {
   if corners.size < 3 { return 0.0 }
   var deepest = 0.0
   for _, points in ring.points.group_by(point => shape.bearing_of(point, middle) * sectors / turn) {
-    outermost = points.max_by(point => misses.radius_of(point, middle)) else continue
+    outermost = points.max_by(point => shape.radius_of(point, middle)) else continue
     var depth = F64.infinity()
     for i, corner in corners {
       side = Arrow(corner, corners[(i + 1) % corners.size])

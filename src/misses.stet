@@ -35,7 +35,7 @@ pub spec fn Row.surveys(self, ring: Ring, section: Section) -> Bool {
   @is_sound() and every point in ring.points {
     any k in 0..@bearings.size {
       @bearings[k] == shape.bearing_of(point, section.center)
-        and @misses[k] == radius_of(point, section.center) - section.radius_at(@bearings[k])
+        and @misses[k] == shape.radius_of(point, section.center) - section.radius_at(@bearings[k])
     }
   }
 }
@@ -224,17 +224,11 @@ fn Row.apply(edit self, oval: Patch, distance: Distance) {
   Patch { ..oval, height: -oval.height }.add_lifts(distance, @bearings, edit @misses)
 }
 
-// How far a point is from the center, rounded down.
-pub inline fn radius_of(point: Point, center: Point) -> Int {
-  (x, y) = (point.x - center.x, point.y - center.y)
-  (x * x + y * y).isqrt()
-}
-
 fn survey(ring: Ring, section: Section) -> Row {
   claim result.surveys(ring, section)
 
   var rays = ring.points.map(
-    point => (shape.bearing_of(point, section.center), radius_of(point, section.center))
+    point => (shape.bearing_of(point, section.center), shape.radius_of(point, section.center))
   )
   rays.sort_by_int(ray => ray.0)
   Row {

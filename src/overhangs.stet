@@ -241,7 +241,7 @@ fn lines_up(points: [Point], center: Point, tolerance: Tolerance) -> Bool {
   for point in points {
     other = seen.get_or_insert(shape.bearing_of(point, center), point)
     if other == point { continue }
-    if (misses.radius_of(point, center) - misses.radius_of(other, center)).abs() > 2 * tolerance {
+    if (shape.radius_of(point, center) - shape.radius_of(other, center)).abs() > 2 * tolerance {
       return true
     }
   }

@@ -94,3 +94,9 @@ pub inline fn bearing_of(point: Point, center: Point) -> Bearing {
   angle = F64(point.y - center.y).atan2(F64(point.x - center.x))
   (angle * (F64(turn) / tau)).round().to_int_clamped(-turn / 2, turn / 2).floor_mod(turn)
 }
+
+// How far a point is from the center, rounded down.
+pub inline fn radius_of(point: Point, center: Point) -> Int {
+  (x, y) = (point.x - center.x, point.y - center.y)
+  (x * x + y * y).isqrt()
+}

@@ -3,7 +3,6 @@
 import ./arrow { Arrow }
 import ./fit_waves { Fitted }
 import ./hull { Hull }
-import ./misses
 import ./scan { Ring }
 import ./shape { Section }
 import ./units { Point, millimeter }
@@ -39,7 +38,7 @@ pub fn fit(ring: Ring, middle: Point) -> Fitted {
 }
 
 fn is_on_circle(point: Point, section: Section) -> Bool {
-  (misses.radius_of(point, section.center) - section.radius).abs() < off_circle
+  (shape.radius_of(point, section.center) - section.radius).abs() < off_circle
 }
 
 // Takes the ways from the heart to some points, and measures square to the middle of them.

@@ -12,7 +12,7 @@ test "the heart of a split ring is its circle's center" (log: Even) {
   ring = copy Even { ..log, outline: :split(split) }.scan().rings[0]
   middle = measure.measure(ring).middle
   expect is_split(ring, middle)
-  expect misses.radius_of(fit(ring, middle).section.center, log.heart(0)) <= 500
+  expect Arrow(log.heart(0), fit(ring, middle).section.center).length() <= 500
 }
 
 test "a ring that's whole, oval or hewn isn't split" {

@@ -1,6 +1,6 @@
 // Chooses the sections to store: only those that are needed to interpolate the rest.
+import ./arrow { Arrow }
 import ./fit_waves { Fitted, Profile, sample_count }
-import ./misses
 import ./shape { Section }
 import ./units { Tolerance }
 
@@ -51,7 +51,7 @@ fn is_on_bend(ring: Fitted, clear: [Section], tolerance: Tolerance) -> Bool {
     )
   }
 
-  misses.radius_of(section.center, guess.center) > most + tolerance / 3
+  Arrow(guess.center, section.center).length() > most + tolerance / 3
 }
 
 // Keeps the first and last sections, and enough others that each one that's dropped is within

@@ -23,7 +23,7 @@ proof fn point_is_near(
   distance = scan.rings[i].distance
   section = shape.section_at(log.sections, distance)
   bearing = shape.bearing_of(point, section.center)
-  radius = misses.radius_of(point, section.center)
+  radius = shape.radius_of(point, section.center)
   miss = radius - section.radius_at(bearing) - patch.total_lift(log.patches, distance, bearing)
   prove bare.rows[i].surveys(scan.rings[i], section)
   prove left.rows[i].is_left_by(bare.rows[i], smooth, distance)
@@ -37,7 +37,7 @@ proof fn point_is_near(
 
 // The micrometer of the tolerance that the misses don't use covers their rounding.
 proof fn rounding_fits(point: Point, center: Point, rounded: Int, radius: Int, tolerance: Int) {
-  require rounded == misses.radius_of(point, center) and -tolerance < rounded - radius < tolerance
+  require rounded == shape.radius_of(point, center) and -tolerance < rounded - radius < tolerance
 
   claim audit.is_about(point, center, radius, tolerance)
 }
