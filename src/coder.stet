@@ -36,7 +36,7 @@ import ./patch { Patch }
 import ./pins
 import ./scan { Ring, Scan }
 import ./shape { Bearing, Section }
-import ./thinning
+import ./thinning { Candidate }
 import ./units { Distance, Point, Tolerance }
 
 // With less radius than this for each of its points, a ring has one every 5 mm or so.
@@ -95,7 +95,8 @@ pub fn pack(scan: Scan, tolerance: Tolerance) -> Log fails Overhang {
     cuts.fit(scan.rings[i], measured[i].middle, tolerance)
   })
 
-  var clear = thinning.clear_of_knots(fitted, tolerance)
+  candidates = fitted.map(ring => Candidate { section: ring.section, doubt: ring.roughness })
+  var clear = thinning.clear_of_knots(candidates, tolerance)
   line = thinning.thin(clear, thinning.interpolation_share * F64(tolerance))
   var course = overhangs.steer(scan.rings, line, tolerance)
   if hearts.steadied(scan.rings, measured, clear, course.sections, tolerance) is some(steady) {

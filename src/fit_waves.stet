@@ -1,7 +1,9 @@
 // Finds the center and the waves of one ring.
 //
-// This only proposes. Wherever it's wrong, a patch makes up the difference, so a poor fit costs
-// bytes and not accuracy.
+// No proof says that a fit follows the wood. Wherever it's wrong, a patch makes up the difference,
+// so every point is still within the tolerance. But a wrong center gives a false rise and wander,
+// and wrong waves get sound wood drawn as knots. hearts.stet and cuts.stet mend the cases that are
+// known.
 import math { tau }
 import ./scan { Ring }
 import ./shape { Bearing, Section, Wave, first_wave, turn, wave_count }
@@ -23,7 +25,8 @@ const sines: List<Profile> = List.filled_by(most_crests + 1, crests => basis(cre
 
 const most_recenterings = 4
 
-// `roughness` is how far the ring is from its section, as a root mean square.
+// `roughness` is how far the ring is from its section, as a root mean square. `has_cut` is whether
+// `cuts.fit` left a cut's points out of both.
 pub data Fitted { section: Section, roughness: F64, has_cut: Bool = false }
 
 // A point as it's seen from a center.

@@ -1,6 +1,5 @@
-// Fits a ring that's hewn flat, or a flat oval. Its heart is its middle.
+// Tells a ring that's hewn flat, or a flat oval. Its heart is its middle.
 import ./arrow { Arrow }
-import ./fit_waves { Fitted }
 import ./hull { Hull }
 import ./scan { Ring }
 import ./shape { turn }
@@ -29,14 +28,9 @@ pub fn is_flat(ring: Ring, middle: Point) -> Bool {
   steps.count(step => step >= reach) != 1
 }
 
-// The waves miss flat wood by too much to show a knot. But one holds the hull off the wood beside
-// it, so that's what counts as roughness.
-pub fn fit(ring: Ring, middle: Point) -> Fitted {
-  Fitted {
-    section: fit_waves.about(ring, middle),
-    roughness: max(deepest_dent(ring, middle) - smooth_dent, 0.0),
-  }
-}
+// How far the ring is dented, beyond the scanner's noise. The waves miss flat wood by too much to
+// show a knot, but one holds the hull off the wood beside it.
+pub fn dent(ring: Ring, middle: Point) -> F64 { max(deepest_dent(ring, middle) - smooth_dent, 0.0) }
 
 fn deepest_dent(ring: Ring, middle: Point) -> F64 {
   corners = Hull.around(ring.points).corners

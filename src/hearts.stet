@@ -6,14 +6,14 @@
 import math { tau }
 import parallel
 import ./arrow { Arrow }
-import ./fit_waves { Fitted }
+import ./fit_waves
 import ./flats
 import ./measure { Measurement }
 import ./overhangs { Course, Overhang }
 import ./scan { Ring }
 import ./shape { Section }
-import ./splits
-import ./thinning
+import ./splits { Bark }
+import ./thinning { Candidate }
 import ./units { Coordinate, Point, Tolerance, millimeter }
 
 type Wood = flat | split
@@ -74,17 +74,21 @@ fn Wood.is_in(self, ring: Ring, middle: Point) -> Bool {
 }
 
 // The section's center is the ring's heart.
-fn Wood.fit(self, ring: Ring, middle: Point) -> Fitted {
+fn Wood.fit(self, ring: Ring, middle: Point) -> Candidate {
   match self {
-    :flat => flats.fit(ring, middle)
-    :split => splits.fit(ring, middle)
+    :flat => Candidate { section: fit_waves.about(ring, middle), doubt: flats.dent(ring, middle) }
+    :split => {
+      // If the ring isn't round, its heart could be anywhere in it.
+      Bark { section, is_round } = splits.fit(ring, middle)
+      Candidate { section, doubt: if is_round { 0.0 } else { F64(section.radius) } }
+    }
   }
 }
 
 // A knot moves a ring's heart, even at an end of the log, so no line is judged by such a ring.
-fn sure_hearts(fitted: [Fitted]) -> List<Section> {
-  usual = fitted.map(ring => ring.roughness).sorted_by(roughness => roughness)[fitted.size / 2]
-  fitted.filter(ring => ring.roughness <= usual).map(ring => ring.section)
+fn sure_hearts(fitted: [Candidate]) -> List<Section> {
+  usual = fitted.map(ring => ring.doubt).sorted_by(doubt => doubt)[fitted.size / 2]
+  fitted.filter(ring => ring.doubt <= usual).map(ring => ring.section)
 }
 
 // How much a line's offset from the hearts changes along the log, in the worst direction. An offset

@@ -1,7 +1,7 @@
 // Finds the heart of a round ring that has a split. That may be far wider than a cut, so it's told
 // by the circle that the rest of the ring lies on, and not by the waves, which could follow it in.
 import ./arrow { Arrow }
-import ./fit_waves { Fitted }
+import ./fit_waves
 import ./hull { Hull }
 import ./scan { Ring }
 import ./shape { Section }
@@ -14,14 +14,17 @@ const off_circle = 1500
 // A fit goes on until it moves the center by less than this.
 const precision = 200
 
+// The section of a ring's bark. The ring is round unless something other than a split, such as a
+// knot, leaves that section's circle.
+pub data Bark { section: Section, is_round: Bool }
+
 // Whether the ring is round, but for one split.
 pub fn is_split(ring: Ring, middle: Point) -> Bool {
   bark = fit(ring, middle)
-  bark.roughness == 0.0 and not ring.points.all(point => is_on_circle(point, bark.section))
+  bark.is_round and not ring.points.all(point => is_on_circle(point, bark.section))
 }
 
-// The roughness is 0 unless something other than a split, such as a knot, leaves the circle.
-pub fn fit(ring: Ring, middle: Point) -> Fitted {
+pub fn fit(ring: Ring, middle: Point) -> Bark {
   // The hull makes a start, since no split pulls it in.
   corners = Hull.around(ring.points).corners
   tape = Ring { ..ring, points: if corners.size < 3 { ring.points } else { corners } }
@@ -33,8 +36,7 @@ pub fn fit(ring: Ring, middle: Point) -> Fitted {
   }
 
   off = ring.points.filter(point => not is_on_circle(point, section))
-  is_round = fit_in_a_split(off.map(point => Arrow(section.center, point)))
-  Fitted { section, roughness: if is_round { 0.0 } else { F64(section.radius) } }
+  Bark { section, is_round: fit_in_a_split(off.map(point => Arrow(section.center, point))) }
 }
 
 fn is_on_circle(point: Point, section: Section) -> Bool {

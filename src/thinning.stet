@@ -1,6 +1,6 @@
 // Chooses the sections to store: only those that are needed to interpolate the rest.
 import ./arrow { Arrow }
-import ./fit_waves { Fitted, Profile, sample_count }
+import ./fit_waves { Profile, sample_count }
 import ./shape { Section }
 import ./units { Tolerance }
 
@@ -10,14 +10,18 @@ pub const interpolation_share = 0.35
 // Even a large knot has clear wood within this distance of its middle.
 const knot_reach = 150 * units.millimeter
 
-// A ring is much rougher than another if it's this many times as rough, after leaving out this
+// A section is doubted much more than another if it's by this many times, after leaving out this
 // share of the tolerance.
-const much_rougher = 1.5
+const much_more = 1.5
 const negligible_share = 0.05
 
-// Leaves out the sections of rings that are much rougher than one nearby, apart from the first and
-// the last. The waves of such a ring are bent by a knot, which belongs in a patch.
-pub fn clear_of_knots(rings: [Fitted], tolerance: Tolerance) -> List<Section> {
+// A ring's section, and how much it's doubted: the length of whatever suggests that a knot has bent
+// it. Each way of fitting has its own such sign, so only rings that were fitted alike are compared.
+pub data Candidate { section: Section, doubt: F64 }
+
+// Leaves out the sections that are doubted much more than one nearby, apart from the first and the
+// last. A knot belongs in a patch, and not in the waves.
+pub fn clear_of_knots(rings: [Candidate], tolerance: Tolerance) -> List<Section> {
   claim if rings.size == 1 { result == [rings[0].section] }
 
   var clear = List<Section>(), start = 0, end = 0
@@ -25,9 +29,9 @@ pub fn clear_of_knots(rings: [Fitted], tolerance: Tolerance) -> List<Section> {
     distance = ring.section.distance
     while rings[start].section.distance < distance - knot_reach { start += 1 }
     while end < rings.size and rings[end].section.distance <= distance + knot_reach { end += 1 }
-    smoother = (ring.roughness - negligible_share * F64(tolerance)) / much_rougher
+    much_less = (ring.doubt - negligible_share * F64(tolerance)) / much_more
     is_end = i == 0 or i == rings.size - 1
-    if is_end or not rings[start..end].any(other => other.roughness < smoother) {
+    if is_end or not rings[start..end].any(other => other.doubt < much_less) {
       clear.push(ring.section)
     }
   }
@@ -38,9 +42,9 @@ pub fn clear_of_knots(rings: [Fitted], tolerance: Tolerance) -> List<Section> {
 }
 
 // Whether leaving this ring out would cut the corner of a bend. A knot moves the center too, but
-// hardly more than it moves the waves. The center of a very rough ring could be anywhere.
-fn is_on_bend(ring: Fitted, clear: [Section], tolerance: Tolerance) -> Bool {
-  if ring.roughness > F64(tolerance) / 2.0 { return false }
+// hardly more than it moves the waves. The center of a very doubtful ring could be anywhere.
+fn is_on_bend(ring: Candidate, clear: [Section], tolerance: Tolerance) -> Bool {
+  if ring.doubt > F64(tolerance) / 2.0 { return false }
   section = ring.section
   guess = shape.section_at(clear, section.distance)
   var most = 0

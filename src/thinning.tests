@@ -37,7 +37,7 @@ test "every section can be interpolated from those that are kept" (wobbles: List
 fn clear_indexes(roughnesses: [F64]) -> List<Int> {
   rings = List.filled_by(roughnesses.size, i => {
     section = Section { ..centered_at([0])[0], distance: 100_000 * i }
-    Fitted { section, roughness: roughnesses[i] }
+    Candidate { section, doubt: roughnesses[i] }
   })
 
   clear_of_knots(rings, 2000).map(section => section.distance / 100_000)
@@ -52,12 +52,12 @@ test "a rough ring is kept if the log bends there, but not if a knot has moved i
   var sections = centered_at([0, 3000, 0])
   has_knot = each(false, true)
   if has_knot { sections[1].waves[0].cosine = 2800 }
-  rings = List.filled_by(3, i => Fitted { section: sections[i], roughness: [0.0, 900.0, 0.0][i] })
+  rings = List.filled_by(3, i => Candidate { section: sections[i], doubt: [0.0, 900.0, 0.0][i] })
   expect clear_of_knots(rings, 2000).size == if has_knot { 2 } else { 3 }
 }
 
 test "a very rough ring is passed over, wherever its center is" {
   sections = centered_at([0, 30_000, 0])
-  rings = List.filled_by(3, i => Fitted { section: sections[i], roughness: [0.0, 5000.0, 0.0][i] })
+  rings = List.filled_by(3, i => Candidate { section: sections[i], doubt: [0.0, 5000.0, 0.0][i] })
   expect clear_of_knots(rings, 2000).size == 2
 }
