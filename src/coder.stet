@@ -4,8 +4,8 @@
 // - Its *middle* is the centroid of its convex hull (measure.stet). That's exact, and owes nothing
 //   to any fitting. Diameters are measured through it, and each fit starts from it.
 // - Its *center* is the place that a section's waves, and all bearings, are taken about. A ring's
-//   own center comes from its waves (fit_waves.stet). The stored ones make the center line, which
-//   only passes near the rings' own.
+//   own center comes from its waves (fit_waves.stet). The stored ones make the center line
+//   (center_line.stet), which only passes near the rings' own.
 // - Its *heart* is where a flat or a split ring's center ought to be, found without the waves
 //   (hearts.stet). For flat wood that's the middle, and for split wood the center of its circle.
 //
@@ -24,23 +24,19 @@ import parallel
 import ./audit
 import ./cap
 import ./capping
+import ./center_line { Line }
 import ./cuts { Cuts }
 import ./gauge { Reading }
-import ./hearts
 import ./knots
 import ./measure
-import ./misses { Misses }
-import ./overhangs { Course, Overhang }
+import ./misses { Misses, Row }
+import ./overhangs { Overhang }
 import ./packed { Log }
 import ./patch { Patch }
 import ./pins
 import ./scan { Ring, Scan }
 import ./shape { Bearing, Section }
-import ./thinning { Candidate }
 import ./units { Distance, Point, Tolerance }
-
-// With less radius than this for each of its points, a ring has one every 5 mm or so.
-const finely_scanned = 800
 
 // Fails if a ring has an overhang that can't be got around, even when the ring is packed alone.
 pub fn pack(scan: Scan, tolerance: Tolerance) -> Log fails Overhang {
@@ -91,19 +87,11 @@ pub fn pack(scan: Scan, tolerance: Tolerance) -> Log fails Overhang {
     Reading { distance: scan.rings[i].distance, diameter: measured[i].diameter }
   })
 
-  fitted = parallel.filled_by(measured.size, i => {
-    cuts.fit(scan.rings[i], measured[i].middle, tolerance)
-  })
-
-  candidates = fitted.map(ring => Candidate { section: ring.section, doubt: ring.roughness })
-  var clear = thinning.clear_of_knots(candidates, tolerance)
-  line = thinning.thin(clear, thinning.interpolation_share * F64(tolerance))
-  var course = overhangs.steer(scan.rings, line, tolerance)
-  if hearts.steadied(scan.rings, measured, clear, course.sections, tolerance) is some(steady) {
-    (clear, course) = (steady.clear, steady.course)
-  }
-
-  course.left.cuts = cuts_of(scan, clear, course, fitted.any(ring => ring.has_cut))
+  line = center_line.lay(scan.rings, measured, tolerance)
+  ring_cuts =
+    parallel.filled_by(scan.rings.size, i => cuts_in(scan.rings[i], line.course.left.rows[i], line))
+  var course = take line.course
+  course.left.cuts = ring_cuts
   spec bare = course.left
   prove bare.is_sound()
   smooth = knots.cover(edit course.left)
@@ -130,22 +118,32 @@ pub fn pack(scan: Scan, tolerance: Tolerance) -> Log fails Overhang {
   log
 }
 
-// The `clear` sections are nearer to the bark than the few that are stored. But they may have
-// dipped into a nick, which matters if the stored ones leave it for a patch. In a finely scanned
-// log, the fitting would have met it.
-fn cuts_of(scan: Scan, clear: [Section], course: Course, has_cut: Bool) -> List<Cuts> {
-  parallel.filled_by(scan.rings.size, i => {
-    ring = scan.rings[i]
-    stored = shape.section_at(course.sections, ring.distance)
-    if has_cut {
-      found = cuts.find(ring, shape.section_at(clear, ring.distance), stored.center)
-      if not found.mouths.is_empty() { return found }
-    }
+// Finds the cuts whose patches have to be kept off this ring's bark. `row` is what the stored
+// sections miss the ring by.
+fn cuts_in(ring: Ring, row: Row, line: Line) -> Cuts {
+  stored = shape.section_at(line.course.sections, ring.distance)
 
-    if not has_cut and stored.radius < ring.points.size * finely_scanned { return Cuts {} }
-    is_dented = course.left.rows[i].misses.any(miss => miss <= -course.left.tolerance)
-    if is_dented { cuts.find(ring, stored, stored.center) } else { Cuts {} }
-  })
+  // Cuts are told by their depth below the bark, which the guides follow best.
+  if line.has_cut {
+    found = cuts.find(ring, shape.section_at(line.guides, ring.distance), stored.center)
+    if not found.mouths.is_empty() { return found }
+  }
+
+  // But a guide's waves can dip into a nick, and so hide it. If the stored section doesn't, the
+  // nick will get a patch, so it's looked for from there. That's slow, so it's skipped in a log
+  // with no cut if the points are too close together for the fitting to have missed one.
+  may_hide_nick = line.has_cut or not is_finely_scanned(ring, stored)
+  if may_hide_nick and row.misses.any(miss => miss <= -line.course.left.tolerance) {
+    return cuts.find(ring, stored, stored.center)
+  }
+
+  Cuts {}
+}
+
+// Whether the ring's points are less than about 5 mm apart. Each 5 mm of the way round a circle
+// takes 0.8 mm of radius.
+fn is_finely_scanned(ring: Ring, section: Section) -> Bool {
+  section.radius < 800 * ring.points.size
 }
 
 // What the diameter at a ring says about that ring's own points. They're at least that far across

@@ -1,5 +1,4 @@
-// Checks the center line of a flat or a split log against the hearts of its rings, and lays it
-// again if it drifts.
+// Finds the hearts of a flat or a split log's rings, for its center line to be checked against.
 //
 // A ring's own center comes from its waves. Those don't suit flat wood, and a split that's too wide
 // for a cut pulls them in, so rings of one shape can get centers that are far apart.
@@ -9,55 +8,38 @@ import ./arrow { Arrow }
 import ./fit_waves
 import ./flats
 import ./measure { Measurement }
-import ./overhangs { Course, Overhang }
 import ./scan { Ring }
 import ./shape { Section }
 import ./splits { Bark }
 import ./thinning { Candidate }
-import ./units { Coordinate, Point, Tolerance, millimeter }
+import ./units { Coordinate, Point, Tolerance }
 
 type Wood = flat | split
 
 // What kind of wood a log is goes by most of this many rings, spread along it.
 const sampled_rings = 5
 
-// A line may drift by this many tolerances, which leaves the rest of two for noise and rounding.
-const most_drift = 1.25
+// `fitted` has a section about each ring's heart. A knot moves a heart, even at an end of the log,
+// so a line is only judged by the `sure` ones.
+pub type Hearts { wood: Wood, fitted: List<Candidate>, sure: List<Section> }
 
-// At a finer tolerance than this, the scanner's noise would pass for drift.
-const finest_tolerance = 2 * millimeter
-
-// Blocked rings can pull a new line about as far as the old, which is then kept.
-const worthwhile_share = 0.8
-
-// The course was thinned from the `clear` sections.
-pub data Steadied { clear: List<Section>, course: Course }
-
-// `own` is the rings' own sections, and `stored` is the line that was made of them. Returns none if
-// that will do. So a log that's right is packed no differently, and none is refused here.
-pub fn steadied(
-  rings: [Ring],
-  measured: [Measurement],
-  own: [Section],
-  stored: [Section],
-  tolerance: Tolerance,
-) -> Steadied? {
-  claim if result is some(found) {
-    found.course.left.surveys(rings, found.course.sections, tolerance)
-      and found.course.left.is_clear()
-  }
-
+// Returns none unless most of the log is flat, or most of it is split.
+pub fn find(rings: [Ring], measured: [Measurement]) -> Hearts? {
   wood = try Wood.all.first_where(wood => wood.is_most_of(rings, measured))
   fitted = parallel.filled_by(rings.size, i => wood.fit(rings[i], measured[i].middle))
-  sure = sure_hearts(fitted)
-  before = drift(stored, sure)
-  if before <= most_drift * F64(max(tolerance, finest_tolerance)) { return none }
-  hearts = thinning.clear_of_knots(fitted, tolerance)
-  clear = if wood is :split { try pulled_alike(hearts, rings, own, tolerance) } else { hearts }
-  line = thinning.thin(clear, thinning.interpolation_share * F64(tolerance))
-  course = overhangs.steer(rings, line, tolerance) catch Overhang { .. } { return none }
-  if drift(course.sections, sure) > worthwhile_share * before { return none }
-  Steadied { clear, course }
+  usual = fitted.map(ring => ring.doubt).sorted_by(doubt => doubt)[fitted.size / 2]
+  sure = fitted.filter(ring => ring.doubt <= usual).map(ring => ring.section)
+  Hearts { wood, fitted, sure }
+}
+
+// Sections with the hearts' bend, to lay a line through. `own` is those about the rings' own
+// centers. Returns none if a center would be out of range.
+pub fn Hearts.guides(self, rings: [Ring], own: [Section], tolerance: Tolerance) -> List<Section>? {
+  clear = thinning.clear_of_knots(@fitted, tolerance)
+  match @wood {
+    :flat => clear
+    :split => pulled_alike(clear, rings, own, tolerance)
+  }
 }
 
 fn Wood.is_most_of(self, rings: [Ring], measured: [Measurement]) -> Bool {
@@ -85,16 +67,10 @@ fn Wood.fit(self, ring: Ring, middle: Point) -> Candidate {
   }
 }
 
-// A knot moves a ring's heart, even at an end of the log, so no line is judged by such a ring.
-fn sure_hearts(fitted: [Candidate]) -> List<Section> {
-  usual = fitted.map(ring => ring.doubt).sorted_by(doubt => doubt)[fitted.size / 2]
-  fitted.filter(ring => ring.doubt <= usual).map(ring => ring.section)
-}
-
 // How much a line's offset from the hearts changes along the log, in the worst direction. An offset
 // that stays the same makes no difference to a rise or a wander.
-fn drift(line: [Section], hearts: [Section]) -> F64 {
-  offsets = offsets_of(line, hearts)
+pub fn Hearts.drift_of(self, line: [Section]) -> F64 {
+  offsets = offsets_of(line, @sure)
   var most = 0.0
   for step in 0..16 {
     angle = tau * F64(step) / 32.0

@@ -17,6 +17,10 @@ pub data Overhang { distance: Distance }
 // Sections that are ready to store, and what they miss the rings by. No ring has an overhang.
 pub data Course { sections: List<Section>, left: Misses }
 
+pub spec fn Course.suits(self, rings: [Ring], tolerance: Tolerance) -> Bool {
+  @left.surveys(rings, @sections, tolerance) and @left.is_clear()
+}
+
 // The whole line only takes a step each way. Any more would take its waves off the sound rings,
 // which would then be drawn with a knot on one side and a hollow on the other.
 const line_nudges = 2
@@ -42,9 +46,7 @@ const crowd = 8
 pub fn steer(rings: [Ring], line: [Section], tolerance: Tolerance) -> Course fails Overhang {
   require line.size > 0
 
-  claim if succeeds {
-    result.left.surveys(rings, result.sections, tolerance) and result.left.is_clear()
-  }
+  claim if succeeds { result.suits(rings, tolerance) }
 
   claim if fails Overhang { distance } {
     any ring in rings {
@@ -136,9 +138,7 @@ fn pulled_section(ring: Ring, tolerance: Tolerance) -> Section {
 
 // This adds no sections, but it has to suit all of the rings at once.
 fn nudge_whole_line(rings: [Ring], line: [Section], most: Size, tolerance: Tolerance) -> Course? {
-  claim if result is some(course) {
-    course.left.surveys(rings, course.sections, tolerance) and course.left.is_clear()
-  }
+  claim if result is some(course) { course.suits(rings, tolerance) }
 
   claim (result is none) == every nudges in 0..most + 1 {
     is_blocked(rings, nudged_line(line, nudges, tolerance), tolerance)
