@@ -29,6 +29,20 @@ pub data Line { guides: List<Section>, course: Course, has_cut: Bool }
 pub fn lay(rings: [Ring], measured: [Measurement], tolerance: Tolerance) -> Line fails Overhang {
   claim if succeeds { result.course.suits(rings, tolerance) }
 
+  // Together, these two make rule 7.
+  claim if fails Overhang { distance } {
+    any ring in rings {
+      ring.distance == distance and overhangs.detour_alone(ring, tolerance) fails
+    }
+  }
+
+  claim if rings.size == 1
+      and measure.measure(rings[0]) returns only
+      and measured == [only]
+      and overhangs.detour_alone(rings[0], tolerance) fails {
+    fails
+  }
+
   fitted = parallel.filled_by(rings.size, i => cuts.fit(rings[i], measured[i].middle, tolerance))
   candidates = fitted.map(ring => Candidate { section: ring.section, doubt: ring.roughness })
   guides = thinning.clear_of_knots(candidates, tolerance)

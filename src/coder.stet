@@ -175,6 +175,12 @@ pub proof fn only_a_hopeless_ring_refuses(scan: Scan, tolerance: Tolerance) {
     scan.rings.first_where(ring => ring.distance == distance) is some(named)
       and not (pack(Scan { ..scan, rings: [named] }, tolerance) returns _)
   }
+
+  prove every ring in scan.rings {
+    scan.rings.first_where(other => other.distance == ring.distance) == ring
+  } by {
+    distance_names_ring(scan, ring)
+  }
 }
 
 // No knot or hollow goes more than twice the tolerance beyond the points of the rings beside it.

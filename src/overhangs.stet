@@ -1,7 +1,22 @@
 // Steers the center line around overhangs.
 //
 // No surface suits two points of a ring that are at one bearing and far apart. They have to line up
-// exactly with the center for that, so moving the center a little usually parts them.
+// exactly with the center for that, so moving the center a little usually parts them. A ring that
+// has such a pair is *blocked*. There are two ways to move its center:
+// - A *nudge* moves the whole line by a step, which is an eighth of the tolerance. It adds no
+//   sections, but has to suit every ring at once.
+// - A *sidestep* moves one ring's center, by up to half the tolerance. A *coarse* one goes by whole
+//   steps. A *fine* one has many more places to try, and is only for a ring with a cut or a split.
+//
+// `steer` goes from the cheapest to the dearest:
+// 1. It nudges the line.
+// 2. Failing that, it gives each blocked ring a *detour*, a section of its own. `detour_by_line`
+//    looks for one beside the line.
+// 3. Failing that, `detour_alone` forgets the line, and tries every center that the ring would get
+//    in a log of its own. So no log is refused for a ring that packs alone, which is rule 7.
+//
+// The last two try their moves in different orders, and each says why. A change to either order
+// changes the bytes that are packed.
 import ./cuts
 import ./fit_waves
 import ./measure
@@ -24,19 +39,22 @@ pub spec fn Course.suits(self, rings: [Ring], tolerance: Tolerance) -> Bool {
 // The whole line only takes a step each way. Any more would take its waves off the sound rings,
 // which would then be drawn with a knot on one side and a hollow on the other.
 const line_nudges = 2
+
+// A ring that's alone has no sound rings to spoil.
 const ring_nudges = 8
 
 // The places that a ring's center may step aside to, in section steps and nearest first. It takes
 // this many since a very rough ring is blocked at most of them, and a log has hundreds of rings.
-const widest_sidestep = 4
-const sidesteps = places_within(widest_sidestep)
+const widest_coarse = 4
+const coarse_sidesteps = places_within(widest_coarse)
 
-// A shuffle goes at most half the tolerance in any direction, which leaves the waves on the bark.
-const shuffles_per_step = 5
-const widest_shuffle = 4 * shuffles_per_step
+// A fine sidestep goes at most half the tolerance in any direction, which leaves the waves on the
+// bark.
+const fine_per_step = 5
+const widest_fine = 4 * fine_per_step
 
-const shuffles = places_within(widest_shuffle)
-  .filter(((right, up)) => right * right + up * up <= widest_shuffle.pow(2))
+const fine_sidesteps =
+  places_within(widest_fine).filter(((right, up)) => right * right + up * up <= widest_fine.pow(2))
 
 // How crowded a point is goes by this many others on each side.
 const crowd = 8
@@ -50,15 +68,15 @@ pub fn steer(rings: [Ring], line: [Section], tolerance: Tolerance) -> Course fai
 
   claim if fails Overhang { distance } {
     any ring in rings {
-      ring.distance == distance and section_alone(ring, tolerance) fails
+      ring.distance == distance and detour_alone(ring, tolerance) fails
     }
   }
 
-  // A log of one ring is given no center that `section_alone` doesn't try.
+  // A log of one ring is given no center that `detour_alone` doesn't try.
   claim if rings.size == 1
       and own_section(rings[0], tolerance) returns own
       and line == [own]
-      and section_alone(rings[0], tolerance) fails {
+      and detour_alone(rings[0], tolerance) fails {
     fails
   }
 
@@ -71,7 +89,7 @@ pub fn steer(rings: [Ring], line: [Section], tolerance: Tolerance) -> Course fai
     invariant if rings.size == 1
         and own_section(rings[0], tolerance) returns own
         and line == [own]
-        and section_alone(rings[0], tolerance) fails {
+        and detour_alone(rings[0], tolerance) fails {
       sections == rounded(line, tolerance)
     }
 
@@ -80,7 +98,7 @@ pub fn steer(rings: [Ring], line: [Section], tolerance: Tolerance) -> Course fai
     if blocked.is_empty() { return Course { sections, left } }
     var detours = List<Section>(), anchors = List<Section>()
     for i in blocked {
-      detour = detour_by(line, rings[i], tolerance) else section_alone(rings[i], tolerance)
+      detour = detour_by_line(line, rings[i], tolerance) else detour_alone(rings[i], tolerance)
       detours.push(detour)
 
       // A wide detour would drag the line along with it, unless the rings beside it hold that back.
@@ -111,19 +129,22 @@ fn is_by_the_line(section: Section, line: [Section], tolerance: Tolerance) -> Bo
 }
 
 // The last resort, which tries every center that a log of just this ring would be given.
-fn section_alone(ring: Ring, tolerance: Tolerance) -> Section fails Overhang {
-  section_near(ring, own_section(ring, tolerance), tolerance)
-    else section_near(ring, pulled_section(ring, tolerance), tolerance)
+pub fn detour_alone(ring: Ring, tolerance: Tolerance) -> Section fails Overhang {
+  detour_near(ring, own_section(ring, tolerance), tolerance)
+    else detour_near(ring, pulled_section(ring, tolerance), tolerance)
     else fail Overhang { distance: ring.distance }
 }
 
-fn section_near(ring: Ring, start: Section, tolerance: Tolerance) -> Section? {
-  if shuffle(ring, [start], tolerance) is some(section) { return section }
+// Here there's no line to stay by, so the finest moves go first, which keep the waves nearest to
+// the bark. The nudges have to be tried, since `steer` gives the first of them to a log of one
+// ring.
+fn detour_near(ring: Ring, start: Section, tolerance: Tolerance) -> Section? {
+  if fine_sidestep(ring, [start], tolerance) is some(section) { return section }
   if nudge_whole_line([ring], rounded([start], tolerance), ring_nudges, tolerance) is some(course) {
     return course.sections[0]
   }
 
-  sidestep(ring, [start], tolerance)
+  coarse_sidestep(ring, [start], tolerance)
 }
 
 fn own_section(ring: Ring, tolerance: Tolerance) -> Section {
@@ -179,30 +200,30 @@ fn nudged(center: Point, nudges: Int, tolerance: Tolerance) -> Point {
   }
 }
 
-// One step from the line takes the fewest bytes. More could take the waves off the bark beside a
-// cut.
-fn detour_by(line: [Section], ring: Ring, tolerance: Tolerance) -> Section? {
-  aside = sidestep(ring, line, tolerance)
+// One coarse step goes first, since it takes the fewest bytes. More could take the waves off the
+// bark beside a cut, so the fine sidesteps come before those.
+fn detour_by_line(line: [Section], ring: Ring, tolerance: Tolerance) -> Section? {
+  aside = coarse_sidestep(ring, line, tolerance)
   if aside is some(section) and is_by_the_line(section, line, tolerance) { return section }
-  shuffle(ring, line, tolerance) else aside
+  fine_sidestep(ring, line, tolerance) else aside
 }
 
 // Returns a section for this ring that leaves it no overhang, as near to the line as it can be.
-fn sidestep(ring: Ring, line: [Section], tolerance: Tolerance) -> Section? {
+fn coarse_sidestep(ring: Ring, line: [Section], tolerance: Tolerance) -> Section? {
   planned = planned_at(ring.distance, line, tolerance)
-  first_clear(ring, planned, sidesteps, section_step(tolerance), tolerance)
+  first_clear(ring, planned, coarse_sidesteps, section_step(tolerance), tolerance)
 }
 
-// The same in finer steps, which are only for a ring with a cut or a split.
-fn shuffle(ring: Ring, line: [Section], tolerance: Tolerance) -> Section? {
+// The same in finer steps. Returns none for a ring with no cut or split.
+fn fine_sidestep(ring: Ring, line: [Section], tolerance: Tolerance) -> Section? {
   planned = planned_at(ring.distance, line, tolerance)
   if cuts.find(ring, planned, planned.center).points.is_empty()
       and not splits.is_split(ring, planned.center) {
     return none
   }
 
-  step = max(section_step(tolerance) / shuffles_per_step, 1)
-  first_clear(ring, planned, shuffles, step, tolerance)
+  step = max(section_step(tolerance) / fine_per_step, 1)
+  first_clear(ring, planned, fine_sidesteps, step, tolerance)
 }
 
 fn first_clear(

@@ -85,6 +85,6 @@ test "a ring that only packs with its center off the bark still packs" {
 
   for x in 60_000..150_000 by 250 { ring.points.push(Point { x, y: rng.below(400) - 200 }) }
   own = own_section(ring, 2000)
-  expect own.center.y.abs() <= 500 and section_near(ring, own, 2000) is none
+  expect own.center.y.abs() <= 500 and detour_near(ring, own, 2000) is none
   expect steer([ring], [own], 2000).sections[0].center.y <= -2000
 }

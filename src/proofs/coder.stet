@@ -41,3 +41,10 @@ proof fn rounding_fits(point: Point, center: Point, rounded: Int, radius: Int, t
 
   claim audit.is_about(point, center, radius, tolerance)
 }
+
+// No two rings are at one distance.
+proof fn distance_names_ring(scan: Scan, ring: Ring) {
+  require scan.rings.has(ring)
+
+  claim scan.rings.first_where(other => other.distance == ring.distance) == ring
+}
