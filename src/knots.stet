@@ -3,6 +3,7 @@
 // This only saves bytes. A patch is kept if it brings enough points within the tolerance, and the
 // points that are left get a pin each.
 import math
+import ./budget { Budget, Work }
 import ./misses { Effect, Misses, Row }
 import ./patch { Fullness, Height, Patch, distance_step, doubling }
 import ./shape { Bearing, turn }
@@ -18,17 +19,11 @@ const most_bearings_each_way = turn / 8
 const most_samples_each_way = 20
 const most_passes = 12
 
-// Each point of a wide split can lead to much the same long guess, which fails again and again. So
-// failed guesses may only take so much work, and a little more for each seed. Seeds are passed over
-// while that's spent, which still leaves a try for some of every depth.
-const spare_work = 1_500_000
-const spare_work_per_seed = 10
-
-// Rough bark has a great many small guesses that fail, so there only the large ones count.
-const large_work = 2000
-
-// Work counts a guess's samples. Trying a patch on this many points takes about as long as one.
-const points_per_sample = 5
+// How many points a streak has to save. One that goes before the smooth patches may spoil the way
+// for them, so it has to be a long one. After them it only competes with pins, so the shortest will
+// do, which has a point in each of three rings.
+const saved_by_early_streak = 8
+const saved_by_late_streak = 3
 
 // A fuller patch has to be this many codes smaller to be as wide at half its height.
 const size_by_fullness = [3, 0, -4, -5, -6]
@@ -38,6 +33,9 @@ type Move = along | around | longer | wider | fuller
 // A patch on the bark may go anywhere. One in a cut's mouth has to stay there, since between the
 // scanned points nothing else would keep it off the bark.
 type Part = bark | mouths
+
+// What came of a guess.
+type Trial = kept(Patch) | failed(Work)
 
 data Seed { ring: Int, index: Int }
 
@@ -68,13 +66,19 @@ pub fn cover(edit left: Misses) -> List<Patch> {
 
   // Streaks can spoil the way for smooth patches that would have done better, so both are tried.
   var streaked = copy left
-  smooth_first = cover_part(edit left, :mouths) + streaks.cover(edit left, 3)
-  long = streaks.cover(edit streaked, 8)
+  smooth_first = cover_mouths(edit left)
+  long = streaks.cover(edit streaked, saved_by_early_streak)
   if long.is_empty() { return knots + smooth_first }
-  streaks_first = long + cover_part(edit streaked, :mouths) + streaks.cover(edit streaked, 3)
+  streaks_first = long + cover_mouths(edit streaked)
   if cost(smooth_first, left) <= cost(streaks_first, streaked) { return knots + smooth_first }
   left = streaked
   knots + streaks_first
+}
+
+fn cover_mouths(edit left: Misses) -> List<Patch> {
+  claim if (old left).is_sound() { left.is_left_by(old left, result) }
+
+  cover_part(edit left, :mouths) + streaks.cover(edit left, saved_by_late_streak)
 }
 
 // A patch costs a little more than the pin that each stray point will get.
@@ -87,7 +91,7 @@ fn cover_part(edit left: Misses, part: Part) -> List<Patch> {
 
   var patches = List<Patch>()
   var given_up = left.rows.map(row => List.filled(row.misses.size, false))
-  var to_spare = spare_work
+  var allowance = Budget()
   for _ in 0..rounds {
     invariant if (old left).is_sound() { left.is_left_by(old left, patches) }
 
@@ -95,22 +99,30 @@ fn cover_part(edit left: Misses, part: Part) -> List<Patch> {
       invariant if (old left).is_sound() { left.is_left_by(old left, patches) }
 
       if given_up[seed.ring][seed.index] or left.is_allowed(seed.miss(left)) { continue }
-      to_spare += spare_work_per_seed
-      if to_spare < 0 { continue }
+      if not allowance.admit_seed() { continue }
       guess = part.guess_at(seed, left) else continue
-      var work = 0
-      if refine(guess, left, part, edit work) is some(refined)
-          and pays(refined, left, part, edit work) {
-        left.apply(refined)
-        patches.push(refined)
-      } else {
-        if part is :mouths or work > large_work { to_spare -= work }
-        give_up(edit given_up, left, guess)
+      match try_out(guess, left, part) {
+        :kept(refined) => {
+          left.apply(refined)
+          patches.push(refined)
+        }
+        :failed(work) => {
+          allowance.charge_failure(work, is_on_bark: part is :bark)
+          give_up(edit given_up, left, guess)
+        }
       }
     }
   }
 
   patches.sorted_by(found => found.distance)
+}
+
+fn try_out(guess: Patch, left: Misses, part: Part) -> Trial {
+  samples = samples_near(guess, left)
+  fitting = Work { samples: lanes * samples.blocks.size }
+  refined = refine(guess, samples, left, part) else return :failed(fitting)
+  effect = left.effect_of(refined, is_in_cut: part is :mouths)
+  if pays(effect) { :kept(refined) } else { :failed(Work { ..fitting, points: effect.touched }) }
 }
 
 fn Seed.miss(self, left: Misses) -> Int { left.rows[@ring].misses[@index] }
@@ -249,9 +261,7 @@ fn count_below(bearings: [Bearing], bearing: Bearing, likely: Int) -> Int {
 fn is_above_half(miss: Int, peak: Int) -> Bool { 2 * miss * peak.sign() > peak.abs() }
 
 // Moves and reshapes the guess a step at a time, for as long as that fits the misses better.
-fn refine(guess: Patch, left: Misses, part: Part, edit work: Int) -> Patch? {
-  samples = samples_near(guess, left)
-  work += lanes * samples.blocks.size
+fn refine(guess: Patch, samples: Samples, left: Misses, part: Part) -> Patch? {
   var best = guess, best_fit = least_squares(guess, samples), fineness = 8
   for _ in 0..most_passes {
     before = best
@@ -364,10 +374,8 @@ simd fn least_squares(candidate: Patch, samples: Samples) -> Fit {
 
 // A patch costs about as much as a pin, so it has to save two. A large one has to save more, or a
 // rough log could be gone over again and again for a few points each time.
-fn pays(candidate: Patch, left: Misses, part: Part, edit work: Int) -> Bool {
-  Effect { saved, touched, is_risky } = left.effect_of(candidate, is_in_cut: part is :mouths)
-  work += touched / points_per_sample
-  saved >= 2 + touched / 200 and not is_risky
+fn pays(effect: Effect) -> Bool {
+  effect.saved >= 2 + effect.touched / 200 and not effect.is_risky
 }
 
 // The points near a failed guess would lead to much the same one, so they aren't tried.
