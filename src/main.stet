@@ -1,17 +1,19 @@
-// The timber command. Only this module reads or writes anything.
+// The timber command. Apart from this module, only lines.stet, recognizing.stet and saving.stet
+// touch a file.
 import cli
 import io
 import parallel
-import streams
 import system
 import ./audit
 import ./coder
 import ./drawing
-import ./encoding { Encoding }
+import ./lines { Ending }
 import ./overhangs { Overhang }
 import ./packed { Log }
+import ./recognizing
 import ./record { Station }
 import ./reports
+import ./saving { save }
 import ./scan { Scan }
 import ./search { Beam }
 import ./stock
@@ -20,12 +22,6 @@ import ./units { Millimeters, Tolerance }
 // Logs are packed side by side in batches of about this many points, so that the scans needn't fit
 // in memory.
 const batch_points = 1_500_000
-
-const byte_order_mark = "\u{feff}"
-
-// A file counts as a scan if one of this many lines at its top begins in one of these ways.
-const top_lines = 20
-const log_openings: List<Text> = ["log ", "log\t", "log\u{3000}"]
 
 // Packs scans of curved logs, and reads sections and diameters back. Lengths are in millimeters.
 type Command =
@@ -70,9 +66,8 @@ FindOptions is cli.Cli {
 // What was read or asked for is wrong. Trouble with a file itself is an io.Error.
 data Refusal { message: Text }
 
-// Where a scan file ends. A copy that broke off is likely to end in the middle of a line.
-type Ending = line_break | mid_line
-
+// These two claims cover every module, but only while they're in this file.
+//
 // The one way that a file is changed is by a save, which writes all or nothing.
 claim never uses files except [files.read, io.save_or_print]
 
@@ -123,12 +118,12 @@ fn pack(scans: [cli.File], out: cli.File, tolerance: Tolerance) {
   claim save.calls.size <= 1
   claim if fails Refusal(_) { io.save_or_print never called }
   claim before io.save_or_print(_, _) { each_scan never failed and stock.encode returned _ }
-  claim before save(file, _, _) { file == out and holds_scan(out) returned false }
+  claim before save(file, _, _) { file == out and recognizing.is_scan(out) returned false }
 
   // Nothing fails the pack once the stock is saved.
   claim if save returned _ { succeeds }
 
-  if scans.any(file => io.is_same_file(file.path(), out.path())) or holds_scan(out) {
+  if scans.any(file => io.is_same_file(file.path(), out.path())) or recognizing.is_scan(out) {
     fail Refusal { message: "{out.text()}: the stock file would replace a scan" }
   }
 
@@ -158,58 +153,6 @@ fn pack(scans: [cli.File], out: cli.File, tolerance: Tolerance) {
   io.print_error(reports.pack_summary(logs.size, points_read, bytes.size))
 }
 
-// A pipe or a device isn't read, since that could wait forever.
-fn holds_scan(file: cli.File) -> Bool {
-  stat = io.stat(file.path()) else return false
-  if stat.kind is not :file or stat.size == 0 { return false }
-
-  // A stock file's bytes can spell any line. A drawing's can't, since its names follow a tag.
-  if holds_stock(file) { return false }
-  opens_with_log(file) or Encoding.all.any(encoded => has_log_line_at_top(file, encoded))
-}
-
-fn holds_stock(file: cli.File) -> Bool {
-  var reader = io.reader(file.path())
-  stock.headers.any(header => is_next(edit reader, header))
-}
-
-fn opens_with_log(file: cli.File) -> Bool {
-  var reader = io.reader(file.path())
-  while reader.read_line() is some(line) {
-    if scan.opens_scan(line) is some(is_scan) { return is_scan }
-  }
-
-  false
-}
-
-fn has_log_line_at_top(file: cli.File, encoded: Encoding) -> Bool {
-  (mark, line_feed) = (encoded.bytes(byte_order_mark), encoded.bytes("\n"))
-  var reader = io.reader(file.path())
-  if is_next(edit reader, mark) {
-    reader.skip(mark.size)
-  } else if encoded is not :utf8 {
-    return false
-  }
-
-  for _ in 0..top_lines {
-    if log_openings.any(opening => is_next(edit reader, encoded.bytes(opening))) { return true }
-
-    // This goes a whole code unit at a time, since half of one can look like a line feed.
-    while not is_next(edit reader, line_feed) {
-      if reader.buffered().size < line_feed.size { return false }
-      reader.skip(line_feed.size)
-    }
-
-    reader.skip(line_feed.size)
-  }
-
-  false
-}
-
-fn is_next(edit reader: io.Reader, bytes: [u8]) -> Bool {
-  reader.fill(bytes.size) >= bytes.size and reader.buffered().starts_with(bytes)
-}
-
 fn pack_batch(batch: [Scan], tolerance: Tolerance) -> List<Log> {
   parallel.map(batch, scanned => {
     log = coder.pack(scanned, tolerance) catch Overhang { distance } {
@@ -235,7 +178,7 @@ fn draw(stock_file: cli.File, label: Str, asked: [Millimeters], out: cli.File?) 
       and last drawing.sheet returned text
       and bytes == text.bytes
       and io.is_same_file(stock_file.path(), file.path()) returned false
-      and holds_scan(file) returned false
+      and recognizing.is_scan(file) returned false
   }
 
   claim never uses files except [files.read, save]
@@ -247,29 +190,11 @@ fn draw(stock_file: cli.File, label: Str, asked: [Millimeters], out: cli.File?) 
     fail Refusal { message: "{file.text()}: the drawing would replace the stock file" }
   }
 
-  if holds_scan(file) {
+  if recognizing.is_scan(file) {
     fail Refusal { message: "{file.text()}: the drawing would replace a scan" }
   }
 
   save(file, sheet, "drawing")
-}
-
-// A save ends by syncing the folder, so a disk can fail it when the old file is already gone. It's
-// too late for the command to fail then, so it saves again, and warns if that doesn't work either.
-fn save(file: cli.File, bytes: [u8], what: Str) {
-  claim before io.save_or_print(path, _) { path == file.path() }
-
-  io.save_or_print(file.path(), add => add(bytes)) catch e {
-    if e.reason is not :other or not holds(file, bytes) { fail e }
-    io.save_or_print(file.path(), add => add(bytes)) catch again {
-      io.print_error("timber: {again}; the {what} is saved, but may not outlast a power cut")
-    }
-  }
-}
-
-fn holds(file: cli.File, bytes: [u8]) -> Bool {
-  stat = io.stat(file.path()) else return false
-  stat.kind is :file and stat.size == bytes.size and io.read(file.path()) == bytes
 }
 
 fn check(stock_file: cli.File, scans: [cli.File]) {
@@ -309,28 +234,13 @@ fn find(file: cli.File, beam: Beam) {
 fn each_scan(file: cli.File, visit: fn(take Scan) fails Refusal | io.Error) -> Ending {
   var reader = scan.Reader.new()
   {
-    ending = each_line(file, line => { visit(reader.add_line(line) else return) })
+    ending = lines.each_line(file, line => { visit(reader.add_line(line) else return) })
 
     visit(reader.finish() else fail Refusal { message: "{file.text()}: it has no logs" })
     ending
   } catch scan.Error { line, problem } {
     fail Refusal { message: "{file.text()}:{line}: {problem.message}" }
   }
-}
-
-// Gives the same lines as `io.Reader.each_line`, which doesn't tell how the last one ends.
-fn each_line<E>(file: cli.File, visit: fn([u8]) fails E | io.Error) -> Ending {
-  var input = io.reader(file.path()), lines = streams.LineReader.new(system.no_limit)
-  var is_whole = true
-  while (lines.next(() => input.next()) catch streams.LineTooLong(_) {
-    panic("there's no limit")
-  }) {
-    line = lines.line()
-    is_whole = line.size < lines.line_with_ending().size
-    visit(if lines.number == 1 { line.strip_prefix(byte_order_mark) else line } else { line })
-  }
-
-  if is_whole { :line_break } else { :mid_line }
 }
 
 fn warn_cut_short(file: cli.File) {

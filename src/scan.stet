@@ -179,14 +179,8 @@ pub fn Reader.add_line(edit self, line: [u8]) -> Scan? {
   none
 }
 
-// Whether a file is a scan, going by its first line that says anything. Returns none for a blank
-// line or a comment.
-pub fn opens_scan(line: [u8]) -> Bool? {
-  content = line.trim_start()
-  if is_skipped(content) { none } else { content.cut(' ').0 == "log" }
-}
-
-inline fn is_skipped(content: [u8]) -> Bool { content.is_empty() or content[0] == '#' }
+// Whether a line is blank or a comment, once its indent is taken off.
+pub inline fn is_skipped(content: [u8]) -> Bool { content.is_empty() or content[0] == '#' }
 
 // Returns the log that's being read, if there is one. Call it at the end of the file.
 pub fn Reader.finish(edit self) -> Scan? {
