@@ -1,9 +1,9 @@
 import ./bend
 import ./coder
-import ./even_logs { Even, Split }
 import ./fit_waves
+import ./made_up/even_logs { Even, Split }
+import ./made_up/trees { Tree }
 import ./misses { Misses }
-import ./sample_logs { Tree }
 import ./scan { Scan }
 import ./units { Point, Span }
 

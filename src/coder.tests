@@ -1,8 +1,9 @@
 import math { tau }
 import random
+import ./made_up/flawed_trees { CrackedRing, CrackedRings, Flaws, cracked_scan, solid_disc }
+import ./made_up/seasoned_logs { Seasoned }
+import ./made_up/trees { Knot, Tree, in_tree, tree_radius }
 import ./record { Record }
-import ./sample_logs { Knot, Tree }
-import ./seasoned_logs { Seasoned }
 import ./shape
 import ./stock
 
@@ -77,8 +78,8 @@ test "a smooth bent log needs few sections and no patches" {
   tree = Tree { ring_count: 300, point_count: 72, bow: 120.0, oval: 9.0, taper: 30.0, twist: 1.0 }
   log = pack(tree.scan(), 2000)
   expect log.sections.size <= 20 and log.patches.is_empty()
-  middle = shape.section_at(log.sections, 1_495_000).center
-  expect (middle.x - 620_000).abs() <= 1000 and (middle.y + 200_000).abs() <= 1000
+  (halfway, crown) = (shape.section_at(log.sections, 1_495_000).center, in_tree(120_000, 0))
+  expect (halfway.x - crown.x).abs() <= 1000 and (halfway.y - crown.y).abs() <= 1000
 }
 
 test "a knot or a hollow goes in patches, and stays out of the waves" {
@@ -89,7 +90,7 @@ test "a knot or a hollow goes in patches, and stays out of the waves" {
 
   // Only the knot's skirt, which is too low to need a patch, shows in the sections.
   section = shape.section_at(log.sections, 200_000)
-  expect (section.radius - 150_000).abs() <= 500
+  expect (section.radius - tree_radius).abs() <= 500
   expect section.waves[1..].all(wave => wave.cosine.abs() <= 500 and wave.sine.abs() <= 500)
 }
 
@@ -107,7 +108,7 @@ fn finned_scan(lowest: Int, highest: Int, unevenness: Int) -> Scan {
   var rng = random.new(1)
   rings = Tree { ring_count: 601, point_count: 90 }.scan().rings
   finned = rings.map(ring => {
-    fin = Point { x: 650_000 + 1000 * (lowest + rng.below(highest - lowest)), y: -200_000 }
+    fin = in_tree(tree_radius + 1000 * (lowest + rng.below(highest - lowest)), 0)
     Ring { distance: ring.distance + rng.below(unevenness + 1), points: [fin] + ring.points[1..] }
   })
 
@@ -136,33 +137,6 @@ test "any points at all are packed, or refused as an overhang" (
   expect audit.first_breach(log, scan) is none
 }
 
-// One ring of a log. Its crack's points crowd into nearly one direction, so that it suits few
-// centers, and it's up to 25 mm off the line of the others.
-data Slice { crack_points: CrackPoints, offset: i8 }
-type CrackPoints = Int where 0 <= it <= 60
-type Slices = List<Slice> where 1 <= it.size <= 40
-
-fn cracked_scan(slices: [Slice], seed: Int) -> Scan {
-  var rng = random.new(seed)
-  var scan = Tree { ring_count: slices.size, point_count: 24, noise: 0.3 }.scan(seed)
-  for i, slice in slices {
-    edit points = scan.rings[i].points
-    for _ in 0..slice.crack_points {
-      points.push(Point { x: 650_000 - rng.below(60_000), y: -200_000 + rng.below(200) })
-    }
-
-    for edit point in points { point.y += 200 * Int(slice.offset) }
-  }
-
-  scan
-}
-
-fn solid_disc() -> List<Point> {
-  List
-    .filled_by(31 * 31, i => Point { x: 1000 * (i % 31 - 15), y: 1000 * (i / 31 - 15) })
-    .filter(point => point.x * point.x + point.y * point.y <= 15_000 * 15_000)
-}
-
 fn refused_ring(scan: Scan, tolerance: Tolerance) -> Distance? {
   log = pack(scan, tolerance) catch Overhang { distance } { return distance }
   expect audit.stray_point(log, scan) is none
@@ -170,13 +144,13 @@ fn refused_ring(scan: Scan, tolerance: Tolerance) -> Distance? {
 }
 
 test "a log is only refused for a ring that's refused alone" (
-  slices: Slices,
+  rings: CrackedRings,
   disc_at: u8?,
   seed: u8,
 ) {
   tolerance = each(500, 2000)
-  var scan = cracked_scan(slices, seed)
-  if disc_at is some(at) { scan.rings[Int(at) % slices.size].points = solid_disc() }
+  var scan = cracked_scan(rings, seed)
+  if disc_at is some(at) { scan.rings[Int(at) % rings.size].points = solid_disc() }
   hopeless = scan.rings.filter_map(ring => refused_ring(Scan { ..scan, rings: [ring] }, tolerance))
   refused = refused_ring(scan, tolerance)
   expect refused is none or hopeless.any(distance => distance == refused)
@@ -184,8 +158,8 @@ test "a log is only refused for a ring that's refused alone" (
 }
 
 test "a refusal names the solid disc, and not a cracked ring before it" {
-  slices = [Slice { crack_points: 27, offset: 0 }, Slice { crack_points: 0, offset: 0 }]
-  var scan = cracked_scan(slices, 0)
+  rings = [CrackedRing { crack_points: 27, offset: 0 }, CrackedRing { crack_points: 0, offset: 0 }]
+  var scan = cracked_scan(rings, 0)
   scan.rings[1].points = solid_disc()
   expect pack(scan, 500) fails Overhang { distance: 10_000 }
 }
@@ -194,30 +168,12 @@ test "a refusal names the solid disc, and not a cracked ring before it" {
 // from anywhere near the line, and side on from the ring's own center.
 test "a ring that's blocked all around the line gets its own center" {
   var scan = Tree { ring_count: 3 }.scan()
-  corners = [(500, -200), (790, -200), (790, 100), (500, 100)]
-  square = corners.map(((x, y)) => Point { x: 1000 * x, y: 1000 * y })
-  ledge =
-    List.filled_by(3000, i => Point { x: 640_000 + 100 * (i % 100), y: -201_500 + 100 * (i / 100) })
+  corners = [(0, 0), (290, 0), (290, 300), (0, 300)]
+  square = corners.map(((x, y)) => in_tree(1000 * x, 1000 * y))
+  ledge = List.filled_by(3000, i => in_tree(140_000 + 100 * (i % 100), -1500 + 100 * (i / 100)))
   scan.rings[1].points = square + ledge
   alone = pack(Scan { ..scan, rings: [scan.rings[1]] }, 2000)
   expect pack(scan, 2000).sections[1] == alone.sections[0]
-}
-
-// What may be in a ring's way. Splits lie side by side, and block each center that's level with
-// one.
-type Flaw = crack(CrackPoints) | splits(SplitsEachSide)
-type SplitsEachSide = Int where 0 <= it <= 16
-type Flaws = List<(u8, Flaw)> where 1 <= it.size <= 12
-
-fn Flaw.points(self, edit rng: random.Rng) -> List<Point> {
-  match self {
-    :crack(count) => List.filled_by(count, _ => {
-      Point { x: 650_000 - rng.below(60_000), y: -200_000 + rng.below(200) }
-    })
-    :splits(count) => List.filled_by(4 * count + 2, i => {
-      Point { x: 645_000 - 10_000 * (i % 2), y: -200_000 + 250 * (i / 2 - count) }
-    })
-  }
 }
 
 // Rule 8 takes heights from the waves, so it says nothing if the waves themselves are off the wood.

@@ -1,6 +1,6 @@
+import ./made_up/seasoned_logs { Seasoned }
+import ./made_up/trees { Knot, Tree, tree_center }
 import ./measure
-import ./sample_logs { Knot, Tree }
-import ./seasoned_logs { Seasoned }
 
 fn cuts_in(ring: Ring) -> Cuts {
   section = fit(ring, measure.measure(ring).middle, 2000).section
@@ -35,15 +35,14 @@ test "rough bark and a knot are no cuts, and are fitted as they are" {
 test "nor is a hollow, where the waves are on the bark" {
   hollow = Knot { distance: 0.0, angle: 1.0, size: 25.0, height: each(-8.0, -25.0, -60.0) }
   tree = Tree { ring_count: 1, point_count: each(72, 360), noise: 0.3 }
-  sound = fit(tree.scan().rings[0], Point { x: 500_000, y: -200_000 }, 2000).section
+  sound = fit(tree.scan().rings[0], tree_center, 2000).section
   expect find(Tree { ..tree, knots: [hollow] }.scan().rings[0], sound, sound.center) == Cuts {}
 }
 
 test "nor is a hollow that a coarse scan shows at one point" {
   tree = Tree { ring_count: 1, point_count: 24 }
-  middle = Point { x: 500_000, y: -200_000 }
-  sound = fit(tree.scan().rings[0], middle, 2000).section
+  sound = fit(tree.scan().rings[0], tree_center, 2000).section
   hollow = Knot { distance: 0.0, angle: 0.07, size: 15.0, height: each(-6.0, -8.0) }
   ring = Tree { ..tree, knots: [hollow] }.scan().rings[0]
-  expect find(ring, sound, sound.center) == Cuts {} and not fit(ring, middle, 2000).has_cut
+  expect find(ring, sound, sound.center) == Cuts {} and not fit(ring, tree_center, 2000).has_cut
 }

@@ -1,11 +1,11 @@
-import random
+import ./made_up/flawed_trees { RoughTree }
+import ./made_up/seasoned_logs { Seasoned }
+import ./made_up/short_scans { matsu_2, matsu_5, parsed, sewari_9, sugi_4, sugi_5 }
+import ./made_up/trees { Knot, Tree, in_tree, micrometers, tree_center, tree_radius }
 import ./overhangs { Overhang }
 import ./record { Record }
-import ./sample_logs { Knot, Tree, micrometers }
 import ./scan { Ring }
-import ./seasoned_logs { Seasoned }
 import ./shape
-import ./short_scans { matsu_2, matsu_5, parsed, sewari_9, sugi_4, sugi_5 }
 import ./units { Point }
 
 // It has a knot on top at 100 mm and a hollow at 300 mm, and goes on past its last ring.
@@ -84,13 +84,13 @@ fn pole_with_stub(distance: Distance, degrees: Int) -> Scan {
   }
 
   edit tip = rings[2].points[degrees / 3]
-  tip = Point { x: 500_000 + (tip.x - 500_000) * 7 / 5, y: -200_000 + (tip.y + 200_000) * 7 / 5 }
+  tip = in_tree((tip.x - tree_center.x) * 7 / 5, (tip.y - tree_center.y) * 7 / 5)
   Scan { record: Record { label: "a", length: 6_000_000 }, rings }
 }
 
 test "a narrow stub shows in the side view of a long log" {
   (upper, _) = drawn_edges(sheet(coder.pack(pole_with_stub(3_010_000, 90), 2000), []), 0, 6_000_000)
-  expect upper.any(spot => (spot.y - 10_000.0).abs() <= 3000.0)
+  expect upper.any(spot => (spot.y - F64(tree_center.y + tree_radius + 60_000)).abs() <= 3000.0)
 }
 
 type InnerDistance = Int where 20_000 <= it <= 5_980_000
@@ -169,8 +169,8 @@ test "a knot and a hollow that one point each shows are drawn and shaded" {
 // Only the last ring but one has cracks. Each is level with a place that the center could go to.
 test "a crack doesn't put knots and hollows on the round wood far from it" {
   var scan = Tree { ring_count: 40 }.scan()
-  for y in [-200_000, -199_750, -199_250, -198_500] {
-    scan.rings[38].points.append([Point { x: 640_000, y }, Point { x: 630_000, y }])
+  for y in [0, 250, 750, 1500] {
+    scan.rings[38].points.append([in_tree(140_000, y), in_tree(130_000, y)])
   }
 
   svg = drawn_at(coder.pack(scan, 2000), 100_000)
@@ -440,46 +440,10 @@ fn expect_no_false_knots(scan: Scan, tolerance: Tolerance) {
   }
 }
 
-// A short log, whose rings are unevenly spaced. Its lengths are in millimeters.
-data Timber {
-  gaps: List<Gap> where it.size <= 4,
-  point_count: Int where 8 <= it <= 60,
-  roughness: Int where 0 <= it <= 5,
-  knot_height: Int where -60 <= it <= 60,
-  kerf_depth: Int where 0 <= it <= 140,
-  seed: u8,
-}
-
-type Gap = Int where 1 <= it <= 80
-
-fn Timber.scan(self) -> Scan {
-  var rng = random.new(@seed)
-  knot = Knot { distance: 20.0 * rng.float(), angle: 2.0, size: 20.0, height: F64(@knot_height) }
-  tree = Tree {
-    ring_count: @gaps.size + 1,
-    point_count: @point_count,
-    noise: F64(@roughness),
-    knots: [knot],
-  }
-
-  var rings = tree.scan(@seed).rings
-  for i, edit ring in rings {
-    ring.distance = 1000 * @gaps[..i].sum()
-    for depth in 0..@kerf_depth by 15 {
-      for side in [-1, 1] {
-        y = -200_000 + side * (150 - depth) * 40 + rng.below(500)
-        ring.points.push(Point { x: 650_000 - 1000 * depth, y })
-      }
-    }
-  }
-
-  Scan { record: Record { label: "a", length: 1000 * @gaps.sum() }, rings }
-}
-
 test "nothing is drawn more than twice the tolerance beyond the points of the rings beside it" (
-  timber: Timber,
+  tree: RoughTree,
 ) {
-  expect_no_false_knots(timber.scan(), each(500, 2000))
+  expect_no_false_knots(tree.scan(), each(500, 2000))
 }
 
 test "that holds for any points at all" (first: Ring, others: List<Ring>, tolerance: Tolerance) {

@@ -1,14 +1,13 @@
-import ./sample_logs { Knot, Tree }
+import ./made_up/trees { Knot, Tree, in_tree, tree_center, tree_radius }
 
-// The sample logs are centered on (500, -200) mm.
-const off_center = Point { x: 530_000, y: -180_000 }
+const off_center = in_tree(30_000, 20_000)
 
 fn is_near(found: Int, expected: Int) -> Bool { (found - expected).abs() <= 500 }
 
 fn is_the_oval(section: Section) -> Bool {
-  is_near(section.center.x, 500_000)
-    and is_near(section.center.y, -200_000)
-    and is_near(section.radius, 150_000)
+  is_near(section.center.x, tree_center.x)
+    and is_near(section.center.y, tree_center.y)
+    and is_near(section.radius, tree_radius)
     and is_near(section.waves[0].cosine, 12_000)
     and is_near(section.waves[3].sine, 3000)
     and [1, 2, 4, 5].all(

@@ -1,12 +1,11 @@
+import ./made_up/trees { Knot, Tree, tree_center, tree_radius }
 import ./pins
-import ./sample_logs { Knot, Tree }
 import ./shape { Section, Wave, wave_count }
-import ./units { Point }
 
-// What a straight, round sample log misses its true surface by.
+// What a straight, round tree misses its true surface by.
 fn misses_of(tree: Tree) -> Misses {
   waves = [Wave { cosine: 0, sine: 0 }; wave_count]
-  round = Section { distance: 0, center: Point { x: 500_000, y: -200_000 }, radius: 150_000, waves }
+  round = Section { distance: 0, center: tree_center, radius: tree_radius, waves }
   Misses.new(tree.scan().rings, [round], 2000)
 }
 

@@ -2,11 +2,13 @@
 import shlex
 import server/scenarios { CommandResult, check_all_or_nothing, check_concurrent, power_loss }
 import server/scenarios { main_host, read_file, read_file_bytes, run_command, write_file }
-import ./even_logs { Even, Split }
+import ./made_up/even_logs { Even, Split }
+import ./made_up/short_scans {
+  bark_again, hinoki_8, matsu_2, matsu_5, sewari_3, sewari_9, sugi_4, sugi_5,
+}
+import ./made_up/trees { Knot, Tree }
 import ./plain_measure
 import ./record { Label, StationName }
-import ./sample_logs { Knot, Tree }
-import ./short_scans { bark_again, hinoki_8, matsu_2, matsu_5, sewari_3, sewari_9, sugi_4, sugi_5 }
 
 // An eight-sided ring that's 2 * `half` wide.
 fn ring(distance: Int, half: Int) -> Text {

@@ -1,6 +1,6 @@
 import random
+import ./made_up/seasoned_logs { Seasoned }
 import ./pins
-import ./seasoned_logs { Seasoned }
 import ./shape { Wave, wave_count }
 
 fn round_section(distance: Distance) -> Section {

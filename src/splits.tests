@@ -1,4 +1,4 @@
-import ./even_logs { Even, Outline, Split }
+import ./made_up/even_logs { Even, Outline, Split }
 import ./measure
 
 fn is_split_log(log: Even) -> Bool {

@@ -1,5 +1,5 @@
 import ./coder
-import ./seasoned_logs { Seasoned }
+import ./made_up/seasoned_logs { Seasoned }
 
 test "a cut that's the same in every ring takes far fewer patches than it has points" {
   seasoned = Seasoned { ring_count: 12, width: each(0, 20), is_wedge: each(true, false) }

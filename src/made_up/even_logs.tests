@@ -1,10 +1,10 @@
 // Made-up logs whose rings all have the same shape. Their lengths are in millimeters.
 import math { pi, tau }
 import random
-import ./record { Record }
-import ./sample_logs { micrometers }
-import ./scan { Ring, Scan }
-import ./units { Point }
+import ../record { Record }
+import ../scan { Ring, Scan }
+import ../units { Point }
+import ./trees { micrometers }
 
 // A width is a share of the thickness, so flat wood is up to six times as deep as it's wide.
 pub type WidthPercent = Int where 17 <= it <= 100

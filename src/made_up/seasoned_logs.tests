@@ -1,10 +1,10 @@
 // Made-up logs with smooth bark and one cut, a kerf or a crack. Their lengths are in millimeters.
 import math { pi, tau }
 import random
-import ./record { Record }
-import ./sample_logs { micrometers }
-import ./scan { Ring, Scan }
-import ./units { Distance, Point }
+import ../record { Record }
+import ../scan { Ring, Scan }
+import ../units { Distance, Point }
+import ./trees { micrometers }
 
 pub data Seasoned {
   radius: Int where 60 <= it <= 200 = 150,  // Where the log is thinnest.

@@ -1,5 +1,5 @@
 // Short scans, as text. Each log is 300 mm thick, and has rings at 0, 50 and 100.
-import ./scan { Scan }
+import ../scan { Scan }
 
 // Rough bark.
 pub const sugi_4 = log_text("sugi 4", [
