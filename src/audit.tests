@@ -1,19 +1,19 @@
 import ./cap { Band, Cap }
 import ./gauge { Stretch }
+import ./made_up/sections { circle }
 import ./patch { Patch }
 import ./record { Record }
-import ./shape { Section, Wave, turn, wave_count }
+import ./shape { turn }
 import ./units { Span }
 
 const written = Record { label: "pole", length: 10 }
 
 // A round pole of radius 1000 about the origin, with a knot of 500 on top at distance 10.
 fn pole() -> Log {
-  waves = [Wave { cosine: 0, sine: 0 }; wave_count]
   Log {
     record: written,
     tolerance: 10,
-    sections: [Section { distance: 0, center: Point { x: 0, y: 0 }, radius: 1000, waves }],
+    sections: [circle(0, 1000)],
     patches: [
       Patch { distance: 10, bearing: turn / 4, length: 4, width: 40, fullness: 1, height: 500 },
     ],

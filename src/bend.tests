@@ -1,9 +1,8 @@
-import ./shape { Wave, wave_count }
+import ./made_up/sections { circle }
 import ./units { Coordinate, Distance, Point, limit }
 
 fn section(distance: Distance, x: Coordinate, y: Coordinate) -> Section {
-  waves = [Wave { cosine: 0, sine: 0 }; wave_count]
-  Section { distance, center: Point { x, y }, radius: 100_000, waves }
+  circle(distance, 100_000, Point { x, y })
 }
 
 // The centers are in millimeters, and a meter apart.

@@ -1,14 +1,7 @@
 import ./gauge { Stretch }
+import ./made_up/sections { circle }
 import ./patch { Patch }
 import ./record { Record }
-import ./shape { Wave, wave_count }
-
-const round = Section {
-  distance: 0,
-  center: Point { x: 0, y: 0 },
-  radius: 100_000,
-  waves: [Wave { cosine: 0, sine: 0 }; wave_count],
-}
 
 // Rings at 0, 10 mm and so on, each with one point that's this many micrometers above the waves.
 fn rings_with(heights: [Int]) -> List<Ring> {
@@ -26,7 +19,15 @@ fn bump(distance: Int, height: Int) -> Patch {
 fn caps_for(rings: List<Ring>, patches: [Patch]) -> List<Cap> {
   record = Record { label: "pole", length: 100_000 }
   stretches: List<Stretch> = [Stretch { first: 0, last: 100_000, diameter: 200_000 }]
-  log = Log { record, tolerance: 2000, sections: [round], patches, caps: [], stretches }
+  log = Log {
+    record,
+    tolerance: 2000,
+    sections: [circle(0, 100_000)],
+    patches,
+    caps: [],
+    stretches,
+  }
+
   capped(log, Scan { record, rings }).caps
 }
 

@@ -1,12 +1,10 @@
+import ./made_up/sections { circle }
 import ./made_up/trees { Knot, Tree, tree_center, tree_radius }
 import ./pins
-import ./shape { Section, Wave, wave_count }
 
 // What a straight, round tree misses its true surface by.
 fn misses_of(tree: Tree) -> Misses {
-  waves = [Wave { cosine: 0, sine: 0 }; wave_count]
-  round = Section { distance: 0, center: tree_center, radius: tree_radius, waves }
-  Misses.new(tree.scan().rings, [round], 2000)
+  Misses.new(tree.scan().rings, [circle(0, tree_radius, tree_center)], 2000)
 }
 
 test "one patch covers a knot or a hollow, even across bearing 0" {

@@ -1,12 +1,9 @@
 import random
 import ./made_up/seasoned_logs { Seasoned }
+import ./made_up/sections { circle, origin }
 import ./pins
-import ./shape { Wave, wave_count }
 
-fn round_section(distance: Distance) -> Section {
-  waves = [Wave { cosine: 0, sine: 0 }; wave_count]
-  Section { distance, center: Point { x: 0, y: 0 }, radius: 100_000, waves }
-}
+fn round_section(distance: Distance) -> Section { circle(distance, 100_000) }
 
 // A ring about the origin, with some more points. They're in micrometers.
 fn ring_with(distance: Distance, more: [Point]) -> Ring {
@@ -46,26 +43,24 @@ fn steered(cracks: [(Int, List<Int>)], flaw: fn([Int]) -> List<Point>) -> List<(
 }
 
 test "a line that suits every ring once it's nudged gains no sections" {
-  expect steered([], cracks_at) == [(0, Point { x: 0, y: 0 }), (99, Point { x: 0, y: 0 })]
+  expect steered([], cracks_at) == [(0, origin), (99, origin)]
   expect steered([(40, [0])], cracks_at)
     == [(0, Point { x: 250, y: 250 }), (99, Point { x: 250, y: 250 })]
 }
 
 test "otherwise just the blocked ring gets a section, as near the line as it can be" {
-  (origin, aside) = (Point { x: 0, y: 0 }, Point { x: 0, y: -250 })
+  aside = Point { x: 0, y: -250 }
   others: (Int, List<Int>) = (70, [250, -250, 500, -500])
   expect steered([(40, [0]), others], cracks_at) == [(0, origin), (40, aside), (99, origin)]
   expect steered([(0, [0]), others], cracks_at) == [(0, aside), (99, origin)]
 }
 
 test "a wider detour is held in by the rings beside it" {
-  origin = Point { x: 0, y: 0 }
   expect steered([(40, [0, 250, -250])], fins_at)
     == [(0, origin), (39, origin), (40, Point { x: 0, y: -500 }), (41, origin), (99, origin)]
 }
 
 test "a ring with a cut takes finer steps, and so stays by the line" {
-  origin = Point { x: 0, y: 0 }
   expect steered(
     [(40, [0, 250, -250])],
     heights => cracks_at(heights) + [Point { x: -92_000, y: 100 }],

@@ -1,17 +1,15 @@
 import ./gauge { Stretch }
+import ./made_up/sections { circle }
 import ./record { Record }
-import ./shape { Section, Wave, wave_count }
 import ./units { Point, millimeter }
 
 // A ring of a made-up log, in millimeters.
 data Ring { distance: Int, x: Int = 0, y: Int = 0, diameter: Int = 300 }
 
 fn log_of(rings: [Ring], length: Int, label: Label = "a") -> Log {
-  sections = rings.map(ring => Section {
-    distance: ring.distance * millimeter,
-    center: Point { x: ring.x * millimeter, y: ring.y * millimeter },
-    radius: ring.diameter * millimeter / 2,
-    waves: [Wave { cosine: 0, sine: 0 }; wave_count],
+  sections = rings.map(ring => {
+    center = Point { x: ring.x * millimeter, y: ring.y * millimeter }
+    circle(ring.distance * millimeter, ring.diameter * millimeter / 2, center)
   })
 
   stretches = sections.map(section => {

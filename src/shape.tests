@@ -1,22 +1,22 @@
-const no_waves = [Wave { cosine: 0, sine: 0 }; wave_count]
+import ./made_up/sections { circle }
 
-fn circle(distance: Distance, x: Coordinate, radius: Coordinate) -> Section {
-  Section { distance, center: Point { x, y: -x }, radius, waves: no_waves }
+fn askew(distance: Distance, x: Coordinate, radius: Coordinate) -> Section {
+  circle(distance, radius, Point { x, y: -x })
 }
 
 test "a section between two stored ones is in proportion" {
-  var far = circle(500, 800, 1400)
+  var far = askew(500, 800, 1400)
   far.waves[3] = Wave { cosine: 40, sine: -80 }
-  var expected = circle(200, 200, 1100)
+  var expected = askew(200, 200, 1100)
   expected.waves[3] = Wave { cosine: 10, sine: -20 }
-  expect section_at([circle(100, 0, 1000), far], 200) == expected
+  expect section_at([askew(100, 0, 1000), far], 200) == expected
 }
 
 test "a stored section comes back as it is, and goes on past the ends" {
-  sections = [circle(100, 0, 1000), circle(200, 7, 1100), circle(300, 3, 900)]
+  sections = [askew(100, 0, 1000), askew(200, 7, 1100), askew(300, 3, 900)]
   for section in sections { expect section_at(sections, section.distance) == section }
-  expect section_at(sections, 0) == circle(0, 0, 1000)
-  expect section_at(sections, 999) == circle(999, 3, 900)
+  expect section_at(sections, 0) == askew(0, 0, 1000)
+  expect section_at(sections, 999) == askew(999, 3, 900)
 }
 
 test "the waves add up to a Fourier series" (section: Section, bearing: Bearing) {

@@ -1,9 +1,9 @@
 import codec
+import ./made_up/sections { circle }
 
 fn beam() -> Log {
-  var waves = [Wave { cosine: 0, sine: 0 }; wave_count]
-  waves[0] = Wave { cosine: 9000, sine: -250 }
-  butt = Section { distance: 0, center: Point { x: 500, y: -250 }, radius: 150_000, waves }
+  var butt = circle(0, 150_000, Point { x: 500, y: -250 })
+  butt.waves[0] = Wave { cosine: 9000, sine: -250 }
   Log {
     record: Record {
       label: "欅 12",

@@ -1,14 +1,10 @@
-import ./shape { Wave, wave_count }
+import ./made_up/sections { circle }
+import ./shape
 import ./units { Point }
 
 // Round sections that are 100 apart, with these places for their centers.
 fn centered_at(xs: [Int]) -> List<Section> {
-  List.filled_by(xs.size, i => Section {
-    distance: 100 * i,
-    center: Point { x: xs[i], y: 0 },
-    radius: 5000 - i,
-    waves: [Wave { cosine: 0, sine: 0 }; wave_count],
-  })
+  List.filled_by(xs.size, i => circle(100 * i, 5000 - i, Point { x: xs[i], y: 0 }))
 }
 
 fn kept_distances(xs: [Int]) -> List<Int> {
