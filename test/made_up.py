@@ -24,13 +24,34 @@ def crack(count):
 
 
 def scan(outline, count, roughness, bow, length=6000, decimals=1):
-    lines = ["log rough", f"length {length}"]
-    for distance in range(0, length + 1, 10):
+    """A log that's 300 thick, and may be bent."""
+
+    def points_at(distance):
         x, y = bow / 5 * sin(tau * distance / 6000), bow * sin(pi * distance / 6000)
+        rough = [(angle, radius + rng.gauss(0, roughness)) for angle, radius in outline(count)]
+        return [(x + radius * cos(angle), y + radius * sin(angle)) for angle, radius in rough]
+
+    return scan_text("rough", length, points_at, decimals)
+
+
+def split_scan(width, depth, step, noise=0.3):
+    """A straight log that's 500 thick, with a V-shaped split. Each wall has a point every `step`."""
+    ring = [(250 * cos(tau * i / 360), 250 * sin(tau * i / 360)) for i in range(360)]
+    ring = [(x, y) for x, y in ring if x < 0 or abs(y) > width / 2]
+    ring += [(249 - i, side * width / 2 * (1 - i / depth)) for i in range(0, depth, step) for side in (-1, 1)]
+
+    def points_at(_):
+        return [(x + rng.uniform(-noise, noise), y + rng.uniform(-noise, noise)) for x, y in ring]
+
+    return scan_text("split", 6000, points_at, decimals=1)
+
+
+def scan_text(label, length, points_at, decimals):
+    """It has a ring every 10 mm."""
+    lines = [f"log {label}", f"length {length}"]
+    for distance in range(0, length + 1, 10):
         lines.append(f"ring {distance}")
-        for angle, radius in outline(count):
-            radius += rng.gauss(0, roughness)
-            lines.append(f"{x + radius * cos(angle):.{decimals}f} {y + radius * sin(angle):.{decimals}f}")
+        lines += [f"{x:.{decimals}f} {y:.{decimals}f}" for x, y in points_at(distance)]
     return "\n".join(lines) + "\n"
 
 

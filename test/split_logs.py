@@ -2,14 +2,13 @@
 """Packs round logs of 6 m with a V-shaped split of any width up to 60, in ten seconds each,
 and finds that they're straight."""
 import os
-import random
 import resource
 import subprocess
-from math import cos, sin, tau
 from pathlib import Path
 
+from made_up import rng, split_scan
+
 program = os.environ["PROGRAM"]
-rng = random.Random(1)
 
 # This gives way to rough_logs.py, which is run beside it and timed by the clock. So its own packs are
 # timed by the processor, with all of their cores added up.
@@ -19,18 +18,6 @@ os.nice(19)
 def seconds_used():
     usage = resource.getrusage(resource.RUSAGE_CHILDREN)
     return usage.ru_utime + usage.ru_stime
-
-
-def split_scan(width, depth, step, noise=0.3):
-    """The log is straight and 500 thick. Each wall has a point every `step`."""
-    ring = [(250 * cos(tau * i / 360), 250 * sin(tau * i / 360)) for i in range(360)]
-    ring = [(x, y) for x, y in ring if x < 0 or abs(y) > width / 2]
-    ring += [(249 - i, side * width / 2 * (1 - i / depth)) for i in range(0, depth, step) for side in (-1, 1)]
-    lines = ["log split", "length 6000"]
-    for distance in range(0, 6001, 10):
-        lines.append(f"ring {distance}")
-        lines += [f"{x + rng.uniform(-noise, noise):.1f} {y + rng.uniform(-noise, noise):.1f}" for x, y in ring]
-    return "\n".join(lines) + "\n"
 
 
 def drawn_case(width):
