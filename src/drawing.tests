@@ -1,6 +1,7 @@
 import ./made_up/flawed_trees { RoughTree }
+import ./made_up/scan_text { parsed }
 import ./made_up/seasoned_logs { Seasoned }
-import ./made_up/short_scans { matsu_2, matsu_5, parsed, sewari_9, sugi_4, sugi_5 }
+import ./made_up/short_scans { matsu_2, matsu_5, sewari_9, sugi_4, sugi_5 }
 import ./made_up/trees { Knot, Tree, in_tree, micrometers, tree_center, tree_radius }
 import ./overhangs { Overhang }
 import ./record { Record }

@@ -3,6 +3,7 @@ import shlex
 import server/scenarios { CommandResult, check_all_or_nothing, check_concurrent, power_loss }
 import server/scenarios { main_host, read_file, read_file_bytes, run_command, write_file }
 import ./made_up/even_logs { Even, Split }
+import ./made_up/scan_text { octagon, spelled, text_of }
 import ./made_up/short_scans {
   bark_again, hinoki_8, matsu_2, matsu_5, sewari_3, sewari_9, sugi_4, sugi_5,
 }
@@ -10,19 +11,12 @@ import ./made_up/trees { Knot, Tree }
 import ./plain_measure
 import ./record { Label, StationName }
 
-// An eight-sided ring that's 2 * `half` wide.
-fn ring(distance: Int, half: Int) -> Text {
-  side = half * 2 / 5
-  corners = [(half, side), (side, half), (-side, half), (-half, side)]
-  "ring {distance}\n" + corners.map(((x, y)) => "{x} {y}\n{-x} {-y}\n").join("")
-}
-
 const keyaki = "log 欅 12\nlength 1200.125\nstation 900.5 ほぞ  A\nstation 100\n"
-  + ring(100, 150)
-  + ring(600, 140)
-  + ring(1100, 130)
+  + octagon(100.0, 300.0)
+  + octagon(600.0, 280.0)
+  + octagon(1100.0, 260.0)
 
-const pine = "log pine\nlength 500\n" + ring(0, 100) + ring(500, 100)
+const pine = "log pine\nlength 500\n" + octagon(0.0, 200.0) + octagon(500.0, 200.0)
 
 fn with_tool(scene: fn()) {
   scenarios.run(main, autostart: false, files: [("keyaki", keyaki), ("pine", pine)], scene)
@@ -66,8 +60,6 @@ data Written {
 
 type Yard = List<Written> where 1 <= it.size <= 3
 
-fn spelled(micrometers: Int) -> Text { Millimeters.units(micrometers).text() }
-
 test "any labels, lengths and stations come back, and a label finds its own log" (
   yard: Yard,
   is_crlf: Bool,
@@ -105,19 +97,11 @@ test "any labels, lengths and stations come back, and a label finds its own log"
 test "printed diameters are cautious, and waste no more than twice the tolerance" (seed: u8)
     with scenarios {
   hollow = Knot { distance: 30.0, angle: F64(seed), size: 25.0, height: -40.0 }
-  rings = Tree { ring_count: 8, point_count: 24, taper: 9.0, noise: 1.0, knots: [hollow] }.scan(
-    seed
-  ).rings
-  var scan = "log a\nlength 70\n"
-  for each_ring in rings {
-    scan.add("ring {spelled(each_ring.distance)}\n")
-    for point in each_ring.points { scan.add("{spelled(point.x)} {spelled(point.y)}\n") }
-  }
-
-  measured =
-    rings.map(each_ring => (plain_measure.diameter(each_ring.points) / 100.0).floor() * 100.0)
+  tree = Tree { ring_count: 8, point_count: 24, taper: 9.0, noise: 1.0, knots: [hollow] }
+  scan = tree.scan(seed)
+  measured = scan.rings.map(ring => (plain_measure.diameter(ring.points) / 100.0).floor() * 100.0)
   with_tool(() => {
-    write_file("scan", scan)
+    write_file("scan", text_of("a", scan))
     expect run_command("pack scan -o stock").exit_code == 0
     distances = List.filled_by(15, i => "{5 * i}").join(" ")
     lines = run_command("diameter stock a {distances}").stdout.lines()
@@ -825,19 +809,12 @@ test "the bark beside a kerf or a crack has no knots, and passes a second scan" 
   })
 }
 
-// A ring with eight sides, whose middle is at x and y.
-fn octagon(distance: F64, x: F64, y: F64, width: F64) -> Text {
-  (half, side) = (width / 2.0, width / 4.0)
-  corners = [(half, side), (side, half), (-side, half), (-half, side)]
-  points =
-    corners.map(((a, b)) => "{x + a} {y + b}\n") + corners.map(((a, b)) => "{x - a} {y - b}\n")
-  "ring {distance}\n" + points.join("")
-}
-
 // Each ring is a distance, its middle's x and y, and its width.
 fn log_of_octagons(heading: Str, rings: [[F64; 4]]) -> Text {
   "log {heading}\n"
-    + rings.map(([distance, x, y, width]) => octagon(distance, x, y, width)).join("")
+    + rings
+      .map(([distance, x, y, width]) => octagon(distance, width, x, y, face_percent: 50.0))
+      .join("")
 }
 
 // An arch, a straight log with a neck that lay askew, an S bend, a log whose ends weren't scanned,
@@ -928,28 +905,15 @@ test "a search keeps to its limits on rise and wander" with scenarios {
   })
 }
 
-fn even_log(label: Str, log: Even) -> Text {
-  scanned = log.scan()
-  var text = "log {label}\nlength {spelled(scanned.record.length)}\n"
-  for each_ring in scanned.rings {
-    text.add("ring {spelled(each_ring.distance)}\n")
-    for point in each_ring.points { text.add("{spelled(point.x)} {spelled(point.y)}\n") }
-  }
-
-  text
-}
-
 test "a straight log isn't offered as an arch, and an arch is offered with its own rise"
     with scenarios {
   split = Split { width: 50, depth_percent: 92 }
-  yard = even_log("log hewn 1", Even { outline: :hewn(30) })
-    + even_log("背割り 7", Even {
-      outline: :split(split),
-      thickness: 500,
-      point_count: 360,
-      seed: 4,
-    })
-    + even_log("taiko 2", Even { outline: :hewn(20), rise: 60, rise_degrees: 90, ring_gap: 500 })
+  hewn = Even { outline: :hewn(30) }
+  split_open = Even { outline: :split(split), thickness: 500, point_count: 360, seed: 4 }
+  arched = Even { outline: :hewn(20), rise: 60, rise_degrees: 90, ring_gap: 500 }
+  yard = text_of("log hewn 1", hewn.scan())
+    + text_of("背割り 7", split_open.scan())
+    + text_of("taiko 2", arched.scan())
   with_tool(() => {
     write_file("yard.scan", yard)
     for _ in 0..2 {
@@ -1013,15 +977,14 @@ test "a search treats a missing or damaged stock file as a listing does" with sc
 }
 
 const sugi_7 = "log -7 sugi\nlength 3000.50\nstation 2450.500 ほぞ  A\nstation 450\n"
-  + ring(100, 150)
-  + ring(2900, 140)
+  + octagon(100.0, 300.0)
+  + octagon(2900.0, 280.0)
 
 // Its middle ring is 10.5 mm above the others.
 const bow_8 = "log bow 8\nlength 2000\n"
-  + ring(0, 150)
-  + "ring 1000\n150 70.5\n-150 -49.5\n60 160.5\n-60 -139.5\n"
-  + "-60 160.5\n60 -139.5\n-150 70.5\n150 -49.5\n"
-  + ring(2000, 150)
+  + octagon(0.0, 300.0)
+  + octagon(1000.0, 300.0, y: 10.5)
+  + octagon(2000.0, 300.0)
 
 // The scan has a byte-order mark, a comment and a blank line, and its lines end in CR LF.
 fn with_shed_stock(scene: fn()) {

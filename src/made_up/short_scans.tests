@@ -1,5 +1,4 @@
 // Short scans, as text. Each log is 300 mm thick, and has rings at 0, 50 and 100.
-import ../scan { Scan }
 
 // Rough bark.
 pub const sugi_4 = log_text("sugi 4", [
@@ -67,12 +66,6 @@ fn log_text(label: Str, rings: [Text]) -> Text {
   var text = "log {label}\nlength 100\n"
   for i, points in rings { text.add("ring {50 * i}\n{points.replace(",", "\n")}") }
   text
-}
-
-pub fn parsed(text: Str) -> Scan {
-  var reader = scan.Reader.new()
-  for line in text.lines() { _ = reader.add_line(line) }
-  reader.finish() else panic("it has a log")
 }
 
 // Round logs with a cut that has a point every 3 mm on each wall. 背割り 3 and matsu 5 have a kerf
