@@ -29,6 +29,8 @@ fn with_stock(scene: fn()) {
   })
 }
 
+fn saved_bytes(name: Str) -> List<u8> { read_file_bytes(name) else panic("it was saved") }
+
 fn refused(message: Str) -> CommandResult {
   CommandResult { exit_code: 1, stderr: "timber: {message}\n" }
 }
@@ -36,7 +38,7 @@ fn refused(message: Str) -> CommandResult {
 test "labels, lengths and stations are listed as they were written" with scenarios {
   with_tool(() => {
     packing = run_command("pack keyaki pine -o stock --tolerance 1.5")
-    size = (read_file_bytes("stock") else panic("it was saved")).size
+    size = saved_bytes("stock").size
     expect packing == CommandResult { stderr: "packed 2 logs of 40 points in {size} bytes\n" }
     expect run_command("list stock").stdout == """
       log 欅 12
@@ -331,75 +333,104 @@ test "a stock file or a drawing is never taken for a scan, whatever its names" (
 
 test "a stock file is replaced, even if it's damaged or empty" with scenarios {
   with_stock(() => {
-    sound = read_file_bytes("stock") else panic("it was saved")
+    sound = saved_bytes("stock")
     write_file("stock", each(sound[..], sound[..50], sound[1..], sound[..0]))
     expect run_command("pack pine -o stock").exit_code == 0
     expect run_command("check stock pine") == CommandResult { stdout: "pine\tok\n" }
   })
 }
 
+// The two commands that save a file, as they're run here to save one that's named out.
+table Saver | command: Str               | what: Str {
+  packing   | "pack pine -o out"         | "stock"
+  drawing   | "draw stock pine 0 -o out" | "drawing"
+}
+
+// `before` is the old file, if there is one. `whole` and `summary` are what a sound disk gets the
+// command to save and to say.
+data Save { saver: Saver, before: List<u8>?, whole: List<u8>, summary: Text }
+
+// Tries both commands, with and without an old file.
+fn with_each_save(scene: fn(Save)) {
+  with_stock(() => {
+    saver = each(Saver.all)
+    if each(true, false) {
+      write_file(
+        "out",
+        if saver is :packing { saved_bytes("stock") } else { concat(["the old drawing"]) },
+      )
+    }
+
+    (whole, summary) = match saver {
+      :packing => {
+        packing = run_command("pack pine -o new")
+        expect packing.exit_code == 0
+        (saved_bytes("new"), packing.stderr)
+      }
+      :drawing => (printed_drawing("stock pine 0").into_bytes(), Text(""))
+    }
+
+    scene(Save { saver, before: read_file_bytes("out"), whole, summary })
+  })
+}
+
 // This takes any exit code of 0 to outlast a power cut, even with a warning that it may not. So the
-// disk's errors are left to the next test.
-test "after a kill or a power cut, the stock file is the old one or the new one" with scenarios {
-  with_stock(() => {
-    check_all_or_nothing("pack pine -o stock", reads: ["list stock"], except: [:error])
+// disk's errors are left to the tests below.
+test "after a kill or a power cut, a stock file or a drawing is the old one or the new one"
+    with scenarios {
+  with_each_save(tried => {
+    reads: List<Text> = if tried.saver is :packing { ["list out"] } else { [] }
+    check_all_or_nothing(tried.saver.command, reads: reads, except: [:error])
   })
 }
 
-test "whatever fails, the stock file is whole, and lasts if it was saved with no warning"
+test "whatever fails, a stock file or a drawing is whole, and lasts if it was saved with no warning"
     with scenarios {
-  with_stock(() => {
-    expect run_command("pack pine -o new").exit_code == 0
-    (before, packed) = (read_file_bytes("stock"), read_file_bytes("new"))
-    packing = simulate(() => run_command("pack pine -o stock"))
+  with_each_save(tried => {
+    outcome = simulate(() => run_command(tried.saver.command))
     power_loss()
-    is_promised = packing.exit_code == 0 and not packing.stderr.contains("may not outlast")
-    after = read_file_bytes("stock")
-    expect after == packed or (after == before and not is_promised)
+    is_promised = outcome.exit_code == 0 and not outcome.stderr.contains("may not outlast")
+    after = read_file_bytes("out")
+    expect after == tried.whole or (after == tried.before and not is_promised)
   })
 }
 
-test "wherever the disk fails, a pack saves all of its stock or fails and changes nothing"
+test "wherever the disk fails, a pack or a draw saves its whole file or fails and changes nothing"
     with scenarios {
-  with_stock(() => {
-    expect run_command("pack pine -o new").exit_code == 0
-    name = each("stock", "unused")
-    before = read_file_bytes(name)
+  with_each_save(tried => {
     failing: List<Int> = [each(0..10), each(0..10)]
     main_host().edit_disk(disk => { disk.failing_changes = failing })
-    packing = run_command("pack pine -o {name}")
-    if packing.exit_code == 0 {
-      expect read_file_bytes(name) == read_file_bytes("new")
+    outcome = run_command(tried.saver.command)
+    if outcome.exit_code == 0 {
+      expect read_file_bytes("out") == tried.whole
     } else {
-      expect packing.exit_code == 2 and read_file_bytes(name) == before
+      expect outcome.exit_code == 2 and read_file_bytes("out") == tried.before
     }
   })
 }
 
-// The first sync is the stock file's, and the second its folder's.
-test "a disk that stops syncing fails the pack, or is warned of if the stock is in place"
+// The first sync is the file's, and the second its folder's.
+test "a disk that stops syncing fails a pack or a draw, or is warned of if the file is in place"
     with scenarios {
-  with_stock(() => {
-    summary = run_command("pack pine -o new").stderr
-    trouble = "timber: \"stock\": the system reported an error"
-    warning = "{trouble}; the stock is saved, but may not outlast a power cut\n"
+  with_each_save(tried => {
+    trouble = "timber: \"out\": the system reported an error"
+    warning = "{trouble}; the {tried.saver.what} is saved, but may not outlast a power cut\n"
     (syncs, expected) = each(
       (0, CommandResult { exit_code: 2, stderr: "{trouble}\n" }),
-      (1, CommandResult { stderr: warning + summary }),
-      (2, CommandResult { stderr: summary }),
+      (1, CommandResult { stderr: warning + tried.summary }),
+      (2, CommandResult { stderr: tried.summary }),
     )
 
-    kept = read_file_bytes(if syncs == 0 { "stock" } else { "new" })
     main_host().edit_disk(disk => { disk.syncs_before_failure = syncs })
-    expect run_command("pack pine -o stock") == expected
-    expect read_file_bytes("stock") == kept
+    expect run_command(tried.saver.command) == expected
+    expect read_file_bytes("out") == if syncs == 0 { tried.before } else { tried.whole }
   })
 }
 
 test "a file that isn't sound stock is refused" with scenarios {
   with_stock(() => {
     expect run_command("list pine") == refused("pine: it isn't a stock file")
-    write_file("stock", (read_file_bytes("stock") else panic("it was saved"))[..50])
+    write_file("stock", saved_bytes("stock")[..50])
     expect run_command("list stock") == refused("stock: it's damaged or incomplete")
   })
 }
@@ -409,7 +440,7 @@ fn write_joined_stock(scans: [Text]) {
   logs = scans.flat_map(scan => {
     write_file("part", scan)
     expect run_command("pack part -o stock").exit_code == 0
-    stock.decode(read_file_bytes("stock") else panic("it was saved"))
+    stock.decode(saved_bytes("stock"))
   })
 
   write_file("stock", stock.encode(logs))
@@ -585,7 +616,7 @@ test "a drawing replaces a file that's empty or longer, or another stock file" w
 test "a draw that's refused says the same with the option, and changes no file" with scenarios {
   with_stock(() => {
     write_file("beam", "the old drawing")
-    write_file("part", (read_file_bytes("stock") else panic("it was saved"))[..50])
+    write_file("part", saved_bytes("stock")[..50])
     before = every_file()
     for asked in [
       "missing pine",
@@ -628,60 +659,6 @@ test "a drawing that can't be written says why, and changes no file" with scenar
     }
 
     expect not main_host().edit_disk(disk => disk.is_folder("shed"))
-  })
-}
-
-// As for a pack, the disk's errors are left to the next test.
-test "after a kill or a power cut, a drawing is the old one or the new one" with scenarios {
-  with_stock(() => {
-    if each(true, false) { write_file("beam", "the old drawing") }
-    check_all_or_nothing("draw stock pine 0 -o beam", except: [:error])
-  })
-}
-
-test "whatever fails, a drawing is whole, and lasts if it was saved with no warning"
-    with scenarios {
-  with_stock(() => {
-    if each(true, false) { write_file("beam", "the old drawing") }
-    (before, sheet) = (read_file("beam"), printed_drawing("stock pine 0"))
-    saving = simulate(() => run_command("draw stock pine 0 -o beam"))
-    power_loss()
-    is_promised = saving.exit_code == 0 and not saving.stderr.contains("may not outlast")
-    expect read_file("beam") == sheet or (read_file("beam") == before and not is_promised)
-  })
-}
-
-test "wherever the disk fails, a draw saves all of its drawing or fails and changes nothing"
-    with scenarios {
-  with_stock(() => {
-    if each(true, false) { write_file("beam", "the old drawing") }
-    (before, sheet) = (read_file("beam"), printed_drawing("stock pine 0"))
-    failing: List<Int> = [each(0..10), each(0..10)]
-    main_host().edit_disk(disk => { disk.failing_changes = failing })
-    saving = run_command("draw stock pine 0 -o beam")
-    if saving.exit_code == 0 {
-      expect read_file("beam") == sheet
-    } else {
-      expect saving.exit_code == 2 and read_file("beam") == before
-    }
-  })
-}
-
-// The first sync is the drawing's, and the second its folder's.
-test "a disk that stops syncing fails the draw, or is warned of if the drawing is in place"
-    with scenarios {
-  with_stock(() => {
-    trouble = "timber: \"beam\": the system reported an error"
-    warning = "{trouble}; the drawing is saved, but may not outlast a power cut\n"
-    (syncs, expected) = each(
-      (0, CommandResult { exit_code: 2, stderr: "{trouble}\n" }),
-      (1, CommandResult { stderr: warning }),
-      (2, CommandResult {}),
-    )
-
-    main_host().edit_disk(disk => { disk.syncs_before_failure = syncs })
-    expect run_command("draw stock pine 0 -o beam") == expected
-    expect read_file("beam") == if syncs == 0 { none } else { printed_drawing("stock pine 0") }
   })
 }
 
@@ -969,7 +946,7 @@ test "a search with a wrong number is a wrong option" with scenarios {
 
 test "a search treats a missing or damaged stock file as a listing does" with scenarios {
   with_stock(() => {
-    write_file("part", (read_file_bytes("stock") else panic("it was saved"))[..50])
+    write_file("part", saved_bytes("stock")[..50])
     for file in ["missing", "pine", "part"] {
       expect run_command("find {file} 100 0") == run_command("list {file}")
     }
