@@ -40,7 +40,10 @@ test "every piece's rise and wander are the wood's own, whatever shape its rings
   expect_true_unless_blocked(log, each(2000, 3000, 8000))
 }
 
-test "and so they are beside the widest and deepest splits" (log: Even, is_wedge: Bool) {
+test "every piece's rise and wander are the wood's own beside the widest and deepest splits" (
+  log: Even,
+  is_wedge: Bool,
+) {
   split = Split { width: each(35, 50, 60), depth_percent: each(60, 95), is_wedge }
   expect_true_unless_blocked(Even { ..log, outline: :split(split) }, 2000)
 }
@@ -55,7 +58,7 @@ test "a knot doesn't count as a bend in flat wood" {
   expect_true_bends(log, scan, 2000)
 }
 
-test "nor does one in the first ring get a sound line laid again" {
+test "a knot in the first ring doesn't get a sound line laid again" {
   log = Even { outline: :hewn(60), ring_count: 15, ring_gap: 30, point_count: 360 }
   var scan = log.scan()
   for edit point in scan.rings[0].points {

@@ -11,7 +11,7 @@ fn read_back<n>(bytes: [u8]) -> List<[Cell; n]> {
   rows
 }
 
-test "a column, worked by hand" {
+test "a column has the bits that were worked out by hand" {
   // The unit is 2 (010), changes are used (1) and the order is 0 (00000). The changes are 3, 1 and
   // 1 units, which zigzag to 6 (00111), 2 (011) and 2 (011).
   expect written<1>([[6], [8], [10]]) == [3, 0b010_1_0000, 0b0_00111_01, 0b1_011_0000]
@@ -22,7 +22,7 @@ test "a table reads back the same" (rows: List<[Cell; 3]>) {
   expect read_back<3>(written(rows)) == rows
 }
 
-test "so do the largest changes" {
+test "a column with the largest changes reads back the same" {
   rows: List<[Cell; 1]> = [[largest], [-largest], [largest - 1], [largest - 2], [largest - 3]]
   expect read_back<1>(written(rows)) == rows
 }

@@ -32,14 +32,14 @@ test "rough bark and a knot are no cuts, and are fitted as they are" {
   expect fit(ring, middle, 2000).section == fit_waves.fit(ring, middle, 2000).section
 }
 
-test "nor is a hollow, where the waves are on the bark" {
+test "a hollow is no cut, where the waves are on the bark" {
   hollow = Knot { distance: 0.0, angle: 1.0, size: 25.0, height: each(-8.0, -25.0, -60.0) }
   tree = Tree { ring_count: 1, point_count: each(72, 360), noise: 0.3 }
   sound = fit(tree.scan().rings[0], tree_center, 2000).section
   expect find(Tree { ..tree, knots: [hollow] }.scan().rings[0], sound, sound.center) == Cuts {}
 }
 
-test "nor is a hollow that a coarse scan shows at one point" {
+test "a hollow that a coarse scan shows at one point is no cut" {
   tree = Tree { ring_count: 1, point_count: 24 }
   sound = fit(tree.scan().rings[0], tree_center, 2000).section
   hollow = Knot { distance: 0.0, angle: 0.07, size: 15.0, height: each(-6.0, -8.0) }

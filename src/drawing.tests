@@ -295,7 +295,7 @@ test "no bark that's over 10 mm to the side of a cut is shaded, or off the waves
   expect_clean_bark(seasoned, each(2000, 3000, 8000))
 }
 
-test "nor is it beside the kerfs that were once missed" {
+test "the bark isn't shaded beside the kerfs that were once missed" {
   sparse = Seasoned {
     radius: 187,
     oval_percent: 23,
@@ -447,7 +447,11 @@ test "nothing is drawn more than twice the tolerance beyond the points of the ri
   expect_no_false_knots(tree.scan(), each(500, 2000))
 }
 
-test "that holds for any points at all" (first: Ring, others: List<Ring>, tolerance: Tolerance) {
+test "no false knot or hollow is drawn for any points at all" (
+  first: Ring,
+  others: List<Ring>,
+  tolerance: Tolerance,
+) {
   var rings = (others + [first]).sorted_by(ring => ring.distance)
   rings.dedup_by(ring => ring.distance)
   record = Record { label: "a", length: units.limit }

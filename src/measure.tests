@@ -65,13 +65,17 @@ test "a rough ring measures as the plain version says, in any order" (seed: u32)
   expect_plain_measurement(points)
 }
 
-test "so does one with a gap in its scan" (seed: u32) {
+test "a ring with a gap in its scan measures as the plain version says" (seed: u32) {
   var rng = random.new(seed)
   points = rough_ring(edit rng)
   expect_plain_measurement(points[..3 + rng.below(points.size - 2)])
 }
 
-test "so does one with a crack that ends near its middle" (seed: u32, x: i8, y: i8) {
+test "a ring with a crack that ends near its middle measures as the plain version says" (
+  seed: u32,
+  x: i8,
+  y: i8,
+) {
   var rng = random.new(seed)
   var points = rough_ring(edit rng)
   middle = plain_measure.middle(points) else panic("it has an area")
@@ -85,10 +89,12 @@ test "so does one with a crack that ends near its middle" (seed: u32, x: i8, y: 
 // The plain version takes cubic time.
 type FewPoints = List<Point> where 3 <= it.size <= 80
 
-test "so do any points at all" (points: FewPoints) { expect_plain_measurement(points) }
+test "any points at all measure as the plain version says" (points: FewPoints) {
+  expect_plain_measurement(points)
+}
 
 // On so small a grid, points often repeat, line up or fall on the middle.
-test "and points on a coarse grid" (cells: List<u8>) {
+test "points on a coarse grid measure as the plain version says" (cells: List<u8>) {
   ring = ring_of((cells + [0, 1, 5]).map(cell => (Int(cell) % 5, Int(cell) / 5 % 5)))
   expect_plain_measurement(ring.points)
 }

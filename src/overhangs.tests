@@ -48,7 +48,7 @@ test "a line that suits every ring once it's nudged gains no sections" {
     == [(0, Point { x: 250, y: 250 }), (99, Point { x: 250, y: 250 })]
 }
 
-test "otherwise just the blocked ring gets a section, as near the line as it can be" {
+test "if no nudge will do, just the blocked ring gets a section, as near the line as it can be" {
   aside = Point { x: 0, y: -250 }
   others: (Int, List<Int>) = (70, [250, -250, 500, -500])
   expect steered([(40, [0]), others], cracks_at) == [(0, origin), (40, aside), (99, origin)]

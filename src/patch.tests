@@ -1,11 +1,11 @@
 const knot = Patch { distance: 5000, bearing: 0, length: 80, width: 96, fullness: 1, height: 1600 }
 
-test "the codes' reaches" {
+test "a code's reach doubles every eight steps, and the largest cover any log" {
   expect [0, 8, 16, 24, 25, 31, 32, 80].map(code => reach(code)) == [1, 2, 4, 8, 9, 15, 16, 1024]
   expect reach(widest) == turn / 2 and reach(longest) > units.limit
 }
 
-test "the code that's chosen is the largest that fits" (room: Distance) {
+test "the code that's chosen for a reach is the largest that fits" (room: Distance) {
   code = code_within(room + 1, longest)
   expect reach(code) <= room + 1 < reach(code + 1)
 }

@@ -28,7 +28,7 @@ test "printed diameters are cautious, and waste no more than twice the tolerance
 }
 
 // The rings are narrowest across their slanted sides: 210, 196 and 182 times the square root of 2.
-test "diameters at the landmarks, and at any distance" with scenarios {
+test "diameters are told at the landmarks, or at any distance that's asked for" with scenarios {
   with_stock(() => {
     expect run_command("diameter stock '欅 12'")
       == CommandResult { stdout: "100\t296.9\n900.5\t257.3\tほぞ  A\n1100\t257.3\n" }

@@ -48,7 +48,7 @@ test "a drawing is saved and drawn again, and never over its stock file" with sc
   })
 }
 
-test "the option may come anywhere, and just the file that it names is written" with scenarios {
+test "a draw's -o may come anywhere, and just the file that it names is written" with scenarios {
   with_stock(() => {
     var expected = every_file()
     expected["梁 1"] = printed_drawing("stock '欅 12' 600 100").into_bytes()
@@ -73,7 +73,7 @@ test "a drawing replaces a file that's empty or longer, or another stock file" w
   })
 }
 
-test "a draw that's refused says the same with the option, and changes no file" with scenarios {
+test "a draw that's refused says the same with -o, and changes no file" with scenarios {
   with_stock(() => {
     write_file("beam", "the old drawing")
     write_file("part", saved_bytes("stock")[..50])

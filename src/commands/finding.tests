@@ -134,7 +134,7 @@ test "a search that finds nothing says so, however much is asked" with scenarios
   })
 }
 
-test "a limit isn't rounded, though the rise is" with scenarios {
+test "a search's limit isn't rounded, though the rise is" with scenarios {
   with_beam_yard(() => {
     expect run_command("find stock 4000 0 --min-rise 193.999 --max-rise 199.999")
       == found(["kuri 5\t0 to 4000\tdiameter 300\trise 194\twander 30"])

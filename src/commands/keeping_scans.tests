@@ -4,7 +4,7 @@ import server/scenarios { CommandResult, read_file, read_file_bytes, run_command
 import ../main { keyaki, pine, refused, saved_bytes, with_stock, with_tool }
 import ../record { Label, StationName }
 
-test "a scan is never written over" with scenarios {
+test "a pack doesn't write over one of its own scans" with scenarios {
   with_tool(() => {
     expect run_command("pack keyaki pine -o ./pine")
       == refused("./pine: the stock file would replace a scan")
@@ -13,7 +13,7 @@ test "a scan is never written over" with scenarios {
 }
 
 // The shell makes this of `pack -o *.scan`, when the stock file's name is forgotten.
-test "nor is a scan that isn't being packed" with scenarios {
+test "a pack doesn't write over a scan that it isn't packing" with scenarios {
   with_tool(() => {
     expect run_command("pack -o keyaki pine")
       == refused("keyaki: the stock file would replace a scan")
@@ -112,13 +112,13 @@ fn Encoded.bytes(self, text: Str) -> List<u8> {
   }
 }
 
-test "a file is kept just when one of its first 20 lines names a log, in any encoding" (
+test "a file counts as a scan just when one of its first 20 lines names a log, in any encoding" (
   strays: Strays,
   rest: List<Line>,
   encoded: Encoded,
   is_crlf: Bool,
 ) with scenarios {
-  // A file that opens with a bare or an indented `log` is a scan by the rule of the test above.
+  // A file that opens with a bare or an indented `log` is a scan by the other half of the rule.
   if strays == 0 and not (rest.first() is some(first) and first.names_log) { return }
   lines = List.filled(strays, Text("TMBR 上")) + rest.map(line => Text(line.text))
   bytes = encoded.bytes(lines.join(if is_crlf { "\r\n" } else { "\n" }))
@@ -134,7 +134,8 @@ test "a file is kept just when one of its first 20 lines names a log, in any enc
   })
 }
 
-test "the 20th line counts and the 21st doesn't, however long the others are" with scenarios {
+test "a log line makes a scan as the 20th line and not the 21st, however long the others are"
+    with scenarios {
   strays = each(19, 20)
   bytes = each(Encoded.all).bytes(("上".repeat(each(1, 3000)) + "\n").repeat(strays) + pine)
   with_stock(() => {
@@ -161,7 +162,7 @@ test "a stock file or a drawing is never taken for a scan, whatever its names" (
   })
 }
 
-test "a stock file is replaced, even if it's damaged or empty" with scenarios {
+test "a pack replaces a stock file, even if it's damaged or empty" with scenarios {
   with_stock(() => {
     sound = saved_bytes("stock")
     write_file("stock", each(sound[..], sound[..50], sound[1..], sound[..0]))

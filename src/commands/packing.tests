@@ -100,7 +100,8 @@ test "a scan with no last line break is packed and checked, with a warning" with
   })
 }
 
-test "wherever a scan is cut, it's warned of just when it packs and ends mid-line" with scenarios {
+test "wherever a scan breaks off, it's warned of just when it packs and ends mid-line"
+    with scenarios {
   whole = "{pine}# The end.\n".replace("\n", each("\n", "\r\n"))
   with_tool(() => {
     for size in whole.size - 50..=whole.size {
