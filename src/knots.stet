@@ -96,8 +96,6 @@ fn cover_part(edit left: Misses, part: Part) -> List<Patch> {
     invariant if (old left).is_sound() { left.is_left_by(old left, patches) }
 
     for seed in worst_first(left) {
-      invariant if (old left).is_sound() { left.is_left_by(old left, patches) }
-
       if given_up[seed.ring][seed.index] or left.is_allowed(seed.miss(left)) { continue }
       if not allowance.admit_seed() { continue }
       guess = part.guess_at(seed, left) else continue
